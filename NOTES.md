@@ -1,0 +1,20 @@
+# Notes
+
+## Open questions
+SPEC.md is silent on these. Each says what the package does today.
+
+- **Is a file that doesn't parse a "damaged document"?** No. The package takes a `json.Tree`, and
+  parsing is the caller's job. In broken syntax there are no reliable paths to hand back.
+- **What if a list has too many items?** If its items may be dropped, the first usable ones stay
+  and the rest are handed back, since that loses less than failing the list. Otherwise it fails.
+- **Is a document valid if it lacks a member that has a fallback?** No. The fallback is filled in,
+  and that's reported as a repair, so a returned document always has that member.
+
+## Rules that always hold
+1. Whatever I get back satisfies my schema.
+2. If my document was valid, I get it back untouched, with no repairs.
+3. A failure costs me no more than the nearest part around it that can be dropped or defaulted. I'm
+   only refused if there's no such part.
+4. Every piece that's taken out is handed back exactly as it was, with the path that it had in my
+   original document.
+5. Nothing that I called essential is dropped or made up, unless the part around it goes too.

@@ -1,0 +1,3 @@
+// Keeps the usable parts of an invalid JSON document.
+
+pub module

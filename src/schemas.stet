@@ -1,0 +1,96 @@
+// Schemas, and the functions that build them.
+
+part of salvage
+
+// Says what a valid value is. Copies share their contents, so a schema is cheap to reuse in others.
+pub type Schema { shape: Frozen<Shape> }
+
+type Shape = simple(Simple)
+
+// A kind of value that's judged as a whole, and has no parts to salvage.
+type Simple =
+  | anything
+  | bool
+  | int(Limits)
+  | number(min: F64, max: F64)
+  | text(Limits)
+  | one_of(List<Text>)
+
+type Limits { min: Int, max: Int } where min <= max
+
+const no_min = Int.min_value()
+const no_max = Int.max_value()
+
+fn schema_of(take shape: Shape) -> Schema { Schema { shape: Frozen.of(shape) } }
+
+// Any value at all, including null.
+pub fn anything() -> Schema { schema_of(:simple(:anything)) }
+
+pub fn bool() -> Schema { schema_of(:simple(:bool)) }
+
+// An integer from `min` to `max`. As in `json.decode`, 1.0 and 1e2 aren't integers.
+pub fn int(min: Int = no_min, max: Int = no_max) -> Schema {
+  require min <= max
+
+  schema_of(:simple(:int(Limits { min, max })))
+}
+
+// A number whose nearest F64 is from `min` to `max`. One that's too large for an F64 is invalid.
+pub fn number(min: F64 = -F64.infinity(), max: F64 = F64.infinity()) -> Schema {
+  require min <= max
+
+  schema_of(:simple(:number(min, max)))
+}
+
+// A string of `min` to `max` characters, counted as code points.
+pub fn text(min: Size = 0, max: Int = no_max) -> Schema {
+  require min <= max
+
+  schema_of(:simple(:text(Limits { min, max })))
+}
+
+// One of these strings.
+pub fn one_of(choices: [Str]) -> Schema {
+  require not choices.is_empty()
+
+  schema_of(:simple(:one_of(choices.map(choice => Text(choice)))))
+}
+
+fn Limits.allow(self, amount: Int) -> Bool { @min <= amount <= @max }
+
+fn Simple.accepts(self, value: Tree) -> Bool {
+  match self {
+    :anything => true
+    :bool => value is :bool(_)
+    :int(limits) => value is :number(written) and written.int() is some(n) and limits.allow(n)
+    :number(min, max) =>
+      value is :number(written) and written.float() is some(x) and min <= x <= max
+    :text(limits) => value is :text(string) and limits.allow(string.char_count())
+    :one_of(choices) => value is :text(string) and choices.has(string)
+  }
+}
+
+// Completes the sentence "It must be …".
+fn Simple.description(self) -> Text {
+  match self {
+    :anything => "any value"
+    :bool => "true or false"
+    :int(limits) => "an integer{range_phrase(limits.min, limits.max, no_min, no_max)}"
+    :number(min, max) => "a number{range_phrase(min, max, -F64.infinity(), F64.infinity())}"
+    :text(limits) => {
+      range = range_phrase(limits.min, limits.max, 0, no_max)
+      if range.is_empty() { "a string" } else { "a string with a length{range}" }
+    }
+    :one_of(choices) => "one of {choices.map(choice => json.quote(choice)).join(", ")}"
+  }
+}
+
+// A limit that equals `lowest` or `highest` rules nothing out, so it isn't mentioned.
+fn range_phrase<T: Equal + Shown>(min: T, max: T, lowest: T, highest: T) -> Text {
+  match (min != lowest, max != highest) {
+    (true, true) => " from {min} to {max}"
+    (true, false) => " of at least {min}"
+    (false, true) => " of at most {max}"
+    (false, false) => ""
+  }
+}

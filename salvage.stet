@@ -2,22 +2,30 @@
 
 pub module
 
-part src/schemas, src/mending
+part schemas, mending
 
-import json { Tree }
-import ./src/paths
-import ./src/reports
+import json { Json, Tree }
+import ./paths
+import ./reports
 
 pub type Location = paths.Location
 pub type Step = paths.Step
+pub type Salvaged = reports.Salvaged
+pub type Repair = reports.Repair
+pub type Change = reports.Change
 pub type Problem = reports.Problem
 pub type Reason = reports.Reason
 pub type Refusal = reports.Refusal
 
-// Returns the document if it satisfies the schema.
-pub fn Schema.salvage(self, take document: Tree) -> Tree fails Refusal {
-  match mend(self, document) {
-    :intact => document
+// Returns a document that satisfies the schema, along with each repair that it took. It fails if a
+// problem has nothing around it that can be dropped or defaulted.
+pub fn Schema.salvage(self, take document: Tree) -> Salvaged fails Refusal {
+  match take mend(self, document) {
+    :intact => Salvaged { document, repairs: [] }
+    :repaired(value, repairs) => Salvaged { document: value, repairs }
     :failed(problem) => fail Refusal { problem }
   }
 }
+
+// Returns true if the document is valid as it is.
+pub fn Schema.accepts(self, document: Tree) -> Bool { mend(self, document) is :intact }

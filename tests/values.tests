@@ -3,7 +3,7 @@ import salvage
 import ./helpers { salvaged, tree }
 
 test "anything accepts every value" (sample: json.Sample) {
-  expect salvage.anything().salvage(sample.tree()) == sample.tree()
+  expect salvage.anything().salvage(sample.tree()).document == sample.tree()
 }
 
 test "a value of another type is refused, and never converted" {
@@ -47,6 +47,6 @@ test "one_of accepts just its choices" {
 }
 
 test "a refusal reads as a sentence" {
-  message = "{salvage.bool().salvage(tree("1")).json()}" catch refusal { "{refusal}" }
+  message = "{salvage.bool().salvage(tree("1")).document.json()}" catch refusal { "{refusal}" }
   expect message == "can't salvage the document: it must be true or false"
 }

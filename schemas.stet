@@ -5,7 +5,23 @@ part of salvage
 // Says what a valid value is. Copies share their contents, so a schema is cheap to reuse in others.
 pub type Schema { shape: Frozen<Shape> }
 
-type Shape = simple(Simple)
+type Shape = simple(Simple) | list(item: Part, size: Limits)
+
+// A place inside a document: what belongs there, and what to do if something else is found.
+pub type Part { schema: Schema, recovery: Recovery }
+
+type Recovery = essential | drop | fall_back(Tree)
+
+// A mistake in a schema, which is reported as the schema is built.
+pub type BadSchema = invalid_fallback(Text)
+
+pub BadSchema is Shown {
+  fn text(self) -> Text {
+    match self {
+      :invalid_fallback(fallback) => "the fallback {fallback} doesn't satisfy its own schema"
+    }
+  }
+}
 
 // A kind of value that's judged as a whole, and has no parts to salvage.
 type Simple =
@@ -54,6 +70,32 @@ pub fn one_of(choices: [Str]) -> Schema {
   require not choices.is_empty()
 
   schema_of(:simple(:one_of(choices.map(choice => Text(choice)))))
+}
+
+// A list of `min` to `max` items. If items may be dropped, those are limits on the ones that are
+// left, and any that come after the first `max` usable ones are dropped too.
+pub fn list(take item: Part, min: Size = 0, max: Int = no_max) -> Schema {
+  require min <= max
+
+  schema_of(:list(item, Limits { min, max }))
+}
+
+// If this part is invalid, so is whatever holds it.
+pub fn Schema.essential(take self) -> Part { Part { schema: self, recovery: :essential } }
+
+// If this part is invalid, it's left out.
+pub fn Schema.or_drop(take self) -> Part { Part { schema: self, recovery: :drop } }
+
+// If this part is invalid, `fallback` takes its place.
+pub fn Schema.or_default<T: Json>(take self, fallback: T) -> Part fails BadSchema {
+  @or_default_json(json.encode(fallback))
+}
+
+// Does what `or_default` does, for a fallback that's written as JSON, such as `[]` or `null`.
+pub fn Schema.or_default_json(take self, fallback: Str) -> Part fails BadSchema {
+  value = Tree.read_json(fallback) else fail :invalid_fallback(fallback)
+  if not @accepts(value) { fail :invalid_fallback(fallback) }
+  Part { schema: self, recovery: :fall_back(value) }
 }
 
 fn Limits.allow(self, amount: Int) -> Bool { @min <= amount <= @max }

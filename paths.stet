@@ -21,6 +21,12 @@ fn value_at(value: Tree, steps: [Step]) -> Tree? {
   }
 }
 
+// Returns the same location as it's seen from one level further out.
+internal fn Location.inside(take self, step: Step) -> Location {
+  @steps.insert(0, step)
+  self
+}
+
 // A location is written as a JSON Pointer (RFC 6901), such as /tabs/2/title.
 pub Location is Shown {
   fn text(self) -> Text {

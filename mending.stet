@@ -1,0 +1,77 @@
+// The walk over a document. Each value is judged after everything inside it has been settled.
+
+part of salvage
+
+// What became of a value. A failure carries no repairs, since whoever contains it hands back the
+// whole value as it originally was.
+type Outcome = intact | repaired(Tree, List<Repair>) | failed(Problem)
+
+// What became of a value once its part's recovery was applied. A dropped one has no replacement.
+type Fate = intact | changed(replacement: Tree?, List<Repair>) | failed(Problem)
+
+fn mend(schema: Schema, value: Tree) -> Outcome {
+  match schema.shape {
+    :simple(kind) => if kind.accepts(value) { :intact } else { mismatch(kind.description()) }
+    :list(item, size) => {
+      :list(items) = value else return mismatch("a list")
+      mend_list(item, size, items)
+    }
+  }
+}
+
+// Mends a value, and contains its failure if the part allows that.
+fn settle(part: Part, value: Tree) -> Fate {
+  match take mend(part.schema, value) {
+    :intact => :intact
+    :repaired(mended, repairs) => :changed(mended, repairs)
+    :failed(problem) => match part.recovery {
+      :essential => :failed(problem)
+      :drop => :changed(none, [Repair { change: :dropped(value), problem }])
+      :fall_back(fallback) => :changed(fallback, [Repair { change: :replaced(value), problem }])
+    }
+  }
+}
+
+// Settles an entry that there's no room for. A fallback is no help, since it would take room too.
+fn turn_away(part: Part, value: Tree, size: Limits) -> Fate {
+  problem = Problem { reason: :over_limit(size.max) }
+  if part.recovery is not :drop { return :failed(problem) }
+  :changed(none, [Repair { change: :dropped(value), problem }])
+}
+
+fn mend_list(part: Part, size: Limits, items: [Tree]) -> Outcome {
+  // Nothing is copied into `kept` until the first repair, so a valid list is only read.
+  var kept = List<Tree>(), repairs = List<Repair>(), count: Size = 0
+  for index, item in items {
+    fate = if count < size.max { settle(part, item) } else { turn_away(part, item, size) }
+    match take fate {
+      :intact => {
+        if not repairs.is_empty() { kept.push(item) }
+        count += 1
+      }
+      :changed(replacement, inner) => {
+        if repairs.is_empty() { kept.extend(items[..index]) }
+        if take replacement is some(value) { kept.push(value) }
+        count = kept.size
+        add_inside(edit repairs, inner, :item(index))
+      }
+      :failed(problem) => return :failed(problem.inside(:item(index)))
+    }
+  }
+
+  if count < size.min { return failure_after(repairs, :too_few(count, size.min)) }
+  if repairs.is_empty() { :intact } else { :repaired(:list(kept), repairs) }
+}
+
+fn add_inside(edit repairs: List<Repair>, take inner: List<Repair>, step: Step) {
+  for repair in take inner { repairs.push(repair.inside(step)) }
+}
+
+fn mismatch(take description: Text) -> Outcome {
+  :failed(Problem { reason: :expected(description) })
+}
+
+// Fails a value that's still invalid after these repairs, or that they made invalid.
+fn failure_after(repairs: [Repair], take reason: Reason) -> Outcome {
+  :failed(Problem { reason, causes: repairs.map(repair => repair.problem) })
+}

@@ -1,0 +1,79 @@
+// What a caller is told about a damaged document.
+//
+// A report starts out with paths from the value that it's about. Each list or object that it rises
+// through puts its own step in front, so the parts of a document that are valid need no paths.
+
+import json { Tree }
+import ./paths { Location, Step }
+
+// A valid document, and what was done to the original to get it.
+pub data Salvaged { document: Tree, repairs: List<Repair> }
+
+// A change at `path` in the original document, which contained a problem at or below that path.
+pub data Repair { path: Location = Location {}, change: Change, problem: Problem }
+
+// A case holds the piece that was taken out, exactly as it was in the original.
+pub type Change = dropped(Tree) | replaced(Tree)
+
+// Something that's wrong with the value at `path` in the original document. If the value was judged
+// after repairs inside it, as a list's size is, then `causes` has the problems behind those.
+pub data Problem { path: Location = Location {}, reason: Reason, causes: List<Problem> = [] }
+
+pub type Reason = expected(Text) | too_few(usable: Size, min: Int) | over_limit(max: Int)
+
+// A problem rose to the top of the document, since nothing around it could be dropped or defaulted.
+pub data Refusal { problem: Problem }
+
+// Returns the piece of the original document that this repair took out, if any.
+pub fn Repair.discarded(self) -> Tree? {
+  match @change {
+    :dropped(piece) | :replaced(piece) => piece
+  }
+}
+
+internal fn Problem.inside(take self, step: Step) -> Problem {
+  Problem {
+    path: @path.inside(step),
+    reason: @reason,
+    causes: @causes.map(cause => cause.inside(step)),
+  }
+}
+
+internal fn Repair.inside(take self, step: Step) -> Repair {
+  Repair { path: @path.inside(step), change: @change, problem: @problem.inside(step) }
+}
+
+pub Repair is Shown {
+  fn text(self) -> Text {
+    match @change {
+      :dropped(_) => "dropped {@path}, because {@problem}"
+      :replaced(_) => "reset {@path}, because {@problem}"
+    }
+  }
+}
+
+pub Problem is Shown {
+  fn text(self) -> Text {
+    subject = if @path.steps.is_empty() { "it" } else { "{@path}" }
+    match @causes {
+      [] => "{subject} {@reason}"
+      [cause] => "{subject} {@reason} ({cause})"
+      [cause, ..] => "{subject} {@reason} ({cause}, and {@causes.size - 1} more)"
+    }
+  }
+}
+
+pub Reason is Shown {
+  fn text(self) -> Text {
+    match self {
+      :expected(description) => "must be {description}"
+      :too_few(usable, min) =>
+        "has {usable.with_noun("usable entry", "usable entries")}, but needs {min}"
+      :over_limit(max) => "is over the limit of {max.with_noun("entry", "entries")}"
+    }
+  }
+}
+
+pub Refusal is Shown {
+  fn text(self) -> Text { "can't salvage the document: {@problem}" }
+}

@@ -12,10 +12,12 @@ type Fate = intact | changed(replacement: Tree?, List<Repair>) | failed(Problem)
 fn mend(schema: Schema, value: Tree) -> Outcome {
   match schema.shape {
     :simple(kind) => if kind.accepts(value) { :intact } else { mismatch(kind.description()) }
+    :forbidden => :failed(Problem { reason: :unknown_member })
     :list(item, size) => {
       :list(items) = value else return mismatch("a list")
       mend_list(item, size, items)
     }
+    :object(layout) => mend_object(layout, value)
   }
 }
 
@@ -25,7 +27,7 @@ fn settle(part: Part, value: Tree) -> Fate {
     :intact => :intact
     :repaired(mended, repairs) => :changed(mended, repairs)
     :failed(problem) => match part.recovery {
-      :essential => :failed(problem)
+      :essential | :essential_if_present => :failed(problem)
       :drop => :changed(none, [Repair { change: :dropped(value), problem }])
       :fall_back(fallback) => :changed(fallback, [Repair { change: :replaced(value), problem }])
     }
@@ -61,6 +63,60 @@ fn mend_list(part: Part, size: Limits, items: [Tree]) -> Outcome {
 
   if count < size.min { return failure_after(repairs, :too_few(count, size.min)) }
   if repairs.is_empty() { :intact } else { :repaired(:list(kept), repairs) }
+}
+
+fn mend_object(layout: Layout, object: Tree) -> Outcome {
+  :object(members) = object else return mismatch("an object")
+
+  // As in a list, nothing is copied into `kept` until the first repair.
+  var kept = List<(Str, Tree)>(), repairs = List<Repair>(), count: Size = 0
+  for index, name in members.names {
+    part = layout.part_for(name)
+    member = members.values[index]
+    fate = if count < layout.size.max {
+      settle(part, member)
+    } else {
+      turn_away(part, member, layout.size)
+    }
+
+    match take fate {
+      :intact => {
+        if not repairs.is_empty() { kept.push((name, member)) }
+        count += 1
+      }
+      :changed(replacement, inner) => {
+        if repairs.is_empty() { kept = first_members(members, index) }
+        if take replacement is some(value) { kept.push((name, value)) }
+        count = kept.size
+        add_inside(edit repairs, inner, :member(name))
+      }
+      :failed(problem) => return :failed(problem.inside(:member(name)))
+    }
+  }
+
+  for field in layout.fields {
+    if object.get(field.name) is not none { continue }
+    match field.part.recovery {
+      :essential => return :failed(Problem { reason: :missing }.inside(:member(field.name)))
+      :essential_if_present | :drop => {}
+      :fall_back(fallback) => {
+        if repairs.is_empty() { kept = first_members(members, members.names.size) }
+        kept.push((field.name, fallback))
+        repair = Repair { change: :filled, problem: Problem { reason: :missing } }
+        repairs.push(repair.inside(:member(field.name)))
+      }
+    }
+  }
+
+  if count < layout.size.min {
+    return failure_after(repairs, :too_few(count, layout.size.min))
+  }
+
+  if repairs.is_empty() { :intact } else { :repaired(json.from_members(kept), repairs) }
+}
+
+fn first_members(members: json.Fields, count: Size) -> List<(Str, Tree)> {
+  List.filled_by(count, index => (members.names[index][..], members.values[index]))
 }
 
 fn add_inside(edit repairs: List<Repair>, take inner: List<Repair>, step: Step) {

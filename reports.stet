@@ -13,13 +13,19 @@ pub data Salvaged { document: Tree, repairs: List<Repair> }
 pub data Repair { path: Location = Location {}, change: Change, problem: Problem }
 
 // A case holds the piece that was taken out, exactly as it was in the original.
-pub type Change = dropped(Tree) | replaced(Tree)
+// Nothing is taken out when a missing member is filled in with its fallback.
+pub type Change = dropped(Tree) | replaced(Tree) | filled
 
 // Something that's wrong with the value at `path` in the original document. If the value was judged
 // after repairs inside it, as a list's size is, then `causes` has the problems behind those.
 pub data Problem { path: Location = Location {}, reason: Reason, causes: List<Problem> = [] }
 
-pub type Reason = expected(Text) | too_few(usable: Size, min: Int) | over_limit(max: Int)
+pub type Reason =
+  | expected(Text)
+  | missing
+  | unknown_member
+  | too_few(usable: Size, min: Int)
+  | over_limit(max: Int)
 
 // A problem rose to the top of the document, since nothing around it could be dropped or defaulted.
 pub data Refusal { problem: Problem }
@@ -28,6 +34,7 @@ pub data Refusal { problem: Problem }
 pub fn Repair.discarded(self) -> Tree? {
   match @change {
     :dropped(piece) | :replaced(piece) => piece
+    :filled => none
   }
 }
 
@@ -48,6 +55,7 @@ pub Repair is Shown {
     match @change {
       :dropped(_) => "dropped {@path}, because {@problem}"
       :replaced(_) => "reset {@path}, because {@problem}"
+      :filled => "filled in {@path}, which was missing"
     }
   }
 }
@@ -67,6 +75,8 @@ pub Reason is Shown {
   fn text(self) -> Text {
     match self {
       :expected(description) => "must be {description}"
+      :missing => "is missing"
+      :unknown_member => "isn't a known member"
       :too_few(usable, min) =>
         "has {usable.with_noun("usable entry", "usable entries")}, but needs {min}"
       :over_limit(max) => "is over the limit of {max.with_noun("entry", "entries")}"

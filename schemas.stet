@@ -5,20 +5,29 @@ part of salvage
 // Says what a valid value is. Copies share their contents, so a schema is cheap to reuse in others.
 pub type Schema { shape: Frozen<Shape> }
 
-type Shape = simple(Simple) | list(item: Part, size: Limits)
+type Shape = simple(Simple) | forbidden | list(item: Part, size: Limits) | object(Layout)
+
+// Describes both a record, which has fields and no size limits, and a map, which has no fields.
+type Layout { fields: List<Field>, others: Part, size: Limits }
+
+type Field { name: Text, part: Part }
+
+// What a record does with a member that it doesn't list.
+pub type Unknown = keep | drop | reject
 
 // A place inside a document: what belongs there, and what to do if something else is found.
 pub type Part { schema: Schema, recovery: Recovery }
 
-type Recovery = essential | drop | fall_back(Tree)
+type Recovery = essential | essential_if_present | drop | fall_back(Tree)
 
 // A mistake in a schema, which is reported as the schema is built.
-pub type BadSchema = invalid_fallback(Text)
+pub type BadSchema = invalid_fallback(Text) | repeated_name(Text)
 
 pub BadSchema is Shown {
   fn text(self) -> Text {
     match self {
       :invalid_fallback(fallback) => "the fallback {fallback} doesn't satisfy its own schema"
+      :repeated_name(name) => "the name {json.quote(name)} is listed twice"
     }
   }
 }
@@ -80,13 +89,43 @@ pub fn list(take item: Part, min: Size = 0, max: Int = no_max) -> Schema {
   schema_of(:list(item, Limits { min, max }))
 }
 
-// If this part is invalid, so is whatever holds it.
+// An object with these members. By default any others are valid, and are kept as they are.
+pub fn record(members: [(Str, Part)], unknown: Unknown = :keep) -> Schema fails BadSchema {
+  var fields = List<Field>()
+  for (name, part) in members {
+    if fields.any(field => field.name == name) { fail :repeated_name(name) }
+    fields.push(Field { name, part })
+  }
+
+  others = match unknown {
+    :keep => anything().essential()
+    :drop => schema_of(:forbidden).or_drop()
+    :reject => schema_of(:forbidden).essential()
+  }
+
+  schema_of(:object(Layout { fields, others, size: Limits { min: 0, max: no_max } }))
+}
+
+// An object of `min` to `max` members with any names. The limits work as they do for a list.
+pub fn map(take value: Part, min: Size = 0, max: Int = no_max) -> Schema {
+  require min <= max
+
+  schema_of(:object(Layout { fields: [], others: value, size: Limits { min, max } }))
+}
+
+// If this part is invalid or missing, then whatever holds it is invalid.
 pub fn Schema.essential(take self) -> Part { Part { schema: self, recovery: :essential } }
 
-// If this part is invalid, it's left out.
+// This member may be absent, but if it's there and invalid, so is its record. That suits one whose
+// absence means something, such as a password or a filter.
+pub fn Schema.essential_if_present(take self) -> Part {
+  Part { schema: self, recovery: :essential_if_present }
+}
+
+// If this part is invalid, it's left out. So as a record's member, it may be absent.
 pub fn Schema.or_drop(take self) -> Part { Part { schema: self, recovery: :drop } }
 
-// If this part is invalid, `fallback` takes its place.
+// If this part is invalid or missing, `fallback` takes its place.
 pub fn Schema.or_default<T: Json>(take self, fallback: T) -> Part fails BadSchema {
   @or_default_json(json.encode(fallback))
 }
@@ -96,6 +135,10 @@ pub fn Schema.or_default_json(take self, fallback: Str) -> Part fails BadSchema 
   value = Tree.read_json(fallback) else fail :invalid_fallback(fallback)
   if not @accepts(value) { fail :invalid_fallback(fallback) }
   Part { schema: self, recovery: :fall_back(value) }
+}
+
+fn Layout.part_for(self, name: Str) -> read Part {
+  if @fields.find_where(field => field.name == name) is some(i) { @fields[i].part } else { @others }
 }
 
 fn Limits.allow(self, amount: Int) -> Bool { @min <= amount <= @max }

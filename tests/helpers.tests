@@ -15,5 +15,6 @@ pub fn repairs(schema: Schema, source: Str) -> List<Text> {
   schema.salvage(tree(source)).repairs.map(repair => match repair.change {
     :dropped(piece) => "dropped {repair.path} {piece.json()}"
     :replaced(piece) => "replaced {repair.path} {piece.json()}"
+    :filled => "filled {repair.path}"
   })
 }

@@ -18,6 +18,18 @@ fn mend(schema: Schema, value: Tree) -> Outcome {
       mend_list(item, size, items)
     }
     :object(layout) => mend_object(layout, value)
+    :nullable(inner) => if value is :null { :intact } else { mend(inner, value) }
+    :checked(inner, rule) => apply_rule(rule, value, mend(inner, value))
+  }
+}
+
+// Tests a rule on what's left of `original`, since a repair can break a rule or restore it.
+fn apply_rule(rule: Rule, original: Tree, take outcome: Outcome) -> Outcome {
+  match outcome {
+    :intact if not rule.holds(original) => failure_after([], :broken_rule(rule.description))
+    :repaired(mended, repairs) if not rule.holds(mended) =>
+      failure_after(repairs, :broken_rule(rule.description))
+    :intact | :repaired(_, _) | :failed(_) => outcome
   }
 }
 

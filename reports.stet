@@ -26,6 +26,7 @@ pub type Reason =
   | unknown_member
   | too_few(usable: Size, min: Int)
   | over_limit(max: Int)
+  | broken_rule(Text)
 
 // A problem rose to the top of the document, since nothing around it could be dropped or defaulted.
 pub data Refusal { problem: Problem }
@@ -75,6 +76,7 @@ pub Reason is Shown {
   fn text(self) -> Text {
     match self {
       :expected(description) => "must be {description}"
+      :broken_rule(description) => "must {description}"
       :missing => "is missing"
       :unknown_member => "isn't a known member"
       :too_few(usable, min) =>

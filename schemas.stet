@@ -5,7 +5,15 @@ part of salvage
 // Says what a valid value is. Copies share their contents, so a schema is cheap to reuse in others.
 pub type Schema { shape: Frozen<Shape> }
 
-type Shape = simple(Simple) | forbidden | list(item: Part, size: Limits) | object(Layout)
+type Shape =
+  | simple(Simple)
+  | forbidden
+  | list(item: Part, size: Limits)
+  | object(Layout)
+  | nullable(Schema)
+  | checked(Schema, Rule)
+
+type Rule { description: Text, holds: fn(Tree) -> Bool }
 
 // Describes both a record, which has fields and no size limits, and a map, which has no fields.
 type Layout { fields: List<Field>, others: Part, size: Limits }
@@ -111,6 +119,15 @@ pub fn map(take value: Part, min: Size = 0, max: Int = no_max) -> Schema {
   require min <= max
 
   schema_of(:object(Layout { fields: [], others: value, size: Limits { min, max } }))
+}
+
+// Accepts null as well.
+pub fn Schema.or_null(take self) -> Schema { schema_of(:nullable(self)) }
+
+// Adds a rule of your own, whose description completes the sentence "It must …". The rule is tested
+// after any repairs inside the value, so it's only given values that satisfy the schema so far.
+pub fn Schema.such_that(take self, description: Str, take holds: fn(Tree) -> Bool) -> Schema {
+  schema_of(:checked(self, Rule { description, holds }))
 }
 
 // If this part is invalid or missing, then whatever holds it is invalid.

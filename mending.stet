@@ -18,6 +18,7 @@ fn mend(schema: Schema, value: Tree) -> Outcome {
       mend_list(item, size, items)
     }
     :object(layout) => mend_object(layout, value)
+    :tagged(tag, cases) => mend_tagged(tag, cases, value)
     :nullable(inner) => if value is :null { :intact } else { mend(inner, value) }
     :checked(inner, rule) => apply_rule(rule, value, mend(inner, value))
   }
@@ -109,7 +110,7 @@ fn mend_object(layout: Layout, object: Tree) -> Outcome {
   for field in layout.fields {
     if object.get(field.name) is not none { continue }
     match field.part.recovery {
-      :essential => return :failed(Problem { reason: :missing }.inside(:member(field.name)))
+      :essential => return missing_member(field.name)
       :essential_if_present | :drop => {}
       :fall_back(fallback) => {
         if repairs.is_empty() { kept = first_members(members, members.names.size) }
@@ -127,6 +128,18 @@ fn mend_object(layout: Layout, object: Tree) -> Outcome {
   if repairs.is_empty() { :intact } else { :repaired(json.from_members(kept), repairs) }
 }
 
+// The tag is never guessed, since the other members could mean something else in another case.
+fn mend_tagged(tag: Str, cases: [Case], object: Tree) -> Outcome {
+  if object is not :object(_) { return mismatch("an object") }
+  label = object.get(tag) else return missing_member(tag)
+  if label is :text(name) and cases.find_where(case => case.name == name) is some(index) {
+    return mend(cases[index].schema, object)
+  }
+
+  choices = Simple.one_of(cases.map(case => case.name))
+  :failed(Problem { reason: :expected(choices.description()) }.inside(:member(tag)))
+}
+
 fn first_members(members: json.Fields, count: Size) -> List<(Str, Tree)> {
   List.filled_by(count, index => (members.names[index][..], members.values[index]))
 }
@@ -137,6 +150,10 @@ fn add_inside(edit repairs: List<Repair>, take inner: List<Repair>, step: Step) 
 
 fn mismatch(take description: Text) -> Outcome {
   :failed(Problem { reason: :expected(description) })
+}
+
+fn missing_member(name: Str) -> Outcome {
+  :failed(Problem { reason: :missing }.inside(:member(name)))
 }
 
 // Fails a value that's still invalid after these repairs, or that they made invalid.

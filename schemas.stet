@@ -10,8 +10,12 @@ type Shape =
   | forbidden
   | list(item: Part, size: Limits)
   | object(Layout)
+  | tagged(tag: Text, cases: List<Case>)
   | nullable(Schema)
   | checked(Schema, Rule)
+
+// A case's schema lists the tag as an essential member, so no repair can turn it into another case.
+type Case { name: Text, schema: Schema }
 
 type Rule { description: Text, holds: fn(Tree) -> Bool }
 
@@ -29,13 +33,14 @@ pub type Part { schema: Schema, recovery: Recovery }
 type Recovery = essential | essential_if_present | drop | fall_back(Tree)
 
 // A mistake in a schema, which is reported as the schema is built.
-pub type BadSchema = invalid_fallback(Text) | repeated_name(Text)
+pub type BadSchema = invalid_fallback(Text) | repeated_name(Text) | not_a_record(case: Text)
 
 pub BadSchema is Shown {
   fn text(self) -> Text {
     match self {
       :invalid_fallback(fallback) => "the fallback {fallback} doesn't satisfy its own schema"
       :repeated_name(name) => "the name {json.quote(name)} is listed twice"
+      :not_a_record(case) => "the case {json.quote(case)} isn't a record"
     }
   }
 }
@@ -53,6 +58,7 @@ type Limits { min: Int, max: Int } where min <= max
 
 const no_min = Int.min_value()
 const no_max = Int.max_value()
+const any_size = Limits { min: 0, max: no_max }
 
 fn schema_of(take shape: Shape) -> Schema { Schema { shape: Frozen.of(shape) } }
 
@@ -111,7 +117,7 @@ pub fn record(members: [(Str, Part)], unknown: Unknown = :keep) -> Schema fails 
     :reject => schema_of(:forbidden).essential()
   }
 
-  schema_of(:object(Layout { fields, others, size: Limits { min: 0, max: no_max } }))
+  schema_of(:object(Layout { fields, others, size: any_size }))
 }
 
 // An object of `min` to `max` members with any names. The limits work as they do for a list.
@@ -119,6 +125,32 @@ pub fn map(take value: Part, min: Size = 0, max: Int = no_max) -> Schema {
   require min <= max
 
   schema_of(:object(Layout { fields: [], others: value, size: Limits { min, max } }))
+}
+
+// One of several records, chosen by the string in the member `tag`. The records may have rules, and
+// don't list the tag themselves.
+pub fn tagged(tag: Str, records: [(Str, Schema)]) -> Schema fails BadSchema {
+  require not records.is_empty()
+
+  var cases = List<Case>()
+  for (name, schema) in records {
+    if cases.any(case => case.name == name) { fail :repeated_name(name) }
+    cases.push(Case { name, schema: with_tag(schema, tag, name) })
+  }
+
+  schema_of(:tagged(tag, cases))
+}
+
+fn with_tag(schema: Schema, tag: Str, name: Str) -> Schema fails BadSchema {
+  match schema.shape {
+    :checked(inner, rule) => schema_of(:checked(with_tag(inner, tag, name), rule))
+    :object(layout) if layout.size == any_size => {
+      if layout.fields.any(field => field.name == tag) { fail :repeated_name(tag) }
+      tag_field = Field { name: tag, part: one_of([name]).essential() }
+      schema_of(:object(Layout { ..layout, fields: [tag_field] + layout.fields }))
+    }
+    else => fail :not_a_record(name)
+  }
 }
 
 // Accepts null as well.

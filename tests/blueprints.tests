@@ -1,0 +1,148 @@
+// Random schemas, and documents that nearly satisfy them. A blueprint is a schema as plain data, so
+// that a model can read it without the package's help.
+
+import json { Tree }
+import random { Rng }
+import salvage { Part, Schema }
+
+pub type Blueprint =
+  | digit
+  | word
+  | list(Slot, min: Size, max: Size)
+  | map(Slot, min: Size, max: Size)
+  | record(List<(Text, Slot)>, salvage.Unknown)
+  | tagged(List<(Text, Blueprint)>)
+  | nullable(Blueprint)
+  | without_zeros(Blueprint)
+
+pub data Slot { blueprint: Blueprint, policy: Policy }
+pub type Policy = essential | essential_if_present | drop | default(Tree)
+
+const names: List<Text> = ["a", "b", "0", "a/b", ""]
+
+// Dropping a zero restores this rule, and a fallback that has one breaks it.
+pub fn has_no_zero(value: Tree) -> Bool { not value.json().contains("0") }
+
+pub fn Blueprint.schema(self) -> Schema {
+  match self {
+    :digit => salvage.int(0, 9)
+    :word => salvage.text(1, 2)
+    :list(slot, min, max) => salvage.list(slot.part(), min, max)
+    :map(slot, min, max) => salvage.map(slot.part(), min, max)
+    :record(slots, unknown) =>
+      salvage.record(slots.map(slot => (slot.0[..], slot.1.part())), unknown)
+    :tagged(cases) => salvage.tagged("type", cases.map(case => (case.0[..], case.1.schema())))
+    :nullable(inner) => inner.schema().or_null()
+    :without_zeros(inner) => inner.schema().such_that("have no zero", has_no_zero)
+  }
+}
+
+fn Slot.part(self) -> Part {
+  schema = @blueprint.schema()
+  match @policy {
+    :essential => schema.essential()
+    :essential_if_present => schema.essential_if_present()
+    :drop => schema.or_drop()
+    :default(fallback) => schema.or_default(fallback)
+  }
+}
+
+pub fn random_blueprint(edit rng: Rng, levels: Int) -> Blueprint {
+  min = Size(rng.below(3))
+  max = min + Size(rng.below(4))
+  match rng.below(if levels == 0 { 2 } else { 10 }) {
+    0 => :digit
+    1 => :word
+    2 | 3 => :list(random_slot(edit rng, levels - 1), min, max)
+    4 => :map(random_slot(edit rng, levels - 1), min, max)
+    5 | 6 => random_record(edit rng, levels)
+    7 => :tagged([
+      ("x", random_record(edit rng, levels)),
+      ("y", :without_zeros(random_record(edit rng, levels))),
+    ])
+    8 => :nullable(random_blueprint(edit rng, levels - 1))
+    else => :without_zeros(random_blueprint(edit rng, levels - 1))
+  }
+}
+
+fn random_record(edit rng: Rng, levels: Int) -> Blueprint {
+  var slots = List<(Text, Slot)>()
+  for name in names {
+    if rng.below(2) == 0 { slots.push((name, random_slot(edit rng, levels - 1))) }
+  }
+
+  :record(slots, salvage.Unknown.all[rng.below(3)])
+}
+
+fn random_slot(edit rng: Rng, levels: Int) -> Slot {
+  blueprint = random_blueprint(edit rng, levels)
+  fallback = random_document(edit rng, blueprint, 0)
+  policy: Policy = match rng.below(6) {
+    0 => :essential
+    1 => :essential_if_present
+    2 | 3 if blueprint.schema().accepts(fallback) => :default(fallback)
+    else => :drop
+  }
+
+  Slot { blueprint, policy }
+}
+
+// Each value, size and member has a `damage` percent chance of ignoring the blueprint.
+pub fn random_document(edit rng: Rng, blueprint: Blueprint, damage: Int) -> Tree {
+  if rng.below(100) < damage { return junk(edit rng) }
+  match blueprint {
+    :digit => json.from_int(rng.below(10))
+    :word => json.from_text("w{rng.below(10)}")
+    :list(slot, min, max) => :list(random_entries(edit rng, slot, min, max, damage))
+    :map(slot, min, max) => {
+      var object = json.from_members([])
+      for index, value in random_entries(edit rng, slot, min, max, damage) {
+        _ = object.put("{index + 1}", value)
+      }
+
+      object
+    }
+    :record(slots, _) => {
+      var members = List<(Str, Tree)>()
+      for (name, slot) in slots {
+        if rng.below(100) >= damage {
+          members.push((name, random_document(edit rng, slot.blueprint, damage)))
+        }
+      }
+
+      if rng.below(100) < damage { members.push(("stray", junk(edit rng))) }
+      rng.shuffle(edit members)
+      json.from_members(members)
+    }
+    :tagged(cases) => {
+      (name, record) = cases[rng.below(cases.size)]
+      var object = random_document(edit rng, record, damage)
+      _ = object.put(
+        "type",
+        if rng.below(100) < damage { junk(edit rng) } else { json.from_text(name) },
+      )
+      object
+    }
+    :nullable(inner) => if rng.below(4) == 0 {
+      :null
+    } else {
+      random_document(edit rng, inner, damage)
+    }
+    :without_zeros(inner) => random_document(edit rng, inner, damage)
+  }
+}
+
+fn random_entries(edit rng: Rng, slot: Slot, min: Size, max: Size, damage: Int) -> List<Tree> {
+  count = if rng.below(100) < damage { rng.below(7) } else { min + rng.below(max - min + 1) }
+  var entries = List<Tree>()
+  for _ in 0..count {
+    entries.push(random_document(edit rng, slot.blueprint, damage))
+  }
+
+  entries
+}
+
+fn junk(edit rng: Rng) -> Tree {
+  sources: List<Text> = ["null", "true", "10", "1.5", `""`, `"y"`, "[]", "[1,[]]", "\{}", `{"a":1}`]
+  Tree.read_json(sources[rng.below(sources.size)]) else panic("junk is still JSON")
+}

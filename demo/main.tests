@@ -1,0 +1,20 @@
+test "the sample keeps its one usable window" {
+  expect report(sample).lines() == [
+    `{"version":2,"theme":"light","windows":[{"panes":[{"type":"editor","file":"notes.md","line":1},`
+      + `{"type":"terminal","folder":"src"}]}],"font_size":14}`,
+    `reset /theme, because /theme must be one of "light", "dark"`,
+    `  it was "solarized"`,
+    "reset /windows/0/panes/0/line, because /windows/0/panes/0/line must be an integer of at least 1",
+    "  it was -4",
+    "dropped /windows/0/panes/1, because /windows/0/panes/1/file must be a string with a length of at least 1",
+    `  it was {"type":"editor","file":null,"line":10}`,
+    "dropped /windows/1, because /windows/1/panes has 0 usable entries, but needs 1 "
+      + `(/windows/1/panes/0/type must be one of "editor", "terminal")`,
+    `  it was {"panes":[{"type":"hologram"}]}`,
+    "filled in /font_size, which was missing",
+  ]
+}
+
+test "a workspace from a later version is refused" {
+  expect report(`{"version":3,"windows":[]}`) fails salvage.Refusal { .. }
+}

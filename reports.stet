@@ -40,11 +40,9 @@ pub fn Repair.discarded(self) -> Tree? {
 }
 
 internal fn Problem.inside(take self, step: Step) -> Problem {
-  Problem {
-    path: @path.inside(step),
-    reason: @reason,
-    causes: @causes.map(cause => cause.inside(step)),
-  }
+  var causes = List<Problem>()
+  for cause in take @causes { causes.push(cause.inside(step)) }
+  Problem { path: @path.inside(step), reason: @reason, causes }
 }
 
 internal fn Repair.inside(take self, step: Step) -> Repair {
@@ -54,21 +52,24 @@ internal fn Repair.inside(take self, step: Step) -> Repair {
 pub Repair is Shown {
   fn text(self) -> Text {
     match @change {
-      :dropped(_) => "dropped {@path}, because {@problem}"
-      :replaced(_) => "reset {@path}, because {@problem}"
+      :dropped(_) => "dropped {@path}, because {@problem.sentence(@path)}"
+      :replaced(_) => "reset {@path}, because {@problem.sentence(@path)}"
       :filled => "filled in {@path}, which was missing"
     }
   }
 }
 
 pub Problem is Shown {
-  fn text(self) -> Text {
-    subject = if @path.steps.is_empty() { "it" } else { "{@path}" }
-    match @causes {
-      [] => "{subject} {@reason}"
-      [cause] => "{subject} {@reason} ({cause})"
-      [cause, ..] => "{subject} {@reason} ({cause}, and {@causes.size - 1} more)"
-    }
+  fn text(self) -> Text { @sentence(Location {}) }
+}
+
+// Describes the problem to a reader who already has the value at `topic` in mind.
+fn Problem.sentence(self, topic: Location) -> Text {
+  subject = if @path == topic { "it" } else { "{@path}" }
+  match @causes {
+    [] => "{subject} {@reason}"
+    [cause] => "{subject} {@reason} ({cause.sentence(topic)})"
+    [cause, ..] => "{subject} {@reason} ({cause.sentence(topic)}, and {@causes.size - 1} more)"
   }
 }
 

@@ -2,9 +2,9 @@ test "the sample keeps its one usable window" {
   expect report(sample).lines() == [
     `{"version":2,"theme":"light","windows":[{"panes":[{"type":"editor","file":"notes.md","line":1},`
       + `{"type":"terminal","folder":"src"}]}],"font_size":14}`,
-    `reset /theme, because /theme must be one of "light", "dark"`,
+    `reset /theme, because it must be one of "light", "dark"`,
     `  it was "solarized"`,
-    "reset /windows/0/panes/0/line, because /windows/0/panes/0/line must be an integer of at least 1",
+    "reset /windows/0/panes/0/line, because it must be an integer of at least 1",
     "  it was -4",
     "dropped /windows/0/panes/1, because /windows/0/panes/1/file must be a string with a length of at least 1",
     `  it was {"type":"editor","file":null,"line":10}`,

@@ -9,7 +9,12 @@ type Outcome = intact | repaired(Tree, List<Repair>) | failed(Problem)
 // What became of a value once its part's recovery was applied. A dropped one has no replacement.
 type Fate = intact | changed(replacement: Tree?, List<Repair>) | failed(Problem)
 
+// allow(deep-input): it goes no deeper than the schema does, however deep the document is.
 fn mend(schema: Schema, value: Tree) -> Outcome {
+  claim terminates
+  claim (result is :intact) == satisfies(schema, value)
+  claim if result is :repaired(mended, repairs) { satisfies(schema, mended) and repairs.size > 0 }
+
   match schema.shape {
     :simple(kind) => if kind.accepts(value) { :intact } else { mismatch(kind.description()) }
     :forbidden => :failed(Problem { reason: :unknown_member })
@@ -18,7 +23,7 @@ fn mend(schema: Schema, value: Tree) -> Outcome {
       mend_list(item, size, items)
     }
     :object(layout) => mend_object(layout, value)
-    :tagged(tag, cases) => mend_tagged(tag, cases, value)
+    :tagged(choice) => mend_tagged(choice, value)
     :nullable(inner) => if value is :null { :intact } else { mend(inner, value) }
     :checked(inner, rule) => apply_rule(rule, value, mend(inner, value))
   }
@@ -36,6 +41,16 @@ fn apply_rule(rule: Rule, original: Tree, take outcome: Outcome) -> Outcome {
 
 // Mends a value, and contains its failure if the part allows that.
 fn settle(part: Part, value: Tree) -> Fate {
+  claim (result is :intact) == satisfies(part.schema, value)
+  claim if result is :changed(replacement, repairs) {
+    repairs.size > 0
+      and if replacement is some(new) {
+        satisfies(part.schema, new)
+      } else {
+        part.recovery is :drop
+      }
+  }
+
   match take mend(part.schema, value) {
     :intact => :intact
     :repaired(mended, repairs) => :changed(mended, repairs)
@@ -55,9 +70,25 @@ fn turn_away(part: Part, value: Tree, size: Limits) -> Fate {
 }
 
 fn mend_list(part: Part, size: Limits, items: [Tree]) -> Outcome {
+  claim (result is :intact) == fits_list(part, size, items)
+  claim if result is :repaired(mended, repairs) {
+    mended is :list(left) and fits_list(part, size, left) and repairs.size > 0
+  }
+
   // Nothing is copied into `kept` until the first repair, so a valid list is only read.
   var kept = List<Tree>(), repairs = List<Repair>(), count: Size = 0
   for index, item in items {
+    invariant count <= size.max and count <= index
+    invariant repairs.is_empty()
+      == (index <= size.max and every i in 0..index { satisfies(part.schema, items[i]) })
+    invariant if repairs.is_empty() {
+      count == index and kept.is_empty()
+    } else {
+      count == kept.size
+    }
+
+    invariant every value in kept { satisfies(part.schema, value) }
+
     fate = if count < size.max { settle(part, item) } else { turn_away(part, item, size) }
     match take fate {
       :intact => {
@@ -79,11 +110,37 @@ fn mend_list(part: Part, size: Limits, items: [Tree]) -> Outcome {
 }
 
 fn mend_object(layout: Layout, object: Tree) -> Outcome {
+  claim (result is :intact) == fits_layout(layout, object)
+  claim if result is :repaired(mended, repairs) { fits_layout(layout, mended) and repairs.size > 0 }
+
   :object(members) = object else return mismatch("an object")
 
   // As in a list, nothing is copied into `kept` until the first repair.
   var kept = List<(Str, Tree)>(), repairs = List<Repair>(), count: Size = 0
   for index, name in members.names {
+    invariant count <= layout.size.max and count <= index
+    invariant repairs.is_empty()
+      == (index <= layout.size.max and every i in 0..index {
+        satisfies(layout.part_for(members.names[i]).schema, members.values[i])
+      })
+
+    invariant if repairs.is_empty() {
+      count == index and kept.is_empty()
+    } else {
+      count == kept.size
+    }
+
+    invariant every entry in kept { satisfies(layout.part_for(entry.0).schema, entry.1) }
+    invariant every entry in kept {
+      any i in 0..index { members.names[i] == entry.0 }
+    }
+
+    invariant json.have_distinct_names(kept)
+    invariant repairs.is_empty() or every i in 0..index {
+      layout.part_for(members.names[i]).recovery is :drop
+        or any entry in kept { entry.0 == members.names[i] }
+    }
+
     part = layout.part_for(name)
     member = members.values[index]
     fate = if count < layout.size.max {
@@ -107,29 +164,55 @@ fn mend_object(layout: Layout, object: Tree) -> Outcome {
     }
   }
 
-  for field in layout.fields {
-    if object.get(field.name) is not none { continue }
-    match field.part.recovery {
-      :essential => return missing_member(field.name)
-      :essential_if_present | :drop => {}
-      :fall_back(fallback) => {
-        if repairs.is_empty() { kept = first_members(members, members.names.size) }
-        kept.push((field.name, fallback))
-        repair = Repair { change: :filled, problem: Problem { reason: :missing } }
-        repairs.push(repair.inside(:member(field.name)))
-      }
-    }
-  }
-
   if count < layout.size.min {
     return failure_after(repairs, :too_few(count, layout.size.min))
   }
 
-  if repairs.is_empty() { :intact } else { :repaired(json.from_members(kept), repairs) }
+  if not repairs.is_empty() { return fill_in(layout, json.from_members(kept), repairs) }
+  if layout.fields.any(field => lacks(object, field)) { return fill_in(layout, object, []) }
+  :intact
+}
+
+// Finishes an object whose own members are settled, by adding the ones that it lacks.
+fn fill_in(layout: Layout, take object: Tree, take repairs: List<Repair>) -> Outcome {
+  proved require members_fit(layout, object)
+  claim result is not :intact
+  claim if result is :repaired(mended, all_repairs) {
+    fits_layout(layout, mended)
+      and (all_repairs.size > 0 or fits_layout(layout, old object))
+      and all_repairs.size >= (old repairs).size
+  }
+
+  for index, field in layout.fields {
+    invariant members_fit(layout, object)
+    invariant every i in 0..index { is_supplied(layout.fields[i], object) }
+    invariant repairs.size >= (old repairs).size and (repairs.size > 0 or object == old object)
+
+    if not lacks(object, field) { continue }
+    :fall_back(fallback) = field.part.recovery else return missing_member(field.name)
+    _ = object.put(field.name, fallback)
+    repair = Repair { change: :filled, problem: Problem { reason: :missing } }
+    repairs.push(repair.inside(:member(field.name)))
+  }
+
+  :repaired(object, repairs)
+}
+
+fn lacks(object: Tree, field: Field) -> Bool {
+  claim result == not is_supplied(field, object)
+
+  match field.part.recovery {
+    :essential | :fall_back(_) => object.get(field.name) is none
+    :essential_if_present | :drop => false
+  }
 }
 
 // The tag is never guessed, since the other members could mean something else in another case.
-fn mend_tagged(tag: Str, cases: [Case], object: Tree) -> Outcome {
+fn mend_tagged(choice: Choice, object: Tree) -> Outcome {
+  claim (result is :intact) == fits_choice(choice, object)
+  claim if result is :repaired(mended, repairs) { fits_choice(choice, mended) and repairs.size > 0 }
+
+  Choice { tag, cases } = choice
   if object is not :object(_) { return mismatch("an object") }
   label = object.get(tag) else return missing_member(tag)
   if label is :text(name) and cases.find_where(case => case.name == name) is some(index) {
@@ -141,10 +224,18 @@ fn mend_tagged(tag: Str, cases: [Case], object: Tree) -> Outcome {
 }
 
 fn first_members(members: json.Fields, count: Size) -> List<(Str, Tree)> {
+  require count <= members.names.size
+  claim result.size == count
+  claim every i in 0..count {
+    result[i].0 == members.names[i] and result[i].1 == members.values[i]
+  }
+
   List.filled_by(count, index => (members.names[index][..], members.values[index]))
 }
 
 fn add_inside(edit repairs: List<Repair>, take inner: List<Repair>, step: Step) {
+  claim repairs.size == (old repairs).size + (old inner).size
+
   for repair in take inner { repairs.push(repair.inside(step)) }
 }
 

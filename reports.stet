@@ -39,7 +39,10 @@ pub fn Repair.discarded(self) -> Tree? {
   }
 }
 
+// allow(deep-input): causes are nested no deeper than the schema that found them.
 internal fn Problem.inside(take self, step: Step) -> Problem {
+  claim terminates
+
   var causes = List<Problem>()
   for cause in take @causes { causes.push(cause.inside(step)) }
   Problem { path: @path.inside(step), reason: @reason, causes }

@@ -2,7 +2,7 @@
 
 pub module
 
-part schemas, mending
+part schemas, mending, promises
 
 import json { Json, Tree }
 import ./paths
@@ -20,6 +20,16 @@ pub type Refusal = reports.Refusal
 // Returns a document that satisfies the schema, along with each repair that it took. It fails if a
 // problem has nothing around it that can be dropped or defaulted.
 pub fn Schema.salvage(self, take document: Tree) -> Salvaged fails Refusal {
+  // Whatever is returned satisfies the schema.
+  claim if succeeds { satisfies(self, result.document) }
+
+  // A valid document comes back untouched, and any other is reported.
+  claim if satisfies(self, old document) {
+    succeeds and result.document == old document and result.repairs.is_empty()
+  } else {
+    fails or not result.repairs.is_empty()
+  }
+
   match take mend(self, document) {
     :intact => Salvaged { document, repairs: [] }
     :repaired(value, repairs) => Salvaged { document: value, repairs }
@@ -28,4 +38,8 @@ pub fn Schema.salvage(self, take document: Tree) -> Salvaged fails Refusal {
 }
 
 // Returns true if the document is valid as it is.
-pub fn Schema.accepts(self, document: Tree) -> Bool { mend(self, document) is :intact }
+pub fn Schema.accepts(self, document: Tree) -> Bool {
+  claim result == satisfies(self, document)
+
+  mend(self, document) is :intact
+}

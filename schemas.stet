@@ -10,17 +10,28 @@ type Shape =
   | forbidden
   | list(item: Part, size: Limits)
   | object(Layout)
-  | tagged(tag: Text, cases: List<Case>)
+  | tagged(Choice)
   | nullable(Schema)
   | checked(Schema, Rule)
 
-// A case's schema lists the tag as an essential member, so no repair can turn it into another case.
+type Choice { tag: Text, cases: List<Case> }
+  claim every j in 0..@cases.size {
+    every i in 0..j { @cases[i].name != @cases[j].name }
+  }
+
+  // Each case insists on its own tag, so no repair can turn it into another case.
+  claim every case in @cases { insists_on_tag(case.schema, @tag, case.name) }
+
 type Case { name: Text, schema: Schema }
 
 type Rule { description: Text, holds: fn(Tree) -> Bool }
 
 // Describes both a record, which has fields and no size limits, and a map, which has no fields.
 type Layout { fields: List<Field>, others: Part, size: Limits }
+  claim @fields.is_empty() or @size == any_size
+  claim every j in 0..@fields.size {
+    every i in 0..j { @fields[i].name != @fields[j].name }
+  }
 
 type Field { name: Text, part: Part }
 
@@ -29,6 +40,7 @@ pub type Unknown = keep | drop | reject
 
 // A place inside a document: what belongs there, and what to do if something else is found.
 pub type Part { schema: Schema, recovery: Recovery }
+  claim if @recovery is :fall_back(fallback) { satisfies(@schema, fallback) }
 
 type Recovery = essential | essential_if_present | drop | fall_back(Tree)
 
@@ -49,12 +61,12 @@ pub BadSchema is Shown {
 type Simple =
   | anything
   | bool
-  | int(Limits)
+  | int(min: Int, max: Int)
   | number(min: F64, max: F64)
   | text(Limits)
   | one_of(List<Text>)
 
-type Limits { min: Int, max: Int } where min <= max
+type Limits { min: Size, max: Int } where min <= max
 
 const no_min = Int.min_value()
 const no_max = Int.max_value()
@@ -71,7 +83,7 @@ pub fn bool() -> Schema { schema_of(:simple(:bool)) }
 pub fn int(min: Int = no_min, max: Int = no_max) -> Schema {
   require min <= max
 
-  schema_of(:simple(:int(Limits { min, max })))
+  schema_of(:simple(:int(min, max)))
 }
 
 // A number whose nearest F64 is from `min` to `max`. One that's too large for an F64 is invalid.
@@ -138,10 +150,12 @@ pub fn tagged(tag: Str, records: [(Str, Schema)]) -> Schema fails BadSchema {
     cases.push(Case { name, schema: with_tag(schema, tag, name) })
   }
 
-  schema_of(:tagged(tag, cases))
+  schema_of(:tagged(Choice { tag, cases }))
 }
 
 fn with_tag(schema: Schema, tag: Str, name: Str) -> Schema fails BadSchema {
+  claim if succeeds { insists_on_tag(result, tag, name) }
+
   match schema.shape {
     :checked(inner, rule) => schema_of(:checked(with_tag(inner, tag, name), rule))
     :object(layout) if layout.size == any_size => {
@@ -187,19 +201,25 @@ pub fn Schema.or_default_json(take self, fallback: Str) -> Part fails BadSchema 
 }
 
 fn Layout.part_for(self, name: Str) -> read Part {
+  claim every field in @fields {
+    if field.name == name { identical(result, field.part) }
+  }
+
+  claim identical(result, @others) or any field in @fields { field.name == name }
+
   if @fields.find_where(field => field.name == name) is some(i) { @fields[i].part } else { @others }
 }
 
-fn Limits.allow(self, amount: Int) -> Bool { @min <= amount <= @max }
-
 fn Simple.accepts(self, value: Tree) -> Bool {
+  claim result == is_of_kind(self, value)
+
   match self {
     :anything => true
     :bool => value is :bool(_)
-    :int(limits) => value is :number(written) and written.int() is some(n) and limits.allow(n)
+    :int(min, max) => value is :number(written) and written.int() is some(n) and min <= n <= max
     :number(min, max) =>
       value is :number(written) and written.float() is some(x) and min <= x <= max
-    :text(limits) => value is :text(string) and limits.allow(string.char_count())
+    :text(limits) => value is :text(string) and limits.min <= string.char_count() <= limits.max
     :one_of(choices) => value is :text(string) and choices.has(string)
   }
 }
@@ -209,10 +229,10 @@ fn Simple.description(self) -> Text {
   match self {
     :anything => "any value"
     :bool => "true or false"
-    :int(limits) => "an integer{range_phrase(limits.min, limits.max, no_min, no_max)}"
+    :int(min, max) => "an integer{range_phrase(min, max, no_min, no_max)}"
     :number(min, max) => "a number{range_phrase(min, max, -F64.infinity(), F64.infinity())}"
     :text(limits) => {
-      range = range_phrase(limits.min, limits.max, 0, no_max)
+      range = range_phrase(Int(limits.min), limits.max, 0, no_max)
       if range.is_empty() { "a string" } else { "a string with a length{range}" }
     }
     :one_of(choices) => "one of {choices.map(choice => json.quote(choice)).join(", ")}"

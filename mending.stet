@@ -13,6 +13,7 @@ type Fate = intact | changed(replacement: Tree?, List<Repair>) | failed(Problem)
 fn mend(schema: Schema, value: Tree) -> Outcome {
   claim terminates
   claim (result is :intact) == satisfies(schema, value)
+  claim if result is :failed(_) { not is_salvageable(schema, value) }
   claim if result is :repaired(mended, repairs) { satisfies(schema, mended) and repairs.size > 0 }
 
   match schema.shape {
@@ -42,6 +43,8 @@ fn apply_rule(rule: Rule, original: Tree, take outcome: Outcome) -> Outcome {
 // Mends a value, and contains its failure if the part allows that.
 fn settle(part: Part, value: Tree) -> Fate {
   claim (result is :intact) == satisfies(part.schema, value)
+  claim if result is :failed(_) | :changed(none, _) { not fills(part, value) }
+  claim if result is :failed(_) { part.recovery is not :drop }
   claim if result is :changed(replacement, repairs) {
     repairs.size > 0
       and if replacement is some(new) {
@@ -71,6 +74,7 @@ fn turn_away(part: Part, value: Tree, size: Limits) -> Fate {
 
 fn mend_list(part: Part, size: Limits, items: [Tree]) -> Outcome {
   claim (result is :intact) == fits_list(part, size, items)
+  claim if result is :failed(_) { not is_salvageable_list(part, size, items) }
   claim if result is :repaired(mended, repairs) {
     mended is :list(left) and fits_list(part, size, left) and repairs.size > 0
   }
@@ -79,6 +83,7 @@ fn mend_list(part: Part, size: Limits, items: [Tree]) -> Outcome {
   var kept = List<Tree>(), repairs = List<Repair>(), count: Size = 0
   for index, item in items {
     invariant count <= size.max and count <= index
+    invariant count == size.max or count >= usable_count(part, items, index)
     invariant repairs.is_empty()
       == (index <= size.max and every i in 0..index { satisfies(part.schema, items[i]) })
     invariant if repairs.is_empty() {
@@ -111,6 +116,7 @@ fn mend_list(part: Part, size: Limits, items: [Tree]) -> Outcome {
 
 fn mend_object(layout: Layout, object: Tree) -> Outcome {
   claim (result is :intact) == fits_layout(layout, object)
+  claim if result is :failed(_) { not is_salvageable_object(layout, object) }
   claim if result is :repaired(mended, repairs) { fits_layout(layout, mended) and repairs.size > 0 }
 
   :object(members) = object else return mismatch("an object")
@@ -119,6 +125,9 @@ fn mend_object(layout: Layout, object: Tree) -> Outcome {
   var kept = List<(Str, Tree)>(), repairs = List<Repair>(), count: Size = 0
   for index, name in members.names {
     invariant count <= layout.size.max and count <= index
+    invariant layout.fields.size > 0
+      or count == layout.size.max
+      or count >= usable_count(layout.others, members.values, index)
     invariant repairs.is_empty()
       == (index <= layout.size.max and every i in 0..index {
         satisfies(layout.part_for(members.names[i]).schema, members.values[i])
@@ -177,6 +186,12 @@ fn mend_object(layout: Layout, object: Tree) -> Outcome {
 fn fill_in(layout: Layout, take object: Tree, take repairs: List<Repair>) -> Outcome {
   proved require members_fit(layout, object)
   claim result is not :intact
+  claim if result is :failed(_) {
+    any field in layout.fields {
+      field.part.recovery is :essential and not is_supplied(field, old object)
+    }
+  }
+
   claim if result is :repaired(mended, all_repairs) {
     fits_layout(layout, mended)
       and (all_repairs.size > 0 or fits_layout(layout, old object))
@@ -185,6 +200,10 @@ fn fill_in(layout: Layout, take object: Tree, take repairs: List<Repair>) -> Out
 
   for index, field in layout.fields {
     invariant members_fit(layout, object)
+    invariant every other in layout.fields {
+      is_supplied(other, object) or not is_supplied(other, old object)
+    }
+
     invariant every i in 0..index { is_supplied(layout.fields[i], object) }
     invariant repairs.size >= (old repairs).size and (repairs.size > 0 or object == old object)
 
@@ -210,6 +229,7 @@ fn lacks(object: Tree, field: Field) -> Bool {
 // The tag is never guessed, since the other members could mean something else in another case.
 fn mend_tagged(choice: Choice, object: Tree) -> Outcome {
   claim (result is :intact) == fits_choice(choice, object)
+  claim if result is :failed(_) { not is_salvageable_choice(choice, object) }
   claim if result is :repaired(mended, repairs) { fits_choice(choice, mended) and repairs.size > 0 }
 
   Choice { tag, cases } = choice

@@ -30,6 +30,9 @@ pub fn Schema.salvage(self, take document: Tree) -> Salvaged fails Refusal {
     fails or not result.repairs.is_empty()
   }
 
+  // A document isn't refused if its failures can be contained.
+  claim if is_salvageable(self, old document) { succeeds }
+
   match take mend(self, document) {
     :intact => Salvaged { document, repairs: [] }
     :repaired(value, repairs) => Salvaged { document: value, repairs }

@@ -15,6 +15,11 @@ fn mend(schema: Schema, value: Tree) -> Outcome {
   claim (result is :intact) == satisfies(schema, value)
   claim if result is :failed(_) { not is_salvageable(schema, value) }
   claim if result is :repaired(mended, repairs) { satisfies(schema, mended) and repairs.size > 0 }
+  claim if result is :repaired(_, repairs) {
+    every repair in repairs {
+      is_called_for(schema, value, repair.path.steps, repair.change)
+    }
+  }
 
   match schema.shape {
     :simple(kind) => if kind.accepts(value) { :intact } else { mismatch(kind.description()) }
@@ -54,6 +59,12 @@ fn settle(part: Part, value: Tree) -> Fate {
       }
   }
 
+  claim if result is :changed(_, repairs) {
+    every repair in repairs {
+      is_called_for_in_part(part, value, false, repair.path.steps, repair.change)
+    }
+  }
+
   match take mend(part.schema, value) {
     :intact => :intact
     :repaired(mended, repairs) => :changed(mended, repairs)
@@ -79,10 +90,20 @@ fn mend_list(part: Part, size: Limits, items: [Tree]) -> Outcome {
     mended is :list(left) and fits_list(part, size, left) and repairs.size > 0
   }
 
+  claim if result is :repaired(_, repairs) {
+    every repair in repairs {
+      is_called_for_in_list(part, size, items, repair.path.steps, repair.change)
+    }
+  }
+
   // Nothing is copied into `kept` until the first repair, so a valid list is only read.
   var kept = List<Tree>(), repairs = List<Repair>(), count: Size = 0
   for index, item in items {
     invariant count <= size.max and count <= index
+    invariant every repair in repairs {
+      is_called_for_in_list(part, size, items, repair.path.steps, repair.change)
+    }
+
     invariant count == size.max or count >= usable_count(part, items, index)
     invariant repairs.is_empty()
       == (index <= size.max and every i in 0..index { satisfies(part.schema, items[i]) })
@@ -118,6 +139,11 @@ fn mend_object(layout: Layout, object: Tree) -> Outcome {
   claim (result is :intact) == fits_layout(layout, object)
   claim if result is :failed(_) { not is_salvageable_object(layout, object) }
   claim if result is :repaired(mended, repairs) { fits_layout(layout, mended) and repairs.size > 0 }
+  claim if result is :repaired(_, repairs) {
+    every repair in repairs {
+      is_called_for_in_object(layout, object, repair.path.steps, repair.change)
+    }
+  }
 
   :object(members) = object else return mismatch("an object")
 
@@ -125,6 +151,10 @@ fn mend_object(layout: Layout, object: Tree) -> Outcome {
   var kept = List<(Str, Tree)>(), repairs = List<Repair>(), count: Size = 0
   for index, name in members.names {
     invariant count <= layout.size.max and count <= index
+    invariant every repair in repairs {
+      is_called_for_in_object(layout, object, repair.path.steps, repair.change)
+    }
+
     invariant layout.fields.size > 0
       or count == layout.size.max
       or count >= usable_count(layout.others, members.values, index)
@@ -186,6 +216,13 @@ fn mend_object(layout: Layout, object: Tree) -> Outcome {
 fn fill_in(layout: Layout, take object: Tree, take repairs: List<Repair>) -> Outcome {
   proved require members_fit(layout, object)
   claim result is not :intact
+  claim if result is :repaired(_, all_repairs) {
+    every repair in all_repairs {
+      (any earlier in old repairs { identical(repair, earlier) })
+        or is_filling(layout, old object, repair)
+    }
+  }
+
   claim if result is :failed(_) {
     any field in layout.fields {
       field.part.recovery is :essential and not is_supplied(field, old object)
@@ -200,6 +237,11 @@ fn fill_in(layout: Layout, take object: Tree, take repairs: List<Repair>) -> Out
 
   for index, field in layout.fields {
     invariant members_fit(layout, object)
+    invariant every repair in repairs {
+      (any earlier in old repairs { identical(repair, earlier) })
+        or is_filling(layout, old object, repair)
+    }
+
     invariant every other in layout.fields {
       is_supplied(other, object) or not is_supplied(other, old object)
     }
@@ -231,6 +273,11 @@ fn mend_tagged(choice: Choice, object: Tree) -> Outcome {
   claim (result is :intact) == fits_choice(choice, object)
   claim if result is :failed(_) { not is_salvageable_choice(choice, object) }
   claim if result is :repaired(mended, repairs) { fits_choice(choice, mended) and repairs.size > 0 }
+  claim if result is :repaired(_, repairs) {
+    every repair in repairs {
+      is_called_for_in_choice(choice, object, repair.path.steps, repair.change)
+    }
+  }
 
   Choice { tag, cases } = choice
   if object is not :object(_) { return mismatch("an object") }
@@ -255,6 +302,11 @@ fn first_members(members: json.Fields, count: Size) -> List<(Str, Tree)> {
 
 fn add_inside(edit repairs: List<Repair>, take inner: List<Repair>, step: Step) {
   claim repairs.size == (old repairs).size + (old inner).size
+  claim every repair in repairs {
+    (any earlier in old repairs { identical(repair, earlier) }) or any below in old inner {
+      repair.path.steps == [step] + below.path.steps and repair.change == below.change
+    }
+  }
 
   for repair in take inner { repairs.push(repair.inside(step)) }
 }

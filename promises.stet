@@ -108,3 +108,88 @@ spec fn usable_count(part: Part, values: [Tree], end: Int) -> Int {
   if not 0 < end <= values.size { return 0 }
   usable_count(part, values, end - 1) + if fills(part, values[end - 1]) { 1 } else { 0 }
 }
+
+// Whether the schema allows a change at this path inside a value, and nothing smaller would do.
+pub spec fn is_called_for(schema: Schema, value: Tree, steps: [Step], change: Change) -> Bool {
+  claim if result { steps.size > 0 }
+
+  match schema.shape {
+    :simple(_) | :forbidden => false
+    :list(part, size) =>
+      value is :list(items) and is_called_for_in_list(part, size, items, steps, change)
+    :object(layout) => is_called_for_in_object(layout, value, steps, change)
+    :tagged(choice) => is_called_for_in_choice(choice, value, steps, change)
+    :nullable(inner) | :checked(inner, _) => is_called_for(inner, value, steps, change)
+  }
+}
+
+spec fn is_called_for_in_list(
+  part: Part,
+  size: Limits,
+  items: [Tree],
+  steps: [Step],
+  change: Change,
+) -> Bool {
+  steps.first() is some(:item(index))
+    and index < items.size
+    and is_called_for_in_part(part, items[index], index >= size.max, steps[1..], change)
+}
+
+spec fn is_called_for_in_object(
+  layout: Layout,
+  value: Tree,
+  steps: [Step],
+  change: Change,
+) -> Bool {
+  :object(members) = value else return false
+  some(:member(name)) = steps.first() else return false
+  if change is :filled and steps.size == 1 {
+    return value.member_named(name) is none and layout.part_for(name).recovery is :fall_back(_)
+  }
+
+  any index in 0..members.names.size {
+    members.names[index] == name
+      and is_called_for_in_part(
+        layout.part_for(name),
+        members.values[index],
+        index >= layout.size.max,
+        steps[1..],
+        change,
+      )
+  }
+}
+
+spec fn is_called_for_in_choice(
+  choice: Choice,
+  value: Tree,
+  steps: [Step],
+  change: Change,
+) -> Bool {
+  any case in choice.cases {
+    has_tag(value, choice.tag, case.name) and is_called_for(case.schema, value, steps, change)
+  }
+}
+
+// A value is only taken out whole if it can't be salvaged, or comes after a maximum size.
+spec fn is_called_for_in_part(
+  part: Part,
+  value: Tree,
+  is_past_max: Bool,
+  steps: [Step],
+  change: Change,
+) -> Bool {
+  if steps.size > 0 { return is_called_for(part.schema, value, steps, change) }
+  is_lost = not is_salvageable(part.schema, value)
+  match change {
+    :dropped(piece) => piece == value and part.recovery is :drop and (is_lost or is_past_max)
+    :replaced(piece) => piece == value and part.recovery is :fall_back(_) and is_lost
+    :filled => false
+  }
+}
+
+spec fn is_filling(layout: Layout, object: Tree, repair: Repair) -> Bool {
+  repair.change is :filled
+    and repair.path.steps is [:member(name)]
+    and object.member_named(name) is none
+    and layout.part_for(name).recovery is :fall_back(_)
+}

@@ -49,6 +49,8 @@ internal fn Problem.inside(take self, step: Step) -> Problem {
 }
 
 internal fn Repair.inside(take self, step: Step) -> Repair {
+  claim result.path.steps == [step] + (old self).path.steps and result.change == (old self).change
+
   Repair { path: @path.inside(step), change: @change, problem: @problem.inside(step) }
 }
 

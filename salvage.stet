@@ -33,6 +33,13 @@ pub fn Schema.salvage(self, take document: Tree) -> Salvaged fails Refusal {
   // A document isn't refused if its failures can be contained.
   claim if is_salvageable(self, old document) { succeeds }
 
+  // A repair is made at the lowest place that can take it, and only where the schema allows.
+  claim if succeeds {
+    every repair in result.repairs {
+      is_called_for(self, old document, repair.path.steps, repair.change)
+    }
+  }
+
   match take mend(self, document) {
     :intact => Salvaged { document, repairs: [] }
     :repaired(value, repairs) => Salvaged { document: value, repairs }

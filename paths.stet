@@ -11,6 +11,8 @@ pub data Location { steps: List<Step> = [] }
 pub fn Location.find_in(self, document: Tree) -> Tree? { value_at(document, @steps) }
 
 fn value_at(value: Tree, steps: [Step]) -> Tree? {
+  claim result == leads_to(value, steps)
+
   step = steps.first() else return value
   match step {
     :member(name) => value_at(try value.get(name), steps[1..])
@@ -39,5 +41,15 @@ pub Location is Shown {
     }
 
     pointer
+  }
+}
+
+// What a path means, for claims.
+pub spec fn leads_to(value: Tree, steps: [Step]) -> Tree? {
+  match (value, steps.first()) {
+    (_, none) => some(value)
+    (:list(items), some(:item(index))) if index < items.size => leads_to(items[index], steps[1..])
+    (_, some(:member(name))) => leads_to(try value.member_named(name), steps[1..])
+    else => none
   }
 }

@@ -2,7 +2,7 @@
 
 pub module
 
-part schemas, mending, promises
+part schemas, mending, promises, lemmas
 
 import json { Json, Tree }
 import ./paths
@@ -40,9 +40,22 @@ pub fn Schema.salvage(self, take document: Tree) -> Salvaged fails Refusal {
     }
   }
 
+  // Each piece is handed back as it was, with its original path.
+  claim if succeeds {
+    every repair in result.repairs { repair.path.find_in(old document) == repair.discarded() }
+  }
+
   match take mend(self, document) {
     :intact => Salvaged { document, repairs: [] }
-    :repaired(value, repairs) => Salvaged { document: value, repairs }
+    :repaired(value, repairs) => {
+      prove every repair in repairs {
+        paths.leads_to(document, repair.path.steps) == repair.discarded()
+      } by {
+        path_leads_to_piece(self, document, repair.path.steps, repair.change)
+      }
+
+      Salvaged { document: value, repairs }
+    }
     :failed(problem) => fail Refusal { problem }
   }
 }

@@ -21,6 +21,8 @@ fn mend(schema: Schema, value: Tree) -> Outcome {
     }
   }
 
+  claim if result is :repaired(mended, repairs) { differs_only_at(value, mended, repairs, []) }
+
   match schema.shape {
     :simple(kind) => if kind.accepts(value) { :intact } else { mismatch(kind.description()) }
     :forbidden => :failed(Problem { reason: :unknown_member })
@@ -59,6 +61,14 @@ fn settle(part: Part, value: Tree) -> Fate {
       }
   }
 
+  claim if result is :changed(replacement, repairs) {
+    if replacement is some(new) {
+      differs_only_at(value, new, repairs, [])
+    } else {
+      is_reported(repairs, [])
+    }
+  }
+
   claim if result is :changed(_, repairs) {
     every repair in repairs {
       is_called_for_in_part(part, value, false, repair.path.steps, repair.change)
@@ -90,6 +100,10 @@ fn mend_list(part: Part, size: Limits, items: [Tree]) -> Outcome {
     mended is :list(left) and fits_list(part, size, left) and repairs.size > 0
   }
 
+  claim if result is :repaired(mended, repairs) {
+    mended is :list(left) and items_carry_over(items, items.size, left, repairs, [])
+  }
+
   claim if result is :repaired(_, repairs) {
     every repair in repairs {
       is_called_for_in_list(part, size, items, repair.path.steps, repair.change)
@@ -100,6 +114,13 @@ fn mend_list(part: Part, size: Limits, items: [Tree]) -> Outcome {
   var kept = List<Tree>(), repairs = List<Repair>(), count: Size = 0
   for index, item in items {
     invariant count <= size.max and count <= index
+    invariant items_carry_over(
+      items,
+      index,
+      if repairs.is_empty() { items[..index] } else { kept[..] },
+      repairs,
+      [],
+    )
     invariant every repair in repairs {
       is_called_for_in_list(part, size, items, repair.path.steps, repair.change)
     }
@@ -115,6 +136,7 @@ fn mend_list(part: Part, size: Limits, items: [Tree]) -> Outcome {
 
     invariant every value in kept { satisfies(part.schema, value) }
 
+    spec so_far = if repairs.is_empty() { items[..index] } else { kept[..] }
     fate = if count < size.max { settle(part, item) } else { turn_away(part, item, size) }
     match take fate {
       :intact => {
@@ -125,7 +147,9 @@ fn mend_list(part: Part, size: Limits, items: [Tree]) -> Outcome {
         if repairs.is_empty() { kept.extend(items[..index]) }
         if take replacement is some(value) { kept.push(value) }
         count = kept.size
+        spec earlier = repairs
         add_inside(edit repairs, inner, :item(index))
+        proof items_stay_reported(items, index, so_far, earlier, [], repairs, [])
       }
       :failed(problem) => return :failed(problem.inside(:item(index)))
     }
@@ -145,12 +169,21 @@ fn mend_object(layout: Layout, object: Tree) -> Outcome {
     }
   }
 
+  claim if result is :repaired(mended, repairs) { differs_only_at(object, mended, repairs, []) }
+
   :object(members) = object else return mismatch("an object")
 
   // As in a list, nothing is copied into `kept` until the first repair.
   var kept = List<(Str, Tree)>(), repairs = List<Repair>(), count: Size = 0
   for index, name in members.names {
     invariant count <= layout.size.max and count <= index
+    invariant repairs.is_empty() or every i in 0..index {
+      is_reported(repairs, [:member(members.names[i])]) or any entry in kept {
+        entry.0 == members.names[i]
+          and differs_only_at(members.values[i], entry.1, repairs, [:member(members.names[i])])
+      }
+    }
+
     invariant every repair in repairs {
       is_called_for_in_object(layout, object, repair.path.steps, repair.change)
     }
@@ -223,6 +256,10 @@ fn fill_in(layout: Layout, take object: Tree, take repairs: List<Repair>) -> Out
     }
   }
 
+  claim if result is :repaired(mended, all_repairs) {
+    passes_on(all_repairs, [], old repairs) and only_adds(old object, mended, all_repairs)
+  }
+
   claim if result is :failed(_) {
     any field in layout.fields {
       field.part.recovery is :essential and not is_supplied(field, old object)
@@ -237,6 +274,7 @@ fn fill_in(layout: Layout, take object: Tree, take repairs: List<Repair>) -> Out
 
   for index, field in layout.fields {
     invariant members_fit(layout, object)
+    invariant passes_on(repairs, [], old repairs) and only_adds(old object, object, repairs)
     invariant every repair in repairs {
       (any earlier in old repairs { identical(repair, earlier) })
         or is_filling(layout, old object, repair)
@@ -279,6 +317,8 @@ fn mend_tagged(choice: Choice, object: Tree) -> Outcome {
     }
   }
 
+  claim if result is :repaired(mended, repairs) { differs_only_at(object, mended, repairs, []) }
+
   Choice { tag, cases } = choice
   if object is not :object(_) { return mismatch("an object") }
   label = object.get(tag) else return missing_member(tag)
@@ -307,6 +347,8 @@ fn add_inside(edit repairs: List<Repair>, take inner: List<Repair>, step: Step) 
       repair.path.steps == [step] + below.path.steps and repair.change == below.change
     }
   }
+
+  claim passes_on(repairs, [], old repairs) and passes_on(repairs, [step], old inner)
 
   for repair in take inner { repairs.push(repair.inside(step)) }
 }

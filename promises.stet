@@ -193,3 +193,42 @@ spec fn is_filling(layout: Layout, object: Tree, repair: Repair) -> Bool {
     and object.member_named(name) is none
     and layout.part_for(name).recovery is :fall_back(_)
 }
+
+// Whether `after` is `before`, apart from the places that the repairs name. Both values are at the
+// path `at`.
+pub spec fn differs_only_at(before: Tree, after: Tree, repairs: [Repair], at: [Step]) -> Bool {
+  if before == after or is_reported(repairs, at) { return true }
+  match before {
+    :list(items) => after is :list(kept) and items_carry_over(items, items.size, kept, repairs, at)
+    :object(members) => after is :object(kept)
+      and (every name in kept.names {
+        before.member_named(name) is not none or is_reported(repairs, at + [:member(name)])
+      })
+      and every i, name in members.names {
+        is_reported(repairs, at + [:member(name)])
+          or after.member_named(name) is some(member)
+            and differs_only_at(members.values[i], member, repairs, at + [:member(name)])
+      }
+    else => false
+  }
+}
+
+// Whether `kept` has the first `end` items in their order, less some that were reported.
+spec fn items_carry_over(
+  items: [Tree],
+  end: Int,
+  kept: [Tree],
+  repairs: [Repair],
+  at: [Step],
+) -> Bool {
+  if not 0 < end <= min(items.size, Size.max_items()) { return kept.is_empty() }
+  place = at + [:item(end - 1)]
+  is_reported(repairs, place) and items_carry_over(items, end - 1, kept, repairs, at)
+    or kept.last() is some(last)
+      and differs_only_at(items[end - 1], last, repairs, place)
+      and items_carry_over(items, end - 1, kept[..kept.size - 1], repairs, at)
+}
+
+spec fn is_reported(repairs: [Repair], at: [Step]) -> Bool {
+  any repair in repairs { repair.path.steps == at }
+}

@@ -45,6 +45,11 @@ pub fn Schema.salvage(self, take document: Tree) -> Salvaged fails Refusal {
     every repair in result.repairs { repair.path.find_in(old document) == repair.discarded() }
   }
 
+  // Nothing is lost, added or moved without a repair that says where.
+  claim if succeeds {
+    differs_only_at(old document, result.document, result.repairs, [])
+  }
+
   match take mend(self, document) {
     :intact => Salvaged { document, repairs: [] }
     :repaired(value, repairs) => {

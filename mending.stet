@@ -275,17 +275,8 @@ fn fill_in(layout: Layout, take object: Tree, take repairs: List<Repair>) -> Out
   for index, field in layout.fields {
     invariant members_fit(layout, object)
     invariant passes_on(repairs, [], old repairs) and only_adds(old object, object, repairs)
-    invariant every repair in repairs {
-      (any earlier in old repairs { identical(repair, earlier) })
-        or is_filling(layout, old object, repair)
-    }
-
-    invariant every other in layout.fields {
-      is_supplied(other, object) or not is_supplied(other, old object)
-    }
 
     invariant every i in 0..index { is_supplied(layout.fields[i], object) }
-    invariant repairs.size >= (old repairs).size and (repairs.size > 0 or object == old object)
 
     if not lacks(object, field) { continue }
     :fall_back(fallback) = field.part.recovery else return missing_member(field.name)

@@ -86,10 +86,3 @@ proof fn items_stay_reported(
     items_stay_reported(items, end - 1, kept[..kept.size - 1], inner, at, outer, prefix)
   }
 }
-
-spec fn only_adds(before: Tree, after: Tree, repairs: [Repair]) -> Bool {
-  every name: Text {
-    after.member_named(name) == before.member_named(name)
-      or before.member_named(name) is none and is_reported(repairs, [:member(name)])
-  }
-}

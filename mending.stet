@@ -12,16 +12,7 @@ type Fate = intact | changed(replacement: Tree?, List<Repair>) | failed(Problem)
 // allow(deep-input): it goes no deeper than the schema does, however deep the document is.
 fn mend(schema: Schema, value: Tree) -> Outcome {
   claim terminates
-  claim (result is :intact) == satisfies(schema, value)
-  claim if result is :failed(_) { not is_salvageable(schema, value) }
-  claim if result is :repaired(mended, repairs) { satisfies(schema, mended) and repairs.size > 0 }
-  claim if result is :repaired(_, repairs) {
-    every repair in repairs {
-      is_called_for(schema, value, repair.path.steps, repair.change)
-    }
-  }
-
-  claim if result is :repaired(mended, repairs) { differs_only_at(value, mended, repairs, []) }
+  claim is_right_outcome(schema, value, result)
 
   match schema.shape {
     :simple(kind) => if kind.accepts(value) { :intact } else { mismatch(kind.description()) }
@@ -49,31 +40,7 @@ fn apply_rule(rule: Rule, original: Tree, take outcome: Outcome) -> Outcome {
 
 // Mends a value, and contains its failure if the part allows that.
 fn settle(part: Part, value: Tree) -> Fate {
-  claim (result is :intact) == satisfies(part.schema, value)
-  claim if result is :failed(_) | :changed(none, _) { not fills(part, value) }
-  claim if result is :failed(_) { part.recovery is not :drop }
-  claim if result is :changed(replacement, repairs) {
-    repairs.size > 0
-      and if replacement is some(new) {
-        satisfies(part.schema, new)
-      } else {
-        part.recovery is :drop
-      }
-  }
-
-  claim if result is :changed(replacement, repairs) {
-    if replacement is some(new) {
-      differs_only_at(value, new, repairs, [])
-    } else {
-      is_reported(repairs, [])
-    }
-  }
-
-  claim if result is :changed(_, repairs) {
-    every repair in repairs {
-      is_called_for_in_part(part, value, false, repair.path.steps, repair.change)
-    }
-  }
+  claim is_right_fate(part, value, result)
 
   match take mend(part.schema, value) {
     :intact => :intact
@@ -94,47 +61,12 @@ fn turn_away(part: Part, value: Tree, size: Limits) -> Fate {
 }
 
 fn mend_list(part: Part, size: Limits, items: [Tree]) -> Outcome {
-  claim (result is :intact) == fits_list(part, size, items)
-  claim if result is :failed(_) { not is_salvageable_list(part, size, items) }
-  claim if result is :repaired(mended, repairs) {
-    mended is :list(left) and fits_list(part, size, left) and repairs.size > 0
-  }
-
-  claim if result is :repaired(mended, repairs) {
-    mended is :list(left) and items_carry_over(items, items.size, left, repairs, [])
-  }
-
-  claim if result is :repaired(_, repairs) {
-    every repair in repairs {
-      is_called_for_in_list(part, size, items, repair.path.steps, repair.change)
-    }
-  }
+  claim is_right_for_list(part, size, items, result)
 
   // Nothing is copied into `kept` until the first repair, so a valid list is only read.
   var kept = List<Tree>(), repairs = List<Repair>(), count: Size = 0
   for index, item in items {
-    invariant count <= size.max and count <= index
-    invariant items_carry_over(
-      items,
-      index,
-      if repairs.is_empty() { items[..index] } else { kept[..] },
-      repairs,
-      [],
-    )
-    invariant every repair in repairs {
-      is_called_for_in_list(part, size, items, repair.path.steps, repair.change)
-    }
-
-    invariant count == size.max or count >= usable_count(part, items, index)
-    invariant repairs.is_empty()
-      == (index <= size.max and every i in 0..index { satisfies(part.schema, items[i]) })
-    invariant if repairs.is_empty() {
-      count == index and kept.is_empty()
-    } else {
-      count == kept.size
-    }
-
-    invariant every value in kept { satisfies(part.schema, value) }
+    invariant is_list_settled_to(index, part, size, items, kept, count, repairs)
 
     spec so_far = if repairs.is_empty() { items[..index] } else { kept[..] }
     fate = if count < size.max { settle(part, item) } else { turn_away(part, item, size) }
@@ -160,58 +92,14 @@ fn mend_list(part: Part, size: Limits, items: [Tree]) -> Outcome {
 }
 
 fn mend_object(layout: Layout, object: Tree) -> Outcome {
-  claim (result is :intact) == fits_layout(layout, object)
-  claim if result is :failed(_) { not is_salvageable_object(layout, object) }
-  claim if result is :repaired(mended, repairs) { fits_layout(layout, mended) and repairs.size > 0 }
-  claim if result is :repaired(_, repairs) {
-    every repair in repairs {
-      is_called_for_in_object(layout, object, repair.path.steps, repair.change)
-    }
-  }
-
-  claim if result is :repaired(mended, repairs) { differs_only_at(object, mended, repairs, []) }
+  claim is_right_for_object(layout, object, result)
 
   :object(members) = object else return mismatch("an object")
 
   // As in a list, nothing is copied into `kept` until the first repair.
   var kept = List<(Str, Tree)>(), repairs = List<Repair>(), count: Size = 0
   for index, name in members.names {
-    invariant count <= layout.size.max and count <= index
-    invariant repairs.is_empty() or every i in 0..index {
-      is_reported(repairs, [:member(members.names[i])]) or any entry in kept {
-        entry.0 == members.names[i]
-          and differs_only_at(members.values[i], entry.1, repairs, [:member(members.names[i])])
-      }
-    }
-
-    invariant every repair in repairs {
-      is_called_for_in_object(layout, object, repair.path.steps, repair.change)
-    }
-
-    invariant layout.fields.size > 0
-      or count == layout.size.max
-      or count >= usable_count(layout.others, members.values, index)
-    invariant repairs.is_empty()
-      == (index <= layout.size.max and every i in 0..index {
-        satisfies(layout.part_for(members.names[i]).schema, members.values[i])
-      })
-
-    invariant if repairs.is_empty() {
-      count == index and kept.is_empty()
-    } else {
-      count == kept.size
-    }
-
-    invariant every entry in kept { satisfies(layout.part_for(entry.0).schema, entry.1) }
-    invariant every entry in kept {
-      any i in 0..index { members.names[i] == entry.0 }
-    }
-
-    invariant json.have_distinct_names(kept)
-    invariant repairs.is_empty() or every i in 0..index {
-      layout.part_for(members.names[i]).recovery is :drop
-        or any entry in kept { entry.0 == members.names[i] }
-    }
+    invariant is_object_settled_to(index, layout, object, kept, count, repairs)
 
     part = layout.part_for(name)
     member = members.values[index]
@@ -248,34 +136,11 @@ fn mend_object(layout: Layout, object: Tree) -> Outcome {
 // Finishes an object whose own members are settled, by adding the ones that it lacks.
 fn fill_in(layout: Layout, take object: Tree, take repairs: List<Repair>) -> Outcome {
   proved require members_fit(layout, object)
-  claim result is not :intact
-  claim if result is :repaired(_, all_repairs) {
-    every repair in all_repairs {
-      (any earlier in old repairs { identical(repair, earlier) })
-        or is_filling(layout, old object, repair)
-    }
-  }
-
-  claim if result is :repaired(mended, all_repairs) {
-    passes_on(all_repairs, [], old repairs) and only_adds(old object, mended, all_repairs)
-  }
-
-  claim if result is :failed(_) {
-    any field in layout.fields {
-      field.part.recovery is :essential and not is_supplied(field, old object)
-    }
-  }
-
-  claim if result is :repaired(mended, all_repairs) {
-    fits_layout(layout, mended)
-      and (all_repairs.size > 0 or fits_layout(layout, old object))
-      and all_repairs.size >= (old repairs).size
-  }
+  claim is_rightly_filled(layout, old object, old repairs, result)
 
   for index, field in layout.fields {
     invariant members_fit(layout, object)
     invariant passes_on(repairs, [], old repairs) and only_adds(old object, object, repairs)
-
     invariant every i in 0..index { is_supplied(layout.fields[i], object) }
 
     if not lacks(object, field) { continue }
@@ -299,16 +164,7 @@ fn lacks(object: Tree, field: Field) -> Bool {
 
 // The tag is never guessed, since the other members could mean something else in another case.
 fn mend_tagged(choice: Choice, object: Tree) -> Outcome {
-  claim (result is :intact) == fits_choice(choice, object)
-  claim if result is :failed(_) { not is_salvageable_choice(choice, object) }
-  claim if result is :repaired(mended, repairs) { fits_choice(choice, mended) and repairs.size > 0 }
-  claim if result is :repaired(_, repairs) {
-    every repair in repairs {
-      is_called_for_in_choice(choice, object, repair.path.steps, repair.change)
-    }
-  }
-
-  claim if result is :repaired(mended, repairs) { differs_only_at(object, mended, repairs, []) }
+  claim is_right_for_choice(choice, object, result)
 
   Choice { tag, cases } = choice
   if object is not :object(_) { return mismatch("an object") }

@@ -187,13 +187,6 @@ spec fn is_called_for_in_part(
   }
 }
 
-spec fn is_filling(layout: Layout, object: Tree, repair: Repair) -> Bool {
-  repair.change is :filled
-    and repair.path.steps is [:member(name)]
-    and object.member_named(name) is none
-    and layout.part_for(name).recovery is :fall_back(_)
-}
-
 // Whether `after` is `before`, apart from the places that the repairs name. Both values are at the
 // path `at`.
 pub spec fn differs_only_at(before: Tree, after: Tree, repairs: [Repair], at: [Step]) -> Bool {

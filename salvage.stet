@@ -2,7 +2,7 @@
 
 pub module
 
-part schemas, mending, promises, lemmas
+part schemas, mending, promises, invariants, lemmas
 
 import json { Json, Tree }
 import ./paths

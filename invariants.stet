@@ -1,0 +1,186 @@
+// What each function and loop of the walk in mending.stet guarantees to the one above it.
+
+part of salvage
+
+spec fn is_right_outcome(schema: Schema, value: Tree, outcome: Outcome) -> Bool {
+  (outcome is :intact) == satisfies(schema, value) and match outcome {
+    :intact => true
+    :failed(_) => not is_salvageable(schema, value)
+    :repaired(mended, repairs) => repairs.size > 0
+      and satisfies(schema, mended)
+      and differs_only_at(value, mended, repairs, [])
+      and every repair in repairs {
+        is_called_for(schema, value, repair.path.steps, repair.change)
+      }
+  }
+}
+
+spec fn is_right_for_list(part: Part, size: Limits, items: [Tree], outcome: Outcome) -> Bool {
+  (outcome is :intact) == fits_list(part, size, items) and match outcome {
+    :intact => true
+    :failed(_) => not is_salvageable_list(part, size, items)
+    :repaired(mended, repairs) => repairs.size > 0
+      and mended is :list(kept)
+      and fits_list(part, size, kept)
+      and items_carry_over(items, items.size, kept, repairs, [])
+      and every repair in repairs {
+        is_called_for_in_list(part, size, items, repair.path.steps, repair.change)
+      }
+  }
+}
+
+spec fn is_right_for_object(layout: Layout, object: Tree, outcome: Outcome) -> Bool {
+  (outcome is :intact) == fits_layout(layout, object) and match outcome {
+    :intact => true
+    :failed(_) => not is_salvageable_object(layout, object)
+    :repaired(mended, repairs) => repairs.size > 0
+      and fits_layout(layout, mended)
+      and differs_only_at(object, mended, repairs, [])
+      and every repair in repairs {
+        is_called_for_in_object(layout, object, repair.path.steps, repair.change)
+      }
+  }
+}
+
+spec fn is_right_for_choice(choice: Choice, object: Tree, outcome: Outcome) -> Bool {
+  (outcome is :intact) == fits_choice(choice, object) and match outcome {
+    :intact => true
+    :failed(_) => not is_salvageable_choice(choice, object)
+    :repaired(mended, repairs) => repairs.size > 0
+      and fits_choice(choice, mended)
+      and differs_only_at(object, mended, repairs, [])
+      and every repair in repairs {
+        is_called_for_in_choice(choice, object, repair.path.steps, repair.change)
+      }
+  }
+}
+
+spec fn is_right_fate(part: Part, value: Tree, fate: Fate) -> Bool {
+  (fate is :intact) == satisfies(part.schema, value) and match fate {
+    :intact => true
+    :failed(_) => part.recovery is not :drop and not fills(part, value)
+    :changed(replacement, repairs) => repairs.size > 0
+      and (every repair in repairs {
+        is_called_for_in_part(part, value, false, repair.path.steps, repair.change)
+      })
+      and match replacement {
+        some(new) => satisfies(part.schema, new) and differs_only_at(value, new, repairs, [])
+        none => part.recovery is :drop and not fills(part, value) and is_reported(repairs, [])
+      }
+  }
+}
+
+// The state of `mend_list` after the first `end` items.
+spec fn is_list_settled_to(
+  end: Int,
+  part: Part,
+  size: Limits,
+  items: [Tree],
+  kept: [Tree],
+  count: Int,
+  repairs: [Repair],
+) -> Bool {
+  0 <= count <= end <= items.size
+    and count <= size.max
+    and (count == size.max or count >= usable_count(part, items, end))
+    and repairs.is_empty()
+      == (end <= size.max and every i in 0..end { satisfies(part.schema, items[i]) })
+    and (every value in kept { satisfies(part.schema, value) })
+    and (every repair in repairs {
+      is_called_for_in_list(part, size, items, repair.path.steps, repair.change)
+    })
+    and if repairs.is_empty() {
+      count == end and kept.is_empty() and items_carry_over(items, end, items[..end], repairs, [])
+    } else {
+      count == kept.size and items_carry_over(items, end, kept, repairs, [])
+    }
+}
+
+// The state of `mend_object` after the first `end` members.
+spec fn is_object_settled_to(
+  end: Int,
+  layout: Layout,
+  object: Tree,
+  kept: [(Str, Tree)],
+  count: Int,
+  repairs: [Repair],
+) -> Bool {
+  :object(members) = object else return false
+  0 <= count <= end <= members.names.size
+    and count <= layout.size.max
+    and (layout.fields.size > 0
+      or count == layout.size.max
+      or count >= usable_count(layout.others, members.values, end))
+    and repairs.is_empty()
+      == (end <= layout.size.max and every i in 0..end {
+        satisfies(layout.part_for(members.names[i]).schema, members.values[i])
+      })
+    and json.have_distinct_names(kept)
+    and (every entry in kept { satisfies(layout.part_for(entry.0).schema, entry.1) })
+    and (every entry in kept {
+      any i in 0..end { members.names[i] == entry.0 }
+    })
+    and (every repair in repairs {
+      is_called_for_in_object(layout, object, repair.path.steps, repair.change)
+    })
+    and if repairs.is_empty() {
+      count == end and kept.is_empty()
+    } else {
+      count == kept.size
+        and (every i in 0..end {
+          layout.part_for(members.names[i]).recovery is :drop
+            or any entry in kept { entry.0 == members.names[i] }
+        })
+        and every i in 0..end {
+          member_carries_over(members.names[i], members.values[i], kept, repairs)
+        }
+    }
+}
+
+spec fn member_carries_over(
+  name: Str,
+  value: Tree,
+  kept: [(Str, Tree)],
+  repairs: [Repair],
+) -> Bool {
+  is_reported(repairs, [:member(name)]) or any entry in kept {
+    entry.0 == name and differs_only_at(value, entry.1, repairs, [:member(name)])
+  }
+}
+
+// `earlier` has the repairs that had been made to the object's own members.
+spec fn is_rightly_filled(
+  layout: Layout,
+  object: Tree,
+  earlier: [Repair],
+  outcome: Outcome,
+) -> Bool {
+  match outcome {
+    :intact => false
+    :failed(_) => any field in layout.fields {
+      field.part.recovery is :essential and not is_supplied(field, object)
+    }
+    :repaired(mended, repairs) => fits_layout(layout, mended)
+      and (repairs.size > 0 or fits_layout(layout, object))
+      and repairs.size >= earlier.size
+      and passes_on(repairs, [], earlier)
+      and only_adds(object, mended, repairs)
+      and every repair in repairs {
+        (any other in earlier { identical(repair, other) }) or is_filling(layout, object, repair)
+      }
+  }
+}
+
+spec fn is_filling(layout: Layout, object: Tree, repair: Repair) -> Bool {
+  repair.change is :filled
+    and repair.path.steps is [:member(name)]
+    and object.member_named(name) is none
+    and layout.part_for(name).recovery is :fall_back(_)
+}
+
+spec fn only_adds(before: Tree, after: Tree, repairs: [Repair]) -> Bool {
+  every name: Text {
+    after.member_named(name) == before.member_named(name)
+      or before.member_named(name) is none and is_reported(repairs, [:member(name)])
+  }
+}

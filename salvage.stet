@@ -2,6 +2,9 @@
 
 pub module
 
+// This runs on damaged input, so no index or sum may be left to chance.
+must only panic explicitly
+
 part schemas, mending, promises, invariants, lemmas
 
 import json { Json, Tree }

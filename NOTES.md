@@ -18,3 +18,12 @@ SPEC.md is silent on these. Each says what the package does today.
 4. Every piece that's taken out is handed back exactly as it was, with the path that it had in my
    original document.
 5. Nothing that I called essential is dropped or made up, unless the part around it goes too.
+
+## Other rules
+- A value is never converted or clamped: `"1"` and `1.0` aren't integers, and null isn't "absent".
+- `number` compares the nearest F64, so a number too large for one is invalid.
+- The top of a document is always essential. A caller that has a default for it catches the refusal.
+- A damaged or unknown tag fails its whole record. No case is guessed.
+- Repairs are listed in document order. A filled member goes at the end of its record, and its
+  repair comes after those for the record's other members.
+- A refusal or a repair names one problem: the first that couldn't be contained further down.

@@ -1,4 +1,125 @@
 # salvage
 
-Keeps the usable parts of an invalid JSON document, by letting each failure rise to the nearest
-place that can be dropped or defaulted.
+Keeps the usable parts of an invalid JSON document. Your schema says which parts are essential,
+which have fallbacks and which can be dropped. Each failure rises to the nearest place that can take
+it, and you get back a valid document and the pieces that were taken out, or a refusal.
+
+Add it to a program with `stet add PATH_TO_THIS_FOLDER you/salvage`.
+
+```stet
+import json
+import you/salvage { int, list, one_of, record, text }
+
+fn main() {
+  tab = record([("file", text(min: 1).essential()), ("line", int(min: 1).or_default(1))])
+  workspace = record([
+    ("theme", one_of(["light", "dark"]).or_default("light")),
+    ("tabs", list(tab.or_drop(), min: 1).essential()),
+  ])
+
+  saved = `{"theme":"dark","tabs":[{"file":7,"line":3},{"file":"notes.md","line":-4}]}`
+  salvaged = workspace.salvage(json.parse(saved).tree())  // This may fail with a Refusal.
+
+  Console.print(salvaged.document.json())
+  for repair in salvaged.repairs {
+    Console.print("{repair}")
+    if repair.discarded() is some(piece) { Console.print("  it was {piece.json()}") }
+  }
+}
+```
+```text
+{"theme":"dark","tabs":[{"file":"notes.md","line":1}]}
+dropped /tabs/0, because /tabs/0/file must be a string with a length of at least 1
+  it was {"file":7,"line":3}
+reset /tabs/1/line, because it must be an integer of at least 1
+  it was -4
+```
+
+Keep the discarded pieces, or the old file, before you save over it. To go on with your own type,
+call `salvaged.document.root().decode<Workspace>()`. demo/main.stet is a longer example.
+
+## Schemas
+
+| Schema | What's valid |
+|-|-|
+| `anything()`, `bool()` | Any value, and true or false |
+| `int(min, max)`, `number(min, max)` | A number in that range. Every limit is inclusive and optional |
+| `text(min, max)`, `one_of(choices)` | A string of that many characters, or one of these strings |
+| `list(part, min, max)` | A list with that many items |
+| `map(part, min, max)` | An object with that many members, of any names |
+| `record(members, unknown)` | An object with these members. For any others, `unknown` is `:keep` (the default), `:drop` or `:reject` |
+| `tagged(tag, records)` | One of several records, chosen by the string in the member `tag` |
+| `schema.or_null()` | The same, or null |
+| `schema.such_that(description, holds)` | The same, if your function returns true for what's left after the repairs inside |
+
+Each item or member is a *part*: a schema, and what to do when it isn't met.
+
+| Part | If it's invalid | If it's a missing member |
+|-|-|-|
+| `schema.essential()` | The failure rises | The failure rises |
+| `schema.essential_if_present()` | The failure rises | That's valid |
+| `schema.or_drop()` | It's left out | That's valid |
+| `schema.or_default(value)`, `schema.or_default_json(source)` | The fallback replaces it | The fallback is added |
+
+- **Sizes are checked after the drops.** A list or a map that's left under its `min` fails in turn.
+  Over its `max`, it keeps the first usable entries if they may be dropped, and otherwise fails.
+- **Drops move later items up.** If one part refers to another by its index, it may then point at a
+  different item. Refer by a name or an id, and guard that with `such_that`.
+- **For a document that nests,** build the schema in a loop, to the depth that you allow. Schemas
+  share their contents, so that's cheap. Anything deeper fails at that level, like other damage.
+
+  ```stet
+  name = text().essential()
+  var folder = record([("name", name)], unknown: :drop)
+  for _ in 0..40 {
+    folder = record([("name", name), ("folders", list(folder.or_drop()).or_drop())])
+  }
+  ```
+- **A mistake in a schema shows as it's built.** An invalid fallback, a repeated name or a tagged
+  case that isn't a record fails with `BadSchema`. A `min` above its `max`, or no choices, panics.
+- **Parsing is up to you.** `json.parse` rejects broken syntax and repeated names, and `tree` fails
+  beyond 100 levels. `json.parse_with` has options for the last two.
+
+## Results
+
+`schema.salvage(tree)` returns `Salvaged { document, repairs }`, or fails with `Refusal { problem }`.
+`schema.accepts(tree)` only says whether a document is valid.
+
+- A `Repair` has a `path`, a `change` (`:dropped(piece)`, `:replaced(piece)` or `:filled`) and the
+  `problem` behind it. A piece is the whole original value, even if repairs were tried inside it.
+- A `Problem` has a `path` and a `reason`. If drops left a list too short or broke a rule, its
+  `causes` say what was wrong further down.
+- A path is a `Location` in the *original* document. It has `steps` and `find_in(document)`, and
+  prints as a JSON Pointer.
+
+A valid document is read once, and isn't copied. A list of 500,000 small records takes about 30 ms
+if it's valid, and about 400 ms if every one is dropped.
+
+## What's proved
+
+These hold for every schema and document. The claims are on `Schema.salvage` in salvage.stet, and
+promises.stet defines their terms.
+
+- Whatever is returned satisfies the schema, including its sizes and your rules.
+- A valid document comes back untouched, with no repairs. An invalid one is never passed as valid.
+- A part is only dropped or replaced if the schema allows that, and the failure couldn't be contained
+  inside it, or it's dropped from beyond a `max`. A document is only refused if the failure couldn't
+  be contained anywhere. This leaves out a damaged value that has a `such_that` rule, and whatever
+  needs that value. It's only tested that those are kept when the repaired value passes its rule.
+- Each discarded piece is exactly what its path leads to in the original document.
+- Apart from the places that the repairs name, nothing is lost, added or changed, and a list's items
+  stay in order.
+- It ends, and no index or sum in it can fail. It recurses only as deep as the schema goes, and the
+  stack is checked as it runs.
+
+## What's only tested
+
+Random schemas and documents are compared with a slow model, and each result's repairs are undone to
+get the original back. Along with the examples in tests/, that's what covers:
+
+- that each function in the tables above builds the schema that it describes;
+- that a list or a map over its `max` keeps as many usable entries as fit;
+- that what's put in is the part's own fallback, and that members keep their order;
+- the problems, and their wording.
+
+test/large.stet runs documents of 500,000 entries, and one of 10,000 levels.

@@ -69,10 +69,9 @@ Each item or member is a *part*: a schema, and what to do when it isn't met.
   share their contents, so that's cheap. Anything deeper fails at that level, like other damage.
 
   ```stet
-  name = text().essential()
-  var folder = record([("name", name)], unknown: :drop)
+  var folder = record([("name", text().essential())], unknown: :drop)
   for _ in 0..40 {
-    folder = record([("name", name), ("folders", list(folder.or_drop()).or_drop())])
+    folder = record([("name", text().essential()), ("folders", list(folder.or_drop()).or_drop())])
   }
   ```
 - **A mistake in a schema shows as it's built.** An invalid fallback, a repeated name or a tagged

@@ -27,8 +27,8 @@ type Case { name: Text, schema: Schema }
 type Rule { description: Text, holds: fn(Tree) -> Bool }
 
 // Describes both a record, which has fields and no size limits, and a map, which has no fields.
-type Layout { fields: List<Field>, others: Part, size: Limits }
-  claim @fields.is_empty() or @size == any_size
+type Layout { is_record: Bool, fields: List<Field>, others: Part, size: Limits }
+  claim if @is_record { @size == any_size } else { @fields.is_empty() }
   claim every j in 0..@fields.size {
     every i in 0..j { @fields[i].name != @fields[j].name }
   }
@@ -129,14 +129,19 @@ pub fn record(members: [(Str, Part)], unknown: Unknown = :keep) -> Schema fails 
     :reject => schema_of(:forbidden).essential()
   }
 
-  schema_of(:object(Layout { fields, others, size: any_size }))
+  schema_of(:object(Layout { is_record: true, fields, others, size: any_size }))
 }
 
 // An object of `min` to `max` members with any names. The limits work as they do for a list.
 pub fn map(take value: Part, min: Size = 0, max: Int = no_max) -> Schema {
   require min <= max
 
-  schema_of(:object(Layout { fields: [], others: value, size: Limits { min, max } }))
+  schema_of(:object(Layout {
+    is_record: false,
+    fields: [],
+    others: value,
+    size: Limits { min, max },
+  }))
 }
 
 // One of several records, chosen by the string in the member `tag`. The records may have rules, and
@@ -158,7 +163,7 @@ fn with_tag(schema: Schema, tag: Str, name: Str) -> Schema fails BadSchema {
 
   match schema.shape {
     :checked(inner, rule) => schema_of(:checked(with_tag(inner, tag, name), rule))
-    :object(layout) if layout.size == any_size => {
+    :object(layout) if layout.is_record => {
       if layout.fields.any(field => field.name == tag) { fail :repeated_name(tag) }
       tag_field = Field { name: tag, part: one_of([name]).essential() }
       schema_of(:object(Layout { ..layout, fields: [tag_field] + layout.fields }))

@@ -1,5 +1,5 @@
 import json { Tree }
-import salvage { Schema, int, list, map, record, tagged, text }
+import salvage { Schema, anything, int, list, map, record, tagged, text }
 import ./helpers { repairs, salvaged, tree }
 
 fn has_no_line(pane: Tree) -> Bool { pane.get("line") is none }
@@ -29,8 +29,15 @@ test "a damaged tag is never guessed" {
 
 test "cases have to be records with different names, which leave the tag out" {
   expect tagged("type", [("a", each(int(), map(int().or_drop(), max: 1)))]) fails :not_a_record("a")
+  expect tagged("type", [("a", each(record([]).or_null(), pane()))]) fails :not_a_record("a")
   expect tagged("type", [("a", record([])), ("a", record([]))]) fails :repeated_name("a")
   expect tagged("type", [("a", record([("type", text().or_drop())]))]) fails :repeated_name("type")
+}
+
+test "a map isn't a record, even if it has no limits" {
+  any_size = map(each(int().or_drop(), anything().essential()))
+  case = each(any_size, any_size.such_that("have no line", has_no_line))
+  expect tagged("type", [("a", case)]) fails :not_a_record("a")
 }
 
 // Each level mentions the one below twice, so this would never fit in memory if it were copied.

@@ -46,6 +46,13 @@ test "one_of accepts just its choices" {
   expect salvaged(theme, each(`"Dark"`, "1")) == `refused: it must be one of "light", "dark"`
 }
 
+test "a mistake in a schema reads as a sentence" {
+  expect "{salvage.BadSchema.invalid_fallback("0")}"
+    == "the fallback 0 doesn't satisfy its own schema"
+  expect "{salvage.BadSchema.repeated_name("a")}" == `the name "a" is listed twice`
+  expect "{salvage.BadSchema.not_a_record("a")}" == `the case "a" isn't a record`
+}
+
 test "a refusal reads as a sentence" {
   message = "{salvage.bool().salvage(tree("1")).document.json()}" catch refusal { "{refusal}" }
   expect message == "can't salvage the document: it must be true or false"

@@ -6,8 +6,12 @@ import random { Rng }
 import salvage { Part, Schema }
 
 pub type Blueprint =
+  | anything
+  | bool
   | digit
+  | fraction
   | word
+  | color
   | list(Slot, min: Size, max: Size)
   | map(Slot, min: Size, max: Size)
   | record(List<(Text, Slot)>, salvage.Unknown)
@@ -19,14 +23,41 @@ pub data Slot { blueprint: Blueprint, policy: Policy }
 pub type Policy = essential | essential_if_present | drop | default(Tree)
 
 const names: List<Text> = ["a", "b", "0", "a/b", ""]
+const simple_blueprints: List<Blueprint> = [:anything, :bool, :digit, :fraction, :word, :color]
+
+// Valid values, including those at each limit.
+const bools: List<Text> = ["true", "false"]
+const fractions: List<Text> = ["-0.5", "0", "0.25", "1", "1.0", "1e0"]
+const words: List<Text> = [`"w"`, `"w0"`, `"w1"`, `"é😀"`]
+const colors: List<Text> = [`"red"`, `"green"`]
+
+// Values of the wrong type, and those just beyond each limit.
+const wrong_types: List<Text> = ["null", "true", `"1"`, `"y"`, "[]", "[1,[]]", "\{}", `{"a":1}`]
+
+const near_misses: List<Text> = [
+  "-1",
+  "10",
+  "1.0",
+  "-0.51",
+  "1.01",
+  "1.5",
+  "1e999",
+  `""`,
+  `"abc"`,
+  `"Red"`,
+]
 
 // Dropping a zero restores this rule, and a fallback that has one breaks it.
 pub fn has_no_zero(value: Tree) -> Bool { not value.json().contains("0") }
 
 pub fn Blueprint.schema(self) -> Schema {
   match self {
+    :anything => salvage.anything()
+    :bool => salvage.bool()
     :digit => salvage.int(0, 9)
+    :fraction => salvage.number(-0.5, 1.0)
     :word => salvage.text(1, 2)
+    :color => salvage.one_of(["red", "green"])
     :list(slot, min, max) => salvage.list(slot.part(), min, max)
     :map(slot, min, max) => salvage.map(slot.part(), min, max)
     :record(slots, unknown) =>
@@ -51,8 +82,7 @@ pub fn random_blueprint(edit rng: Rng, levels: Int) -> Blueprint {
   min = Size(rng.below(3))
   max = min + Size(rng.below(4))
   match rng.below(if levels == 0 { 2 } else { 10 }) {
-    0 => :digit
-    1 => :word
+    0 | 1 => simple_blueprints[rng.below(simple_blueprints.size)]
     2 | 3 => :list(random_slot(edit rng, levels - 1), min, max)
     4 => :map(random_slot(edit rng, levels - 1), min, max)
     5 | 6 => random_record(edit rng, levels)
@@ -91,8 +121,12 @@ fn random_slot(edit rng: Rng, levels: Int) -> Slot {
 pub fn random_document(edit rng: Rng, blueprint: Blueprint, damage: Int) -> Tree {
   if rng.below(100) < damage { return junk(edit rng) }
   match blueprint {
+    :anything => junk(edit rng)
+    :bool => pick(edit rng, bools)
     :digit => json.from_int(rng.below(10))
-    :word => json.from_text("w{rng.below(10)}")
+    :fraction => pick(edit rng, fractions)
+    :word => pick(edit rng, words)
+    :color => pick(edit rng, colors)
     :list(slot, min, max) => :list(random_entries(edit rng, slot, min, max, damage))
     :map(slot, min, max) => {
       var object = json.from_members([])
@@ -142,7 +176,8 @@ fn random_entries(edit rng: Rng, slot: Slot, min: Size, max: Size, damage: Int) 
   entries
 }
 
-fn junk(edit rng: Rng) -> Tree {
-  sources: List<Text> = ["null", "true", "10", "1.5", `""`, `"y"`, "[]", "[1,[]]", "\{}", `{"a":1}`]
-  Tree.read_json(sources[rng.below(sources.size)]) else panic("junk is still JSON")
+fn junk(edit rng: Rng) -> Tree { pick(edit rng, wrong_types + near_misses) }
+
+fn pick(edit rng: Rng, sources: [Text]) -> Tree {
+  Tree.read_json(sources[rng.below(sources.size)]) else panic("each sample is JSON")
 }

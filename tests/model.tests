@@ -13,12 +13,12 @@ data Entry { name: Text, value: Tree }
 
 fn model(blueprint: Blueprint, value: Tree, path: Str) -> Expected? {
   match blueprint {
-    :digit => if value.json().bytes is [digit] and digit.is_digit() {
-      Expected { value }
-    } else {
-      none
-    }
-    :word => if 1 <= (try value.as_text()).size <= 2 { Expected { value } } else { none }
+    :anything => Expected { value }
+    :bool => only_if(value.json() is "true" | "false", value)
+    :digit => only_if(value.json().bytes is [digit] and digit.is_digit(), value)
+    :fraction => only_if(value.json().to_float() is some(x) and -0.5 <= x <= 1.0, value)
+    :word => only_if(value is :text(word) and word.char_list().size is 1 | 2, value)
+    :color => only_if(value.json() is `"red"` | `"green"`, value)
     :list(slot, min, max) => {
       :list(items) = value else return none
       entries = List.filled_by(items.size, i => Entry { name: "{i}", value: items[i] })
@@ -51,6 +51,10 @@ fn model(blueprint: Blueprint, value: Tree, path: Str) -> Expected? {
     :nullable(inner) => if value == :null { Expected { value } } else { model(inner, value, path) }
     :without_zeros(inner) => unless_zero(try model(inner, value, path))
   }
+}
+
+fn only_if(is_valid: Bool, value: Tree) -> Expected? {
+  if is_valid { Expected { value } } else { none }
 }
 
 fn unless_zero(take expected: Expected) -> Expected? {

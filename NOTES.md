@@ -27,3 +27,5 @@ SPEC.md is silent on these. Each says what the package does today.
 - Repairs are listed in document order. A filled member goes at the end of its record, and its
   repair comes after those for the record's other members.
 - A refusal or a repair names one problem: the first that couldn't be contained further down.
+  A tag is judged before the rest of its record. Missing members come after those that are there,
+  and then a `min`, and then a rule.

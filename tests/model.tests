@@ -1,131 +1,166 @@
-// Checks the package on random schemas and documents, against a slow model of SPEC.md.
+// Checks the package on random schemas and documents, against a slow model of SPEC.md and NOTES.md.
 
 import json { Tree }
 import random
-import salvage { Salvaged, Step }
+import salvage { Location, Problem, Reason, Repair, Salvaged, Step }
 import ./blueprints { Blueprint, Slot, has_no_zero, random_blueprint, random_document }
 
-// What the model makes of a value, and the places that it changed, as JSON Pointers.
-data Expected { value: Tree, places: List<Text> = [] }
-
-// A list's item or an object's member.
-data Entry { name: Text, value: Tree }
-
-fn model(blueprint: Blueprint, value: Tree, path: Str) -> Expected? {
+// Says just what `salvage` should, down to the order of the repairs and the problem behind each.
+// Unlike the package, it hands each value its whole path on the way down.
+fn model(blueprint: Blueprint, value: Tree, path: [Step]) -> Salvaged fails Problem {
   match blueprint {
-    :anything => Expected { value }
-    :bool => only_if(value.json() is "true" | "false", value)
-    :digit => only_if(value.json().bytes is [digit] and digit.is_digit(), value)
-    :fraction => only_if(value.json().to_float() is some(x) and -0.5 <= x <= 1.0, value)
-    :word => only_if(value is :text(word) and word.char_list().size is 1 | 2, value)
-    :color => only_if(value.json() is `"red"` | `"green"`, value)
     :list(slot, min, max) => {
-      :list(items) = value else return none
-      entries = List.filled_by(items.size, i => Entry { name: "{i}", value: items[i] })
-      (kept, places) = try model_entries(slot, entries, min, max, path)
-      Expected { value: :list(kept.map(entry => entry.value)), places }
+      :list(items) = value else fail problem_at(path, :expected("a list"))
+      steps = List.filled_by(items.size, i => Step.item(i))
+      (kept, repairs) = model_entries(slot, min, max, steps, items, path)
+      Salvaged { document: :list(kept.map(entry => entry.1)), repairs }
     }
     :map(slot, min, max) => {
-      :object(members) = value else return none
-      entries = List.filled_by(members.names.size, i => Entry {
-        name: members.names[i],
-        value: members.values[i],
-      })
-
-      (kept, places) = try model_entries(slot, entries, min, max, path)
-      Expected {
-        value: json.from_members(kept.map(entry => (entry.name[..], entry.value))),
-        places,
-      }
+      :object(members) = value else fail problem_at(path, :expected("an object"))
+      steps = members.names.map(name => Step.member(name))
+      (kept, repairs) = model_entries(slot, min, max, steps, members.values, path)
+      document = json.from_members(kept.map(entry => (members.names[entry.0][..], entry.1)))
+      Salvaged { document, repairs }
     }
-    :record(slots, unknown) => model_record(slots, unknown, value, path, tag: none)
+    :record(slots, unknown) => model_record(slots, unknown, value, path)
     :tagged(cases) => {
-      name = try (try value.get("type")).as_text()
-      match (try cases.first_where(case => case.0 == name)).1 {
-        :record(slots, unknown) => model_record(slots, unknown, value, path, "type")
-        :without_zeros(:record(slots, unknown)) =>
-          unless_zero(try model_record(slots, unknown, value, path, "type"))
-        else => panic("a case is a record")
-      }
+      if value is not :object(_) { fail problem_at(path, :expected("an object")) }
+      place = path + [Step.member("type")]
+      tag = value.get("type") else fail problem_at(place, :missing)
+      case = cases.first_where(case => tag.as_text() == case.0)
+        else fail problem_at(place, :expected(`one of "x", "y"`))
+      model(with_any_tag(case.1), value, path)
     }
-    :nullable(inner) => if value == :null { Expected { value } } else { model(inner, value, path) }
-    :without_zeros(inner) => unless_zero(try model(inner, value, path))
+    :nullable(inner) => model(if value == :null { :anything } else { inner }, value, path)
+    :without_zeros(inner) => {
+      salvaged = model(inner, value, path)
+      if has_no_zero(salvaged.document) { return salvaged }
+      fail problem_at(path, :broken_rule("have no zero"), salvaged.repairs)
+    }
+    :anything | :bool | :digit | :fraction | :word | :color => {
+      (is_valid, description) = judge(blueprint, value)
+      if not is_valid { fail problem_at(path, :expected(description)) }
+      Salvaged { document: value, repairs: [] }
+    }
   }
 }
 
-fn only_if(is_valid: Bool, value: Tree) -> Expected? {
-  if is_valid { Expected { value } } else { none }
+fn judge(blueprint: Blueprint, value: Tree) -> (Bool, Str) {
+  source = value.json()
+  match blueprint {
+    :anything => (true, "any value")
+    :bool => (source is "true" | "false", "true or false")
+    :digit => (source.bytes is [digit] and digit.is_digit(), "an integer from 0 to 9")
+    :fraction => (source.to_float() is some(x) and -0.5 <= x <= 1.0, "a number from -0.5 to 1")
+    :word => (
+      value is :text(word) and word.char_list().size is 1 | 2,
+      "a string with a length from 1 to 2",
+    )
+    :color => (source is `"red"` | `"green"`, `one of "red", "green"`)
+    else => panic("only a simple value is judged as a whole")
+  }
 }
 
-fn unless_zero(take expected: Expected) -> Expected? {
-  if has_no_zero(expected.value) { expected } else { none }
+fn with_any_tag(case: Blueprint) -> Blueprint {
+  match case {
+    :record(slots, unknown) =>
+      :record(slots + [("type", Slot { blueprint: :anything, policy: :essential })], unknown)
+    :without_zeros(inner) => :without_zeros(with_any_tag(inner))
+    else => panic("a case is a record")
+  }
 }
 
+// Returns each entry that's kept along with its original position, and the repairs.
 fn model_entries(
   slot: Slot,
-  entries: [Entry],
   min: Size,
   max: Size,
-  path: Str,
-) -> (List<Entry>, List<Text>)? {
-  if entries.size > max and slot.policy != :drop { return none }
-  var kept = List<Entry>(), places = List<Text>()
-  for entry in entries {
-    place = "{path}/{entry.name.replace("/", "~1")}"
-    if kept.size < max and model(slot.blueprint, entry.value, place) is some(inner) {
-      kept.push(Entry { ..entry, value: inner.value })
-      places += inner.places
-      continue
-    }
-
-    places.push(place)
-    match slot.policy {
-      :essential | :essential_if_present => return none
-      :default(fallback) => kept.push(Entry { ..entry, value: fallback })
-      :drop => {}
+  steps: [Step],
+  values: [Tree],
+  path: [Step],
+) -> (List<(Size, Tree)>, List<Repair>) fails Problem {
+  var kept = List<(Size, Tree)>(), repairs = List<Repair>()
+  for index, value in values {
+    place = path + [steps[index]]
+    if kept.size == max {
+      if slot.policy != :drop { fail problem_at(place, :over_limit(max)) }
+      repairs.push(repair_at(place, :dropped(value), problem_at(place, :over_limit(max))))
+    } else if model_slot(slot, value, place, edit repairs) is some(left) {
+      kept.push((index, left))
     }
   }
 
-  if kept.size < min { none } else { (kept, places) }
+  if kept.size < min { fail problem_at(path, :too_few(kept.size, min), repairs) }
+  (kept, repairs)
 }
 
 fn model_record(
   slots: [(Text, Slot)],
   unknown: salvage.Unknown,
   original: Tree,
-  path: Str,
-  tag: Str?,
-) -> Expected? {
-  :object(members) = original else return none
-  var value = copy original, places = List<Text>()
-  for (name, slot) in slots {
-    place = "{path}/{name.replace("/", "~1")}"
-    if original.get(name) is some(member) {
-      if model(slot.blueprint, member, place) is some(inner) {
-        _ = value.put(name, inner.value)
-        places += inner.places
-        continue
+  path: [Step],
+) -> Salvaged fails Problem {
+  :object(members) = original else fail problem_at(path, :expected("an object"))
+  var document = copy original, repairs = List<Repair>()
+  for index, name in members.names {
+    place = path + [Step.member(name)]
+    member = members.values[index]
+    if slots.first_where(slot => slot.0 == name) is some(slot) {
+      match model_slot(slot.1, member, place, edit repairs) {
+        some(left) => _ = document.put(name, left)
+        none => _ = document.remove(name)
       }
-    } else if slot.policy is :essential_if_present | :drop {
-      continue
+    } else if unknown == :reject {
+      fail problem_at(place, :unknown_member)
+    } else if unknown == :drop {
+      _ = document.remove(name)
+      repairs.push(repair_at(place, :dropped(member), problem_at(place, :unknown_member)))
     }
+  }
 
-    places.push(place)
+  for (name, slot) in slots {
+    if members.names.has(name) { continue }
+    place = path + [Step.member(name)]
     match slot.policy {
-      :essential | :essential_if_present => return none
-      :default(fallback) => _ = value.put(name, fallback)
-      :drop => _ = value.remove(name)
+      :essential => fail problem_at(place, :missing)
+      :essential_if_present | :drop => {}
+      :default(fallback) => {
+        _ = document.put(name, fallback)
+        repairs.push(repair_at(place, :filled, problem_at(place, :missing)))
+      }
     }
   }
 
-  for name in members.names {
-    if unknown == :keep or tag == name or slots.any(slot => slot.0 == name) { continue }
-    if unknown == :reject { return none }
-    _ = value.remove(name)
-    places.push("{path}/{name.replace("/", "~1")}")
+  Salvaged { document, repairs }
+}
+
+// Returns what's left in a slot, or none if it's dropped.
+fn model_slot(slot: Slot, value: Tree, path: [Step], edit repairs: List<Repair>) -> Tree?
+    fails Problem {
+  inner = model(slot.blueprint, value, path) catch failure {
+    match slot.policy {
+      :essential | :essential_if_present => fail failure
+      :drop => {
+        repairs.push(repair_at(path, :dropped(value), failure))
+        return none
+      }
+      :default(fallback) => {
+        repairs.push(repair_at(path, :replaced(value), failure))
+        return fallback
+      }
+    }
   }
 
-  Expected { value, places }
+  repairs += inner.repairs
+  inner.document
+}
+
+fn problem_at(steps: [Step], take reason: Reason, tried: [Repair] = []) -> Problem {
+  Problem { path: Location { steps }, reason, causes: tried.map(repair => repair.problem) }
+}
+
+fn repair_at(steps: [Step], take change: salvage.Change, take problem: Problem) -> Repair {
+  Repair { path: Location { steps }, change, problem }
 }
 
 // Undoes the repairs. They're in document order, so by the time that one is undone, every item in
@@ -173,18 +208,18 @@ fn check_one(seed: u64) -> Ending {
   blueprint = random_blueprint(edit rng, 4)
   original = random_document(edit rng, blueprint, rng.below(25))
   schema = blueprint.schema()
-  expected = model(blueprint, original, "")
-  salvaged = schema.salvage(original) catch refusal {
-    expect expected is none
-    expect (refusal.problem.path.find_in(original) is none) == (refusal.problem.reason == :missing)
+  expected = model(blueprint, original, []) catch failure {
+    expect schema.salvage(original) fails refusal and refusal.problem == failure
+    expect (failure.path.find_in(original) is none) == (failure.reason == :missing)
+    expect not schema.accepts(original)
     return :refused
   }
 
-  expect expected?.value == salvaged.document
-  expect expected?.places.sorted() == salvaged.repairs.map(repair => "{repair.path}").sorted()
+  salvaged = schema.salvage(original)
+  expect salvaged == expected
 
   // The model finds nothing left to repair, and the repairs are enough to get the original back.
-  expect model(blueprint, salvaged.document, "") == Expected { value: salvaged.document }
+  expect model(blueprint, salvaged.document, []) == Salvaged { ..salvaged, repairs: [] }
   expect sorted(restored(salvaged)) == sorted(original)
   for repair in salvaged.repairs {
     expect repair.path.find_in(original) == repair.discarded()

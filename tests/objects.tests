@@ -34,6 +34,17 @@ test "an essential member takes its record with it" {
   expect salvaged(tab(), "[]") == "refused: it must be an object"
 }
 
+test "filled members are reported last, in the schema's order" {
+  point = record([("x", int().or_default(0)), ("y", int().or_default(0)), ("z", int().or_drop())])
+  expect repairs(point, `{"z":true}`) == ["dropped /z true", "filled /x", "filled /y"]
+}
+
+test "the problem that's named is the first in the document that couldn't be contained" {
+  expect salvaged(tab(), `{"line":0,"password":7,"file":7}`)
+    == "refused: /password must be a string"
+  expect salvaged(tab(), `{"password":7}`) == "refused: /password must be a string"
+}
+
 test "null isn't the same as absent" {
   expect repairs(tab(), `{"file":"a","line":null,"note":null}`)
     == ["replaced /line null", "dropped /note null"]

@@ -82,7 +82,7 @@ spec fn is_list_settled_to(
 ) -> Bool {
   0 <= count <= end <= items.size
     and count <= size.max
-    and (count == size.max or count >= usable_count(part, items, end))
+    and count == min(usable_count(part, items, end), size.max)
     and repairs.is_empty()
       == (end <= size.max and every i in 0..end { satisfies(part.schema, items[i]) })
     and (every value in kept { satisfies(part.schema, value) })
@@ -109,8 +109,7 @@ spec fn is_object_settled_to(
   0 <= count <= end <= members.names.size
     and count <= layout.size.max
     and (layout.fields.size > 0
-      or count == layout.size.max
-      or count >= usable_count(layout.others, members.values, end))
+      or count == min(usable_count(layout.others, members.values, end), layout.size.max))
     and repairs.is_empty()
       == (end <= layout.size.max and every i in 0..end {
         satisfies(layout.part_for(members.names[i]).schema, members.values[i])
@@ -182,5 +181,70 @@ spec fn only_adds(before: Tree, after: Tree, repairs: [Repair]) -> Bool {
   every name: Text {
     after.member_named(name) == before.member_named(name)
       or before.member_named(name) is none and is_reported(repairs, [:member(name)])
+  }
+}
+
+// Whether an outcome is the one that answers.stet gives.
+spec fn is_answer(outcome: Outcome, can_be_salvaged: Bool, left: Tree) -> Bool {
+  match outcome {
+    :intact => can_be_salvaged
+    :failed(_) => not can_be_salvaged
+    :repaired(mended, _) => can_be_salvaged and mended == left
+  }
+}
+
+spec fn is_answer_for_part(part: Part, value: Tree, has_room: Bool, fate: Fate) -> Bool {
+  is_contained = part.recovery is :drop or has_room and fills(part, value)
+  match fate {
+    :intact => verdict(part, value, has_room) is :keep and remains(part.schema, value) == value
+    :failed(_) => not is_contained
+    :changed(replacement, _) =>
+      is_contained and replacement == remains_in_part(part, value, has_room)
+  }
+}
+
+spec fn is_list_answered_to(
+  end: Int,
+  part: Part,
+  size: Limits,
+  items: [Tree],
+  kept: [Tree],
+  repairs: [Repair],
+) -> Bool {
+  0 <= end <= items.size
+    and (part.recovery is :drop or end <= size.max and every i in 0..end { fills(part, items[i]) })
+    and (part.recovery is :drop or usable_count(part, items, end) == end)
+    and remaining_items(part, size, items, end)
+      == if repairs.is_empty() { items[..end] } else { kept }
+}
+
+spec fn is_object_answered_to(
+  end: Int,
+  layout: Layout,
+  members: json.Fields,
+  kept: [(Str, Tree)],
+  repairs: [Repair],
+) -> Bool {
+  left = remaining_members(layout, members, end)
+  0 <= end <= members.names.size
+    and (layout.fields.size > 0
+      or layout.others.recovery is :drop
+      or end <= layout.size.max and usable_count(layout.others, members.values, end) == end)
+    and (every i in 0..end {
+      layout.part_for(members.names[i]).recovery is :drop
+        or fills(layout.part_for(members.names[i]), members.values[i])
+    })
+    and if repairs.is_empty() {
+      left.size == end and every i in 0..end {
+        left[i].0 == members.names[i] and left[i].1 == members.values[i]
+      }
+    } else {
+      left == kept
+    }
+}
+
+spec fn has_essentials(fields: [Field], end: Int, object: Tree) -> Bool {
+  end <= fields.size and every i in 0..end {
+    fields[i].part.recovery is not :essential or is_supplied(fields[i], object)
   }
 }

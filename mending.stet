@@ -13,6 +13,7 @@ type Fate = intact | changed(replacement: Tree?, List<Repair>) | failed(Problem)
 fn mend(schema: Schema, value: Tree) -> Outcome {
   claim terminates
   claim is_right_outcome(schema, value, result)
+  claim is_answer(result, is_salvageable(schema, value), remains(schema, value))
 
   match schema.shape {
     :simple(kind) => if kind.accepts(value) { :intact } else { mismatch(kind.description()) }
@@ -41,6 +42,7 @@ fn apply_rule(rule: Rule, original: Tree, take outcome: Outcome) -> Outcome {
 // Mends a value, and contains its failure if the part allows that.
 fn settle(part: Part, value: Tree) -> Fate {
   claim is_right_fate(part, value, result)
+  claim is_answer_for_part(part, value, true, result)
 
   match take mend(part.schema, value) {
     :intact => :intact
@@ -62,11 +64,13 @@ fn turn_away(part: Part, value: Tree, size: Limits) -> Fate {
 
 fn mend_list(part: Part, size: Limits, items: [Tree]) -> Outcome {
   claim is_right_for_list(part, size, items, result)
+  claim is_answer(result, is_salvageable_list(part, size, items), remaining_list(part, size, items))
 
   // Nothing is copied into `kept` until the first repair, so a valid list is only read.
   var kept = List<Tree>(), repairs = List<Repair>(), count: Size = 0
   for index, item in items {
     invariant is_list_settled_to(index, part, size, items, kept, count, repairs)
+    invariant is_list_answered_to(index, part, size, items, kept, repairs)
 
     spec so_far = if repairs.is_empty() { items[..index] } else { kept[..] }
     fate = if count < size.max { settle(part, item) } else { turn_away(part, item, size) }
@@ -93,6 +97,7 @@ fn mend_list(part: Part, size: Limits, items: [Tree]) -> Outcome {
 
 fn mend_object(layout: Layout, object: Tree) -> Outcome {
   claim is_right_for_object(layout, object, result)
+  claim is_answer(result, is_salvageable_object(layout, object), remaining_object(layout, object))
 
   :object(members) = object else return mismatch("an object")
 
@@ -100,6 +105,7 @@ fn mend_object(layout: Layout, object: Tree) -> Outcome {
   var kept = List<(Str, Tree)>(), repairs = List<Repair>(), count: Size = 0
   for index, name in members.names {
     invariant is_object_settled_to(index, layout, object, kept, count, repairs)
+    invariant is_object_answered_to(index, layout, members, kept, repairs)
 
     part = layout.part_for(name)
     member = members.values[index]
@@ -109,6 +115,9 @@ fn mend_object(layout: Layout, object: Tree) -> Outcome {
       turn_away(part, member, layout.size)
     }
 
+    spec has_room = has_room_for(layout.others, layout.size, members.values, index)
+    prove has_room == (count < layout.size.max)
+    prove is_answer_for_part(part, member, has_room, fate)
     match take fate {
       :intact => {
         if not repairs.is_empty() { kept.push((name, member)) }
@@ -116,6 +125,7 @@ fn mend_object(layout: Layout, object: Tree) -> Outcome {
       }
       :changed(replacement, inner) => {
         if repairs.is_empty() { kept = first_members(members, index) }
+        prove kept == remaining_members(layout, members, index)
         if take replacement is some(value) { kept.push((name, value)) }
         count = kept.size
         add_inside(edit repairs, inner, :member(name))
@@ -137,11 +147,22 @@ fn mend_object(layout: Layout, object: Tree) -> Outcome {
 fn fill_in(layout: Layout, take object: Tree, take repairs: List<Repair>) -> Outcome {
   proved require members_fit(layout, object)
   claim is_rightly_filled(layout, old object, old repairs, result)
+  claim is_answer(
+    result,
+    has_essentials(layout.fields, layout.fields.size, old object),
+    with_fallbacks(old object, layout.fields, layout.fields.size),
+  )
 
   for index, field in layout.fields {
     invariant members_fit(layout, object)
     invariant passes_on(repairs, [], old repairs) and only_adds(old object, object, repairs)
     invariant every i in 0..index { is_supplied(layout.fields[i], object) }
+    invariant object == with_fallbacks(old object, layout.fields, index)
+    invariant every i in index..layout.fields.size {
+      object.member_named(layout.fields[i].name) == (old object).member_named(layout.fields[i].name)
+    }
+
+    invariant has_essentials(layout.fields, index, old object)
 
     if not lacks(object, field) { continue }
     :fall_back(fallback) = field.part.recovery else return missing_member(field.name)
@@ -165,6 +186,7 @@ fn lacks(object: Tree, field: Field) -> Bool {
 // The tag is never guessed, since the other members could mean something else in another case.
 fn mend_tagged(choice: Choice, object: Tree) -> Outcome {
   claim is_right_for_choice(choice, object, result)
+  claim is_answer(result, is_salvageable_choice(choice, object), remaining_choice(choice, object))
 
   Choice { tag, cases } = choice
   if object is not :object(_) { return mismatch("an object") }

@@ -63,15 +63,15 @@ spec fn insists_on_tag(schema: Schema, tag: Str, name: Str) -> Bool {
   }
 }
 
-// Whether every failure in a value has somewhere inside that value to stop. Nothing can be known of
-// how a caller's rule treats a repaired value, so under a rule this only counts one that's valid.
+// Whether every failure in a value has somewhere inside that value to stop.
 pub spec fn is_salvageable(schema: Schema, value: Tree) -> Bool {
   match schema.shape {
-    :simple(_) | :forbidden | :checked(_, _) => satisfies(schema, value)
+    :simple(_) | :forbidden => satisfies(schema, value)
     :list(part, size) => value is :list(items) and is_salvageable_list(part, size, items)
     :object(layout) => is_salvageable_object(layout, value)
     :tagged(choice) => is_salvageable_choice(choice, value)
     :nullable(inner) => value is :null or is_salvageable(inner, value)
+    :checked(inner, rule) => is_salvageable(inner, value) and rule.holds(remains(inner, value))
   }
 }
 
@@ -105,6 +105,8 @@ spec fn fills(part: Part, value: Tree) -> Bool {
 
 // How many of the first `end` values fill the part.
 spec fn usable_count(part: Part, values: [Tree], end: Int) -> Int {
+  claim 0 <= result <= max(end, 0)
+
   if not 0 < end <= values.size { return 0 }
   usable_count(part, values, end - 1) + if fills(part, values[end - 1]) { 1 } else { 0 }
 }

@@ -5,7 +5,7 @@ pub module
 // This runs on damaged input, so no index or sum may be left to chance.
 must only panic explicitly
 
-part schemas, mending, promises, invariants, lemmas
+part schemas, mending, promises, answers, invariants, lemmas
 
 import json { Json, Tree }
 import ./paths
@@ -33,8 +33,12 @@ pub fn Schema.salvage(self, take document: Tree) -> Salvaged fails Refusal {
     fails or not result.repairs.is_empty()
   }
 
-  // A document isn't refused if its failures can be contained.
-  claim if is_salvageable(self, old document) { succeeds }
+  // A document is refused just when it has a failure that can't be contained.
+  claim succeeds == is_salvageable(self, old document)
+
+  // All that's usable and fits is kept, in its order. Anything else is gone, or has its own
+  // fallback in its place.
+  claim if succeeds { result.document == remains(self, old document) }
 
   // A repair is made at the lowest place that can take it, and only where the schema allows.
   claim if succeeds {

@@ -1,0 +1,109 @@
+// The one right answer for a document that can be salvaged. None of this is compiled.
+
+part of salvage
+
+// What becomes of an item or a member, if the list or the object around it is kept.
+spec type Verdict = keep | replace(fallback: Tree) | drop
+
+spec fn verdict(part: Part, value: Tree, has_room: Bool) -> Verdict {
+  if not has_room { return :drop }
+  if is_salvageable(part.schema, value) { return :keep }
+  if part.recovery is :fall_back(fallback) { :replace(fallback) } else { :drop }
+}
+
+// Only the usable entries in front of this one count toward a maximum size.
+spec fn has_room_for(part: Part, size: Limits, values: [Tree], index: Int) -> Bool {
+  usable_count(part, values, index) < size.max
+}
+
+// What's left of a value after its repairs.
+pub spec fn remains(schema: Schema, value: Tree) -> Tree {
+  if satisfies(schema, value) { return value }
+  match schema.shape {
+    :simple(_) | :forbidden => value
+    :list(part, size) => if value is :list(items) {
+      remaining_list(part, size, items)
+    } else {
+      value
+    }
+    :object(layout) => remaining_object(layout, value)
+    :tagged(choice) => remaining_choice(choice, value)
+    :nullable(inner) | :checked(inner, _) => remains(inner, value)
+  }
+}
+
+spec fn remains_in_part(part: Part, value: Tree, has_room: Bool) -> Tree? {
+  match verdict(part, value, has_room) {
+    :keep => some(remains(part.schema, value))
+    :replace(fallback) => some(fallback)
+    :drop => none
+  }
+}
+
+spec fn remaining_list(part: Part, size: Limits, items: [Tree]) -> Tree {
+  :list(remaining_items(part, size, items, min(items.size, Size.max_items())))
+}
+
+// What's left of the first `end` items.
+spec fn remaining_items(part: Part, size: Limits, items: [Tree], end: Int) -> [Tree] {
+  claim result.size <= max(end, 0)
+
+  if not 0 < end <= items.size { return [] }
+  earlier = remaining_items(part, size, items, end - 1)
+  has_room = has_room_for(part, size, items, end - 1)
+  if remains_in_part(part, items[end - 1], has_room) is some(item) {
+    earlier + [item]
+  } else {
+    earlier
+  }
+}
+
+spec fn remaining_object(layout: Layout, value: Tree) -> Tree {
+  :object(members) = value else return value
+  settled = if members_fit(layout, value) {
+    value
+  } else {
+    json.from_members(remaining_members(layout, members, members.names.size))
+  }
+
+  with_fallbacks(settled, layout.fields, layout.fields.size)
+}
+
+// What's left of the first `end` members.
+spec fn remaining_members(layout: Layout, members: json.Fields, end: Int) -> [(Str, Tree)] {
+  claim result.size <= max(end, 0)
+
+  if not 0 < end <= members.names.size { return [] }
+  earlier = remaining_members(layout, members, end - 1)
+  name = members.names[end - 1]
+  has_room = has_room_for(layout.others, layout.size, members.values, end - 1)
+  if remains_in_part(layout.part_for(name), members.values[end - 1], has_room) is some(member) {
+    earlier + [(name, member)]
+  } else {
+    earlier
+  }
+}
+
+// The object, followed by the fallback for each of the first `end` fields that it lacks.
+spec fn with_fallbacks(object: Tree, fields: [Field], end: Int) -> Tree {
+  if not 0 < end <= fields.size { return object }
+  earlier = with_fallbacks(object, fields, end - 1)
+  field = fields[end - 1]
+  if object.member_named(field.name) is none and field.part.recovery is :fall_back(fallback) {
+    with_member(earlier, field.name, fallback)
+  } else {
+    earlier
+  }
+}
+
+// This isn't a spec function, since one of those can't assume that `put` returns.
+fn with_member(object: Tree, name: Str, value: Tree) -> Tree {
+  var longer = copy object
+  _ = longer.put(name, value)
+  longer
+}
+
+spec fn remaining_choice(choice: Choice, value: Tree) -> Tree {
+  index = choice.cases.find_where(case => has_tag(value, choice.tag, case.name)) else return value
+  remains(choice.cases[index].schema, value)
+}

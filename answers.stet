@@ -107,3 +107,77 @@ spec fn remaining_choice(choice: Choice, value: Tree) -> Tree {
   index = choice.cases.find_where(case => has_tag(value, choice.tag, case.name)) else return value
   remains(choice.cases[index].schema, value)
 }
+
+// A repair, apart from the problem that explains it.
+pub spec data Action { steps: [Step], change: Change }
+
+pub spec fn actions_of(repairs: [Repair]) -> [Action] {
+  repairs.map(repair => Action { steps: repair.path.steps, change: repair.change })
+}
+
+// The repairs that a value needs, in document order. A record's filled members come last.
+pub spec fn actions_for(schema: Schema, value: Tree) -> [Action] {
+  if satisfies(schema, value) { return [] }
+  match schema.shape {
+    :simple(_) | :forbidden => []
+    :list(part, size) => if value is :list(items) {
+      item_actions(part, size, items, items.size)
+    } else {
+      []
+    }
+    :object(layout) => object_actions(layout, value)
+    :tagged(choice) => choice_actions(choice, value)
+    :nullable(inner) | :checked(inner, _) => actions_for(inner, value)
+  }
+}
+
+spec fn actions_in_part(part: Part, value: Tree, has_room: Bool) -> [Action] {
+  match verdict(part, value, has_room) {
+    :keep => actions_for(part.schema, value)
+    :replace(_) => [Action { steps: [], change: :replaced(value) }]
+    :drop => [Action { steps: [], change: :dropped(value) }]
+  }
+}
+
+spec fn item_actions(part: Part, size: Limits, items: [Tree], end: Int) -> [Action] {
+  if not 0 < end <= min(items.size, Size.max_items()) { return [] }
+  has_room = has_room_for(part, size, items, end - 1)
+  item_actions(part, size, items, end - 1)
+    + under(:item(end - 1), actions_in_part(part, items[end - 1], has_room))
+}
+
+spec fn object_actions(layout: Layout, value: Tree) -> [Action] {
+  :object(members) = value else return []
+  member_actions(layout, members, members.names.size)
+    + fillings(value, layout.fields, layout.fields.size)
+}
+
+spec fn member_actions(layout: Layout, members: json.Fields, end: Int) -> [Action] {
+  if not 0 < end <= members.names.size { return [] }
+  name = members.names[end - 1]
+  has_room = has_room_for(layout.others, layout.size, members.values, end - 1)
+  member_actions(layout, members, end - 1) + under(
+    :member(name),
+    actions_in_part(layout.part_for(name), members.values[end - 1], has_room),
+  )
+}
+
+spec fn fillings(object: Tree, fields: [Field], end: Int) -> [Action] {
+  if not 0 < end <= fields.size { return [] }
+  earlier = fillings(object, fields, end - 1)
+  field = fields[end - 1]
+  if object.member_named(field.name) is none and field.part.recovery is :fall_back(_) {
+    earlier + [Action { steps: [:member(field.name)], change: :filled }]
+  } else {
+    earlier
+  }
+}
+
+spec fn choice_actions(choice: Choice, value: Tree) -> [Action] {
+  index = choice.cases.find_where(case => has_tag(value, choice.tag, case.name)) else return []
+  actions_for(choice.cases[index].schema, value)
+}
+
+spec fn under(step: Step, actions: [Action]) -> [Action] {
+  actions.map(action => Action { steps: [step] + action.steps, change: action.change })
+}

@@ -185,21 +185,25 @@ spec fn only_adds(before: Tree, after: Tree, repairs: [Repair]) -> Bool {
 }
 
 // Whether an outcome is the one that answers.stet gives.
-spec fn is_answer(outcome: Outcome, can_be_salvaged: Bool, left: Tree) -> Bool {
+spec fn is_answer(outcome: Outcome, can_be_salvaged: Bool, left: Tree, actions: [Action]) -> Bool {
   match outcome {
-    :intact => can_be_salvaged
+    :intact => can_be_salvaged and actions.is_empty()
     :failed(_) => not can_be_salvaged
-    :repaired(mended, _) => can_be_salvaged and mended == left
+    :repaired(mended, repairs) =>
+      can_be_salvaged and mended == left and actions_of(repairs) == actions
   }
 }
 
 spec fn is_answer_for_part(part: Part, value: Tree, has_room: Bool, fate: Fate) -> Bool {
   is_contained = part.recovery is :drop or has_room and fills(part, value)
   match fate {
-    :intact => verdict(part, value, has_room) is :keep and remains(part.schema, value) == value
+    :intact => verdict(part, value, has_room) is :keep
+      and remains(part.schema, value) == value
+      and actions_for(part.schema, value).is_empty()
     :failed(_) => not is_contained
-    :changed(replacement, _) =>
-      is_contained and replacement == remains_in_part(part, value, has_room)
+    :changed(replacement, repairs) => actions_of(repairs) == actions_in_part(part, value, has_room)
+      and is_contained
+      and replacement == remains_in_part(part, value, has_room)
   }
 }
 
@@ -212,6 +216,7 @@ spec fn is_list_answered_to(
   repairs: [Repair],
 ) -> Bool {
   0 <= end <= items.size
+    and actions_of(repairs) == item_actions(part, size, items, end)
     and (part.recovery is :drop or end <= size.max and every i in 0..end { fills(part, items[i]) })
     and (part.recovery is :drop or usable_count(part, items, end) == end)
     and remaining_items(part, size, items, end)
@@ -227,6 +232,7 @@ spec fn is_object_answered_to(
 ) -> Bool {
   left = remaining_members(layout, members, end)
   0 <= end <= members.names.size
+    and actions_of(repairs) == member_actions(layout, members, end)
     and (layout.fields.size > 0
       or layout.others.recovery is :drop
       or end <= layout.size.max and usable_count(layout.others, members.values, end) == end)

@@ -86,3 +86,18 @@ proof fn items_stay_reported(
     items_stay_reported(items, end - 1, kept[..kept.size - 1], inner, at, outer, prefix)
   }
 }
+
+proof fn nothing_to_fill(object: Tree, fields: [Field], end: Int) {
+  require every field in fields { is_supplied(field, object) }
+  claim fillings(object, fields, end).is_empty()
+}
+
+// Settling an object's own members never takes out one that it has to have.
+spec fn lack_the_same(a: Tree, b: Tree, fields: [Field]) -> Bool {
+  every field in fields { is_supplied(field, a) == is_supplied(field, b) }
+}
+
+proof fn same_fillings(a: Tree, b: Tree, fields: [Field], end: Int) {
+  require lack_the_same(a, b, fields)
+  claim fillings(a, fields, end) == fillings(b, fields, end)
+}

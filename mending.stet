@@ -13,7 +13,12 @@ type Fate = intact | changed(replacement: Tree?, List<Repair>) | failed(Problem)
 fn mend(schema: Schema, value: Tree) -> Outcome {
   claim terminates
   claim is_right_outcome(schema, value, result)
-  claim is_answer(result, is_salvageable(schema, value), remains(schema, value))
+  claim is_answer(
+    result,
+    is_salvageable(schema, value),
+    remains(schema, value),
+    actions_for(schema, value),
+  )
 
   match schema.shape {
     :simple(kind) => if kind.accepts(value) { :intact } else { mismatch(kind.description()) }
@@ -64,7 +69,12 @@ fn turn_away(part: Part, value: Tree, size: Limits) -> Fate {
 
 fn mend_list(part: Part, size: Limits, items: [Tree]) -> Outcome {
   claim is_right_for_list(part, size, items, result)
-  claim is_answer(result, is_salvageable_list(part, size, items), remaining_list(part, size, items))
+  claim is_answer(
+    result,
+    is_salvageable_list(part, size, items),
+    remaining_list(part, size, items),
+    item_actions(part, size, items, items.size),
+  )
 
   // Nothing is copied into `kept` until the first repair, so a valid list is only read.
   var kept = List<Tree>(), repairs = List<Repair>(), count: Size = 0
@@ -97,7 +107,12 @@ fn mend_list(part: Part, size: Limits, items: [Tree]) -> Outcome {
 
 fn mend_object(layout: Layout, object: Tree) -> Outcome {
   claim is_right_for_object(layout, object, result)
-  claim is_answer(result, is_salvageable_object(layout, object), remaining_object(layout, object))
+  claim is_answer(
+    result,
+    is_salvageable_object(layout, object),
+    remaining_object(layout, object),
+    object_actions(layout, object),
+  )
 
   :object(members) = object else return mismatch("an object")
 
@@ -138,8 +153,15 @@ fn mend_object(layout: Layout, object: Tree) -> Outcome {
     return failure_after(repairs, :too_few(count, layout.size.min))
   }
 
-  if not repairs.is_empty() { return fill_in(layout, json.from_members(kept), repairs) }
+  if not repairs.is_empty() {
+    settled = json.from_members(kept)
+    prove lack_the_same(settled, object, layout.fields)
+    proof same_fillings(settled, object, layout.fields, layout.fields.size)
+    return fill_in(layout, settled, repairs)
+  }
+
   if layout.fields.any(field => lacks(object, field)) { return fill_in(layout, object, []) }
+  proof nothing_to_fill(object, layout.fields, layout.fields.size)
   :intact
 }
 
@@ -151,6 +173,7 @@ fn fill_in(layout: Layout, take object: Tree, take repairs: List<Repair>) -> Out
     result,
     has_essentials(layout.fields, layout.fields.size, old object),
     with_fallbacks(old object, layout.fields, layout.fields.size),
+    actions_of(old repairs) + fillings(old object, layout.fields, layout.fields.size),
   )
 
   for index, field in layout.fields {
@@ -162,6 +185,8 @@ fn fill_in(layout: Layout, take object: Tree, take repairs: List<Repair>) -> Out
       object.member_named(layout.fields[i].name) == (old object).member_named(layout.fields[i].name)
     }
 
+    invariant actions_of(repairs)
+      == actions_of(old repairs) + fillings(old object, layout.fields, index)
     invariant has_essentials(layout.fields, index, old object)
 
     if not lacks(object, field) { continue }
@@ -186,7 +211,12 @@ fn lacks(object: Tree, field: Field) -> Bool {
 // The tag is never guessed, since the other members could mean something else in another case.
 fn mend_tagged(choice: Choice, object: Tree) -> Outcome {
   claim is_right_for_choice(choice, object, result)
-  claim is_answer(result, is_salvageable_choice(choice, object), remaining_choice(choice, object))
+  claim is_answer(
+    result,
+    is_salvageable_choice(choice, object),
+    remaining_choice(choice, object),
+    choice_actions(choice, object),
+  )
 
   Choice { tag, cases } = choice
   if object is not :object(_) { return mismatch("an object") }
@@ -217,6 +247,7 @@ fn add_inside(edit repairs: List<Repair>, take inner: List<Repair>, step: Step) 
     }
   }
 
+  claim actions_of(repairs) == actions_of(old repairs) + under(step, actions_of(old inner))
   claim passes_on(repairs, [], old repairs) and passes_on(repairs, [step], old inner)
 
   for repair in take inner { repairs.push(repair.inside(step)) }

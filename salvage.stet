@@ -40,6 +40,11 @@ pub fn Schema.salvage(self, take document: Tree) -> Salvaged fails Refusal {
   // fallback in its place.
   claim if succeeds { result.document == remains(self, old document) }
 
+  // Each of those changes is reported, in document order, and nothing else is.
+  claim if succeeds {
+    actions_of(result.repairs) == actions_for(self, old document)
+  }
+
   // A repair is made at the lowest place that can take it, and only where the schema allows.
   claim if succeeds {
     every repair in result.repairs {

@@ -11,11 +11,6 @@ spec fn verdict(part: Part, value: Tree, has_room: Bool) -> Verdict {
   if part.recovery is :fall_back(fallback) { :replace(fallback) } else { :drop }
 }
 
-// Only the usable entries in front of this one count toward a maximum size.
-spec fn has_room_for(part: Part, size: Limits, values: [Tree], index: Int) -> Bool {
-  usable_count(part, values, index) < size.max
-}
-
 // What's left of a value after its repairs.
 pub spec fn remains(schema: Schema, value: Tree) -> Tree {
   if satisfies(schema, value) { return value }
@@ -103,8 +98,12 @@ fn with_member(object: Tree, name: Str, value: Tree) -> Tree {
   longer
 }
 
+spec fn Choice.case_of(self, value: Tree) -> Size? {
+  @cases.find_where(case => has_tag(value, @tag, case.name))
+}
+
 spec fn remaining_choice(choice: Choice, value: Tree) -> Tree {
-  index = choice.cases.find_where(case => has_tag(value, choice.tag, case.name)) else return value
+  index = choice.case_of(value) else return value
   remains(choice.cases[index].schema, value)
 }
 
@@ -174,7 +173,7 @@ spec fn fillings(object: Tree, fields: [Field], end: Int) -> [Action] {
 }
 
 spec fn choice_actions(choice: Choice, value: Tree) -> [Action] {
-  index = choice.cases.find_where(case => has_tag(value, choice.tag, case.name)) else return []
+  index = choice.case_of(value) else return []
   actions_for(choice.cases[index].schema, value)
 }
 

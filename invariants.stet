@@ -6,12 +6,8 @@ spec fn is_right_outcome(schema: Schema, value: Tree, outcome: Outcome) -> Bool 
   (outcome is :intact) == satisfies(schema, value) and match outcome {
     :intact => true
     :failed(_) => not is_salvageable(schema, value)
-    :repaired(mended, repairs) => repairs.size > 0
-      and satisfies(schema, mended)
-      and differs_only_at(value, mended, repairs, [])
-      and every repair in repairs {
-        is_called_for(schema, value, repair.path.steps, repair.change)
-      }
+    :repaired(mended, repairs) =>
+      repairs.size > 0 and satisfies(schema, mended) and differs_only_at(value, mended, repairs, [])
   }
 }
 
@@ -23,9 +19,6 @@ spec fn is_right_for_list(part: Part, size: Limits, items: [Tree], outcome: Outc
       and mended is :list(kept)
       and fits_list(part, size, kept)
       and items_carry_over(items, items.size, kept, repairs, [])
-      and every repair in repairs {
-        is_called_for_in_list(part, size, items, repair.path.steps, repair.change)
-      }
   }
 }
 
@@ -36,9 +29,6 @@ spec fn is_right_for_object(layout: Layout, object: Tree, outcome: Outcome) -> B
     :repaired(mended, repairs) => repairs.size > 0
       and fits_layout(layout, mended)
       and differs_only_at(object, mended, repairs, [])
-      and every repair in repairs {
-        is_called_for_in_object(layout, object, repair.path.steps, repair.change)
-      }
   }
 }
 
@@ -49,9 +39,6 @@ spec fn is_right_for_choice(choice: Choice, object: Tree, outcome: Outcome) -> B
     :repaired(mended, repairs) => repairs.size > 0
       and fits_choice(choice, mended)
       and differs_only_at(object, mended, repairs, [])
-      and every repair in repairs {
-        is_called_for_in_choice(choice, object, repair.path.steps, repair.change)
-      }
   }
 }
 
@@ -59,14 +46,10 @@ spec fn is_right_fate(part: Part, value: Tree, fate: Fate) -> Bool {
   (fate is :intact) == satisfies(part.schema, value) and match fate {
     :intact => true
     :failed(_) => part.recovery is not :drop and not fills(part, value)
-    :changed(replacement, repairs) => repairs.size > 0
-      and (every repair in repairs {
-        is_called_for_in_part(part, value, false, repair.path.steps, repair.change)
-      })
-      and match replacement {
-        some(new) => satisfies(part.schema, new) and differs_only_at(value, new, repairs, [])
-        none => part.recovery is :drop and not fills(part, value) and is_reported(repairs, [])
-      }
+    :changed(replacement, repairs) => repairs.size > 0 and match replacement {
+      some(new) => satisfies(part.schema, new) and differs_only_at(value, new, repairs, [])
+      none => part.recovery is :drop and not fills(part, value) and is_reported(repairs, [])
+    }
   }
 }
 
@@ -86,9 +69,6 @@ spec fn is_list_settled_to(
     and repairs.is_empty()
       == (end <= size.max and every i in 0..end { satisfies(part.schema, items[i]) })
     and (every value in kept { satisfies(part.schema, value) })
-    and (every repair in repairs {
-      is_called_for_in_list(part, size, items, repair.path.steps, repair.change)
-    })
     and if repairs.is_empty() {
       count == end and kept.is_empty() and items_carry_over(items, end, items[..end], repairs, [])
     } else {
@@ -118,9 +98,6 @@ spec fn is_object_settled_to(
     and (every entry in kept { satisfies(layout.part_for(entry.0).schema, entry.1) })
     and (every entry in kept {
       any i in 0..end { members.names[i] == entry.0 }
-    })
-    and (every repair in repairs {
-      is_called_for_in_object(layout, object, repair.path.steps, repair.change)
     })
     and if repairs.is_empty() {
       count == end and kept.is_empty()
@@ -164,17 +141,7 @@ spec fn is_rightly_filled(
       and repairs.size >= earlier.size
       and passes_on(repairs, [], earlier)
       and only_adds(object, mended, repairs)
-      and every repair in repairs {
-        (any other in earlier { identical(repair, other) }) or is_filling(layout, object, repair)
-      }
   }
-}
-
-spec fn is_filling(layout: Layout, object: Tree, repair: Repair) -> Bool {
-  repair.change is :filled
-    and repair.path.steps is [:member(name)]
-    and object.member_named(name) is none
-    and layout.part_for(name).recovery is :fall_back(_)
 }
 
 spec fn only_adds(before: Tree, after: Tree, repairs: [Repair]) -> Bool {
@@ -195,14 +162,13 @@ spec fn is_answer(outcome: Outcome, can_be_salvaged: Bool, left: Tree, actions: 
 }
 
 spec fn is_answer_for_part(part: Part, value: Tree, has_room: Bool, fate: Fate) -> Bool {
-  is_contained = part.recovery is :drop or has_room and fills(part, value)
   match fate {
     :intact => verdict(part, value, has_room) is :keep
       and remains(part.schema, value) == value
       and actions_for(part.schema, value).is_empty()
-    :failed(_) => not is_contained
+    :failed(_) => not is_contained(part, value, has_room)
     :changed(replacement, repairs) => actions_of(repairs) == actions_in_part(part, value, has_room)
-      and is_contained
+      and is_contained(part, value, has_room)
       and replacement == remains_in_part(part, value, has_room)
   }
 }
@@ -253,4 +219,9 @@ spec fn has_essentials(fields: [Field], end: Int, object: Tree) -> Bool {
   end <= fields.size and every i in 0..end {
     fields[i].part.recovery is not :essential or is_supplied(fields[i], object)
   }
+}
+
+// Whether an entry lets the list or the object around it be kept.
+spec fn is_contained(part: Part, value: Tree, has_room: Bool) -> Bool {
+  part.recovery is :drop or has_room and fills(part, value)
 }

@@ -2,6 +2,78 @@
 
 part of salvage
 
+// The answer only has changes that are called for.
+proof fn actions_are_called_for(schema: Schema, value: Tree) {
+  require is_salvageable(schema, value)
+  claim every action in actions_for(schema, value) {
+    is_called_for(schema, value, action.steps, action.change)
+  }
+
+  if satisfies(schema, value) { return }
+  match schema.shape {
+    :simple(_) | :forbidden => {}
+    :list(part, size) => if value is :list(items) {
+      item_actions_are_called_for(part, size, items, items.size)
+    }
+    :object(layout) => if value is :object(members) {
+      member_actions_are_called_for(layout, value, members.names.size)
+      fillings_are_called_for(layout, value, layout.fields.size)
+    }
+    :tagged(choice) => if choice.case_of(value) is some(index) {
+      actions_are_called_for(choice.cases[index].schema, value)
+    }
+    :nullable(inner) | :checked(inner, _) => actions_are_called_for(inner, value)
+  }
+}
+
+proof fn item_actions_are_called_for(part: Part, size: Limits, items: [Tree], end: Int) {
+  require is_salvageable_list(part, size, items)
+  claim every action in item_actions(part, size, items, end) {
+    is_called_for_in_list(part, size, items, action.steps, action.change)
+  }
+
+  if not 0 < end <= min(items.size, Size.max_items()) { return }
+  item_actions_are_called_for(part, size, items, end - 1)
+  part_actions_are_called_for(part, items[end - 1], has_room_for(part, size, items, end - 1))
+}
+
+proof fn member_actions_are_called_for(layout: Layout, object: Tree, end: Int) {
+  require is_salvageable_object(layout, object)
+  claim if object is :object(members) {
+    every action in member_actions(layout, members, end) {
+      is_called_for_in_object(layout, object, action.steps, action.change)
+    }
+  }
+
+  if object is :object(members) and 0 < end <= members.names.size {
+    member_actions_are_called_for(layout, object, end - 1)
+    has_room = has_room_for(layout.others, layout.size, members.values, end - 1)
+    part_actions_are_called_for(
+      layout.part_for(members.names[end - 1]),
+      members.values[end - 1],
+      has_room,
+    )
+  }
+}
+
+proof fn fillings_are_called_for(layout: Layout, object: Tree, end: Int) {
+  require object is :object(_)
+  claim every action in fillings(object, layout.fields, end) {
+    is_called_for_in_object(layout, object, action.steps, action.change)
+  }
+
+  if 0 < end <= layout.fields.size { fillings_are_called_for(layout, object, end - 1) }
+}
+
+proof fn part_actions_are_called_for(part: Part, value: Tree, has_room: Bool) {
+  require is_contained(part, value, has_room)
+  claim every action in actions_in_part(part, value, has_room) {
+    is_called_for_in_part(part, value, has_room, action.steps, action.change)
+  }
+
+  if is_salvageable(part.schema, value) { actions_are_called_for(part.schema, value) }
+}
+
 // A change that's called for holds just what its path leads to.
 proof fn path_leads_to_piece(schema: Schema, value: Tree, steps: [Step], change: Change) {
   require is_called_for(schema, value, steps, change)

@@ -241,12 +241,6 @@ fn first_members(members: json.Fields, count: Size) -> List<(Str, Tree)> {
 
 fn add_inside(edit repairs: List<Repair>, take inner: List<Repair>, step: Step) {
   claim repairs.size == (old repairs).size + (old inner).size
-  claim every repair in repairs {
-    (any earlier in old repairs { identical(repair, earlier) }) or any below in old inner {
-      repair.path.steps == [step] + below.path.steps and repair.change == below.change
-    }
-  }
-
   claim actions_of(repairs) == actions_of(old repairs) + under(step, actions_of(old inner))
   claim passes_on(repairs, [], old repairs) and passes_on(repairs, [step], old inner)
 

@@ -111,6 +111,11 @@ spec fn usable_count(part: Part, values: [Tree], end: Int) -> Int {
   usable_count(part, values, end - 1) + if fills(part, values[end - 1]) { 1 } else { 0 }
 }
 
+// Only the usable entries in front of this one count toward a maximum size.
+spec fn has_room_for(part: Part, size: Limits, values: [Tree], index: Int) -> Bool {
+  usable_count(part, values, index) < size.max
+}
+
 // Whether the schema allows a change at this path inside a value, and nothing smaller would do.
 pub spec fn is_called_for(schema: Schema, value: Tree, steps: [Step], change: Change) -> Bool {
   claim if result { steps.size > 0 }
@@ -134,7 +139,13 @@ spec fn is_called_for_in_list(
 ) -> Bool {
   steps.first() is some(:item(index))
     and index < items.size
-    and is_called_for_in_part(part, items[index], index >= size.max, steps[1..], change)
+    and is_called_for_in_part(
+      part,
+      items[index],
+      has_room_for(part, size, items, index),
+      steps[1..],
+      change,
+    )
 }
 
 spec fn is_called_for_in_object(
@@ -154,7 +165,7 @@ spec fn is_called_for_in_object(
       and is_called_for_in_part(
         layout.part_for(name),
         members.values[index],
-        index >= layout.size.max,
+        has_room_for(layout.others, layout.size, members.values, index),
         steps[1..],
         change,
       )
@@ -172,19 +183,23 @@ spec fn is_called_for_in_choice(
   }
 }
 
-// A value is only taken out whole if it can't be salvaged, or comes after a maximum size.
+// A value is only taken out whole if it can't be salvaged, or there's no room for it. Nothing
+// is changed inside one that is.
 spec fn is_called_for_in_part(
   part: Part,
   value: Tree,
-  is_past_max: Bool,
+  has_room: Bool,
   steps: [Step],
   change: Change,
 ) -> Bool {
-  if steps.size > 0 { return is_called_for(part.schema, value, steps, change) }
-  is_lost = not is_salvageable(part.schema, value)
+  is_lost = not has_room or not is_salvageable(part.schema, value)
+  if steps.size > 0 {
+    return not is_lost and is_called_for(part.schema, value, steps, change)
+  }
+
   match change {
-    :dropped(piece) => piece == value and part.recovery is :drop and (is_lost or is_past_max)
-    :replaced(piece) => piece == value and part.recovery is :fall_back(_) and is_lost
+    :dropped(piece) => piece == value and part.recovery is :drop and is_lost
+    :replaced(piece) => piece == value and part.recovery is :fall_back(_) and is_lost and has_room
     :filled => false
   }
 }

@@ -65,6 +65,14 @@ pub fn Schema.salvage(self, take document: Tree) -> Salvaged fails Refusal {
   match take mend(self, document) {
     :intact => Salvaged { document, repairs: [] }
     :repaired(value, repairs) => {
+      proof actions_are_called_for(self, document)
+      prove every i, repair in repairs {
+        is_called_for(self, document, repair.path.steps, repair.change)
+      } by {
+        prove actions_for(self, document)[i]
+          == Action { steps: repair.path.steps, change: repair.change }
+      }
+
       prove every repair in repairs {
         paths.leads_to(document, repair.path.steps) == repair.discarded()
       } by {

@@ -101,6 +101,74 @@ proof fn path_leads_to_piece(schema: Schema, value: Tree, steps: [Step], change:
   }
 }
 
+// The answer's changes never overlap, since each entry's are under a step of its own.
+proof fn actions_are_apart(schema: Schema, value: Tree) {
+  claim are_apart(actions_for(schema, value))
+
+  match schema.shape {
+    :simple(_) | :forbidden => {}
+    :list(part, size) => if value is :list(items) {
+      item_actions_are_apart(part, size, items, items.size)
+    }
+    :object(layout) => if value is :object(members) {
+      member_actions_are_apart(layout, members, members.names.size)
+      fillings_are_apart(value, layout.fields, layout.fields.size)
+    }
+    :tagged(choice) => if choice.case_of(value) is some(index) {
+      actions_are_apart(choice.cases[index].schema, value)
+    }
+    :nullable(inner) | :checked(inner, _) => actions_are_apart(inner, value)
+  }
+}
+
+proof fn item_actions_are_apart(part: Part, size: Limits, items: [Tree], end: Int) {
+  claim are_apart(item_actions(part, size, items, end))
+  claim every action in item_actions(part, size, items, end) {
+    action.steps.first() is some(:item(index)) and index < end
+  }
+
+  if not 0 < end <= min(items.size, Size.max_items()) { return }
+  item_actions_are_apart(part, size, items, end - 1)
+  has_room = has_room_for(part, size, items, end - 1)
+  part_actions_are_apart(:item(end - 1), part, items[end - 1], has_room)
+}
+
+proof fn member_actions_are_apart(layout: Layout, members: json.Fields, end: Int) {
+  require end <= members.names.size
+  claim are_apart(member_actions(layout, members, end))
+  claim every action in member_actions(layout, members, end) {
+    action.steps.first() is some(:member(name)) and any i in 0..end { members.names[i] == name }
+  }
+
+  if end <= 0 { return }
+  member_actions_are_apart(layout, members, end - 1)
+  name = members.names[end - 1]
+  has_room = has_room_for(layout.others, layout.size, members.values, end - 1)
+  part_actions_are_apart(:member(name), layout.part_for(name), members.values[end - 1], has_room)
+}
+
+proof fn fillings_are_apart(object: Tree, fields: [Field], end: Int) {
+  require end <= fields.size
+  require every j in 0..fields.size {
+    every i in 0..j { fields[i].name != fields[j].name }
+  }
+
+  claim are_apart(fillings(object, fields, end))
+  claim every action in fillings(object, fields, end) {
+    action.steps.first() is some(:member(name))
+      and object.member_named(name) is none
+      and any i in 0..end { fields[i].name == name }
+  }
+
+  if end > 0 { fillings_are_apart(object, fields, end - 1) }
+}
+
+proof fn part_actions_are_apart(step: Step, part: Part, value: Tree, has_room: Bool) {
+  claim are_apart(under(step, actions_in_part(part, value, has_room)))
+
+  actions_are_apart(part.schema, value)
+}
+
 // Whether `outer` reports every place that `inner` does, with `prefix` in front.
 spec fn passes_on(outer: [Repair], prefix: [Step], inner: [Repair]) -> Bool {
   every repair in inner { is_reported(outer, prefix + repair.path.steps) }

@@ -204,6 +204,18 @@ spec fn is_called_for_in_part(
   }
 }
 
+// Whether no action is at the same place as another, or inside it.
+pub spec fn are_apart(actions: [Action]) -> Bool {
+  every j in 0..actions.size {
+    every i in 0..j { diverge(actions[i].steps, actions[j].steps) }
+  }
+}
+
+// Whether two paths part ways, so that neither leads through the other.
+spec fn diverge(a: [Step], b: [Step]) -> Bool {
+  a.size > 0 and b.size > 0 and (a[0] != b[0] or diverge(a[1..], b[1..]))
+}
+
 // Whether `after` is `before`, apart from the places that the repairs name. Both values are at the
 // path `at`.
 pub spec fn differs_only_at(before: Tree, after: Tree, repairs: [Repair], at: [Step]) -> Bool {

@@ -52,6 +52,9 @@ pub fn Schema.salvage(self, take document: Tree) -> Salvaged fails Refusal {
     }
   }
 
+  // No piece is reported twice, or inside another.
+  claim if succeeds { are_apart(actions_of(result.repairs)) }
+
   // Each piece is handed back as it was, with its original path.
   claim if succeeds {
     every repair in result.repairs { repair.path.find_in(old document) == repair.discarded() }
@@ -65,6 +68,7 @@ pub fn Schema.salvage(self, take document: Tree) -> Salvaged fails Refusal {
   match take mend(self, document) {
     :intact => Salvaged { document, repairs: [] }
     :repaired(value, repairs) => {
+      proof actions_are_apart(self, document)
       proof actions_are_called_for(self, document)
       prove every i, repair in repairs {
         is_called_for(self, document, repair.path.steps, repair.change)

@@ -54,14 +54,14 @@ spec fn remaining_items(part: Part, size: Limits, items: [Tree], end: Int) -> [T
 }
 
 spec fn remaining_object(layout: Layout, value: Tree) -> Tree {
-  :object(members) = value else return value
-  settled = if members_fit(layout, value) {
-    value
-  } else {
-    json.from_members(remaining_members(layout, members, members.names.size))
-  }
+  members = final_members(layout, value)
+  if members.size <= Size.max_items() { json.from_members(members) } else { value }
+}
 
-  with_fallbacks(settled, layout.fields, layout.fields.size)
+spec fn final_members(layout: Layout, value: Tree) -> [(Str, Tree)] {
+  :object(members) = value else return []
+  remaining_members(layout, members, members.names.size)
+    + fallbacks(value, layout.fields, layout.fields.size)
 }
 
 // What's left of the first `end` members.
@@ -79,23 +79,16 @@ spec fn remaining_members(layout: Layout, members: json.Fields, end: Int) -> [(S
   }
 }
 
-// The object, followed by the fallback for each of the first `end` fields that it lacks.
-spec fn with_fallbacks(object: Tree, fields: [Field], end: Int) -> Tree {
-  if not 0 < end <= fields.size { return object }
-  earlier = with_fallbacks(object, fields, end - 1)
+// The members that are added for those of the first `end` fields that the object lacks.
+spec fn fallbacks(object: Tree, fields: [Field], end: Int) -> [(Str, Tree)] {
+  if not 0 < end <= fields.size { return [] }
+  earlier = fallbacks(object, fields, end - 1)
   field = fields[end - 1]
   if object.member_named(field.name) is none and field.part.recovery is :fall_back(fallback) {
-    with_member(earlier, field.name, fallback)
+    earlier + [(field.name[..], fallback)]
   } else {
     earlier
   }
-}
-
-// This isn't a spec function, since one of those can't assume that `put` returns.
-fn with_member(object: Tree, name: Str, value: Tree) -> Tree {
-  var longer = copy object
-  _ = longer.put(name, value)
-  longer
 }
 
 spec fn Choice.case_of(self, value: Tree) -> Size? {

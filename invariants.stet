@@ -6,8 +6,7 @@ spec fn is_right_outcome(schema: Schema, value: Tree, outcome: Outcome) -> Bool 
   (outcome is :intact) == satisfies(schema, value) and match outcome {
     :intact => true
     :failed(_) => not is_salvageable(schema, value)
-    :repaired(mended, repairs) =>
-      repairs.size > 0 and satisfies(schema, mended) and differs_only_at(value, mended, repairs, [])
+    :repaired(mended, repairs) => repairs.size > 0 and satisfies(schema, mended)
   }
 }
 
@@ -15,10 +14,8 @@ spec fn is_right_for_list(part: Part, size: Limits, items: [Tree], outcome: Outc
   (outcome is :intact) == fits_list(part, size, items) and match outcome {
     :intact => true
     :failed(_) => not is_salvageable_list(part, size, items)
-    :repaired(mended, repairs) => repairs.size > 0
-      and mended is :list(kept)
-      and fits_list(part, size, kept)
-      and items_carry_over(items, items.size, kept, repairs, [])
+    :repaired(mended, repairs) =>
+      repairs.size > 0 and mended is :list(kept) and fits_list(part, size, kept)
   }
 }
 
@@ -26,9 +23,7 @@ spec fn is_right_for_object(layout: Layout, object: Tree, outcome: Outcome) -> B
   (outcome is :intact) == fits_layout(layout, object) and match outcome {
     :intact => true
     :failed(_) => not is_salvageable_object(layout, object)
-    :repaired(mended, repairs) => repairs.size > 0
-      and fits_layout(layout, mended)
-      and differs_only_at(object, mended, repairs, [])
+    :repaired(mended, repairs) => repairs.size > 0 and fits_layout(layout, mended)
   }
 }
 
@@ -36,9 +31,7 @@ spec fn is_right_for_choice(choice: Choice, object: Tree, outcome: Outcome) -> B
   (outcome is :intact) == fits_choice(choice, object) and match outcome {
     :intact => true
     :failed(_) => not is_salvageable_choice(choice, object)
-    :repaired(mended, repairs) => repairs.size > 0
-      and fits_choice(choice, mended)
-      and differs_only_at(object, mended, repairs, [])
+    :repaired(mended, repairs) => repairs.size > 0 and fits_choice(choice, mended)
   }
 }
 
@@ -47,8 +40,8 @@ spec fn is_right_fate(part: Part, value: Tree, fate: Fate) -> Bool {
     :intact => true
     :failed(_) => part.recovery is not :drop and not fills(part, value)
     :changed(replacement, repairs) => repairs.size > 0 and match replacement {
-      some(new) => satisfies(part.schema, new) and differs_only_at(value, new, repairs, [])
-      none => part.recovery is :drop and not fills(part, value) and is_reported(repairs, [])
+      some(new) => satisfies(part.schema, new)
+      none => part.recovery is :drop and not fills(part, value)
     }
   }
 }
@@ -69,11 +62,7 @@ spec fn is_list_settled_to(
     and repairs.is_empty()
       == (end <= size.max and every i in 0..end { satisfies(part.schema, items[i]) })
     and (every value in kept { satisfies(part.schema, value) })
-    and if repairs.is_empty() {
-      count == end and kept.is_empty() and items_carry_over(items, end, items[..end], repairs, [])
-    } else {
-      count == kept.size and items_carry_over(items, end, kept, repairs, [])
-    }
+    and if repairs.is_empty() { count == end and kept.is_empty() } else { count == kept.size }
 }
 
 // The state of `mend_object` after the first `end` members.
@@ -107,48 +96,35 @@ spec fn is_object_settled_to(
           layout.part_for(members.names[i]).recovery is :drop
             or any entry in kept { entry.0 == members.names[i] }
         })
-        and every i in 0..end {
-          member_carries_over(members.names[i], members.values[i], kept, repairs)
-        }
     }
 }
 
-spec fn member_carries_over(
-  name: Str,
-  value: Tree,
+// An invalid object's own members are settled, and only those that it lacks can still fail it.
+spec fn is_ready_to_fill(
+  layout: Layout,
+  object: Tree,
   kept: [(Str, Tree)],
   repairs: [Repair],
 ) -> Bool {
-  is_reported(repairs, [:member(name)]) or any entry in kept {
-    entry.0 == name and differs_only_at(value, entry.1, repairs, [:member(name)])
-  }
+  object is :object(members)
+    and not fits_layout(layout, object)
+    and (repairs.size > 0 or members_fit(layout, object))
+    and are_members_salvageable(layout, members)
+    and kept == remaining_members(layout, members, members.names.size)
+    and actions_of(repairs) == member_actions(layout, members, members.names.size)
+    and is_filled_to(0, layout, object, kept)
 }
 
-// `earlier` has the repairs that had been made to the object's own members.
-spec fn is_rightly_filled(
-  layout: Layout,
-  object: Tree,
-  earlier: [Repair],
-  outcome: Outcome,
-) -> Bool {
-  match outcome {
-    :intact => false
-    :failed(_) => any field in layout.fields {
-      field.part.recovery is :essential and not is_supplied(field, object)
+// The state of `fill_in` after the first `end` fields.
+spec fn is_filled_to(end: Int, layout: Layout, object: Tree, kept: [(Str, Tree)]) -> Bool {
+  has_essentials(layout.fields, end, object)
+    and (layout.is_record or layout.size.min <= kept.size <= layout.size.max)
+    and json.have_distinct_names(kept)
+    and (every entry in kept { satisfies(layout.part_for(entry.0).schema, entry.1) })
+    and every i, field in layout.fields {
+      field.part.recovery is :essential_if_present | :drop
+        or (any entry in kept { entry.0 == field.name }) == (i < end or is_supplied(field, object))
     }
-    :repaired(mended, repairs) => fits_layout(layout, mended)
-      and (repairs.size > 0 or fits_layout(layout, object))
-      and repairs.size >= earlier.size
-      and passes_on(repairs, [], earlier)
-      and only_adds(object, mended, repairs)
-  }
-}
-
-spec fn only_adds(before: Tree, after: Tree, repairs: [Repair]) -> Bool {
-  every name: Text {
-    after.member_named(name) == before.member_named(name)
-      or before.member_named(name) is none and is_reported(repairs, [:member(name)])
-  }
 }
 
 // Whether an outcome is the one that answers.stet gives.

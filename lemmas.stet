@@ -169,75 +169,179 @@ proof fn part_actions_are_apart(step: Step, part: Part, value: Tree, has_room: B
   actions_are_apart(part.schema, value)
 }
 
-// Whether `outer` reports every place that `inner` does, with `prefix` in front.
-spec fn passes_on(outer: [Repair], prefix: [Step], inner: [Repair]) -> Bool {
-  every repair in inner { is_reported(outer, prefix + repair.path.steps) }
+// The answer's changes are just the differences between a value and what's left of it.
+proof fn actions_are_carried_out(schema: Schema, value: Tree) {
+  require is_salvageable(schema, value)
+  claim is_carried_out(actions_for(schema, value), value, remains(schema, value))
+
+  if satisfies(schema, value) { return }
+  actions_are_called_for(schema, value)
+  match schema.shape {
+    :simple(_) | :forbidden => {}
+    :list(part, size) => if value is :list(items) {
+      item_actions_are_carried_out(part, size, items, items.size)
+    }
+    :object(layout) => if value is :object(members) {
+      left = remaining_object(layout, value)
+      actions = object_actions(layout, value)
+      prove every i, name in members.names {
+        is_carried_out(below(:member(name), actions), members.values[i], left.member_named(name))
+      } by {
+        follow_name(layout, value, name)
+        has_room = has_room_for(layout.others, layout.size, members.values, i)
+        part_actions_are_carried_out(layout.part_for(name), members.values[i], has_room)
+      }
+
+      prove every name: Text {
+        if value.member_named(name) is none { is_added_as_told(actions, name, left) }
+      } by {
+        follow_name(layout, value, name)
+      }
+    }
+    :tagged(choice) => if choice.case_of(value) is some(index) {
+      actions_are_carried_out(choice.cases[index].schema, value)
+    }
+    :nullable(inner) | :checked(inner, _) => actions_are_carried_out(inner, value)
+  }
 }
 
-// A difference that's reported stays reported as its repair rises, and as others join it.
-proof fn stays_reported(
-  before: Tree,
-  after: Tree,
-  inner: [Repair],
-  at: [Step],
-  outer: [Repair],
-  prefix: [Step],
-) {
-  about differs_only_at(before, after, inner, at), passes_on(outer, prefix, inner)
-  claim if passes_on(outer, prefix, inner) and differs_only_at(before, after, inner, at) {
-    differs_only_at(before, after, outer, prefix + at)
-  }
+proof fn part_actions_are_carried_out(part: Part, value: Tree, has_room: Bool) {
+  claim is_carried_out(
+    actions_in_part(part, value, has_room),
+    value,
+    remains_in_part(part, value, has_room),
+  )
 
-  if before is :list(items) and after is :list(kept) {
-    items_stay_reported(items, items.size, kept, inner, at, outer, prefix)
-  }
+  if is_salvageable(part.schema, value) { actions_are_carried_out(part.schema, value) }
+}
 
-  if before is :object(members) and passes_on(outer, prefix, inner) {
-    prove every i, name in members.names {
-      if after.member_named(name) is some(member)
-          and differs_only_at(members.values[i], member, inner, at + [:member(name)]) {
-        differs_only_at(members.values[i], member, outer, prefix + at + [:member(name)])
-      }
-    } by {
-      if after.member_named(name) is some(found) {
-        stays_reported(members.values[i], found, inner, at + [:member(name)], outer, prefix)
+proof fn item_actions_are_carried_out(part: Part, size: Limits, items: [Tree], end: Int) {
+  require end <= items.size <= Size.max_items()
+  claim items_carry_over(
+    item_actions(part, size, items, items.size),
+    items,
+    end,
+    remaining_items(part, size, items, end),
+  )
+
+  if end <= 0 { return }
+  item_actions_are_carried_out(part, size, items, end - 1)
+  below_item(part, size, items, items.size, end - 1)
+  part_actions_are_carried_out(part, items[end - 1], has_room_for(part, size, items, end - 1))
+}
+
+// What the answer for an object says about one name.
+proof fn follow_name(layout: Layout, object: Tree, name: Text) {
+  require is_salvageable_object(layout, object)
+  claim if object is :object(members) {
+    every i, own in members.names {
+      if own == name {
+        has_room = has_room_for(layout.others, layout.size, members.values, i)
+        below(:member(name), object_actions(layout, object))
+            == actions_in_part(layout.part_for(name), members.values[i], has_room)
+          and remaining_object(layout, object).member_named(name)
+            == remains_in_part(layout.part_for(name), members.values[i], has_room)
       }
     }
   }
-}
 
-proof fn items_stay_reported(
-  items: [Tree],
-  end: Int,
-  kept: [Tree],
-  inner: [Repair],
-  at: [Step],
-  outer: [Repair],
-  prefix: [Step],
-) {
-  claim if passes_on(outer, prefix, inner) and items_carry_over(items, end, kept, inner, at) {
-    items_carry_over(items, end, kept, outer, prefix + at)
+  claim if object.member_named(name) is none {
+    is_added_as_told(object_actions(layout, object), name, remaining_object(layout, object))
   }
 
-  if not 0 < end <= min(items.size, Size.max_items()) { return }
-  items_stay_reported(items, end - 1, kept, inner, at, outer, prefix)
-  if kept.last() is some(last) {
-    stays_reported(items[end - 1], last, inner, at + [:item(end - 1)], outer, prefix)
-    items_stay_reported(items, end - 1, kept[..kept.size - 1], inner, at, outer, prefix)
+  :object(members) = object else return
+  end = members.names.size
+  follow_name_in_members(layout, members, end, name)
+  kept = remaining_members(layout, members, end)
+  earlier = member_actions(layout, members, end)
+  follow_name_in_fields(layout, object, kept, earlier, layout.fields.size, name)
+}
+
+proof fn follow_name_in_members(layout: Layout, members: json.Fields, end: Int, name: Text) {
+  require end <= members.names.size
+  claim every i in 0..end {
+    if members.names[i] == name {
+      has_room = has_room_for(layout.others, layout.size, members.values, i)
+      below(:member(name), member_actions(layout, members, end))
+          == actions_in_part(layout.part_for(name), members.values[i], has_room)
+        and json.last_value_of(remaining_members(layout, members, end), name)
+          == remains_in_part(layout.part_for(name), members.values[i], has_room)
+    }
+  }
+
+  claim if every i in 0..end { members.names[i] != name } {
+    below(:member(name), member_actions(layout, members, end)).is_empty()
+      and json.last_value_of(remaining_members(layout, members, end), name) is none
+  }
+
+  if end <= 0 { return }
+  follow_name_in_members(layout, members, end - 1, name)
+  last = members.names[end - 1]
+  has_room = has_room_for(layout.others, layout.size, members.values, end - 1)
+  own = actions_in_part(layout.part_for(last), members.values[end - 1], has_room)
+  below_entry(:member(name), member_actions(layout, members, end - 1), :member(last), own)
+}
+
+proof fn follow_name_in_fields(
+  layout: Layout,
+  object: Tree,
+  kept: [(Str, Tree)],
+  earlier: [Action],
+  end: Int,
+  name: Text,
+) {
+  require end <= layout.fields.size
+  claim {
+    told = below(:member(name), earlier + fillings(object, layout.fields, end))
+    member = json.last_value_of(kept + fallbacks(object, layout.fields, end), name)
+    if object.member_named(name) is none and any i in 0..end {
+      layout.fields[i].name == name and layout.fields[i].part.recovery is :fall_back(_)
+    } {
+      told == below(:member(name), earlier) + [Action { steps: [], change: :filled }]
+        and member is not none
+    } else {
+      told == below(:member(name), earlier) and member == json.last_value_of(kept, name)
+    }
+  }
+
+  if end <= 0 { return }
+  follow_name_in_fields(layout, object, kept, earlier, end - 1, name)
+  below_entry(
+    :member(name),
+    earlier + fillings(object, layout.fields, end - 1),
+    :member(layout.fields[end - 1].name),
+    [Action { steps: [], change: :filled }],
+  )
+}
+
+proof fn below_item(part: Part, size: Limits, items: [Tree], end: Int, index: Size) {
+  require end <= items.size <= Size.max_items()
+  claim below(:item(index), item_actions(part, size, items, end))
+    == if index < end {
+      actions_in_part(part, items[index], has_room_for(part, size, items, index))
+    } else {
+      []
+    }
+
+  if end <= 0 { return }
+  below_item(part, size, items, end - 1, index)
+  last = actions_in_part(part, items[end - 1], has_room_for(part, size, items, end - 1))
+  below_entry(:item(index), item_actions(part, size, items, end - 1), :item(end - 1), last)
+}
+
+// Adding one entry's actions changes what's below that entry, and no other.
+proof fn below_entry(step: Step, earlier: [Action], entry: Step, own: [Action]) {
+  claim below(step, earlier + under(entry, own))
+    == below(step, earlier) + if step == entry { own } else { [] }
+
+  if own.size > 0 {
+    below_entry(step, earlier, entry, own[..own.size - 1])
+    all = earlier + under(entry, own)
+    prove all[..all.size - 1] == earlier + under(entry, own[..own.size - 1])
   }
 }
 
 proof fn nothing_to_fill(object: Tree, fields: [Field], end: Int) {
   require every field in fields { is_supplied(field, object) }
-  claim fillings(object, fields, end).is_empty()
-}
-
-// Settling an object's own members never takes out one that it has to have.
-spec fn lack_the_same(a: Tree, b: Tree, fields: [Field]) -> Bool {
-  every field in fields { is_supplied(field, a) == is_supplied(field, b) }
-}
-
-proof fn same_fillings(a: Tree, b: Tree, fields: [Field], end: Int) {
-  require lack_the_same(a, b, fields)
-  claim fillings(a, fields, end) == fillings(b, fields, end)
+  claim fillings(object, fields, end).is_empty() and fallbacks(object, fields, end).is_empty()
 }

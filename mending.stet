@@ -82,7 +82,6 @@ fn mend_list(part: Part, size: Limits, items: [Tree]) -> Outcome {
     invariant is_list_settled_to(index, part, size, items, kept, count, repairs)
     invariant is_list_answered_to(index, part, size, items, kept, repairs)
 
-    spec so_far = if repairs.is_empty() { items[..index] } else { kept[..] }
     fate = if count < size.max { settle(part, item) } else { turn_away(part, item, size) }
     match take fate {
       :intact => {
@@ -93,9 +92,7 @@ fn mend_list(part: Part, size: Limits, items: [Tree]) -> Outcome {
         if repairs.is_empty() { kept.extend(items[..index]) }
         if take replacement is some(value) { kept.push(value) }
         count = kept.size
-        spec earlier = repairs
         add_inside(edit repairs, inner, :item(index))
-        proof items_stay_reported(items, index, so_far, earlier, [], repairs, [])
       }
       :failed(problem) => return :failed(problem.inside(:item(index)))
     }
@@ -153,50 +150,51 @@ fn mend_object(layout: Layout, object: Tree) -> Outcome {
     return failure_after(repairs, :too_few(count, layout.size.min))
   }
 
-  if not repairs.is_empty() {
-    settled = json.from_members(kept)
-    prove lack_the_same(settled, object, layout.fields)
-    proof same_fillings(settled, object, layout.fields, layout.fields.size)
-    return fill_in(layout, settled, repairs)
+  if repairs.is_empty() {
+    if not layout.fields.any(field => lacks(object, field)) {
+      proof nothing_to_fill(object, layout.fields, layout.fields.size)
+      return :intact
+    }
+
+    kept = first_members(members, members.names.size)
   }
 
-  if layout.fields.any(field => lacks(object, field)) { return fill_in(layout, object, []) }
-  proof nothing_to_fill(object, layout.fields, layout.fields.size)
-  :intact
+  prove kept == remaining_members(layout, members, members.names.size)
+  fill_in(layout, object, kept, repairs)
 }
 
 // Finishes an object whose own members are settled, by adding the ones that it lacks.
-fn fill_in(layout: Layout, take object: Tree, take repairs: List<Repair>) -> Outcome {
-  proved require members_fit(layout, object)
-  claim is_rightly_filled(layout, old object, old repairs, result)
+fn fill_in(
+  layout: Layout,
+  object: Tree,
+  take kept: List<(Str, Tree)>,
+  take repairs: List<Repair>,
+) -> Outcome {
+  proved require is_ready_to_fill(layout, object, kept, repairs)
+  claim is_right_for_object(layout, object, result)
   claim is_answer(
     result,
-    has_essentials(layout.fields, layout.fields.size, old object),
-    with_fallbacks(old object, layout.fields, layout.fields.size),
-    actions_of(old repairs) + fillings(old object, layout.fields, layout.fields.size),
+    is_salvageable_object(layout, object),
+    remaining_object(layout, object),
+    object_actions(layout, object),
   )
 
   for index, field in layout.fields {
-    invariant members_fit(layout, object)
-    invariant passes_on(repairs, [], old repairs) and only_adds(old object, object, repairs)
-    invariant every i in 0..index { is_supplied(layout.fields[i], object) }
-    invariant object == with_fallbacks(old object, layout.fields, index)
-    invariant every i in index..layout.fields.size {
-      object.member_named(layout.fields[i].name) == (old object).member_named(layout.fields[i].name)
-    }
-
+    invariant is_filled_to(index, layout, object, kept)
+    invariant kept == old kept + fallbacks(object, layout.fields, index)
     invariant actions_of(repairs)
-      == actions_of(old repairs) + fillings(old object, layout.fields, index)
-    invariant has_essentials(layout.fields, index, old object)
+      == actions_of(old repairs) + fillings(object, layout.fields, index)
+    invariant repairs.size > 0
+      or (old repairs).is_empty() and every i in 0..index { is_supplied(layout.fields[i], object) }
 
     if not lacks(object, field) { continue }
     :fall_back(fallback) = field.part.recovery else return missing_member(field.name)
-    _ = object.put(field.name, fallback)
+    kept.push((field.name, fallback))
     repair = Repair { change: :filled, problem: Problem { reason: :missing } }
     repairs.push(repair.inside(:member(field.name)))
   }
 
-  :repaired(object, repairs)
+  :repaired(json.from_members(kept), repairs)
 }
 
 fn lacks(object: Tree, field: Field) -> Bool {
@@ -242,7 +240,6 @@ fn first_members(members: json.Fields, count: Size) -> List<(Str, Tree)> {
 fn add_inside(edit repairs: List<Repair>, take inner: List<Repair>, step: Step) {
   claim repairs.size == (old repairs).size + (old inner).size
   claim actions_of(repairs) == actions_of(old repairs) + under(step, actions_of(old inner))
-  claim passes_on(repairs, [], old repairs) and passes_on(repairs, [step], old inner)
 
   for repair in take inner { repairs.push(repair.inside(step)) }
 }

@@ -82,12 +82,18 @@ spec fn is_salvageable_list(part: Part, size: Limits, items: [Tree]) -> Bool {
 
 spec fn is_salvageable_object(layout: Layout, value: Tree) -> Bool {
   value is :object(members)
-    and (members.names.size <= layout.size.max or layout.others.recovery is :drop)
-    and (every i, name in members.names {
-      layout.part_for(name).recovery is :drop or fills(layout.part_for(name), members.values[i])
-    })
+    and are_members_salvageable(layout, members)
     and (every field in layout.fields {
       field.part.recovery is not :essential or is_supplied(field, value)
+    })
+    // No object can have more than this, which is 2^48.
+    and final_members(layout, value).size <= Size.max_items()
+}
+
+spec fn are_members_salvageable(layout: Layout, members: json.Fields) -> Bool {
+  (members.names.size <= layout.size.max or layout.others.recovery is :drop)
+    and (every i, name in members.names {
+      layout.part_for(name).recovery is :drop or fills(layout.part_for(name), members.values[i])
     })
     and usable_count(layout.others, members.values, members.values.size) >= layout.size.min
 }
@@ -216,41 +222,52 @@ spec fn diverge(a: [Step], b: [Step]) -> Bool {
   a.size > 0 and b.size > 0 and (a[0] != b[0] or diverge(a[1..], b[1..]))
 }
 
-// Whether `after` is `before`, apart from the places that the repairs name. Both values are at the
-// path `at`.
-pub spec fn differs_only_at(before: Tree, after: Tree, repairs: [Repair], at: [Step]) -> Bool {
-  if before == after or is_reported(repairs, at) { return true }
+// Whether the actions tell the whole story of how `before` became `after`, which is none if it's
+// gone. This holds the report to the document, without looking at the schema.
+pub spec fn is_carried_out(actions: [Action], before: Tree, after: Tree?) -> Bool {
+  if actions.is_empty() and after == some(before) { return true }
+  if any action in actions { action.steps.is_empty() } {
+    change: Change = if after is none { :dropped(before) } else { :replaced(before) }
+    return actions == [Action { steps: [], change }]
+  }
+
+  left = after else return false
   match before {
-    :list(items) => after is :list(kept) and items_carry_over(items, items.size, kept, repairs, at)
-    :object(members) => after is :object(kept)
-      and (every name in kept.names {
-        before.member_named(name) is not none or is_reported(repairs, at + [:member(name)])
+    :list(items) => left is :list(kept) and items_carry_over(actions, items, items.size, kept)
+    :object(members) => left is :object(_)
+      and (every i, name in members.names {
+        is_carried_out(below(:member(name), actions), members.values[i], left.member_named(name))
       })
-      and every i, name in members.names {
-        is_reported(repairs, at + [:member(name)])
-          or after.member_named(name) is some(member)
-            and differs_only_at(members.values[i], member, repairs, at + [:member(name)])
+      and every name: Text {
+        if before.member_named(name) is none { is_added_as_told(actions, name, left) }
       }
     else => false
   }
 }
 
-// Whether `kept` has the first `end` items in their order, less some that were reported.
-spec fn items_carry_over(
-  items: [Tree],
-  end: Int,
-  kept: [Tree],
-  repairs: [Repair],
-  at: [Step],
-) -> Bool {
+// Whether `kept` is what the actions leave of the first `end` items, in their order.
+spec fn items_carry_over(actions: [Action], items: [Tree], end: Int, kept: [Tree]) -> Bool {
   if not 0 < end <= min(items.size, Size.max_items()) { return kept.is_empty() }
-  place = at + [:item(end - 1)]
-  is_reported(repairs, place) and items_carry_over(items, end - 1, kept, repairs, at)
+  own = below(:item(end - 1), actions)
+  is_carried_out(own, items[end - 1], none) and items_carry_over(actions, items, end - 1, kept)
     or kept.last() is some(last)
-      and differs_only_at(items[end - 1], last, repairs, place)
-      and items_carry_over(items, end - 1, kept[..kept.size - 1], repairs, at)
+      and is_carried_out(own, items[end - 1], last)
+      and items_carry_over(actions, items, end - 1, kept[..kept.size - 1])
 }
 
-spec fn is_reported(repairs: [Repair], at: [Step]) -> Bool {
-  any repair in repairs { repair.path.steps == at }
+// Whether a member that the original lacked is there just if it's reported as filled.
+spec fn is_added_as_told(actions: [Action], name: Text, after: Tree) -> Bool {
+  below(:member(name), actions)
+    == if after.member_named(name) is none { [] } else { [Action { steps: [], change: :filled }] }
+}
+
+// The actions at or inside one entry, with their paths from that entry.
+spec fn below(step: Step, actions: [Action]) -> [Action] {
+  last = actions.last() else return []
+  earlier = below(step, actions[..actions.size - 1])
+  if last.steps.first() == some(step) {
+    earlier + [Action { steps: last.steps[1..], change: last.change }]
+  } else {
+    earlier
+  }
 }

@@ -60,15 +60,17 @@ pub fn Schema.salvage(self, take document: Tree) -> Salvaged fails Refusal {
     every repair in result.repairs { repair.path.find_in(old document) == repair.discarded() }
   }
 
-  // Nothing is lost, added or moved without a repair that says where.
+  // What's reported as dropped is gone, what's reported as filled is there, and nothing is lost,
+  // added or moved without a repair that says so.
   claim if succeeds {
-    differs_only_at(old document, result.document, result.repairs, [])
+    is_carried_out(actions_of(result.repairs), old document, result.document)
   }
 
   match take mend(self, document) {
     :intact => Salvaged { document, repairs: [] }
     :repaired(value, repairs) => {
       proof actions_are_apart(self, document)
+      proof actions_are_carried_out(self, document)
       proof actions_are_called_for(self, document)
       prove every i, repair in repairs {
         is_called_for(self, document, repair.path.steps, repair.change)

@@ -1,7 +1,7 @@
 // Salvages very long, very wide and very deep documents in a built program, and prints the times.
 
 import json { Tree }
-import salvage { Schema, int, list, map, record, text }
+import salvage { Schema, bool, int, list, map, record, text }
 
 data Unexpected { case: Text, repairs: Size }
 
@@ -26,6 +26,8 @@ fn main() {
   run("a valid list", list(tab.or_drop()), tabs(count, _ => 1), 0)
   run("a list with 1% bad", list(tab.or_drop()), tabs(count, i => i % 100), count / 100)
   run("a list that's all bad", list(tab.or_drop()), tabs(count, _ => 0), count)
+  pinned_tab = record([("pinned", bool().or_default(false))])
+  run("a list where each lacks a member", list(pinned_tab.or_drop()), tabs(count, _ => 1), count)
 
   var scores = json.from_members([])
   for i in 0..count { _ = scores.put("player {i}", json.from_int(i % 2)) }

@@ -2,48 +2,79 @@
 
 part of salvage
 
-spec fn is_right_outcome(schema: Schema, value: Tree, outcome: Outcome) -> Bool {
-  (outcome is :intact) == satisfies(schema, value) and match outcome {
-    :intact => true
-    :failed(_) => not is_salvageable(schema, value)
-    :repaired(mended, repairs) => repairs.size > 0 and satisfies(schema, mended)
+// Whether an outcome is the one that answers.stet gives, for a value of which all this is known.
+spec fn is_answer(
+  outcome: Outcome,
+  is_valid: Bool,
+  can_be_salvaged: Bool,
+  left: Tree,
+  actions: [Action],
+) -> Bool {
+  (outcome is :intact) == is_valid and match outcome {
+    :intact => can_be_salvaged and actions.is_empty()
+    :failed(_) => not can_be_salvaged
+    :repaired(mended, repairs) =>
+      can_be_salvaged and mended == left and repairs.size > 0 and actions_of(repairs) == actions
   }
+}
+
+spec fn is_right_outcome(schema: Schema, value: Tree, outcome: Outcome) -> Bool {
+  is_answer(
+    outcome,
+    satisfies(schema, value),
+    is_salvageable(schema, value),
+    remains(schema, value),
+    actions_for(schema, value),
+  ) and if outcome is :repaired(mended, _) { satisfies(schema, mended) }
 }
 
 spec fn is_right_for_list(part: Part, size: Limits, items: [Tree], outcome: Outcome) -> Bool {
-  (outcome is :intact) == fits_list(part, size, items) and match outcome {
-    :intact => true
-    :failed(_) => not is_salvageable_list(part, size, items)
-    :repaired(mended, repairs) =>
-      repairs.size > 0 and mended is :list(kept) and fits_list(part, size, kept)
-  }
+  is_answer(
+    outcome,
+    fits_list(part, size, items),
+    is_salvageable_list(part, size, items),
+    remaining_list(part, size, items),
+    item_actions(part, size, items, items.size),
+  ) and if outcome is :repaired(mended, _) { mended is :list(kept) and fits_list(part, size, kept) }
 }
 
 spec fn is_right_for_object(layout: Layout, object: Tree, outcome: Outcome) -> Bool {
-  (outcome is :intact) == fits_layout(layout, object) and match outcome {
-    :intact => true
-    :failed(_) => not is_salvageable_object(layout, object)
-    :repaired(mended, repairs) => repairs.size > 0 and fits_layout(layout, mended)
-  }
+  is_answer(
+    outcome,
+    fits_layout(layout, object),
+    is_salvageable_object(layout, object),
+    remaining_object(layout, object),
+    object_actions(layout, object),
+  ) and if outcome is :repaired(mended, _) { fits_layout(layout, mended) }
 }
 
 spec fn is_right_for_choice(choice: Choice, object: Tree, outcome: Outcome) -> Bool {
-  (outcome is :intact) == fits_choice(choice, object) and match outcome {
-    :intact => true
-    :failed(_) => not is_salvageable_choice(choice, object)
-    :repaired(mended, repairs) => repairs.size > 0 and fits_choice(choice, mended)
+  is_answer(
+    outcome,
+    fits_choice(choice, object),
+    is_salvageable_choice(choice, object),
+    remaining_choice(choice, object),
+    choice_actions(choice, object),
+  ) and if outcome is :repaired(mended, _) { fits_choice(choice, mended) }
+}
+
+spec fn is_right_fate(part: Part, value: Tree, has_room: Bool, fate: Fate) -> Bool {
+  (fate is :intact) == (has_room and satisfies(part.schema, value)) and match fate {
+    :intact => verdict(part, value, has_room) is :keep
+      and remains(part.schema, value) == value
+      and actions_for(part.schema, value).is_empty()
+    :failed(_) => not is_contained(part, value, has_room)
+    :changed(replacement, repairs) => is_contained(part, value, has_room)
+      and replacement == remains_in_part(part, value, has_room)
+      and repairs.size > 0
+      and actions_of(repairs) == actions_in_part(part, value, has_room)
+      and if replacement is some(new) { satisfies(part.schema, new) }
   }
 }
 
-spec fn is_right_fate(part: Part, value: Tree, fate: Fate) -> Bool {
-  (fate is :intact) == satisfies(part.schema, value) and match fate {
-    :intact => true
-    :failed(_) => part.recovery is not :drop and not fills(part, value)
-    :changed(replacement, repairs) => repairs.size > 0 and match replacement {
-      some(new) => satisfies(part.schema, new)
-      none => part.recovery is :drop and not fills(part, value)
-    }
-  }
+// Whether an entry lets the list or the object around it be kept.
+spec fn is_contained(part: Part, value: Tree, has_room: Bool) -> Bool {
+  part.recovery is :drop or has_room and fills(part, value)
 }
 
 // The state of `mend_list` after the first `end` items.
@@ -56,46 +87,56 @@ spec fn is_list_settled_to(
   count: Int,
   repairs: [Repair],
 ) -> Bool {
+  left = remaining_items(part, size, items, end)
   0 <= count <= end <= items.size
-    and count <= size.max
     and count == min(usable_count(part, items, end), size.max)
+    and (part.recovery is :drop or count == end and every i in 0..end { fills(part, items[i]) })
+    and actions_of(repairs) == item_actions(part, size, items, end)
     and repairs.is_empty()
       == (end <= size.max and every i in 0..end { satisfies(part.schema, items[i]) })
     and (every value in kept { satisfies(part.schema, value) })
-    and if repairs.is_empty() { count == end and kept.is_empty() } else { count == kept.size }
+    and if repairs.is_empty() {
+      count == end and kept.is_empty() and left == items[..end]
+    } else {
+      count == kept.size and left == kept
+    }
 }
 
 // The state of `mend_object` after the first `end` members.
 spec fn is_object_settled_to(
   end: Int,
   layout: Layout,
-  object: Tree,
+  members: json.Fields,
   kept: [(Str, Tree)],
   count: Int,
   repairs: [Repair],
 ) -> Bool {
-  :object(members) = object else return false
+  left = remaining_members(layout, members, end)
   0 <= count <= end <= members.names.size
-    and count <= layout.size.max
-    and (layout.fields.size > 0
-      or count == min(usable_count(layout.others, members.values, end), layout.size.max))
+    and (layout.is_record
+      or count == min(usable_count(layout.others, members.values, end), layout.size.max)
+        and (layout.others.recovery is :drop or count == end))
+    and (every i in 0..end {
+      layout.part_for(members.names[i]).recovery is :drop
+        or fills(layout.part_for(members.names[i]), members.values[i])
+    })
+    and actions_of(repairs) == member_actions(layout, members, end)
     and repairs.is_empty()
       == (end <= layout.size.max and every i in 0..end {
         satisfies(layout.part_for(members.names[i]).schema, members.values[i])
       })
-    and json.have_distinct_names(kept)
-    and (every entry in kept { satisfies(layout.part_for(entry.0).schema, entry.1) })
+    and are_valid_members(layout, kept)
     and (every entry in kept {
       any i in 0..end { members.names[i] == entry.0 }
     })
     and if repairs.is_empty() {
-      count == end and kept.is_empty()
+      count == end and kept.is_empty() and left.size == end and every i in 0..end {
+        left[i].0 == members.names[i] and left[i].1 == members.values[i]
+      }
     } else {
-      count == kept.size
-        and (every i in 0..end {
-          layout.part_for(members.names[i]).recovery is :drop
-            or any entry in kept { entry.0 == members.names[i] }
-        })
+      count == kept.size and left == kept and every i in 0..end {
+        layout.part_for(members.names[i]).recovery is :drop or has_name(kept, members.names[i])
+      }
     }
 }
 
@@ -108,96 +149,43 @@ spec fn is_ready_to_fill(
 ) -> Bool {
   object is :object(members)
     and not fits_layout(layout, object)
-    and (repairs.size > 0 or members_fit(layout, object))
     and are_members_salvageable(layout, members)
-    and kept == remaining_members(layout, members, members.names.size)
-    and actions_of(repairs) == member_actions(layout, members, members.names.size)
-    and is_filled_to(0, layout, object, kept)
+    and is_filled_to(0, layout, object, kept, repairs)
 }
 
 // The state of `fill_in` after the first `end` fields.
-spec fn is_filled_to(end: Int, layout: Layout, object: Tree, kept: [(Str, Tree)]) -> Bool {
-  has_essentials(layout.fields, end, object)
-    and (layout.is_record or layout.size.min <= kept.size <= layout.size.max)
-    and json.have_distinct_names(kept)
-    and (every entry in kept { satisfies(layout.part_for(entry.0).schema, entry.1) })
-    and every i, field in layout.fields {
-      field.part.recovery is :essential_if_present | :drop
-        or (any entry in kept { entry.0 == field.name }) == (i < end or is_supplied(field, object))
-    }
-}
-
-// Whether an outcome is the one that answers.stet gives.
-spec fn is_answer(outcome: Outcome, can_be_salvaged: Bool, left: Tree, actions: [Action]) -> Bool {
-  match outcome {
-    :intact => can_be_salvaged and actions.is_empty()
-    :failed(_) => not can_be_salvaged
-    :repaired(mended, repairs) =>
-      can_be_salvaged and mended == left and actions_of(repairs) == actions
-  }
-}
-
-spec fn is_answer_for_part(part: Part, value: Tree, has_room: Bool, fate: Fate) -> Bool {
-  match fate {
-    :intact => verdict(part, value, has_room) is :keep
-      and remains(part.schema, value) == value
-      and actions_for(part.schema, value).is_empty()
-    :failed(_) => not is_contained(part, value, has_room)
-    :changed(replacement, repairs) => actions_of(repairs) == actions_in_part(part, value, has_room)
-      and is_contained(part, value, has_room)
-      and replacement == remains_in_part(part, value, has_room)
-  }
-}
-
-spec fn is_list_answered_to(
-  end: Int,
-  part: Part,
-  size: Limits,
-  items: [Tree],
-  kept: [Tree],
-  repairs: [Repair],
-) -> Bool {
-  0 <= end <= items.size
-    and actions_of(repairs) == item_actions(part, size, items, end)
-    and (part.recovery is :drop or end <= size.max and every i in 0..end { fills(part, items[i]) })
-    and (part.recovery is :drop or usable_count(part, items, end) == end)
-    and remaining_items(part, size, items, end)
-      == if repairs.is_empty() { items[..end] } else { kept }
-}
-
-spec fn is_object_answered_to(
+spec fn is_filled_to(
   end: Int,
   layout: Layout,
-  members: json.Fields,
+  object: Tree,
   kept: [(Str, Tree)],
   repairs: [Repair],
 ) -> Bool {
-  left = remaining_members(layout, members, end)
-  0 <= end <= members.names.size
-    and actions_of(repairs) == member_actions(layout, members, end)
-    and (layout.fields.size > 0
-      or layout.others.recovery is :drop
-      or end <= layout.size.max and usable_count(layout.others, members.values, end) == end)
+  :object(members) = object else return false
+  fields = layout.fields
+  end <= fields.size
+    and kept
+      == remaining_members(layout, members, members.names.size) + fallbacks(object, fields, end)
+    and actions_of(repairs)
+      == member_actions(layout, members, members.names.size) + fillings(object, fields, end)
     and (every i in 0..end {
-      layout.part_for(members.names[i]).recovery is :drop
-        or fills(layout.part_for(members.names[i]), members.values[i])
+      fields[i].part.recovery is not :essential or is_supplied(fields[i], object)
     })
-    and if repairs.is_empty() {
-      left.size == end and every i in 0..end {
-        left[i].0 == members.names[i] and left[i].1 == members.values[i]
-      }
-    } else {
-      left == kept
+    and (repairs.size > 0
+      or members_fit(layout, object) and every i in 0..end { is_supplied(fields[i], object) })
+    and (layout.is_record or layout.size.min <= kept.size <= layout.size.max)
+    and are_valid_members(layout, kept)
+    and every i, field in fields {
+      field.part.recovery is :essential_if_present | :drop
+        or has_name(kept, field.name) == (i < end or is_supplied(field, object))
     }
 }
 
-spec fn has_essentials(fields: [Field], end: Int, object: Tree) -> Bool {
-  end <= fields.size and every i in 0..end {
-    fields[i].part.recovery is not :essential or is_supplied(fields[i], object)
-  }
+spec fn are_valid_members(layout: Layout, kept: [(Str, Tree)]) -> Bool {
+  json.have_distinct_names(kept)
+    and every entry in kept { satisfies(layout.part_for(entry.0).schema, entry.1) }
 }
 
-// Whether an entry lets the list or the object around it be kept.
-spec fn is_contained(part: Part, value: Tree, has_room: Bool) -> Bool {
-  part.recovery is :drop or has_room and fills(part, value)
+spec fn has_name(kept: [(Str, Tree)], name: Str) -> Bool {
+  any entry in kept { entry.0 == name }
 }

@@ -1,4 +1,5 @@
-// Inductions that the claims need.
+// The walk is proved to give the answer in answers.stet. These inductions show that the answer
+// keeps the promises in promises.stet.
 
 part of salvage
 
@@ -341,6 +342,7 @@ proof fn below_entry(step: Step, earlier: [Action], entry: Step, own: [Action]) 
   }
 }
 
+// An object that lacks nothing has nothing added.
 proof fn nothing_to_fill(object: Tree, fields: [Field], end: Int) {
   require every field in fields { is_supplied(field, object) }
   claim fillings(object, fields, end).is_empty() and fallbacks(object, fields, end).is_empty()

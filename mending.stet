@@ -13,12 +13,6 @@ type Fate = intact | changed(replacement: Tree?, List<Repair>) | failed(Problem)
 fn mend(schema: Schema, value: Tree) -> Outcome {
   claim terminates
   claim is_right_outcome(schema, value, result)
-  claim is_answer(
-    result,
-    is_salvageable(schema, value),
-    remains(schema, value),
-    actions_for(schema, value),
-  )
 
   match schema.shape {
     :simple(kind) => if kind.accepts(value) { :intact } else { mismatch(kind.description()) }
@@ -46,8 +40,7 @@ fn apply_rule(rule: Rule, original: Tree, take outcome: Outcome) -> Outcome {
 
 // Mends a value, and contains its failure if the part allows that.
 fn settle(part: Part, value: Tree) -> Fate {
-  claim is_right_fate(part, value, result)
-  claim is_answer_for_part(part, value, true, result)
+  claim is_right_fate(part, value, true, result)
 
   match take mend(part.schema, value) {
     :intact => :intact
@@ -69,18 +62,11 @@ fn turn_away(part: Part, value: Tree, size: Limits) -> Fate {
 
 fn mend_list(part: Part, size: Limits, items: [Tree]) -> Outcome {
   claim is_right_for_list(part, size, items, result)
-  claim is_answer(
-    result,
-    is_salvageable_list(part, size, items),
-    remaining_list(part, size, items),
-    item_actions(part, size, items, items.size),
-  )
 
   // Nothing is copied into `kept` until the first repair, so a valid list is only read.
   var kept = List<Tree>(), repairs = List<Repair>(), count: Size = 0
   for index, item in items {
     invariant is_list_settled_to(index, part, size, items, kept, count, repairs)
-    invariant is_list_answered_to(index, part, size, items, kept, repairs)
 
     fate = if count < size.max { settle(part, item) } else { turn_away(part, item, size) }
     match take fate {
@@ -104,20 +90,13 @@ fn mend_list(part: Part, size: Limits, items: [Tree]) -> Outcome {
 
 fn mend_object(layout: Layout, object: Tree) -> Outcome {
   claim is_right_for_object(layout, object, result)
-  claim is_answer(
-    result,
-    is_salvageable_object(layout, object),
-    remaining_object(layout, object),
-    object_actions(layout, object),
-  )
 
   :object(members) = object else return mismatch("an object")
 
   // As in a list, nothing is copied into `kept` until the first repair.
   var kept = List<(Str, Tree)>(), repairs = List<Repair>(), count: Size = 0
   for index, name in members.names {
-    invariant is_object_settled_to(index, layout, object, kept, count, repairs)
-    invariant is_object_answered_to(index, layout, members, kept, repairs)
+    invariant is_object_settled_to(index, layout, members, kept, count, repairs)
 
     part = layout.part_for(name)
     member = members.values[index]
@@ -129,7 +108,7 @@ fn mend_object(layout: Layout, object: Tree) -> Outcome {
 
     spec has_room = has_room_for(layout.others, layout.size, members.values, index)
     prove has_room == (count < layout.size.max)
-    prove is_answer_for_part(part, member, has_room, fate)
+    prove is_right_fate(part, member, has_room, fate)
     match take fate {
       :intact => {
         if not repairs.is_empty() { kept.push((name, member)) }
@@ -172,20 +151,9 @@ fn fill_in(
 ) -> Outcome {
   proved require is_ready_to_fill(layout, object, kept, repairs)
   claim is_right_for_object(layout, object, result)
-  claim is_answer(
-    result,
-    is_salvageable_object(layout, object),
-    remaining_object(layout, object),
-    object_actions(layout, object),
-  )
 
   for index, field in layout.fields {
-    invariant is_filled_to(index, layout, object, kept)
-    invariant kept == old kept + fallbacks(object, layout.fields, index)
-    invariant actions_of(repairs)
-      == actions_of(old repairs) + fillings(object, layout.fields, index)
-    invariant repairs.size > 0
-      or (old repairs).is_empty() and every i in 0..index { is_supplied(layout.fields[i], object) }
+    invariant is_filled_to(index, layout, object, kept, repairs)
 
     if not lacks(object, field) { continue }
     :fall_back(fallback) = field.part.recovery else return missing_member(field.name)
@@ -209,12 +177,6 @@ fn lacks(object: Tree, field: Field) -> Bool {
 // The tag is never guessed, since the other members could mean something else in another case.
 fn mend_tagged(choice: Choice, object: Tree) -> Outcome {
   claim is_right_for_choice(choice, object, result)
-  claim is_answer(
-    result,
-    is_salvageable_choice(choice, object),
-    remaining_choice(choice, object),
-    choice_actions(choice, object),
-  )
 
   Choice { tag, cases } = choice
   if object is not :object(_) { return mismatch("an object") }

@@ -46,6 +46,7 @@ test "a list that falls short is handed back whole, without the repairs that wer
 
 test "only usable items count toward the maximum" {
   recent = list(int().or_drop(), max: 2)
+  expect salvaged(recent, "[true,1,2]") == "[1,2]"
   expect salvaged(recent, "[true,1,2,3]") == "[1,2]"
   expect repairs(recent, "[true,1,2,3]") == ["dropped /0 true", "dropped /3 3"]
 }

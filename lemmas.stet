@@ -307,12 +307,6 @@ proof fn follow_name_in_fields(
 
   if end <= 0 { return }
   follow_name_in_fields(layout, object, kept, earlier, end - 1, name)
-  below_entry(
-    :member(name),
-    earlier + fillings(object, layout.fields, end - 1),
-    :member(layout.fields[end - 1].name),
-    [Action { steps: [], change: :filled }],
-  )
 }
 
 proof fn below_item(part: Part, size: Limits, items: [Tree], end: Int, index: Size) {

@@ -72,12 +72,6 @@ pub fn Schema.salvage(self, take document: Tree) -> Salvaged fails Refusal {
       proof actions_are_apart(self, document)
       proof actions_are_carried_out(self, document)
       proof actions_are_called_for(self, document)
-      prove every i, repair in repairs {
-        is_called_for(self, document, repair.path.steps, repair.change)
-      } by {
-        prove actions_for(self, document)[i]
-          == Action { steps: repair.path.steps, change: repair.change }
-      }
 
       prove every repair in repairs {
         paths.leads_to(document, repair.path.steps) == repair.discarded()

@@ -92,33 +92,57 @@ Each item or member is a *part*: a schema, and what to do when it isn't met.
   prints as a JSON Pointer.
 
 A valid document is read once, and isn't copied. A list of 500,000 small records takes about 30 ms
-if it's valid, and about 400 ms if every one is dropped.
+if it's valid, and about 400 ms if every one is dropped. A failure that breaks a `min` at every level
+on its way up is slow in a very deep document: about 3 ms for 100 levels, but 3 s for 1,000.
 
 ## What's proved
 
-These hold for every schema and document. The claims are on `Schema.salvage` in salvage.stet, and
-promises.stet defines their terms.
+These hold for any schema and document. The claims are on `Schema.salvage` in salvage.stet.
+promises.stet defines their terms, and answers.stet defines the one right answer.
 
 - Whatever is returned satisfies the schema, including its sizes and your rules.
-- A valid document comes back untouched, with no repairs. An invalid one is never passed as valid.
-- A part is only dropped or replaced if the schema allows that, and the failure couldn't be contained
-  inside it, or it's dropped from beyond a `max`. A document is only refused if the failure couldn't
-  be contained anywhere. This leaves out a damaged value that has a `such_that` rule, and whatever
-  needs that value. It's only tested that those are kept when the repaired value passes its rule.
-- Each discarded piece is exactly what its path leads to in the original document.
-- Apart from the places that the repairs name, nothing is lost, added or changed, and a list's items
-  stay in order.
-- It ends, and no index or sum in it can fail. It recurses only as deep as the schema goes, and the
-  stack is checked as it runs.
+- A valid document comes back untouched, with no repairs. An invalid one is never passed as valid,
+  and `accepts` is true just for the valid ones.
+- A document is refused just when it has a failure that can't be contained. A damaged value under
+  `such_that` is kept if what's left of it passes the rule.
+- A part is only dropped or replaced if the schema allows that, and either its failure couldn't be
+  contained inside it, or it's dropped because the usable entries in front of it reach the `max`.
+  Everything else is kept.
+- What's put in is the part's own fallback. Items and members keep their order, and filled members
+  go at the end of their record.
+- The repairs are just the changes that were made, in document order, with a record's filled members
+  after its others. What's reported as dropped is gone, and nothing is lost, added or changed
+  without a repair.
+- Each discarded piece is exactly what its path leads to in the original document. None is reported
+  twice, or inside another.
+- The walk ends if your rules do, and no index or sum in it can fail.
+
+### Where the proofs stop
+
+- They start from a schema as it's stored. Any stored schema is proved to have valid fallbacks, no
+  repeated names, and cases that insist on their tags. That it's the one you asked for is only tested.
+- They're about calls that return. A rule of yours may panic, and a call may run out of memory.
+- They treat a rule as any function that always gives the same answer for the same value. To have
+  your own build prove one of these claims, repeat it on the function of yours that calls `salvage`.
+- They rely on std's `json` for what a number's value is, and for finding and building members.
+  Parsing and writing JSON are outside them.
+- They cover each repair's path and change, but say nothing about a `Problem`.
+
+## What's checked as it runs
+
+- A schema's mistakes, as it's built: those that fail with `BadSchema`, and those that panic.
+- The stack. The walk recurses only as deep as the schema goes, but a schema may be of any depth.
 
 ## What's only tested
 
-Random schemas and documents are compared with a slow model, and each result's repairs are undone to
-get the original back. Along with the examples in tests/, that's what covers:
+Random schemas of every kind, with random documents, are compared with a slow model. It has to give
+the same document, repairs and problems, or the same refusal. Each result's repairs are also undone
+to get the original back. Along with the examples in tests/, that's what covers:
 
-- that each function in the tables above builds the schema that it describes;
-- that a list or a map over its `max` keeps as many usable entries as fit;
-- that what's put in is the part's own fallback, and that members keep their order;
-- the problems, and their wording.
+- that each function in the tables above builds the schema or the part that it describes, and which
+  mistakes it refuses;
+- which problem is named, with its path, reason and causes;
+- that a rule is only given values that satisfy the schema that it's added to;
+- the wording of messages, and how a path prints.
 
 test/large.stet runs documents of 500,000 entries, and one of 10,000 levels.

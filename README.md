@@ -120,7 +120,8 @@ promises.stet defines their terms, and answers.stet defines the one right answer
 ### Where the proofs stop
 
 - They start from a schema as it's stored. Any stored schema is proved to have valid fallbacks, no
-  repeated names, and cases that insist on their tags. That it's the one you asked for is only tested.
+  repeated names, and cases that insist on their tags. That it's the one you asked for is only
+  tested.
 - They're about calls that return. A rule of yours may panic, and a call may run out of memory.
 - They treat a rule as any function that always gives the same answer for the same value. To have
   your own build prove one of these claims, repeat it on the function of yours that calls `salvage`.

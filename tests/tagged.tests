@@ -40,6 +40,17 @@ test "a map isn't a record, even if it has no limits" {
   expect tagged("type", [("a", case)]) fails :not_a_record("a")
 }
 
+fn has_one_member(value: Tree) -> Bool { value is :object(members) and members.names.size == 1 }
+
+test "a case's rule isn't given the tag, if its record allows no unknown members" {
+  contact = record([("mail", text().or_drop()), ("phone", text().or_drop())], each(:drop, :reject))
+    .such_that("have just one address", has_one_member)
+  contacts = list(tagged("type", [("person", contact)]).or_drop())
+  source = `[{"type":"person","mail":"a"},{"type":"person","mail":1}]`
+  expect salvaged(contacts, source) == `[{"type":"person","mail":"a"}]`
+  expect repairs(contacts, source) == [`dropped /1 {"type":"person","mail":1}`]
+}
+
 // Each level mentions the one below twice, so this would never fit in memory if it were copied.
 fn split_panes(levels: Int) -> Schema {
   var panes = pane()

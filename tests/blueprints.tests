@@ -50,6 +50,12 @@ const near_misses: List<Text> = [
 // Dropping a zero restores this rule, and a fallback that has one breaks it.
 pub fn has_no_zero(value: Tree) -> Bool { not value.json().contains("0") }
 
+// Wherever a rule ends up, it may rely on the schema that it was added to.
+fn trusting_rule(value: Tree, added_to: Schema) -> Bool {
+  if not added_to.accepts(value) { panic("a rule was given a value that its schema rules out") }
+  has_no_zero(value)
+}
+
 pub fn Blueprint.schema(self) -> Schema {
   match self {
     :anything => salvage.anything()
@@ -64,7 +70,10 @@ pub fn Blueprint.schema(self) -> Schema {
       salvage.record(slots.map(slot => (slot.0[..], slot.1.part())), unknown)
     :tagged(cases) => salvage.tagged("type", cases.map(case => (case.0[..], case.1.schema())))
     :nullable(inner) => inner.schema().or_null()
-    :without_zeros(inner) => inner.schema().such_that("have no zero", has_no_zero)
+    :without_zeros(inner) => {
+      schema = inner.schema()
+      schema.such_that("have no zero", trusting_rule(_, schema))
+    }
   }
 }
 

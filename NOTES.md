@@ -9,6 +9,8 @@ SPEC.md is silent on these. Each says what the package does today.
   and the rest are handed back, since that loses less than failing the list. Otherwise it fails.
 - **Is a document valid if it lacks a member that has a fallback?** No. The fallback is filled in,
   and that's reported as a repair, so a returned document always has that member.
+- **Does a rule on a tagged case see the tag?** Only if its record keeps unknown members, since
+  otherwise the value wouldn't satisfy that record. A rule on the whole `tagged` always sees it.
 
 ## Rules that always hold
 1. Whatever I get back satisfies my schema.

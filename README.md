@@ -65,6 +65,8 @@ Each item or member is a *part*: a schema, and what to do when it isn't met.
   Over its `max`, it keeps the first usable entries if they may be dropped, and otherwise fails.
 - **Drops move later items up.** If one part refers to another by its index, it may then point at a
   different item. Refer by a name or an id, and guard that with `such_that`.
+- **A rule on a tagged case only sees the tag if its record keeps unknown members.** Otherwise it's
+  given a copy of the record without the tag.
 - **For a document that nests,** build the schema in a loop, to the depth that you allow. Schemas
   share their contents, so that's cheap. Anything deeper fails at that level, like other damage.
 

@@ -24,7 +24,8 @@ type Choice { tag: Text, cases: List<Case> }
 
 type Case { name: Text, schema: Schema }
 
-type Rule { description: Text, holds: fn(Tree) -> Bool }
+// If a tagged case's record would rule its own tag out, that member is hidden from its rules.
+type Rule { description: Text, test: fn(Tree) -> Bool, hidden_tag: Text? = none }
 
 // Describes both a record, which has fields and no size limits, and a map, which has no fields.
 type Layout { is_record: Bool, fields: List<Field>, others: Part, size: Limits }
@@ -145,7 +146,7 @@ pub fn map(take value: Part, min: Size = 0, max: Int = no_max) -> Schema {
 }
 
 // One of several records, chosen by the string in the member `tag`. The records may have rules, and
-// don't list the tag themselves.
+// don't list the tag themselves. So a record's rules only see the tag if it keeps unknown members.
 pub fn tagged(tag: Str, records: [(Str, Schema)]) -> Schema fails BadSchema {
   require not records.is_empty()
 
@@ -162,7 +163,10 @@ fn with_tag(schema: Schema, tag: Str, name: Str) -> Schema fails BadSchema {
   claim if succeeds { insists_on_tag(result, tag, name) }
 
   match schema.shape {
-    :checked(inner, rule) => schema_of(:checked(with_tag(inner, tag, name), rule))
+    :checked(inner, rule) => {
+      case_rule = if keeps_unknown(inner) { rule } else { Rule { ..rule, hidden_tag: tag } }
+      schema_of(:checked(with_tag(inner, tag, name), case_rule))
+    }
     :object(layout) if layout.is_record => {
       if layout.fields.any(field => field.name == tag) { fail :repeated_name(tag) }
       tag_field = Field { name: tag, part: one_of([name]).essential() }
@@ -172,13 +176,21 @@ fn with_tag(schema: Schema, tag: Str, name: Str) -> Schema fails BadSchema {
   }
 }
 
+fn keeps_unknown(schema: Schema) -> Bool {
+  match schema.shape {
+    :checked(inner, _) => keeps_unknown(inner)
+    :object(layout) => layout.others.schema.shape is not :forbidden
+    else => false
+  }
+}
+
 // Accepts null as well.
 pub fn Schema.or_null(take self) -> Schema { schema_of(:nullable(self)) }
 
 // Adds a rule of your own, whose description completes the sentence "It must …". The rule is tested
 // after any repairs inside the value, so it's only given values that satisfy the schema so far.
 pub fn Schema.such_that(take self, description: Str, take holds: fn(Tree) -> Bool) -> Schema {
-  schema_of(:checked(self, Rule { description, holds }))
+  schema_of(:checked(self, Rule { description, test: holds }))
 }
 
 // If this part is invalid or missing, then whatever holds it is invalid.
@@ -213,6 +225,13 @@ fn Layout.part_for(self, name: Str) -> read Part {
   claim identical(result, @others) or any field in @fields { field.name == name }
 
   if @fields.find_where(field => field.name == name) is some(i) { @fields[i].part } else { @others }
+}
+
+fn Rule.holds(self, value: Tree) -> Bool {
+  tag = @hidden_tag else return @test(value)
+  var rest = copy value
+  _ = rest.remove(tag)
+  @test(rest)
 }
 
 fn Simple.accepts(self, value: Tree) -> Bool {

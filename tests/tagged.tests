@@ -44,11 +44,20 @@ fn has_one_member(value: Tree) -> Bool { value is :object(members) and members.n
 
 test "a case's rule isn't given the tag, if its record allows no unknown members" {
   contact = record([("mail", text().or_drop()), ("phone", text().or_drop())], each(:drop, :reject))
+    .such_that("have no line", has_no_line)
     .such_that("have just one address", has_one_member)
   contacts = list(tagged("type", [("person", contact)]).or_drop())
   source = `[{"type":"person","mail":"a"},{"type":"person","mail":1}]`
   expect salvaged(contacts, source) == `[{"type":"person","mail":"a"}]`
   expect repairs(contacts, source) == [`dropped /1 {"type":"person","mail":1}`]
+}
+
+fn has_type(value: Tree) -> Bool { value.get("type") is not none }
+
+test "a rule sees the tag if its record keeps unknown members, or if it's on the whole choice" {
+  on_case = tagged("type", [("a", record([]).such_that("have a type", has_type))])
+  on_choice = tagged("type", [("a", record([], :reject))]).such_that("have a type", has_type)
+  expect each(on_case, on_choice).accepts(tree(`{"type":"a"}`))
 }
 
 // Each level mentions the one below twice, so this would never fit in memory if it were copied.

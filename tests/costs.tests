@@ -1,7 +1,7 @@
 // A small document mustn't be able to use up a program's memory or time.
 
-import json
-import salvage { Schema, list, map, text }
+import json { Tree }
+import salvage { Schema, int, list, map, record, tagged, text }
 import tasks
 
 // Salvages a document, or describes its refusal, in memory that's in proportion to its size.
@@ -22,4 +22,47 @@ test "a failure can break a minimum at each of 1,000 levels" {
   var nested = text()
   for _ in 0..1_000 { nested = list(nested.or_drop(), min: 1) }
   expect_cheap(nested, "[".repeat(1_000) + "0" + "]".repeat(1_000))
+}
+
+data Sample { schema: Schema, source: Text }
+
+fn is_null(value: Tree) -> Bool { value is :null }
+
+// Returns a list of 2,000 items, each of which needs the same kind of repair.
+fn each_damaged_list() -> Sample {
+  (schema, item) = each(
+    (list(text().or_drop()), "0"),
+    (list(text().or_default("")), "0"),
+    (list(int().or_drop(), max: 0), "0"),
+    (list(int().such_that("be null", is_null).or_drop()), "0"),
+    (list(list(int().essential(), min: 1).or_drop()), "[]"),
+    (list(record([("a", int().or_default(0))]).essential()), `{}`),
+    (list(record([("a", int().essential())]).or_drop()), `{}`),
+    (list(record([], unknown: :drop).essential()), `{"a":0}`),
+  )
+
+  Sample { schema, source: "[{item}{",{item}".repeat(1_999)}]" }
+}
+
+// The first two pass repairs up, and the others turn them into the causes of a failure.
+type Layer = map | tagged | short_map | broken_rule
+
+fn wrapped(inner: Sample, layer: Layer, name: Str) -> Sample {
+  part = inner.schema.or_drop()
+  schema = match layer {
+    :map => map(part)
+    :tagged => tagged("type", [("a", record([(name, part)]))])
+    :short_map => map(part, min: 2)
+    :broken_rule => map(part).such_that("be null", is_null)
+  }
+
+  Sample { schema, source: `{"type":"a",` + "{json.quote(name)}:{inner.source}}" }
+}
+
+test "no kind of damage costs more for being under a long path" {
+  var sample = each_damaged_list()
+  layer = each(Layer.all)
+  (levels, name_size) = each((1, 10_000), (100, 1))
+  for _ in 0..levels { sample = wrapped(sample, layer, "k".repeat(name_size)) }
+  expect_cheap(sample.schema, sample.source)
 }

@@ -90,12 +90,14 @@ Each item or member is a *part*: a schema, and what to do when it isn't met.
   `problem` behind it. A piece is the whole original value, even if repairs were tried inside it.
 - A `Problem` has a `path` and a `reason`. If drops left a list too short or broke a rule, its
   `causes` say what was wrong further down.
-- A path is a `Location` in the *original* document. It has `steps` and `find_in(document)`, and
-  prints as a JSON Pointer.
+- A path is a `Location` in the *original* document. It has `steps()` and `find_in(document)`, and
+  prints as a JSON Pointer. `Location(steps)` makes one to compare with.
 
-A valid document is read once, and isn't copied. A list of 500,000 small records takes about 30 ms
-if it's valid, and about 400 ms if every one is dropped. A failure that breaks a `min` at every level
-on its way up is slow in a very deep document: about 3 ms for 100 levels, but 3 s for 1,000.
+A list of 500,000 small records takes about 80 ms if it's valid, and about 350 ms if every one is
+dropped. Paths share their steps, so long names and deep nesting don't multiply the memory. At worst,
+the time grows with the document's size times its depth, since a piece is copied at each level that
+drops it. A failure that breaks a `min` at every level takes 30 ms for 1,000 levels, and 3 s for
+10,000.
 
 ## What's proved
 

@@ -104,7 +104,7 @@ spec fn remaining_choice(choice: Choice, value: Tree) -> Tree {
 pub spec data Action { steps: [Step], change: Change }
 
 pub spec fn actions_of(repairs: [Repair]) -> [Action] {
-  repairs.map(repair => Action { steps: repair.path.steps, change: repair.change })
+  repairs.map(repair => Action { steps: steps_of(repair.path), change: repair.change })
 }
 
 // The repairs that a value needs, in document order. A record's filled members come last.

@@ -2,6 +2,11 @@
 
 part of salvage
 
+// The actions inside a value, as they're seen from the top of a document that has it at `path`.
+spec fn placed_at(path: Location, actions: [Action]) -> [Action] {
+  actions.map(action => Action { steps: steps_of(path) + action.steps, change: action.change })
+}
+
 // Whether an outcome is the one that answers.stet gives, for a value of which all this is known.
 spec fn is_answer(
   outcome: Outcome,
@@ -18,47 +23,63 @@ spec fn is_answer(
   }
 }
 
-spec fn is_right_outcome(schema: Schema, value: Tree, outcome: Outcome) -> Bool {
+spec fn is_right_outcome(schema: Schema, value: Tree, path: Location, outcome: Outcome) -> Bool {
   is_answer(
     outcome,
     satisfies(schema, value),
     is_salvageable(schema, value),
     remains(schema, value),
-    actions_for(schema, value),
+    placed_at(path, actions_for(schema, value)),
   ) and if outcome is :repaired(mended, _) { satisfies(schema, mended) }
 }
 
-spec fn is_right_for_list(part: Part, size: Limits, items: [Tree], outcome: Outcome) -> Bool {
+spec fn is_right_for_list(
+  part: Part,
+  size: Limits,
+  items: [Tree],
+  path: Location,
+  outcome: Outcome,
+) -> Bool {
   is_answer(
     outcome,
     fits_list(part, size, items),
     is_salvageable_list(part, size, items),
     remaining_list(part, size, items),
-    item_actions(part, size, items, items.size),
+    placed_at(path, item_actions(part, size, items, items.size)),
   ) and if outcome is :repaired(mended, _) { mended is :list(kept) and fits_list(part, size, kept) }
 }
 
-spec fn is_right_for_object(layout: Layout, object: Tree, outcome: Outcome) -> Bool {
+spec fn is_right_for_object(
+  layout: Layout,
+  object: Tree,
+  path: Location,
+  outcome: Outcome,
+) -> Bool {
   is_answer(
     outcome,
     fits_layout(layout, object),
     is_salvageable_object(layout, object),
     remaining_object(layout, object),
-    object_actions(layout, object),
+    placed_at(path, object_actions(layout, object)),
   ) and if outcome is :repaired(mended, _) { fits_layout(layout, mended) }
 }
 
-spec fn is_right_for_choice(choice: Choice, object: Tree, outcome: Outcome) -> Bool {
+spec fn is_right_for_choice(
+  choice: Choice,
+  object: Tree,
+  path: Location,
+  outcome: Outcome,
+) -> Bool {
   is_answer(
     outcome,
     fits_choice(choice, object),
     is_salvageable_choice(choice, object),
     remaining_choice(choice, object),
-    choice_actions(choice, object),
+    placed_at(path, choice_actions(choice, object)),
   ) and if outcome is :repaired(mended, _) { fits_choice(choice, mended) }
 }
 
-spec fn is_right_fate(part: Part, value: Tree, has_room: Bool, fate: Fate) -> Bool {
+spec fn is_right_fate(part: Part, value: Tree, path: Location, has_room: Bool, fate: Fate) -> Bool {
   (fate is :intact) == (has_room and satisfies(part.schema, value)) and match fate {
     :intact => verdict(part, value, has_room) is :keep
       and remains(part.schema, value) == value
@@ -67,7 +88,7 @@ spec fn is_right_fate(part: Part, value: Tree, has_room: Bool, fate: Fate) -> Bo
     :changed(replacement, repairs) => is_contained(part, value, has_room)
       and replacement == remains_in_part(part, value, has_room)
       and repairs.size > 0
-      and actions_of(repairs) == actions_in_part(part, value, has_room)
+      and actions_of(repairs) == placed_at(path, actions_in_part(part, value, has_room))
       and if replacement is some(new) { satisfies(part.schema, new) }
   }
 }
@@ -83,6 +104,7 @@ spec fn is_list_settled_to(
   part: Part,
   size: Limits,
   items: [Tree],
+  path: Location,
   kept: [Tree],
   count: Int,
   repairs: [Repair],
@@ -91,7 +113,7 @@ spec fn is_list_settled_to(
   0 <= count <= end <= items.size
     and count == min(usable_count(part, items, end), size.max)
     and (part.recovery is :drop or count == end and every i in 0..end { fills(part, items[i]) })
-    and actions_of(repairs) == item_actions(part, size, items, end)
+    and actions_of(repairs) == placed_at(path, item_actions(part, size, items, end))
     and repairs.is_empty()
       == (end <= size.max and every i in 0..end { satisfies(part.schema, items[i]) })
     and (every value in kept { satisfies(part.schema, value) })
@@ -107,6 +129,7 @@ spec fn is_object_settled_to(
   end: Int,
   layout: Layout,
   members: json.Fields,
+  path: Location,
   kept: [(Str, Tree)],
   count: Int,
   repairs: [Repair],
@@ -120,7 +143,7 @@ spec fn is_object_settled_to(
       layout.part_for(members.names[i]).recovery is :drop
         or fills(layout.part_for(members.names[i]), members.values[i])
     })
-    and actions_of(repairs) == member_actions(layout, members, end)
+    and actions_of(repairs) == placed_at(path, member_actions(layout, members, end))
     and repairs.is_empty()
       == (end <= layout.size.max and every i in 0..end {
         satisfies(layout.part_for(members.names[i]).schema, members.values[i])
@@ -144,13 +167,14 @@ spec fn is_object_settled_to(
 spec fn is_ready_to_fill(
   layout: Layout,
   object: Tree,
+  path: Location,
   kept: [(Str, Tree)],
   repairs: [Repair],
 ) -> Bool {
   object is :object(members)
     and not fits_layout(layout, object)
     and are_members_salvageable(layout, members)
-    and is_filled_to(0, layout, object, kept, repairs)
+    and is_filled_to(0, layout, object, path, kept, repairs)
 }
 
 // The state of `fill_in` after the first `end` fields.
@@ -158,6 +182,7 @@ spec fn is_filled_to(
   end: Int,
   layout: Layout,
   object: Tree,
+  path: Location,
   kept: [(Str, Tree)],
   repairs: [Repair],
 ) -> Bool {
@@ -166,8 +191,10 @@ spec fn is_filled_to(
   end <= fields.size
     and kept
       == remaining_members(layout, members, members.names.size) + fallbacks(object, fields, end)
-    and actions_of(repairs)
-      == member_actions(layout, members, members.names.size) + fillings(object, fields, end)
+    and actions_of(repairs) == placed_at(
+      path,
+      member_actions(layout, members, members.names.size) + fillings(object, fields, end),
+    )
     and (every i in 0..end {
       fields[i].part.recovery is not :essential or is_supplied(fields[i], object)
     })

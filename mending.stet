@@ -1,4 +1,5 @@
 // The walk over a document. Each value is judged after everything inside it has been settled.
+// Throughout, `path` is where the value is in the original document.
 
 part of salvage
 
@@ -10,65 +11,72 @@ type Outcome = intact | repaired(Tree, List<Repair>) | failed(Problem)
 type Fate = intact | changed(replacement: Tree?, List<Repair>) | failed(Problem)
 
 // allow(deep-input): it goes no deeper than the schema does, however deep the document is.
-fn mend(schema: Schema, value: Tree) -> Outcome {
+fn mend(schema: Schema, value: Tree, path: Location) -> Outcome {
   claim terminates
-  claim is_right_outcome(schema, value, result)
+  claim is_right_outcome(schema, value, path, result)
 
   match schema.shape {
-    :simple(kind) => if kind.accepts(value) { :intact } else { mismatch(kind.description()) }
-    :forbidden => :failed(Problem { reason: :unknown_member })
+    :simple(kind) => if kind.accepts(value) { :intact } else { mismatch(path, kind.description()) }
+    :forbidden => :failed(Problem { path, reason: :unknown_member })
     :list(item, size) => {
-      :list(items) = value else return mismatch("a list")
-      mend_list(item, size, items)
+      :list(items) = value else return mismatch(path, "a list")
+      mend_list(item, size, items, path)
     }
-    :object(layout) => mend_object(layout, value)
-    :tagged(choice) => mend_tagged(choice, value)
-    :nullable(inner) => if value is :null { :intact } else { mend(inner, value) }
-    :checked(inner, rule) => apply_rule(rule, value, mend(inner, value))
+    :object(layout) => mend_object(layout, value, path)
+    :tagged(choice) => mend_tagged(choice, value, path)
+    :nullable(inner) => if value is :null { :intact } else { mend(inner, value, path) }
+    :checked(inner, rule) => apply_rule(rule, value, path, mend(inner, value, path))
   }
 }
 
 // Tests a rule on what's left of `original`, since a repair can break a rule or restore it.
-fn apply_rule(rule: Rule, original: Tree, take outcome: Outcome) -> Outcome {
+fn apply_rule(rule: Rule, original: Tree, path: Location, take outcome: Outcome) -> Outcome {
   match outcome {
-    :intact if not rule.holds(original) => failure_after([], :broken_rule(rule.description))
+    :intact if not rule.holds(original) => failure_after(path, [], :broken_rule(rule.description))
     :repaired(mended, repairs) if not rule.holds(mended) =>
-      failure_after(repairs, :broken_rule(rule.description))
+      failure_after(path, repairs, :broken_rule(rule.description))
     :intact | :repaired(_, _) | :failed(_) => outcome
   }
 }
 
 // Mends a value, and contains its failure if the part allows that.
-fn settle(part: Part, value: Tree) -> Fate {
-  claim is_right_fate(part, value, true, result)
+fn settle(part: Part, value: Tree, path: Location) -> Fate {
+  claim is_right_fate(part, value, path, true, result)
 
-  match take mend(part.schema, value) {
+  match take mend(part.schema, value, path) {
     :intact => :intact
     :repaired(mended, repairs) => :changed(mended, repairs)
     :failed(problem) => match part.recovery {
       :essential | :essential_if_present => :failed(problem)
-      :drop => :changed(none, [Repair { change: :dropped(value), problem }])
-      :fall_back(fallback) => :changed(fallback, [Repair { change: :replaced(value), problem }])
+      :drop => :changed(none, [Repair { path, change: :dropped(value), problem }])
+      :fall_back(fallback) =>
+        :changed(fallback, [Repair { path, change: :replaced(value), problem }])
     }
   }
 }
 
 // Settles an entry that there's no room for. A fallback is no help, since it would take room too.
-fn turn_away(part: Part, value: Tree, size: Limits) -> Fate {
-  problem = Problem { reason: :over_limit(size.max) }
+fn turn_away(part: Part, value: Tree, path: Location, size: Limits) -> Fate {
+  problem = Problem { path, reason: :over_limit(size.max) }
   if part.recovery is not :drop { return :failed(problem) }
-  :changed(none, [Repair { change: :dropped(value), problem }])
+  :changed(none, [Repair { path, change: :dropped(value), problem }])
 }
 
-fn mend_list(part: Part, size: Limits, items: [Tree]) -> Outcome {
-  claim is_right_for_list(part, size, items, result)
+fn mend_list(part: Part, size: Limits, items: [Tree], path: Location) -> Outcome {
+  claim is_right_for_list(part, size, items, path, result)
 
   // Nothing is copied into `kept` until the first repair, so a valid list is only read.
   var kept = List<Tree>(), repairs = List<Repair>(), count: Size = 0
   for index, item in items {
-    invariant is_list_settled_to(index, part, size, items, kept, count, repairs)
+    invariant is_list_settled_to(index, part, size, items, path, kept, count, repairs)
 
-    fate = if count < size.max { settle(part, item) } else { turn_away(part, item, size) }
+    place = path.child(:item(index))
+    fate = if count < size.max {
+      settle(part, item, place)
+    } else {
+      turn_away(part, item, place, size)
+    }
+
     match take fate {
       :intact => {
         if not repairs.is_empty() { kept.push(item) }
@@ -78,37 +86,41 @@ fn mend_list(part: Part, size: Limits, items: [Tree]) -> Outcome {
         if repairs.is_empty() { kept.extend(items[..index]) }
         if take replacement is some(value) { kept.push(value) }
         count = kept.size
-        add_inside(edit repairs, inner, :item(index))
+        repairs.append(inner)
       }
-      :failed(problem) => return :failed(problem.inside(:item(index)))
+      :failed(problem) => return :failed(problem)
     }
   }
 
-  if count < size.min { return failure_after(repairs, :too_few(count, size.min)) }
+  if count < size.min {
+    return failure_after(path, repairs, :too_few(count, size.min))
+  }
+
   if repairs.is_empty() { :intact } else { :repaired(:list(kept), repairs) }
 }
 
-fn mend_object(layout: Layout, object: Tree) -> Outcome {
-  claim is_right_for_object(layout, object, result)
+fn mend_object(layout: Layout, object: Tree, path: Location) -> Outcome {
+  claim is_right_for_object(layout, object, path, result)
 
-  :object(members) = object else return mismatch("an object")
+  :object(members) = object else return mismatch(path, "an object")
 
   // As in a list, nothing is copied into `kept` until the first repair.
   var kept = List<(Str, Tree)>(), repairs = List<Repair>(), count: Size = 0
   for index, name in members.names {
-    invariant is_object_settled_to(index, layout, members, kept, count, repairs)
+    invariant is_object_settled_to(index, layout, members, path, kept, count, repairs)
 
     part = layout.part_for(name)
     member = members.values[index]
+    place = path.child(:member(name))
     fate = if count < layout.size.max {
-      settle(part, member)
+      settle(part, member, place)
     } else {
-      turn_away(part, member, layout.size)
+      turn_away(part, member, place, layout.size)
     }
 
     spec has_room = has_room_for(layout.others, layout.size, members.values, index)
     prove has_room == (count < layout.size.max)
-    prove is_right_fate(part, member, has_room, fate)
+    prove is_right_fate(part, member, place, has_room, fate)
     match take fate {
       :intact => {
         if not repairs.is_empty() { kept.push((name, member)) }
@@ -119,14 +131,14 @@ fn mend_object(layout: Layout, object: Tree) -> Outcome {
         prove kept == remaining_members(layout, members, index)
         if take replacement is some(value) { kept.push((name, value)) }
         count = kept.size
-        add_inside(edit repairs, inner, :member(name))
+        repairs.append(inner)
       }
-      :failed(problem) => return :failed(problem.inside(:member(name)))
+      :failed(problem) => return :failed(problem)
     }
   }
 
   if count < layout.size.min {
-    return failure_after(repairs, :too_few(count, layout.size.min))
+    return failure_after(path, repairs, :too_few(count, layout.size.min))
   }
 
   if repairs.is_empty() {
@@ -139,27 +151,28 @@ fn mend_object(layout: Layout, object: Tree) -> Outcome {
   }
 
   prove kept == remaining_members(layout, members, members.names.size)
-  fill_in(layout, object, kept, repairs)
+  fill_in(layout, object, path, kept, repairs)
 }
 
 // Finishes an object whose own members are settled, by adding the ones that it lacks.
 fn fill_in(
   layout: Layout,
   object: Tree,
+  path: Location,
   take kept: List<(Str, Tree)>,
   take repairs: List<Repair>,
 ) -> Outcome {
-  proved require is_ready_to_fill(layout, object, kept, repairs)
-  claim is_right_for_object(layout, object, result)
+  proved require is_ready_to_fill(layout, object, path, kept, repairs)
+  claim is_right_for_object(layout, object, path, result)
 
   for index, field in layout.fields {
-    invariant is_filled_to(index, layout, object, kept, repairs)
+    invariant is_filled_to(index, layout, object, path, kept, repairs)
 
     if not lacks(object, field) { continue }
-    :fall_back(fallback) = field.part.recovery else return missing_member(field.name)
+    :fall_back(fallback) = field.part.recovery else return :failed(missing_member(path, field.name))
     kept.push((field.name, fallback))
-    repair = Repair { change: :filled, problem: Problem { reason: :missing } }
-    repairs.push(repair.inside(:member(field.name)))
+    problem = missing_member(path, field.name)
+    repairs.push(Repair { path: problem.path, change: :filled, problem })
   }
 
   :repaired(json.from_members(kept), repairs)
@@ -175,18 +188,18 @@ fn lacks(object: Tree, field: Field) -> Bool {
 }
 
 // The tag is never guessed, since the other members could mean something else in another case.
-fn mend_tagged(choice: Choice, object: Tree) -> Outcome {
-  claim is_right_for_choice(choice, object, result)
+fn mend_tagged(choice: Choice, object: Tree, path: Location) -> Outcome {
+  claim is_right_for_choice(choice, object, path, result)
 
   Choice { tag, cases } = choice
-  if object is not :object(_) { return mismatch("an object") }
-  label = object.get(tag) else return missing_member(tag)
+  if object is not :object(_) { return mismatch(path, "an object") }
+  label = object.get(tag) else return :failed(missing_member(path, tag))
   if label is :text(name) and cases.find_where(case => case.name == name) is some(index) {
-    return mend(cases[index].schema, object)
+    return mend(cases[index].schema, object, path)
   }
 
   choices = Simple.one_of(cases.map(case => case.name))
-  :failed(Problem { reason: :expected(choices.description()) }.inside(:member(tag)))
+  mismatch(path.child(:member(tag)), choices.description())
 }
 
 fn first_members(members: json.Fields, count: Size) -> List<(Str, Tree)> {
@@ -199,22 +212,17 @@ fn first_members(members: json.Fields, count: Size) -> List<(Str, Tree)> {
   List.filled_by(count, index => (members.names[index][..], members.values[index]))
 }
 
-fn add_inside(edit repairs: List<Repair>, take inner: List<Repair>, step: Step) {
-  claim repairs.size == (old repairs).size + (old inner).size
-  claim actions_of(repairs) == actions_of(old repairs) + under(step, actions_of(old inner))
-
-  for repair in take inner { repairs.push(repair.inside(step)) }
+fn mismatch(path: Location, take description: Text) -> Outcome {
+  :failed(Problem { path, reason: :expected(description) })
 }
 
-fn mismatch(take description: Text) -> Outcome {
-  :failed(Problem { reason: :expected(description) })
-}
-
-fn missing_member(name: Str) -> Outcome {
-  :failed(Problem { reason: :missing }.inside(:member(name)))
+fn missing_member(object_path: Location, name: Str) -> Problem {
+  Problem { path: object_path.child(:member(name)), reason: :missing }
 }
 
 // Fails a value that's still invalid after these repairs, or that they made invalid.
-fn failure_after(repairs: [Repair], take reason: Reason) -> Outcome {
-  :failed(Problem { reason, causes: repairs.map(repair => repair.problem) })
+fn failure_after(path: Location, take repairs: List<Repair>, take reason: Reason) -> Outcome {
+  var causes = List<Problem>()
+  for repair in take repairs { causes.push(take repair.problem) }
+  :failed(Problem { path, reason, causes })
 }

@@ -5,10 +5,49 @@ import json { Tree }
 pub type Step = member(Text) | item(Size)
 
 // The steps from the top of a document down to one value. With no steps, it's the whole document.
-pub data Location { steps: List<Step> = [] }
+// A location shares its parent's steps, so it's cheap to extend or copy, however long it is.
+pub type Location { last: Frozen<Link>? }
+
+type Link { parent: Location, step: Step }
+
+pub Location is Equal
+Link is Equal
+
+pub fn Location.new(steps: [Step]) -> Location {
+  claim steps_of(result) == steps
+
+  var location = Location { last: none }
+  for index, step in steps {
+    invariant steps_of(location) == steps[..index]
+
+    location = location.child(step)
+  }
+
+  location
+}
+
+internal fn Location.child(self, take step: Step) -> Location {
+  claim steps_of(result) == steps_of(self) + [old step]
+
+  Location { last: Frozen.of(Link { parent: self, step }) }
+}
+
+// Returns a copy of the steps, from the top down.
+pub fn Location.steps(self) -> List<Step> {
+  claim result == steps_of(self)
+
+  link = @last else return []
+  var steps = link.parent.steps()
+  steps.push(link.step)
+  steps
+}
 
 // Returns the value that's at this location in `document`, if there is one.
-pub fn Location.find_in(self, document: Tree) -> Tree? { value_at(document, @steps) }
+pub fn Location.find_in(self, document: Tree) -> Tree? {
+  claim result == leads_to(document, steps_of(self))
+
+  value_at(document, @steps())
+}
 
 fn value_at(value: Tree, steps: [Step]) -> Tree? {
   claim result == leads_to(value, steps)
@@ -23,17 +62,11 @@ fn value_at(value: Tree, steps: [Step]) -> Tree? {
   }
 }
 
-// Returns the same location as it's seen from one level further out.
-internal fn Location.inside(take self, step: Step) -> Location {
-  @steps.insert(0, step)
-  self
-}
-
 // A location is written as a JSON Pointer (RFC 6901), such as /tabs/2/title.
 pub Location is Shown {
   fn text(self) -> Text {
     var pointer = ""
-    for step in @steps {
+    for step in @steps() {
       match step {
         :member(name) => pointer.add("/{name.replace("~", "~0").replace("/", "~1")}")
         :item(index) => pointer.add("/{index}")
@@ -42,6 +75,12 @@ pub Location is Shown {
 
     pointer
   }
+}
+
+// A location's steps, for claims.
+pub spec fn steps_of(location: Location) -> [Step] {
+  link = location.last else return []
+  steps_of(link.parent) + [link.step]
 }
 
 // What a path means, for claims.

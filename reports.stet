@@ -1,7 +1,4 @@
 // What a caller is told about a damaged document.
-//
-// A report starts out with paths from the value that it's about. Each list or object that it rises
-// through puts its own step in front, so the parts of a document that are valid need no paths.
 
 import json { Tree }
 import ./paths { Location, Step }
@@ -10,7 +7,7 @@ import ./paths { Location, Step }
 pub data Salvaged { document: Tree, repairs: List<Repair> }
 
 // A change at `path` in the original document, which contained a problem at or below that path.
-pub data Repair { path: Location = Location {}, change: Change, problem: Problem }
+pub data Repair { path: Location, change: Change, problem: Problem }
 
 // A case holds the piece that was taken out, exactly as it was in the original.
 // Nothing is taken out when a missing member is filled in with its fallback.
@@ -18,7 +15,7 @@ pub type Change = dropped(Tree) | replaced(Tree) | filled
 
 // Something that's wrong with the value at `path` in the original document. If the value was judged
 // after repairs inside it, as a list's size is, then `causes` has the problems behind those.
-pub data Problem { path: Location = Location {}, reason: Reason, causes: List<Problem> = [] }
+pub data Problem { path: Location, reason: Reason, causes: List<Problem> = [] }
 
 pub type Reason =
   | expected(Text)
@@ -39,21 +36,6 @@ pub fn Repair.discarded(self) -> Tree? {
   }
 }
 
-// allow(deep-input): causes are nested no deeper than the schema that found them.
-internal fn Problem.inside(take self, step: Step) -> Problem {
-  claim terminates
-
-  var causes = List<Problem>()
-  for cause in take @causes { causes.push(cause.inside(step)) }
-  Problem { path: @path.inside(step), reason: @reason, causes }
-}
-
-internal fn Repair.inside(take self, step: Step) -> Repair {
-  claim result.path.steps == [step] + (old self).path.steps and result.change == (old self).change
-
-  Repair { path: @path.inside(step), change: @change, problem: @problem.inside(step) }
-}
-
 pub Repair is Shown {
   fn text(self) -> Text {
     match @change {
@@ -65,7 +47,7 @@ pub Repair is Shown {
 }
 
 pub Problem is Shown {
-  fn text(self) -> Text { @sentence(Location {}) }
+  fn text(self) -> Text { @sentence(Location([])) }
 }
 
 // Describes the problem to a reader who already has the value at `topic` in mind.

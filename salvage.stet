@@ -8,7 +8,7 @@ must only panic explicitly
 part schemas, mending, promises, answers, invariants, lemmas
 
 import json { Json, Tree }
-import ./paths
+import ./paths { steps_of }
 import ./reports
 
 pub type Location = paths.Location
@@ -48,7 +48,7 @@ pub fn Schema.salvage(self, take document: Tree) -> Salvaged fails Refusal {
   // A repair is made at the lowest place that can take it, and only where the schema allows.
   claim if succeeds {
     every repair in result.repairs {
-      is_called_for(self, old document, repair.path.steps, repair.change)
+      is_called_for(self, old document, steps_of(repair.path), repair.change)
     }
   }
 
@@ -66,7 +66,7 @@ pub fn Schema.salvage(self, take document: Tree) -> Salvaged fails Refusal {
     is_carried_out(actions_of(result.repairs), old document, result.document)
   }
 
-  match take mend(self, document) {
+  match take mend(self, document, Location([])) {
     :intact => Salvaged { document, repairs: [] }
     :repaired(value, repairs) => {
       proof actions_are_apart(self, document)
@@ -74,9 +74,9 @@ pub fn Schema.salvage(self, take document: Tree) -> Salvaged fails Refusal {
       proof actions_are_called_for(self, document)
 
       prove every repair in repairs {
-        paths.leads_to(document, repair.path.steps) == repair.discarded()
+        paths.leads_to(document, steps_of(repair.path)) == repair.discarded()
       } by {
-        path_leads_to_piece(self, document, repair.path.steps, repair.change)
+        path_leads_to_piece(self, document, steps_of(repair.path), repair.change)
       }
 
       Salvaged { document: value, repairs }
@@ -89,5 +89,5 @@ pub fn Schema.salvage(self, take document: Tree) -> Salvaged fails Refusal {
 pub fn Schema.accepts(self, document: Tree) -> Bool {
   claim result == satisfies(self, document)
 
-  mend(self, document) is :intact
+  mend(self, document, Location([])) is :intact
 }

@@ -4,13 +4,15 @@ import json { Tree }
 import salvage { Schema, int, list, map, record, tagged, text }
 import tasks
 
-// Salvages a document, or describes its refusal, in memory that's in proportion to its size.
+// Expects a damaged document to be repaired or refused, in memory that's in proportion to its size.
 fn expect_cheap(schema: Schema, source: Str) {
   document = json.parse_with(source, json.Options { max_depth: 10_000 }).tree()
   limits = tasks.Limits { cpu: :total(10s), memory: (1 << 20) + 1_000 * source.size }
-  _ = tasks.isolated(limits, () => {
-    schema.salvage(document).document.json() catch refusal { "{refusal.problem.reason}" }
+  is_reported = tasks.isolated(limits, () => {
+    (schema.salvage(document).repairs.size > 0) catch salvage.Refusal(_) { true }
   })
+
+  expect is_reported
 }
 
 test "a long name isn't copied for each bad item below it" {

@@ -156,18 +156,18 @@ fn model_slot(slot: Slot, value: Tree, path: [Step], edit repairs: List<Repair>)
 }
 
 fn problem_at(steps: [Step], take reason: Reason, tried: [Repair] = []) -> Problem {
-  Problem { path: Location { steps }, reason, causes: tried.map(repair => repair.problem) }
+  Problem { path: Location(steps), reason, causes: tried.map(repair => repair.problem) }
 }
 
 fn repair_at(steps: [Step], take change: salvage.Change, take problem: Problem) -> Repair {
-  Repair { path: Location { steps }, change, problem }
+  Repair { path: Location(steps), change, problem }
 }
 
 // Undoes the repairs. They're in document order, so by the time that one is undone, every item in
 // front of it is back at its original position.
 fn restored(salvaged: Salvaged) -> Tree {
   var document = copy salvaged.document
-  for repair in salvaged.repairs { undo(edit document, repair.path.steps, repair.change) }
+  for repair in salvaged.repairs { undo(edit document, repair.path.steps(), repair.change) }
   document
 }
 
@@ -223,7 +223,7 @@ fn check_one(seed: u64) -> Ending {
   expect sorted(restored(salvaged)) == sorted(original)
   for repair in salvaged.repairs {
     expect repair.path.find_in(original) == repair.discarded()
-    expect repair.problem.path.steps.first_items(repair.path.steps.size) == repair.path.steps
+    expect repair.problem.path.steps().first_items(repair.path.steps().size) == repair.path.steps()
   }
 
   expect schema.accepts(original) == salvaged.repairs.is_empty()

@@ -1,8 +1,9 @@
 // A small document mustn't be able to use up a program's memory or time.
 
 import json { Tree }
-import salvage { Schema, int, list, map, record, tagged, text }
+import salvage { Schema, int, list, map, one_of, record, tagged, text }
 import tasks
+import ./helpers { tree }
 
 // Expects a damaged document to be repaired or refused, in memory that's in proportion to its size.
 fn expect_cheap(schema: Schema, source: Str) {
@@ -67,4 +68,18 @@ test "no kind of damage costs more for being under a long path" {
   (levels, name_size) = each((1, 10_000), (100, 1))
   for _ in 0..levels { sample = wrapped(sample, layer, "k".repeat(name_size)) }
   expect_cheap(sample.schema, sample.source)
+}
+
+test "a deep failure's message doesn't spell out the path of every level" {
+  var nested = text()
+  for _ in 0..100 { nested = list(nested.or_drop(), min: 1) }
+  document = tree("[".repeat(100) + "0" + "]".repeat(100))
+  expect nested.salvage(document) fails refusal and "{refusal}".size < 1_000
+}
+
+fn time_zones(count: Size) -> List<Text> { List.filled_by(count, i => "Continent/City {i}") }
+
+test "a long list of choices isn't copied for each bad item" {
+  zone = one_of(time_zones(600).map(name => name[..]))
+  expect_cheap(list(zone.or_drop()), "[0{",0".repeat(2_000)}]")
 }

@@ -6,14 +6,15 @@ import tasks
 import ./helpers { tree }
 
 // Expects a damaged document to be repaired or refused, in memory that's in proportion to its size.
+// The same goes for the length of the first message.
 fn expect_cheap(schema: Schema, source: Str) {
   document = json.parse_with(source, json.Options { max_depth: 10_000 }).tree()
   limits = tasks.Limits { cpu: :total(10s), memory: (1 << 20) + 1_000 * source.size }
-  is_reported = tasks.isolated(limits, () => {
-    (schema.salvage(document).repairs.size > 0) catch salvage.Refusal(_) { true }
+  message = tasks.isolated(limits, () => {
+    "{schema.salvage(document).repairs[0]}" catch salvage.Refusal(refusal) { "{refusal}" }
   })
 
-  expect is_reported
+  expect message.size <= 1_000 + 5 * source.size
 }
 
 test "a long name isn't copied for each bad item below it" {
@@ -33,7 +34,10 @@ fn is_null(value: Tree) -> Bool { value is :null }
 
 // Returns a list of 2,000 items, each of which needs the same kind of repair.
 fn each_damaged_list() -> Sample {
+  zones = time_zones(600)
   (schema, item) = each(
+    (list(one_of(zones.map(name => name[..])).or_drop()), "0"),
+    (list(tagged("a", zones.map(name => (name[..], record([])))).or_drop()), `{"a":0}`),
     (list(text().or_drop()), "0"),
     (list(text().or_default("")), "0"),
     (list(int().or_drop(), max: 0), "0"),
@@ -59,7 +63,7 @@ fn wrapped(inner: Sample, layer: Layer, name: Str) -> Sample {
     :broken_rule => map(part).such_that("be null", is_null)
   }
 
-  Sample { schema, source: `{"type":"a",` + "{json.quote(name)}:{inner.source}}" }
+  Sample { schema, source: "\{{json.quote(name)}:{inner.source}," + `"type":"a"}` }
 }
 
 test "no kind of damage costs more for being under a long path" {

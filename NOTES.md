@@ -31,3 +31,6 @@ SPEC.md is silent on these. Each says what the package does today.
 - A refusal or a repair names one problem: the first that couldn't be contained further down.
   A tag is judged before the rest of its record. Missing members come after those that are there,
   and then a `min`, and then a rule.
+- A description names the first ten choices or tags, and counts the rest.
+- A message follows a problem's first cause two levels down, and then skips to where that failure
+  began. `causes` still has them all.

@@ -198,8 +198,7 @@ fn mend_tagged(choice: Choice, object: Tree, path: Location) -> Outcome {
     return mend(cases[index].schema, object, path)
   }
 
-  choices = Simple.one_of(cases.map(case => case.name))
-  mismatch(path.child(:member(tag)), choices.description())
+  mismatch(path.child(:member(tag)), choice_phrase(cases, case => json.quote(case.name)))
 }
 
 fn first_members(members: json.Fields, count: Size) -> List<(Str, Tree)> {

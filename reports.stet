@@ -50,14 +50,25 @@ pub Problem is Shown {
   fn text(self) -> Text { @sentence(Location([])) }
 }
 
-// Describes the problem to a reader who already has the value at `topic` in mind.
-fn Problem.sentence(self, topic: Location) -> Text {
+// Describes the problem to a reader who already has the value at `topic` in mind. Each cause spells
+// out its path, so after `causes_left` of them it skips to the one where the failure began.
+fn Problem.sentence(self, topic: Location, causes_left: Size = 2) -> Text {
   subject = if @path == topic { "it" } else { "{@path}" }
-  match @causes {
-    [] => "{subject} {@reason}"
-    [cause] => "{subject} {@reason} ({cause.sentence(topic)})"
-    [cause, ..] => "{subject} {@reason} ({cause.sentence(topic)}, and {@causes.size - 1} more)"
+  cause = @causes.first() else return "{subject} {@reason}"
+  why = if causes_left > 0 {
+    cause.sentence(topic, causes_left - 1)
+  } else {
+    origin = cause.origin()
+    "in the end, {origin.path} {origin.reason}"
   }
+
+  others = if @causes.size > 1 { ", and {@causes.size - 1} more" } else { "" }
+  "{subject} {@reason} ({why}{others})"
+}
+
+// allow(deep-input): causes are nested no deeper than the schema that found them.
+fn Problem.origin(self) -> read Problem {
+  if @causes.first() is some(cause) { cause.origin() } else { self }
 }
 
 pub Reason is Shown {

@@ -259,8 +259,17 @@ fn Simple.description(self) -> Text {
       range = range_phrase(Int(limits.min), limits.max, 0, no_max)
       if range.is_empty() { "a string" } else { "a string with a length{range}" }
     }
-    :one_of(choices) => "one of {choices.map(choice => json.quote(choice)).join(", ")}"
+    :one_of(choices) => choice_phrase(choices, choice => json.quote(choice))
   }
+}
+
+// Each bad value's problem holds a copy of the description, so that has to stay short.
+const max_choices_named = 10
+
+fn choice_phrase<T>(choices: [T], quoted: fn(T) -> Text) -> Text {
+  named = choices.first_items(max_choices_named).map(quoted).join(", ")
+  unnamed = choices.size - max_choices_named
+  if unnamed > 0 { "one of {named} or {unnamed} more" } else { "one of {named}" }
 }
 
 // A limit that equals `lowest` or `highest` rules nothing out, so it isn't mentioned.

@@ -44,6 +44,14 @@ test "a list that falls short is handed back whole, without the repairs that wer
       + "(/0 has 1 usable entry, but needs 2 (/0/1 must be an integer))"
 }
 
+test "a long chain of causes skips to where the failure began" {
+  var nested = int()
+  for _ in 0..5 { nested = list(nested.or_drop(), min: 1) }
+  short = "has 0 usable entries, but needs 1"
+  expect salvaged(nested, "[[[[[true]]]]]")
+    == "refused: it {short} (/0 {short} (/0/0 {short} (in the end, /0/0/0/0/0 must be an integer)))"
+}
+
 test "only usable items count toward the maximum" {
   recent = list(int().or_drop(), max: 2)
   expect salvaged(recent, "[true,1,2]") == "[1,2]"

@@ -46,6 +46,14 @@ test "one_of accepts just its choices" {
   expect salvaged(theme, each(`"Dark"`, "1")) == `refused: it must be one of "light", "dark"`
 }
 
+test "a description names at most ten choices" {
+  letters = "a b c d e f g h i j k".words().list()
+  ten = `refused: it must be one of "a", "b", "c", "d", "e", "f", "g", "h", "i", "j"`
+  expect salvaged(salvage.one_of(letters[..10]), "1") == ten
+  expect salvaged(salvage.one_of(letters), "1") == "{ten} or 1 more"
+  expect salvaged(salvage.one_of(letters), `"k"`) == `"k"`
+}
+
 test "a mistake in a schema reads as a sentence" {
   expect "{salvage.BadSchema.invalid_fallback("0")}"
     == "the fallback 0 doesn't satisfy its own schema"

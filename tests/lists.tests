@@ -1,4 +1,4 @@
-import salvage { int, list }
+import salvage { anything, int, list }
 import ./helpers { repairs, salvaged, tree }
 
 test "a valid list needs no repairs" {
@@ -75,4 +75,13 @@ test "a fallback has to be valid as it's written" {
   expect int(1, 9).or_default(0) fails :invalid_fallback("0")
   expect int().or_default_json("one") fails :invalid_fallback("one")
   expect list(int().or_drop()).or_default_json("[true]") fails :invalid_fallback("[true]")
+}
+
+test "a fallback can't repeat a name" {
+  expect anything()
+    .or_default_json(each(`{"a":1,"a":2}`, `[{"a":1,"a":1}]`)) fails :invalid_fallback(_)
+}
+
+test "a fallback may be more than 100 levels deep" {
+  expect anything().or_default_json("[".repeat(101) + "]".repeat(101)) succeeds
 }

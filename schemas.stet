@@ -80,7 +80,7 @@ pub fn anything() -> Schema { schema_of(:simple(:anything)) }
 
 pub fn bool() -> Schema { schema_of(:simple(:bool)) }
 
-// An integer from `min` to `max`. As in `json.decode`, 1.0 and 1e2 aren't integers.
+// An integer from `min` to `max`. It has to be written as one, so 1.0 and 1e2 are invalid.
 pub fn int(min: Int = no_min, max: Int = no_max) -> Schema {
   require min <= max
 
@@ -212,7 +212,8 @@ pub fn Schema.or_default<T: Json>(take self, fallback: T) -> Part fails BadSchem
 
 // Does what `or_default` does, for a fallback that's written as JSON, such as `[]` or `null`.
 pub fn Schema.or_default_json(take self, fallback: Str) -> Part fails BadSchema {
-  value = Tree.read_json(fallback) else fail :invalid_fallback(fallback)
+  any_depth = json.Options { max_depth: no_max }
+  value = json.parse_with(fallback, any_depth).tree() catch _ { fail :invalid_fallback(fallback) }
   if not @accepts(value) { fail :invalid_fallback(fallback) }
   Part { schema: self, recovery: :fall_back(value) }
 }

@@ -18,3 +18,10 @@ test "the sample keeps its one usable window" {
 test "a workspace from a later version is refused" {
   expect report(`{"version":3,"windows":[]}`) fails salvage.Refusal { .. }
 }
+
+test "one pane that's nested far too deeply doesn't cost the workspace" {
+  pane = "[".repeat(5_000) + "]".repeat(5_000)
+  source = `{"version":2,"windows":[{"panes":[{"type":"terminal"},` + pane + "]}]}"
+  expect report(source).lines()[0]
+    == `{"version":2,"windows":[{"panes":[{"type":"terminal"}]}],"theme":"light","font_size":14}`
+}

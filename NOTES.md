@@ -5,6 +5,9 @@ SPEC.md is silent on these. Each says what the package does today.
 
 - **Is a file that doesn't parse a "damaged document"?** No. The package takes a `json.Tree`, and
   parsing is the caller's job. In broken syntax there are no reliable paths to hand back.
+- **Should one repeated name cost the whole file?** Today it does, unless the caller parses with
+  `allow_duplicates`, and then the earlier value isn't handed back. Nor does half a surrogate pair
+  come back untouched. A Tree can hold neither, so the alternative is a `salvage` that takes text.
 - **What if a list has too many items?** If its items may be dropped, the first usable ones stay
   and the rest are handed back, since that loses less than failing the list. Otherwise it fails.
 - **Is a document valid if it lacks a member that has a fallback?** No. The fallback is filled in,

@@ -18,7 +18,8 @@ fn main() {
   ])
 
   saved = `{"theme":"dark","tabs":[{"file":7,"line":3},{"file":"notes.md","line":-4}]}`
-  salvaged = workspace.salvage(json.parse(saved).tree())  // This may fail with a Refusal.
+  document = json.parse_with(saved, json.Options { max_depth: 10_000 }).tree()
+  salvaged = workspace.salvage(document)  // This may fail with a Refusal.
 
   Console.print(salvaged.document.json())
   for repair in salvaged.repairs {
@@ -78,8 +79,10 @@ Each item or member is a *part*: a schema, and what to do when it isn't met.
   ```
 - **A mistake in a schema shows as it's built.** An invalid fallback, a repeated name or a tagged
   case that isn't a record fails with `BadSchema`. A `min` above its `max`, or no choices, panics.
-- **Parsing is up to you.** `json.parse` rejects broken syntax and repeated names, and `tree` fails
-  beyond 100 levels. `json.parse_with` has options for the last two.
+- **Parsing is up to you,** and what goes wrong there isn't contained or reported. Raise `max_depth`
+  as the example does, or one entry that's over 100 levels deep fails the whole file. So does broken
+  syntax, or a repeated name. `allow_duplicates` accepts that name, but silently keeps only its last
+  value. Half a surrogate pair is read as U+FFFD, which `json.has_lone_surrogate` warns you of.
 
 ## Results
 

@@ -24,7 +24,9 @@ fn workspace_schema() -> Schema {
 }
 
 fn report(source: [u8]) -> Text {
-  salvaged = workspace_schema().salvage(json.parse(source).tree())
+  // With plain `json.parse`, one entry that's over 100 levels deep would fail the whole file.
+  document = json.parse_with(source, json.Options { max_depth: 10_000 }).tree()
+  salvaged = workspace_schema().salvage(document)
   var lines: List<Text> = [salvaged.document.json()]
   for repair in salvaged.repairs {
     lines.push("{repair}")

@@ -104,7 +104,7 @@ drops it. A failure that breaks a `min` at every level takes 30 ms for 1,000 lev
 
 ## What's proved
 
-These hold for any schema and document. The claims are on `Schema.salvage` in salvage.stet.
+These hold for any schema and document. The main claims are on `Schema.salvage` in salvage.stet.
 promises.stet defines their terms, and answers.stet defines the one right answer.
 
 - Whatever is returned satisfies the schema, including its sizes and your rules.
@@ -122,13 +122,15 @@ promises.stet defines their terms, and answers.stet defines the one right answer
   without a repair.
 - Each discarded piece is exactly what its path leads to in the original document. None is reported
   twice, or inside another.
+- Each function in the tables above builds the schema or the part that you asked for, apart from
+  `tagged`, `such_that`, `or_default` and `or_default_json`.
 - The walk ends if your rules do, and no index or sum in it can fail.
 
 ### Where the proofs stop
 
 - They start from a schema as it's stored. Any stored schema is proved to have valid fallbacks, no
-  repeated names, and cases that insist on their tags. That it's the one you asked for is only
-  tested.
+  repeated names, and cases that insist on their tags. That those are the cases, rules and
+  fallbacks that you gave is only tested, and so is hiding a case's tag from its rules.
 - They're about calls that return. A rule of yours may panic, and a call may run out of memory.
 - They treat a rule as any function that always gives the same answer for the same value. To have
   your own build prove one of these claims, repeat it on the function of yours that calls `salvage`.
@@ -147,10 +149,11 @@ Random schemas of every kind, with random documents, are compared with a slow mo
 the same document, repairs and problems, or the same refusal. Each result's repairs are also undone
 to get the original back. Along with the examples in tests/, that's what covers:
 
-- that each function in the tables above builds the schema or the part that it describes, and which
-  mistakes it refuses;
+- what `tagged`, `such_that`, `or_default` and `or_default_json` build, and which mistakes in a
+  schema are refused;
 - which problem is named, with its path, reason and causes;
 - that a rule is only given values that satisfy the schema that it's added to;
 - the wording of messages, and how a path prints.
 
-test/large.stet runs documents of 500,000 entries, and one of 10,000 levels.
+tests/costs.tests limits the memory and the length of a message, for each kind of damage under long
+names and deep nesting. test/large.stet runs documents of 500,000 entries, and one of 10,000 levels.

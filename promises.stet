@@ -53,6 +53,20 @@ spec fn is_of_kind(kind: Simple, value: Tree) -> Bool {
   }
 }
 
+spec fn are_fields_for(fields: [Field], members: [(Str, Part)]) -> Bool {
+  fields.size == members.size and every i, field in fields {
+    field.name == members[i].0 and identical(field.part, members[i].1)
+  }
+}
+
+spec fn is_part_for_unknown(part: Part, unknown: Unknown) -> Bool {
+  match unknown {
+    :keep => part.schema.shape is :simple(:anything)
+    :drop => part.schema.shape is :forbidden and part.recovery is :drop
+    :reject => part.schema.shape is :forbidden and part.recovery is :essential
+  }
+}
+
 spec fn has_tag(value: Tree, tag: Str, name: Str) -> Bool {
   value.member_named(tag) is some(:text(found)) and found == name
 }

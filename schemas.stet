@@ -76,13 +76,25 @@ const any_size = Limits { min: 0, max: no_max }
 fn schema_of(take shape: Shape) -> Schema { Schema { shape: Frozen.of(shape) } }
 
 // Any value at all, including null.
-pub fn anything() -> Schema { schema_of(:simple(:anything)) }
+pub fn anything() -> Schema {
+  claim every value: Tree { satisfies(result, value) }
 
-pub fn bool() -> Schema { schema_of(:simple(:bool)) }
+  schema_of(:simple(:anything))
+}
+
+pub fn bool() -> Schema {
+  claim every value: Tree { satisfies(result, value) == (value is :bool(_)) }
+
+  schema_of(:simple(:bool))
+}
 
 // An integer from `min` to `max`. It has to be written as one, so 1.0 and 1e2 are invalid.
 pub fn int(min: Int = no_min, max: Int = no_max) -> Schema {
   require min <= max
+  claim every value: Tree {
+    satisfies(result, value)
+      == (value is :number(written) and written.int() is some(n) and min <= n <= max)
+  }
 
   schema_of(:simple(:int(min, max)))
 }
@@ -90,6 +102,10 @@ pub fn int(min: Int = no_min, max: Int = no_max) -> Schema {
 // A number whose nearest F64 is from `min` to `max`. One that's too large for an F64 is invalid.
 pub fn number(min: F64 = -F64.infinity(), max: F64 = F64.infinity()) -> Schema {
   require min <= max
+  claim every value: Tree {
+    satisfies(result, value)
+      == (value is :number(written) and written.float() is some(x) and min <= x <= max)
+  }
 
   schema_of(:simple(:number(min, max)))
 }
@@ -97,6 +113,9 @@ pub fn number(min: F64 = -F64.infinity(), max: F64 = F64.infinity()) -> Schema {
 // A string of `min` to `max` characters, counted as code points.
 pub fn text(min: Size = 0, max: Int = no_max) -> Schema {
   require min <= max
+  claim every value: Tree {
+    satisfies(result, value) == (value is :text(string) and min <= string.char_count() <= max)
+  }
 
   schema_of(:simple(:text(Limits { min, max })))
 }
@@ -104,6 +123,10 @@ pub fn text(min: Size = 0, max: Int = no_max) -> Schema {
 // One of these strings.
 pub fn one_of(choices: [Str]) -> Schema {
   require not choices.is_empty()
+  claim every value: Tree {
+    satisfies(result, value)
+      == (value is :text(string) and any choice in choices { choice == string })
+  }
 
   schema_of(:simple(:one_of(choices.map(choice => Text(choice)))))
 }
@@ -112,14 +135,26 @@ pub fn one_of(choices: [Str]) -> Schema {
 // left, and any that come after the first `max` usable ones are dropped too.
 pub fn list(take item: Part, min: Size = 0, max: Int = no_max) -> Schema {
   require min <= max
+  claim result.shape is :list(part, size)
+    and identical(part, old item)
+    and size == Limits { min, max }
 
   schema_of(:list(item, Limits { min, max }))
 }
 
 // An object with these members. By default any others are valid, and are kept as they are.
 pub fn record(members: [(Str, Part)], unknown: Unknown = :keep) -> Schema fails BadSchema {
+  claim if succeeds {
+    result.shape is :object(layout)
+      and layout.is_record
+      and are_fields_for(layout.fields, members)
+      and is_part_for_unknown(layout.others, unknown)
+  }
+
   var fields = List<Field>()
-  for (name, part) in members {
+  for index, (name, part) in members {
+    invariant are_fields_for(fields, members[..index])
+
     if fields.any(field => field.name == name) { fail :repeated_name(name) }
     fields.push(Field { name, part })
   }
@@ -136,6 +171,10 @@ pub fn record(members: [(Str, Part)], unknown: Unknown = :keep) -> Schema fails 
 // An object of `min` to `max` members with any names. The limits work as they do for a list.
 pub fn map(take value: Part, min: Size = 0, max: Int = no_max) -> Schema {
   require min <= max
+  claim result.shape is :object(layout)
+    and layout.fields.is_empty()
+    and identical(layout.others, old value)
+    and layout.size == Limits { min, max }
 
   schema_of(:object(Layout {
     is_record: false,
@@ -185,7 +224,11 @@ fn keeps_unknown(schema: Schema) -> Bool {
 }
 
 // Accepts null as well.
-pub fn Schema.or_null(take self) -> Schema { schema_of(:nullable(self)) }
+pub fn Schema.or_null(take self) -> Schema {
+  claim result.shape is :nullable(inner) and identical(inner, old self)
+
+  schema_of(:nullable(self))
+}
 
 // Adds a rule of your own, whose description completes the sentence "It must …". The rule is tested
 // after any repairs inside the value, so it's only given values that satisfy the schema so far.
@@ -194,16 +237,26 @@ pub fn Schema.such_that(take self, description: Str, take holds: fn(Tree) -> Boo
 }
 
 // If this part is invalid or missing, then whatever holds it is invalid.
-pub fn Schema.essential(take self) -> Part { Part { schema: self, recovery: :essential } }
+pub fn Schema.essential(take self) -> Part {
+  claim identical(result.schema, old self) and result.recovery is :essential
+
+  Part { schema: self, recovery: :essential }
+}
 
 // This member may be absent, but if it's there and invalid, so is its record. That suits one whose
 // absence means something, such as a password or a filter.
 pub fn Schema.essential_if_present(take self) -> Part {
+  claim identical(result.schema, old self) and result.recovery is :essential_if_present
+
   Part { schema: self, recovery: :essential_if_present }
 }
 
 // If this part is invalid, it's left out. So as a record's member, it may be absent.
-pub fn Schema.or_drop(take self) -> Part { Part { schema: self, recovery: :drop } }
+pub fn Schema.or_drop(take self) -> Part {
+  claim identical(result.schema, old self) and result.recovery is :drop
+
+  Part { schema: self, recovery: :drop }
+}
 
 // If this part is invalid or missing, `fallback` takes its place.
 pub fn Schema.or_default<T: Json>(take self, fallback: T) -> Part fails BadSchema {
@@ -229,6 +282,8 @@ fn Layout.part_for(self, name: Str) -> read Part {
 }
 
 fn Rule.holds(self, value: Tree) -> Bool {
+  claim if @hidden_tag is none { result == @test(value) }
+
   tag = @hidden_tag else return @test(value)
   var rest = copy value
   _ = rest.remove(tag)

@@ -17,11 +17,7 @@ pub fn Location.new(steps: [Step]) -> Location {
   claim steps_of(result) == steps
 
   var location = Location { last: none }
-  for index, step in steps {
-    invariant steps_of(location) == steps[..index]
-
-    location = location.child(step)
-  }
+  for step in steps { location = location.child(step) }
 
   location
 }

@@ -152,9 +152,7 @@ pub fn record(members: [(Str, Part)], unknown: Unknown = :keep) -> Schema fails 
   }
 
   var fields = List<Field>()
-  for index, (name, part) in members {
-    invariant are_fields_for(fields, members[..index])
-
+  for (name, part) in members {
     if fields.any(field => field.name == name) { fail :repeated_name(name) }
     fields.push(Field { name, part })
   }

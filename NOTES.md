@@ -1,27 +1,20 @@
 # Notes
 
 ## Open questions
-SPEC.md is silent on these. Each says what the package does today.
+The ticket on ids and references is silent on these. Each says what the package does today.
 
-- **Is a file that doesn't parse a "damaged document"?** No. The package takes a `json.Tree`, and
-  parsing is the caller's job. In broken syntax there are no reliable paths to hand back.
-- **Should one repeated name cost the whole file?** Today it does, unless the caller parses with
-  `allow_duplicates`, and then the earlier value isn't handed back. Nor does half a surrogate pair
-  come back untouched. A Tree can hold neither, so the alternative is a `salvage` that takes text.
-- **What if a list has too many items?** If its items may be dropped, the first usable ones stay
-  and the rest are handed back, since that loses less than failing the list. Otherwise it fails.
-- **Is a document valid if it lacks a member that has a fallback?** No. The fallback is filled in,
-  and that's reported as a repair, so a returned document always has that member.
-- **Does a rule on a tagged case see the tag?** Only if its record keeps unknown members, since
-  otherwise the value wouldn't satisfy that record. A rule on the whole `tagged` always sees it.
+- **May a schema be marked after `or_null`?** Yes. A mark means the same before or after `or_null`,
+  a rule or a scope, so a marked string that's also a scope is alone in that scope.
+- **May a fallback hold ids if it's a scope of its own?** No, since the ticket makes no exception.
 
 ## Rules that always hold
-1. Whatever I get back satisfies my schema.
+1. Whatever I get back satisfies my schema, and has no repeated id or dangling reference.
 2. If my document was valid, I get it back untouched, with no repairs.
-3. A failure costs me no more than the nearest part around it that can be dropped or defaulted. I'm
-   only refused if there's no such part.
-4. Every piece that's taken out is handed back exactly as it was, with the path that it had in my
-   original document.
+3. A failure costs me no more than the nearest part around it that can be dropped or defaulted, plus
+   whatever then fails without that part. I'm only refused if there's no such part. A repeated id or
+   a dangling reference is a failure like any other.
+4. However far a loss spreads, every piece that's taken out is handed back once, exactly as it was,
+   with the path that it had in my original document.
 5. Nothing that I called essential is dropped or made up, unless the part around it goes too.
 
 ## Other rules
@@ -34,6 +27,9 @@ SPEC.md is silent on these. Each says what the package does today.
 - A refusal or a repair names one problem: the first that couldn't be contained further down.
   A tag is judged before the rest of its record. Missing members come after those that are there,
   and then a `min`, and then a rule.
+- A map's member is judged by whether there's room for it, then by its name, and then by its value.
+  Its name also comes before its value in document order.
+- Integer ids match by value, so `-0` is `0`. Strings match only if they have the same code points.
 - A description names the first ten choices or tags, and counts the rest.
 - A message follows a problem's first cause two levels down, and then skips to where that failure
   began. `causes` still has them all.

@@ -8,7 +8,7 @@ pub type Step = member(Text) | item(Size)
 // A location shares its parent's steps, so it's cheap to extend or copy, however long it is.
 pub type Location { last: Frozen<Link>? }
 
-type Link { parent: Location, step: Step }
+type Link { parent: Location, step: Step, depth: Size }
 
 pub Location is Equal
 Link is Equal
@@ -25,7 +25,16 @@ pub fn Location.new(steps: [Step]) -> Location {
 internal fn Location.child(self, take step: Step) -> Location {
   claim steps_of(result) == steps_of(self) + [old step]
 
-  Location { last: Frozen.of(Link { parent: self, step }) }
+  Location { last: Frozen.of(Link { parent: self, step, depth: @depth() + 1 }) }
+}
+
+fn Location.depth(self) -> Size { @last?.depth else 0 }
+
+// Returns the step that follows the first `count`, unless the location ends there.
+internal fn Location.step_after(self, count: Size) -> read Step? {
+  link = try @last
+  if link.depth <= count { return none }
+  if link.depth - 1 == count { link.step } else { link.parent.step_after(count) }
 }
 
 // Returns a copy of the steps, from the top down.

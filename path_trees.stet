@@ -1,0 +1,56 @@
+// Notes that are filed by their locations, so that a walk over a document can follow them down.
+
+import ./paths { Location }
+
+// The notes on one value, and on all that's inside it. Copies share their contents.
+pub type PathTree<Note: Copy + Owned> { top: Frozen<Node<Note>>? }
+
+type Node<Note: Copy + Owned> {
+  notes: List<Note> = [],
+  items: Map<Size, PathTree<Note>> = Map(),
+  members: Map<Text, PathTree<Note>> = Map(),
+}
+
+pub fn PathTree.new() -> PathTree<Note> { PathTree { top: none } }
+
+// Returns the notes on this value itself.
+pub fn PathTree.notes(self) -> [Note] {
+  if @top is some(node) { node.notes } else { [] }
+}
+
+pub fn PathTree.item(self, index: Size) -> PathTree<Note> {
+  if @top is some(node) and node.items.get(index) is some(tree) { tree } else { PathTree() }
+}
+
+pub fn PathTree.member(self, name: Str) -> PathTree<Note> {
+  if @top is some(node) and node.members.get(name) is some(tree) { tree } else { PathTree() }
+}
+
+// Files more notes, which have to be in document order.
+pub fn PathTree.add(edit self, notes: [(Location, Note)]) { @add_below(0, notes) }
+
+// The notes under one step are found by bisection, so a long name isn't read for each of them.
+// allow(deep-input): it goes no deeper than the locations do.
+fn PathTree.add_below(edit self, depth: Size, notes: [(Location, Note)]) {
+  var node = if @top.take() is some(top) { top.into_owned() } else { Node<Note> {} }
+  var rest = notes
+  while rest.first() is some((path, note)) {
+    step = path.step_after(depth) else {
+      node.notes.push(note)
+      rest = rest[1..]
+      continue
+    }
+
+    count = 1 + rest[1..].partition_point(other => other.0.step_after(depth) == step)
+    match step {
+      :item(index) =>
+        node.items.get_or_insert(index, PathTree()).add_below(depth + 1, rest[..count])
+      :member(name) =>
+        node.members.get_or_insert(name, PathTree()).add_below(depth + 1, rest[..count])
+    }
+
+    rest = rest[count..]
+  }
+
+  @top = Frozen.of(node)
+}

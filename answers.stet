@@ -15,7 +15,7 @@ spec fn verdict(part: Part, value: Tree, has_room: Bool) -> Verdict {
 pub spec fn remains(schema: Schema, value: Tree) -> Tree {
   if satisfies(schema, value) { return value }
   match schema.shape {
-    :simple(_) | :forbidden => value
+    :simple(_) | :marked(_, _) | :forbidden => value
     :list(part, size) => if value is :list(items) {
       remaining_list(part, size, items)
     } else {
@@ -111,7 +111,7 @@ pub spec fn actions_of(repairs: [Repair]) -> [Action] {
 pub spec fn actions_for(schema: Schema, value: Tree) -> [Action] {
   if satisfies(schema, value) { return [] }
   match schema.shape {
-    :simple(_) | :forbidden => []
+    :simple(_) | :marked(_, _) | :forbidden => []
     :list(part, size) => if value is :list(items) {
       item_actions(part, size, items, items.size)
     } else {

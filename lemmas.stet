@@ -12,7 +12,7 @@ proof fn actions_are_called_for(schema: Schema, value: Tree) {
 
   if satisfies(schema, value) { return }
   match schema.shape {
-    :simple(_) | :forbidden => {}
+    :simple(_) | :marked(_, _) | :forbidden => {}
     :list(part, size) => if value is :list(items) {
       item_actions_are_called_for(part, size, items, items.size)
     }
@@ -84,7 +84,7 @@ proof fn path_leads_to_piece(schema: Schema, value: Tree, steps: [Step], change:
   }
 
   match schema.shape {
-    :simple(_) | :forbidden => {}
+    :simple(_) | :marked(_, _) | :forbidden => {}
     :list(part, _) => if value is :list(items) and steps[0] is :item(index) and steps.size > 1 {
       path_leads_to_piece(part.schema, items[index], steps[1..], change)
     }
@@ -107,7 +107,7 @@ proof fn actions_are_apart(schema: Schema, value: Tree) {
   claim are_apart(actions_for(schema, value))
 
   match schema.shape {
-    :simple(_) | :forbidden => {}
+    :simple(_) | :marked(_, _) | :forbidden => {}
     :list(part, size) => if value is :list(items) {
       item_actions_are_apart(part, size, items, items.size)
     }
@@ -178,7 +178,7 @@ proof fn actions_are_carried_out(schema: Schema, value: Tree) {
   if satisfies(schema, value) { return }
   actions_are_called_for(schema, value)
   match schema.shape {
-    :simple(_) | :forbidden => {}
+    :simple(_) | :marked(_, _) | :forbidden => {}
     :list(part, size) => if value is :list(items) {
       item_actions_are_carried_out(part, size, items, items.size)
     }

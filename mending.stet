@@ -16,7 +16,11 @@ fn mend(schema: Schema, value: Tree, path: Location) -> Outcome {
   claim is_right_outcome(schema, value, path, result)
 
   match schema.shape {
-    :simple(kind) => if kind.accepts(value) { :intact } else { mismatch(path, kind.description()) }
+    :simple(kind) | :marked(kind, _) => if kind.accepts(value) {
+      :intact
+    } else {
+      mismatch(path, kind.description())
+    }
     :forbidden => :failed(Problem { path, reason: :unknown_member })
     :list(item, size) => {
       :list(items) = value else return mismatch(path, "a list")

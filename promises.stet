@@ -5,7 +5,7 @@ part of salvage
 // What it means for a value to be valid.
 pub spec fn satisfies(schema: Schema, value: Tree) -> Bool {
   match schema.shape {
-    :simple(kind) => is_of_kind(kind, value)
+    :simple(kind) | :marked(kind, _) => is_of_kind(kind, value)
     :forbidden => false
     :list(part, size) => value is :list(items) and fits_list(part, size, items)
     :object(layout) => fits_layout(layout, value)
@@ -80,7 +80,7 @@ spec fn insists_on_tag(schema: Schema, tag: Str, name: Str) -> Bool {
 // Whether every failure in a value has somewhere inside that value to stop.
 pub spec fn is_salvageable(schema: Schema, value: Tree) -> Bool {
   match schema.shape {
-    :simple(_) | :forbidden => satisfies(schema, value)
+    :simple(_) | :marked(_, _) | :forbidden => satisfies(schema, value)
     :list(part, size) => value is :list(items) and is_salvageable_list(part, size, items)
     :object(layout) => is_salvageable_object(layout, value)
     :tagged(choice) => is_salvageable_choice(choice, value)
@@ -141,7 +141,7 @@ pub spec fn is_called_for(schema: Schema, value: Tree, steps: [Step], change: Ch
   claim if result { steps.size > 0 }
 
   match schema.shape {
-    :simple(_) | :forbidden => false
+    :simple(_) | :marked(_, _) | :forbidden => false
     :list(part, size) =>
       value is :list(items) and is_called_for_in_list(part, size, items, steps, change)
     :object(layout) => is_called_for_in_object(layout, value, steps, change)

@@ -24,6 +24,21 @@ pub type Reason =
   | too_few(usable: Size, min: Int)
   | over_limit(max: Int)
   | broken_rule(Text)
+  | dangling_reference(kind: Text, id: Id)
+  | repeated_id(kind: Text, id: Id, first: Location)
+
+// The value of an id or a reference.
+pub type Id = text(Text) | int(Int)
+
+// An id is written as JSON.
+pub Id is Shown {
+  fn text(self) -> Text {
+    match self {
+      :text(string) => json.quote(string)
+      :int(n) => "{n}"
+    }
+  }
+}
 
 // A problem rose to the top of the document, since nothing around it could be dropped or defaulted.
 pub data Refusal { problem: Problem }
@@ -81,6 +96,8 @@ pub Reason is Shown {
       :too_few(usable, min) =>
         "has {usable.with_noun("usable entry", "usable entries")}, but needs {min}"
       :over_limit(max) => "is over the limit of {max.with_noun("entry", "entries")}"
+      :dangling_reference(kind, id) => "refers to the {json.quote(kind)} {id}, which wasn't there"
+      :repeated_id(kind, id, first) => "repeats the {json.quote(kind)} {id} at {first}"
     }
   }
 }

@@ -5,7 +5,7 @@ pub module
 // This runs on damaged input, so no index or sum may be left to chance.
 must only panic explicitly
 
-part schemas, mending, promises, answers, invariants, lemmas
+part schemas, marks, mending, surveys, promises, answers, invariants, lemmas
 
 import json { Json, Tree }
 import ./paths { steps_of }
@@ -18,6 +18,7 @@ pub type Repair = reports.Repair
 pub type Change = reports.Change
 pub type Problem = reports.Problem
 pub type Reason = reports.Reason
+pub type Id = reports.Id
 pub type Refusal = reports.Refusal
 
 // Returns a document that satisfies the schema, along with each repair that it took. It fails if a
@@ -89,5 +90,5 @@ pub fn Schema.salvage(self, take document: Tree) -> Salvaged fails Refusal {
 pub fn Schema.accepts(self, document: Tree) -> Bool {
   claim result == satisfies(self, document)
 
-  mend(self, document, Location([])) is :intact
+  mend(self, document, Location([])) is :intact and survey_of(self, document).is_clean()
 }

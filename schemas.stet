@@ -3,10 +3,12 @@
 part of salvage
 
 // Says what a valid value is. Copies share their contents, so a schema is cheap to reuse in others.
-pub type Schema { shape: Frozen<Shape> }
+pub type Schema { shape: Frozen<Shape>, has_marks: Bool }
+  claim @has_marks == @shape.has_marks()
 
 type Shape =
   | simple(Simple)
+  | marked(Simple, Mark)
   | forbidden
   | list(item: Part, size: Limits)
   | object(Layout)
@@ -46,7 +48,13 @@ pub type Part { schema: Schema, recovery: Recovery }
 type Recovery = essential | essential_if_present | drop | fall_back(Tree)
 
 // A mistake in a schema, which is reported as the schema is built.
-pub type BadSchema = invalid_fallback(Text) | repeated_name(Text) | not_a_record(case: Text)
+pub type BadSchema =
+  | invalid_fallback(Text)
+  | repeated_name(Text)
+  | not_a_record(case: Text)
+  | not_markable(kind: Text)
+  | marked_twice(kind: Text)
+  | marked_fallback(Text)
 
 pub BadSchema is Shown {
   fn text(self) -> Text {
@@ -54,6 +62,10 @@ pub BadSchema is Shown {
       :invalid_fallback(fallback) => "the fallback {fallback} doesn't satisfy its own schema"
       :repeated_name(name) => "the name {json.quote(name)} is listed twice"
       :not_a_record(case) => "the case {json.quote(case)} isn't a record"
+      :not_markable(kind) =>
+        "the mark for {json.quote(kind)} isn't on a string, an integer or a map's names"
+      :marked_twice(kind) => "the mark for {json.quote(kind)} is on something that has one already"
+      :marked_fallback(fallback) => "the fallback {fallback} holds an id or a reference"
     }
   }
 }
@@ -73,7 +85,9 @@ const no_min = Int.min_value()
 const no_max = Int.max_value()
 const any_size = Limits { min: 0, max: no_max }
 
-fn schema_of(take shape: Shape) -> Schema { Schema { shape: Frozen.of(shape) } }
+fn schema_of(take shape: Shape) -> Schema {
+  Schema { has_marks: shape.has_marks(), shape: Frozen.of(shape) }
+}
 
 // Any value at all, including null.
 pub fn anything() -> Schema {
@@ -265,7 +279,8 @@ pub fn Schema.or_default<T: Json>(take self, fallback: T) -> Part fails BadSchem
 pub fn Schema.or_default_json(take self, fallback: Str) -> Part fails BadSchema {
   any_depth = json.Options { max_depth: no_max }
   value = json.parse_with(fallback, any_depth).tree() catch _ { fail :invalid_fallback(fallback) }
-  if not @accepts(value) { fail :invalid_fallback(fallback) }
+  if mend(self, value, Location([])) is not :intact { fail :invalid_fallback(fallback) }
+  if survey_of(self, value).count > 0 { fail :marked_fallback(fallback) }
   Part { schema: self, recovery: :fall_back(value) }
 }
 
@@ -277,6 +292,11 @@ fn Layout.part_for(self, name: Str) -> read Part {
   claim identical(result, @others) or any field in @fields { field.name == name }
 
   if @fields.find_where(field => field.name == name) is some(i) { @fields[i].part } else { @others }
+}
+
+fn Choice.find_case(self, value: Tree) -> Size? {
+  some(:text(name)) = value.get(@tag) else return none
+  @cases.find_where(case => case.name == name)
 }
 
 fn Rule.holds(self, value: Tree) -> Bool {

@@ -1,0 +1,39 @@
+// Marks for ids and references, and the functions that put them in a schema.
+
+part of salvage
+
+type Mark { role: Role, kind: Text }
+type Role = id | reference
+
+// Makes this string or integer an id. No two ids of one kind may be the same.
+pub fn Schema.as_id(self, kind: Str) -> Schema fails BadSchema {
+  with_mark(self, Mark { role: :id, kind })
+}
+
+// Makes this string or integer a reference, which has to be the same as an id of that kind.
+pub fn Schema.as_reference(self, kind: Str) -> Schema fails BadSchema {
+  with_mark(self, Mark { role: :reference, kind })
+}
+
+// The mark goes on the innermost schema, so it doesn't matter what was added to that first.
+fn with_mark(schema: Schema, mark: Mark) -> Schema fails BadSchema {
+  schema_of(match schema.shape {
+    :simple(kind) if kind is :int(_, _) | :text(_) | :one_of(_) => :marked(kind, mark)
+    :marked(_, _) => fail :marked_twice(mark.kind)
+    :nullable(inner) => :nullable(with_mark(inner, mark))
+    :checked(inner, rule) => :checked(with_mark(inner, mark), rule)
+    else => fail :not_markable(mark.kind)
+  })
+}
+
+fn Shape.has_marks(self) -> Bool {
+  match self {
+    :simple(_) | :forbidden => false
+    :marked(_, _) => true
+    :list(item, _) => item.schema.has_marks
+    :object(layout) =>
+      layout.others.schema.has_marks or layout.fields.any(field => field.part.schema.has_marks)
+    :tagged(choice) => choice.cases.any(case => case.schema.has_marks)
+    :nullable(inner) | :checked(inner, _) => inner.has_marks
+  }
+}

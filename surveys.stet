@@ -1,0 +1,89 @@
+// The walk that finds a document's ids and references, and matches them up. It's given documents
+// that are valid in every other way.
+
+part of salvage
+
+// An id or a reference. Two of them match if they have the same label.
+type Mention { role: Role, label: Label }
+type Label { kind: Text, id: Id }
+
+// A mention at `path`, which has `order` others in front of it in the document.
+type Sighting { mention: Mention, path: Location, order: Size }
+
+type Fault { sighting: Sighting, reason: Reason }
+
+type Survey {
+  count: Size = 0,
+  waiting: List<Sighting> = [],
+  dangling: List<Fault> = [],
+  repeats: List<Fault> = [],
+}
+
+fn survey_of(schema: Schema, document: Tree) -> Survey {
+  var survey = Survey {}
+  survey.visit(schema, document, Location([]))
+  survey.match_up(replace(edit survey.waiting, []))
+  survey
+}
+
+fn Survey.is_clean(self) -> Bool { @dangling.is_empty() and @repeats.is_empty() }
+
+// allow(deep-input): it goes no deeper than the schema does, however deep the document is.
+fn Survey.visit(edit self, schema: Schema, value: Tree, path: Location) {
+  if not schema.has_marks { return }
+  match schema.shape {
+    :simple(_) | :forbidden => {}
+    :marked(_, mark) => if id_in(value) is some(id) { @note(mark, id, path) }
+    :list(item, _) => if value is :list(items) { @visit_items(item.schema, items, path) }
+    :object(layout) => if value is :object(members) { @visit_members(layout, members, path) }
+    :tagged(choice) => if choice.find_case(value) is some(index) {
+      @visit(choice.cases[index].schema, value, path)
+    }
+    :nullable(inner) | :checked(inner, _) => @visit(inner, value, path)
+  }
+}
+
+fn Survey.visit_items(edit self, schema: Schema, items: [Tree], path: Location) {
+  for index, item in items { @visit(schema, item, path.child(:item(index))) }
+}
+
+fn Survey.visit_members(edit self, layout: Layout, members: json.Fields, path: Location) {
+  for index, name in members.names {
+    @visit(layout.part_for(name).schema, members.values[index], path.child(:member(name)))
+  }
+}
+
+fn Survey.note(edit self, mark: Mark, take id: Id, take path: Location) {
+  mention = Mention { role: mark.role, label: Label { kind: mark.kind, id } }
+  @waiting.push(Sighting { mention, path, order: @count })
+  @count += 1
+}
+
+// Finds the faults among sightings that all meet each other.
+fn Survey.match_up(edit self, sightings: [Sighting]) {
+  var first_ids = Map<Label, Location>()
+  for sighting in sightings {
+    Mention { role, label } = sighting.mention
+    if role is :reference { continue }
+    if first_ids.get(label) is some(first) {
+      @repeats.push(Fault { sighting, reason: :repeated_id(label.kind, label.id, first) })
+    } else {
+      first_ids[label] = sighting.path
+    }
+  }
+
+  for sighting in sightings {
+    Mention { role, label } = sighting.mention
+    if role is :reference and not first_ids.has(label) {
+      @dangling.push(Fault { sighting, reason: :dangling_reference(label.kind, label.id) })
+    }
+  }
+}
+
+fn id_in(value: Tree) -> Id? {
+  match value {
+    :text(string) => :text(string)
+    :number(written) => :int(try written.int())
+    else => none
+  }
+}

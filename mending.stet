@@ -1,5 +1,6 @@
 // The walk over a document. Each value is judged after everything inside it has been settled.
-// Throughout, `path` is where the value is in the original document.
+// Throughout, `path` is where the value is in the original document, and `rulings` are what's been
+// ruled out at it or inside it.
 
 part of salvage
 
@@ -11,11 +12,12 @@ type Outcome = intact | repaired(Tree, List<Repair>) | failed(Problem)
 type Fate = intact | changed(replacement: Tree?, List<Repair>) | failed(Problem)
 
 // allow(deep-input): it goes no deeper than the schema does, however deep the document is.
-fn mend(schema: Schema, value: Tree, path: Location) -> Outcome {
+fn mend(schema: Schema, value: Tree, path: Location, rulings: Rulings) -> Outcome {
   claim terminates
   claim is_right_outcome(schema, value, path, result)
 
   match schema.shape {
+    :marked(_, _) if ruled_out(rulings) is some(reason) => :failed(Problem { path, reason })
     :simple(kind) | :marked(kind, _) => if kind.accepts(value) {
       :intact
     } else {
@@ -24,12 +26,12 @@ fn mend(schema: Schema, value: Tree, path: Location) -> Outcome {
     :forbidden => :failed(Problem { path, reason: :unknown_member })
     :list(item, size) => {
       :list(items) = value else return mismatch(path, "a list")
-      mend_list(item, size, items, path)
+      mend_list(item, size, items, path, rulings)
     }
-    :object(layout) => mend_object(layout, value, path)
-    :tagged(choice) => mend_tagged(choice, value, path)
-    :nullable(inner) => if value is :null { :intact } else { mend(inner, value, path) }
-    :checked(inner, rule) => apply_rule(rule, value, path, mend(inner, value, path))
+    :object(layout) => mend_object(layout, value, path, rulings)
+    :tagged(choice) => mend_tagged(choice, value, path, rulings)
+    :nullable(inner) => if value is :null { :intact } else { mend(inner, value, path, rulings) }
+    :checked(inner, rule) => apply_rule(rule, value, path, mend(inner, value, path, rulings))
   }
 }
 
@@ -44,10 +46,10 @@ fn apply_rule(rule: Rule, original: Tree, path: Location, take outcome: Outcome)
 }
 
 // Mends a value, and contains its failure if the part allows that.
-fn settle(part: Part, value: Tree, path: Location) -> Fate {
+fn settle(part: Part, value: Tree, path: Location, rulings: Rulings) -> Fate {
   claim is_right_fate(part, value, path, true, result)
 
-  match take mend(part.schema, value, path) {
+  match take mend(part.schema, value, path, rulings) {
     :intact => :intact
     :repaired(mended, repairs) => :changed(mended, repairs)
     :failed(problem) => match part.recovery {
@@ -66,7 +68,7 @@ fn turn_away(part: Part, value: Tree, path: Location, size: Limits) -> Fate {
   :changed(none, [Repair { path, change: :dropped(value), problem }])
 }
 
-fn mend_list(part: Part, size: Limits, items: [Tree], path: Location) -> Outcome {
+fn mend_list(part: Part, size: Limits, items: [Tree], path: Location, rulings: Rulings) -> Outcome {
   claim is_right_for_list(part, size, items, path, result)
 
   // Nothing is copied into `kept` until the first repair, so a valid list is only read.
@@ -76,7 +78,7 @@ fn mend_list(part: Part, size: Limits, items: [Tree], path: Location) -> Outcome
 
     place = path.child(:item(index))
     fate = if count < size.max {
-      settle(part, item, place)
+      settle(part, item, place, rulings.item(index))
     } else {
       turn_away(part, item, place, size)
     }
@@ -103,7 +105,7 @@ fn mend_list(part: Part, size: Limits, items: [Tree], path: Location) -> Outcome
   if repairs.is_empty() { :intact } else { :repaired(:list(kept), repairs) }
 }
 
-fn mend_object(layout: Layout, object: Tree, path: Location) -> Outcome {
+fn mend_object(layout: Layout, object: Tree, path: Location, rulings: Rulings) -> Outcome {
   claim is_right_for_object(layout, object, path, result)
 
   :object(members) = object else return mismatch(path, "an object")
@@ -117,7 +119,7 @@ fn mend_object(layout: Layout, object: Tree, path: Location) -> Outcome {
     member = members.values[index]
     place = path.child(:member(name))
     fate = if count < layout.size.max {
-      settle(part, member, place)
+      settle(part, member, place, rulings.member(name))
     } else {
       turn_away(part, member, place, layout.size)
     }
@@ -192,14 +194,14 @@ fn lacks(object: Tree, field: Field) -> Bool {
 }
 
 // The tag is never guessed, since the other members could mean something else in another case.
-fn mend_tagged(choice: Choice, object: Tree, path: Location) -> Outcome {
+fn mend_tagged(choice: Choice, object: Tree, path: Location, rulings: Rulings) -> Outcome {
   claim is_right_for_choice(choice, object, path, result)
 
   Choice { tag, cases } = choice
   if object is not :object(_) { return mismatch(path, "an object") }
   label = object.get(tag) else return :failed(missing_member(path, tag))
   if label is :text(name) and cases.find_where(case => case.name == name) is some(index) {
-    return mend(cases[index].schema, object, path)
+    return mend(cases[index].schema, object, path, rulings)
   }
 
   mismatch(path.child(:member(tag)), choice_phrase(cases, case => json.quote(case.name)))

@@ -5,9 +5,10 @@ pub module
 // This runs on damaged input, so no index or sum may be left to chance.
 must only panic explicitly
 
-part schemas, marks, mending, surveys, promises, answers, invariants, lemmas
+part schemas, marks, rounds, mending, surveys, promises, answers, invariants, lemmas
 
 import json { Json, Tree }
+import ./path_trees { PathTree }
 import ./paths { steps_of }
 import ./reports
 
@@ -67,7 +68,8 @@ pub fn Schema.salvage(self, take document: Tree) -> Salvaged fails Refusal {
     is_carried_out(actions_of(result.repairs), old document, result.document)
   }
 
-  match take mend(self, document, Location([])) {
+  var rulings = no_rulings
+  match take mend_in_rounds(self, document, edit rulings) {
     :intact => Salvaged { document, repairs: [] }
     :repaired(value, repairs) => {
       proof actions_are_apart(self, document)
@@ -90,5 +92,5 @@ pub fn Schema.salvage(self, take document: Tree) -> Salvaged fails Refusal {
 pub fn Schema.accepts(self, document: Tree) -> Bool {
   claim result == satisfies(self, document)
 
-  mend(self, document, Location([])) is :intact and survey_of(self, document).is_clean()
+  mend(self, document, Location([]), no_rulings) is :intact and survey_of(self, document).is_clean()
 }

@@ -279,7 +279,7 @@ pub fn Schema.or_default<T: Json>(take self, fallback: T) -> Part fails BadSchem
 pub fn Schema.or_default_json(take self, fallback: Str) -> Part fails BadSchema {
   any_depth = json.Options { max_depth: no_max }
   value = json.parse_with(fallback, any_depth).tree() catch _ { fail :invalid_fallback(fallback) }
-  if mend(self, value, Location([])) is not :intact { fail :invalid_fallback(fallback) }
+  if mend(self, value, Location([]), no_rulings) is not :intact { fail :invalid_fallback(fallback) }
   if survey_of(self, value).count > 0 { fail :marked_fallback(fallback) }
   Part { schema: self, recovery: :fall_back(value) }
 }

@@ -1,5 +1,5 @@
 // The walk that finds a document's ids and references, and matches them up. It's given documents
-// that are valid in every other way.
+// that are valid in every other way, and reports where things were before the repairs that took.
 
 part of salvage
 
@@ -19,9 +19,38 @@ type Survey {
   repeats: List<Fault> = [],
 }
 
-fn survey_of(schema: Schema, document: Tree) -> Survey {
+// Where a value was in the original document, and which places inside it have been dropped.
+type Origin { path: Location, drops: PathTree<Dropped> }
+type Dropped {}
+
+fn Origin.item(self, index: Size) -> Origin {
+  Origin { path: @path.child(:item(index)), drops: @drops.item(index) }
+}
+
+fn Origin.member(self, name: Str) -> Origin {
+  Origin { path: @path.child(:member(name)), drops: @drops.member(name) }
+}
+
+// Returns the original index of the first item from `start` on that wasn't dropped.
+fn Origin.next_kept(self, start: Size) -> Size {
+  var index = start
+  while not @drops.item(index).notes().is_empty() { index += 1 }
+  index
+}
+
+fn origin_of_document(repairs: [Repair]) -> Origin {
+  var drops = PathTree<Dropped>()
+  drops.add(repairs.filter_map(repair => {
+    if repair.change is :dropped(_) { some((repair.path, Dropped {})) } else { none }
+  }))
+
+  Origin { path: Location([]), drops }
+}
+
+fn survey_of(schema: Schema, document: Tree, repairs: [Repair] = []) -> Survey {
   var survey = Survey {}
-  survey.visit(schema, document, Location([]))
+  if not schema.has_marks { return survey }
+  survey.visit(schema, document, origin_of_document(repairs))
   survey.match_up(replace(edit survey.waiting, []))
   survey
 }
@@ -29,27 +58,32 @@ fn survey_of(schema: Schema, document: Tree) -> Survey {
 fn Survey.is_clean(self) -> Bool { @dangling.is_empty() and @repeats.is_empty() }
 
 // allow(deep-input): it goes no deeper than the schema does, however deep the document is.
-fn Survey.visit(edit self, schema: Schema, value: Tree, path: Location) {
+fn Survey.visit(edit self, schema: Schema, value: Tree, origin: Origin) {
   if not schema.has_marks { return }
   match schema.shape {
     :simple(_) | :forbidden => {}
-    :marked(_, mark) => if id_in(value) is some(id) { @note(mark, id, path) }
-    :list(item, _) => if value is :list(items) { @visit_items(item.schema, items, path) }
-    :object(layout) => if value is :object(members) { @visit_members(layout, members, path) }
+    :marked(_, mark) => if id_in(value) is some(id) { @note(mark, id, origin.path) }
+    :list(item, _) => if value is :list(items) { @visit_items(item.schema, items, origin) }
+    :object(layout) => if value is :object(members) { @visit_members(layout, members, origin) }
     :tagged(choice) => if choice.find_case(value) is some(index) {
-      @visit(choice.cases[index].schema, value, path)
+      @visit(choice.cases[index].schema, value, origin)
     }
-    :nullable(inner) | :checked(inner, _) => @visit(inner, value, path)
+    :nullable(inner) | :checked(inner, _) => @visit(inner, value, origin)
   }
 }
 
-fn Survey.visit_items(edit self, schema: Schema, items: [Tree], path: Location) {
-  for index, item in items { @visit(schema, item, path.child(:item(index))) }
+fn Survey.visit_items(edit self, schema: Schema, items: [Tree], origin: Origin) {
+  var index: Size = 0
+  for item in items {
+    index = origin.next_kept(index)
+    @visit(schema, item, origin.item(index))
+    index += 1
+  }
 }
 
-fn Survey.visit_members(edit self, layout: Layout, members: json.Fields, path: Location) {
+fn Survey.visit_members(edit self, layout: Layout, members: json.Fields, origin: Origin) {
   for index, name in members.names {
-    @visit(layout.part_for(name).schema, members.values[index], path.child(:member(name)))
+    @visit(layout.part_for(name).schema, members.values[index], origin.member(name))
   }
 }
 

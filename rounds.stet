@@ -1,0 +1,33 @@
+// Losing an id can cost the references to it, so a document is mended in rounds.
+
+part of salvage
+
+// The marked values that have been ruled out, and why, by their paths in the original document.
+type Rulings = PathTree<Reason>
+
+const no_rulings = Rulings()
+
+fn ruled_out(rulings: Rulings) -> Reason? { rulings.notes().first() }
+
+// Each round starts again from the original, so that its repairs tell the whole story. What's ruled
+// out is never left in a later round, so there's at most one for each marked value, and one more.
+fn mend_in_rounds(schema: Schema, document: Tree, edit rulings: Rulings) -> Outcome {
+  loop {
+    outcome = mend(schema, document, Location([]), rulings)
+    survey = match outcome {
+      :intact => survey_of(schema, document)
+      :repaired(left, repairs) => survey_of(schema, left, repairs)
+      :failed(_) => return outcome
+    }
+
+    if survey.is_clean() { return outcome }
+    rule_out(edit rulings, survey)
+  }
+}
+
+// Dangling references go first, since losing them may take away the ids that others repeat.
+fn rule_out(edit rulings: Rulings, take survey: Survey) {
+  var faults = if survey.dangling.is_empty() { take survey.repeats } else { take survey.dangling }
+  faults.sort_by_int(fault => fault.sighting.order)
+  rulings.add(faults.map(fault => (fault.sighting.path, fault.reason)))
+}

@@ -15,6 +15,16 @@ pub fn Schema.as_reference(self, kind: Str) -> Schema fails BadSchema {
   with_mark(self, Mark { role: :reference, kind })
 }
 
+// Makes the name of each of this map's members an id.
+pub fn Schema.names_as_ids(self, kind: Str) -> Schema fails BadSchema {
+  with_name_mark(self, Mark { role: :id, kind })
+}
+
+// Makes the name of each of this map's members a reference.
+pub fn Schema.names_as_references(self, kind: Str) -> Schema fails BadSchema {
+  with_name_mark(self, Mark { role: :reference, kind })
+}
+
 // The mark goes on the innermost schema, so it doesn't matter what was added to that first.
 fn with_mark(schema: Schema, mark: Mark) -> Schema fails BadSchema {
   schema_of(match schema.shape {
@@ -26,13 +36,27 @@ fn with_mark(schema: Schema, mark: Mark) -> Schema fails BadSchema {
   })
 }
 
+fn with_name_mark(schema: Schema, mark: Mark) -> Schema fails BadSchema {
+  schema_of(match schema.shape {
+    :object(layout) if not layout.is_record => {
+      if layout.others.name_mark is not none { fail :marked_twice(mark.kind) }
+      :object(Layout { ..layout, others: Part { ..layout.others, name_mark: mark } })
+    }
+    :nullable(inner) => :nullable(with_name_mark(inner, mark))
+    :checked(inner, rule) => :checked(with_name_mark(inner, mark), rule)
+    else => fail :not_markable(mark.kind)
+  })
+}
+
+fn Part.has_marks(self) -> Bool { @name_mark is not none or @schema.has_marks }
+
 fn Shape.has_marks(self) -> Bool {
   match self {
     :simple(_) | :forbidden => false
     :marked(_, _) => true
-    :list(item, _) => item.schema.has_marks
+    :list(item, _) => item.has_marks()
     :object(layout) =>
-      layout.others.schema.has_marks or layout.fields.any(field => field.part.schema.has_marks)
+      layout.others.has_marks() or layout.fields.any(field => field.part.has_marks())
     :tagged(choice) => choice.cases.any(case => case.schema.has_marks)
     :nullable(inner) | :checked(inner, _) => inner.has_marks
   }

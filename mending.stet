@@ -17,7 +17,7 @@ fn mend(schema: Schema, value: Tree, path: Location, rulings: Rulings) -> Outcom
   claim is_right_outcome(schema, value, path, result)
 
   match schema.shape {
-    :marked(_, _) if ruled_out(rulings) is some(reason) => :failed(Problem { path, reason })
+    :marked(_, _) if ruled_out(rulings, :value) is some(reason) => :failed(Problem { path, reason })
     :simple(kind) | :marked(kind, _) => if kind.accepts(value) {
       :intact
     } else {
@@ -49,6 +49,10 @@ fn apply_rule(rule: Rule, original: Tree, path: Location, take outcome: Outcome)
 fn settle(part: Part, value: Tree, path: Location, rulings: Rulings) -> Fate {
   claim is_right_fate(part, value, path, true, result)
 
+  if part.name_mark is not none and ruled_out(rulings, :name) is some(reason) {
+    return turn_away(part, value, path, reason)
+  }
+
   match take mend(part.schema, value, path, rulings) {
     :intact => :intact
     :repaired(mended, repairs) => :changed(mended, repairs)
@@ -61,9 +65,10 @@ fn settle(part: Part, value: Tree, path: Location, rulings: Rulings) -> Fate {
   }
 }
 
-// Settles an entry that there's no room for. A fallback is no help, since it would take room too.
-fn turn_away(part: Part, value: Tree, path: Location, size: Limits) -> Fate {
-  problem = Problem { path, reason: :over_limit(size.max) }
+// Settles an entry that has no room or a bad name. A fallback is no help, since it would take the
+// same room and have the same name.
+fn turn_away(part: Part, value: Tree, path: Location, take reason: Reason) -> Fate {
+  problem = Problem { path, reason }
   if part.recovery is not :drop { return :failed(problem) }
   :changed(none, [Repair { path, change: :dropped(value), problem }])
 }
@@ -80,7 +85,7 @@ fn mend_list(part: Part, size: Limits, items: [Tree], path: Location, rulings: R
     fate = if count < size.max {
       settle(part, item, place, rulings.item(index))
     } else {
-      turn_away(part, item, place, size)
+      turn_away(part, item, place, :over_limit(size.max))
     }
 
     match take fate {
@@ -121,7 +126,7 @@ fn mend_object(layout: Layout, object: Tree, path: Location, rulings: Rulings) -
     fate = if count < layout.size.max {
       settle(part, member, place, rulings.member(name))
     } else {
-      turn_away(part, member, place, layout.size)
+      turn_away(part, member, place, :over_limit(layout.size.max))
     }
 
     spec has_room = has_room_for(layout.others, layout.size, members.values, index)

@@ -2,15 +2,22 @@
 
 part of salvage
 
-// The marked values that have been ruled out, and why, by their paths in the original document.
-type Rulings = PathTree<Reason>
+// What has been ruled out, and why, by its path in the original document.
+type Rulings = PathTree<Ruling>
+type Ruling { target: Target, reason: Reason }
+
+// A member's name has the same path as its value.
+type Target = name | value
 
 const no_rulings = Rulings()
 
-fn ruled_out(rulings: Rulings) -> Reason? { rulings.notes().first() }
+fn ruled_out(rulings: Rulings, target: Target) -> Reason? {
+  rulings.notes().first_where(ruling => ruling.target == target)?.reason
+}
 
 // Each round starts again from the original, so that its repairs tell the whole story. What's ruled
-// out is never left in a later round, so there's at most one for each marked value, and one more.
+// out is never left in a later round, so there's at most one for each id or reference, and one
+// more.
 fn mend_in_rounds(schema: Schema, document: Tree, edit rulings: Rulings) -> Outcome {
   loop {
     outcome = mend(schema, document, Location([]), rulings)
@@ -29,5 +36,7 @@ fn mend_in_rounds(schema: Schema, document: Tree, edit rulings: Rulings) -> Outc
 fn rule_out(edit rulings: Rulings, take survey: Survey) {
   var faults = if survey.dangling.is_empty() { take survey.repeats } else { take survey.dangling }
   faults.sort_by_int(fault => fault.sighting.order)
-  rulings.add(faults.map(fault => (fault.sighting.path, fault.reason)))
+  rulings.add(faults.map(fault => {
+    (fault.sighting.path, Ruling { target: fault.sighting.target, reason: fault.reason })
+  }))
 }

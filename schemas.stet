@@ -42,7 +42,8 @@ type Field { name: Text, part: Part }
 pub type Unknown = keep | drop | reject
 
 // A place inside a document: what belongs there, and what to do if something else is found.
-pub type Part { schema: Schema, recovery: Recovery }
+// Only the part inside a map can have a mark on its name.
+pub type Part { schema: Schema, recovery: Recovery, name_mark: Mark? = none }
   claim if @recovery is :fall_back(fallback) { satisfies(@schema, fallback) }
 
 type Recovery = essential | essential_if_present | drop | fall_back(Tree)

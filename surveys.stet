@@ -8,7 +8,7 @@ type Mention { role: Role, label: Label }
 type Label { kind: Text, id: Id }
 
 // A mention at `path`, which has `order` others in front of it in the document.
-type Sighting { mention: Mention, path: Location, order: Size }
+type Sighting { mention: Mention, path: Location, target: Target, order: Size }
 
 type Fault { sighting: Sighting, reason: Reason }
 
@@ -62,7 +62,7 @@ fn Survey.visit(edit self, schema: Schema, value: Tree, origin: Origin) {
   if not schema.has_marks { return }
   match schema.shape {
     :simple(_) | :forbidden => {}
-    :marked(_, mark) => if id_in(value) is some(id) { @note(mark, id, origin.path) }
+    :marked(_, mark) => if id_in(value) is some(id) { @note(mark, id, origin.path, :value) }
     :list(item, _) => if value is :list(items) { @visit_items(item.schema, items, origin) }
     :object(layout) => if value is :object(members) { @visit_members(layout, members, origin) }
     :tagged(choice) => if choice.find_case(value) is some(index) {
@@ -83,13 +83,17 @@ fn Survey.visit_items(edit self, schema: Schema, items: [Tree], origin: Origin) 
 
 fn Survey.visit_members(edit self, layout: Layout, members: json.Fields, origin: Origin) {
   for index, name in members.names {
-    @visit(layout.part_for(name).schema, members.values[index], origin.member(name))
+    part = layout.part_for(name)
+    if not part.has_marks() { continue }
+    inner = origin.member(name)
+    if part.name_mark is some(mark) { @note(mark, :text(name), inner.path, :name) }
+    @visit(part.schema, members.values[index], inner)
   }
 }
 
-fn Survey.note(edit self, mark: Mark, take id: Id, take path: Location) {
+fn Survey.note(edit self, mark: Mark, take id: Id, take path: Location, target: Target) {
   mention = Mention { role: mark.role, label: Label { kind: mark.kind, id } }
-  @waiting.push(Sighting { mention, path, order: @count })
+  @waiting.push(Sighting { mention, path, target, order: @count })
   @count += 1
 }
 

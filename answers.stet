@@ -23,7 +23,7 @@ pub spec fn remains(schema: Schema, value: Tree) -> Tree {
     }
     :object(layout) => remaining_object(layout, value)
     :tagged(choice) => remaining_choice(choice, value)
-    :nullable(inner) | :checked(inner, _) => remains(inner, value)
+    :nullable(inner) | :checked(inner, _) | :scoped(inner, _) => remains(inner, value)
   }
 }
 
@@ -119,7 +119,7 @@ pub spec fn actions_for(schema: Schema, value: Tree) -> [Action] {
     }
     :object(layout) => object_actions(layout, value)
     :tagged(choice) => choice_actions(choice, value)
-    :nullable(inner) | :checked(inner, _) => actions_for(inner, value)
+    :nullable(inner) | :checked(inner, _) | :scoped(inner, _) => actions_for(inner, value)
   }
 }
 

@@ -23,7 +23,8 @@ proof fn actions_are_called_for(schema: Schema, value: Tree) {
     :tagged(choice) => if choice.case_of(value) is some(index) {
       actions_are_called_for(choice.cases[index].schema, value)
     }
-    :nullable(inner) | :checked(inner, _) => actions_are_called_for(inner, value)
+    :nullable(inner) | :checked(inner, _) | :scoped(inner, _) =>
+      actions_are_called_for(inner, value)
   }
 }
 
@@ -98,7 +99,8 @@ proof fn path_leads_to_piece(schema: Schema, value: Tree, steps: [Step], change:
     ) is some(index) {
       path_leads_to_piece(choice.cases[index].schema, value, steps, change)
     }
-    :nullable(inner) | :checked(inner, _) => path_leads_to_piece(inner, value, steps, change)
+    :nullable(inner) | :checked(inner, _) | :scoped(inner, _) =>
+      path_leads_to_piece(inner, value, steps, change)
   }
 }
 
@@ -118,7 +120,7 @@ proof fn actions_are_apart(schema: Schema, value: Tree) {
     :tagged(choice) => if choice.case_of(value) is some(index) {
       actions_are_apart(choice.cases[index].schema, value)
     }
-    :nullable(inner) | :checked(inner, _) => actions_are_apart(inner, value)
+    :nullable(inner) | :checked(inner, _) | :scoped(inner, _) => actions_are_apart(inner, value)
   }
 }
 
@@ -202,7 +204,8 @@ proof fn actions_are_carried_out(schema: Schema, value: Tree) {
     :tagged(choice) => if choice.case_of(value) is some(index) {
       actions_are_carried_out(choice.cases[index].schema, value)
     }
-    :nullable(inner) | :checked(inner, _) => actions_are_carried_out(inner, value)
+    :nullable(inner) | :checked(inner, _) | :scoped(inner, _) =>
+      actions_are_carried_out(inner, value)
   }
 }
 

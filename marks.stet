@@ -25,6 +25,10 @@ pub fn Schema.names_as_references(self, kind: Str) -> Schema fails BadSchema {
   with_name_mark(self, Mark { role: :reference, kind })
 }
 
+// Makes each value of this schema a scope. Ids and references of that kind only meet those that
+// have the same nearest scope around them.
+pub fn Schema.as_scope(take self, kind: Str) -> Schema { schema_of(:scoped(self, kind)) }
+
 // The mark goes on the innermost schema, so it doesn't matter what was added to that first.
 fn with_mark(schema: Schema, mark: Mark) -> Schema fails BadSchema {
   schema_of(match schema.shape {
@@ -32,6 +36,7 @@ fn with_mark(schema: Schema, mark: Mark) -> Schema fails BadSchema {
     :marked(_, _) => fail :marked_twice(mark.kind)
     :nullable(inner) => :nullable(with_mark(inner, mark))
     :checked(inner, rule) => :checked(with_mark(inner, mark), rule)
+    :scoped(inner, kind) => :scoped(with_mark(inner, mark), kind)
     else => fail :not_markable(mark.kind)
   })
 }
@@ -44,6 +49,7 @@ fn with_name_mark(schema: Schema, mark: Mark) -> Schema fails BadSchema {
     }
     :nullable(inner) => :nullable(with_name_mark(inner, mark))
     :checked(inner, rule) => :checked(with_name_mark(inner, mark), rule)
+    :scoped(inner, kind) => :scoped(with_name_mark(inner, mark), kind)
     else => fail :not_markable(mark.kind)
   })
 }
@@ -58,6 +64,6 @@ fn Shape.has_marks(self) -> Bool {
     :object(layout) =>
       layout.others.has_marks() or layout.fields.any(field => field.part.has_marks())
     :tagged(choice) => choice.cases.any(case => case.schema.has_marks)
-    :nullable(inner) | :checked(inner, _) => inner.has_marks
+    :nullable(inner) | :checked(inner, _) | :scoped(inner, _) => inner.has_marks
   }
 }

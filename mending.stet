@@ -32,6 +32,7 @@ fn mend(schema: Schema, value: Tree, path: Location, rulings: Rulings) -> Outcom
     :tagged(choice) => mend_tagged(choice, value, path, rulings)
     :nullable(inner) => if value is :null { :intact } else { mend(inner, value, path, rulings) }
     :checked(inner, rule) => apply_rule(rule, value, path, mend(inner, value, path, rulings))
+    :scoped(inner, _) => mend(inner, value, path, rulings)
   }
 }
 

@@ -12,6 +12,7 @@ pub spec fn satisfies(schema: Schema, value: Tree) -> Bool {
     :tagged(choice) => fits_choice(choice, value)
     :nullable(inner) => value is :null or satisfies(inner, value)
     :checked(inner, rule) => satisfies(inner, value) and rule.holds(value)
+    :scoped(inner, _) => satisfies(inner, value)
   }
 }
 
@@ -86,6 +87,7 @@ pub spec fn is_salvageable(schema: Schema, value: Tree) -> Bool {
     :tagged(choice) => is_salvageable_choice(choice, value)
     :nullable(inner) => value is :null or is_salvageable(inner, value)
     :checked(inner, rule) => is_salvageable(inner, value) and rule.holds(remains(inner, value))
+    :scoped(inner, _) => is_salvageable(inner, value)
   }
 }
 
@@ -146,7 +148,8 @@ pub spec fn is_called_for(schema: Schema, value: Tree, steps: [Step], change: Ch
       value is :list(items) and is_called_for_in_list(part, size, items, steps, change)
     :object(layout) => is_called_for_in_object(layout, value, steps, change)
     :tagged(choice) => is_called_for_in_choice(choice, value, steps, change)
-    :nullable(inner) | :checked(inner, _) => is_called_for(inner, value, steps, change)
+    :nullable(inner) | :checked(inner, _) | :scoped(inner, _) =>
+      is_called_for(inner, value, steps, change)
   }
 }
 

@@ -15,6 +15,7 @@ type Shape =
   | tagged(Choice)
   | nullable(Schema)
   | checked(Schema, Rule)
+  | scoped(Schema, kind: Text)
 
 type Choice { tag: Text, cases: List<Case> }
   claim every j in 0..@cases.size {
@@ -219,6 +220,7 @@ fn with_tag(schema: Schema, tag: Str, name: Str) -> Schema fails BadSchema {
       case_rule = if keeps_unknown(inner) { rule } else { Rule { ..rule, hidden_tag: tag } }
       schema_of(:checked(with_tag(inner, tag, name), case_rule))
     }
+    :scoped(inner, kind) => with_tag(inner, tag, name).as_scope(kind)
     :object(layout) if layout.is_record => {
       if layout.fields.any(field => field.name == tag) { fail :repeated_name(tag) }
       tag_field = Field { name: tag, part: one_of([name]).essential() }
@@ -230,7 +232,7 @@ fn with_tag(schema: Schema, tag: Str, name: Str) -> Schema fails BadSchema {
 
 fn keeps_unknown(schema: Schema) -> Bool {
   match schema.shape {
-    :checked(inner, _) => keeps_unknown(inner)
+    :checked(inner, _) | :scoped(inner, _) => keeps_unknown(inner)
     :object(layout) => layout.others.schema.shape is not :forbidden
     else => false
   }

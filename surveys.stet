@@ -12,6 +12,7 @@ type Sighting { mention: Mention, path: Location, target: Target, order: Size }
 
 type Fault { sighting: Sighting, reason: Reason }
 
+// A sighting waits until the walk leaves its scope, or the document.
 type Survey {
   count: Size = 0,
   waiting: List<Sighting> = [],
@@ -69,7 +70,16 @@ fn Survey.visit(edit self, schema: Schema, value: Tree, origin: Origin) {
       @visit(choice.cases[index].schema, value, origin)
     }
     :nullable(inner) | :checked(inner, _) => @visit(inner, value, origin)
+    :scoped(inner, kind) => @visit_scope(inner, kind, value, origin)
   }
+}
+
+fn Survey.visit_scope(edit self, schema: Schema, kind: Str, value: Tree, origin: Origin) {
+  start = @waiting.size
+  @visit(schema, value, origin)
+  inside = @waiting.split_off(start)
+  @match_up(inside.filter(sighting => sighting.mention.label.kind == kind))
+  @waiting += inside.filter(sighting => sighting.mention.label.kind != kind)
 }
 
 fn Survey.visit_items(edit self, schema: Schema, items: [Tree], origin: Origin) {

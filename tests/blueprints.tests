@@ -18,11 +18,18 @@ pub type Blueprint =
   | tagged(List<(Text, Blueprint)>)
   | nullable(Blueprint)
   | without_zeros(Blueprint)
+  | marked(Blueprint, Mark)
+  | with_marked_names(Blueprint, Mark)
+  | scope(Blueprint, kind: Text)
+
+pub data Mark { is_id: Bool, kind: Text }
+pub type Marks = with_marks | without_marks
 
 pub data Slot { blueprint: Blueprint, policy: Policy }
 pub type Policy = essential | essential_if_present | drop | default(Tree)
 
 const names: List<Text> = ["a", "b", "0", "a/b", ""]
+const kinds: List<Text> = ["tab", "tab", "tab", "font"]
 const simple_blueprints: List<Blueprint> = [:anything, :bool, :digit, :fraction, :word, :color]
 
 // Valid values, including those at each limit.
@@ -30,6 +37,10 @@ const bools: List<Text> = ["true", "false"]
 const fractions: List<Text> = ["-0.5", "0", "0.25", "1", "1.0", "1e0"]
 const words: List<Text> = [`"w"`, `"w0"`, `"w1"`, `"é😀"`]
 const colors: List<Text> = [`"red"`, `"green"`]
+
+// Few enough that they often match each other, and a map's names.
+const text_ids: List<Text> = [`"0"`, `"1"`, `"2"`, `"3"`, `"4"`]
+const int_ids: List<Text> = ["1", "1", "2", "2", "0", "-0"]
 
 // Values of the wrong type, and those just beyond each limit.
 const wrong_types: List<Text> = ["null", "true", `"1"`, `"y"`, "[]", "[1,[]]", "\{}", `{"a":1}`]
@@ -50,13 +61,13 @@ const near_misses: List<Text> = [
 // Dropping a zero restores this rule, and a fallback that has one breaks it.
 pub fn has_no_zero(value: Tree) -> Bool { not value.json().contains("0") }
 
-// Wherever a rule ends up, it may rely on the schema that it was added to.
+// Wherever a rule ends up, it may rely on the schema that it was added to, apart from its marks.
 fn trusting_rule(value: Tree, added_to: Schema) -> Bool {
   if not added_to.accepts(value) { panic("a rule was given a value that its schema rules out") }
   has_no_zero(value)
 }
 
-pub fn Blueprint.schema(self) -> Schema {
+pub fn Blueprint.schema(self, marks: Marks) -> Schema {
   match self {
     :anything => salvage.anything()
     :bool => salvage.bool()
@@ -64,21 +75,28 @@ pub fn Blueprint.schema(self) -> Schema {
     :fraction => salvage.number(-0.5, 1.0)
     :word => salvage.text(1, 2)
     :color => salvage.one_of(["red", "green"])
-    :list(slot, min, max) => salvage.list(slot.part(), min, max)
-    :map(slot, min, max) => salvage.map(slot.part(), min, max)
+    :list(slot, min, max) => salvage.list(slot.part(marks), min, max)
+    :map(slot, min, max) => salvage.map(slot.part(marks), min, max)
     :record(slots, unknown) =>
-      salvage.record(slots.map(slot => (slot.0[..], slot.1.part())), unknown)
-    :tagged(cases) => salvage.tagged("type", cases.map(case => (case.0[..], case.1.schema())))
-    :nullable(inner) => inner.schema().or_null()
+      salvage.record(slots.map(slot => (slot.0[..], slot.1.part(marks))), unknown)
+    :tagged(cases) => salvage.tagged("type", cases.map(case => (case.0[..], case.1.schema(marks))))
+    :nullable(inner) => inner.schema(marks).or_null()
     :without_zeros(inner) => {
-      schema = inner.schema()
-      schema.such_that("have no zero", trusting_rule(_, schema))
+      added_to = inner.schema(:without_marks)
+      inner.schema(marks).such_that("have no zero", trusting_rule(_, added_to))
     }
+    :marked(inner, _) | :with_marked_names(inner, _) if marks == :without_marks =>
+      inner.schema(marks)
+    :marked(inner, mark) if mark.is_id => inner.schema(marks).as_id(mark.kind)
+    :marked(inner, mark) => inner.schema(marks).as_reference(mark.kind)
+    :with_marked_names(inner, mark) if mark.is_id => inner.schema(marks).names_as_ids(mark.kind)
+    :with_marked_names(inner, mark) => inner.schema(marks).names_as_references(mark.kind)
+    :scope(inner, kind) => inner.schema(marks).as_scope(kind)
   }
 }
 
-fn Slot.part(self) -> Part {
-  schema = @blueprint.schema()
+fn Slot.part(self, marks: Marks) -> Part {
+  schema = @blueprint.schema(marks)
   match @policy {
     :essential => schema.essential()
     :essential_if_present => schema.essential_if_present()
@@ -87,43 +105,85 @@ fn Slot.part(self) -> Part {
   }
 }
 
-pub fn random_blueprint(edit rng: Rng, levels: Int) -> Blueprint {
+pub fn random_blueprint(edit rng: Rng, levels: Int, marks: Marks) -> Blueprint {
+  plain = random_shape(edit rng, levels, marks)
+  if marks == :without_marks { return plain }
+  mark = Mark { is_id: rng.below(5) < 3, kind: kinds[rng.below(kinds.size)] }
+  marked: Blueprint = match plain {
+    :digit | :word => :marked(plain, mark)
+    :bool | :fraction => :marked(:word, mark)
+    :color => :nullable(:marked(:word, mark))
+    :map(_, _, _) if rng.below(3) > 0 => :with_marked_names(plain, mark)
+    :list(slot, min, max) if rng.below(3) > 0 => :list(linked(slot), min, max + 5)
+    else => plain
+  }
+
+  perhaps_a_scope(edit rng, marked, marks)
+}
+
+// Puts a slot in an entry that can refer to others like it, since otherwise few losses would
+// spread.
+fn linked(take slot: Slot) -> Slot {
+  id = Blueprint.marked(:word, Mark { is_id: true, kind: "tab" })
+  parent = Blueprint.nullable(:marked(:word, Mark { is_id: false, kind: "tab" }))
+  members: List<(Text, Slot)> = [
+    ("id", Slot { blueprint: id, policy: :essential }),
+    ("parent", Slot { blueprint: parent, policy: :essential_if_present }),
+    ("a", slot),
+  ]
+
+  Slot { blueprint: :record(members, :keep), policy: :drop }
+}
+
+fn perhaps_a_scope(edit rng: Rng, take blueprint: Blueprint, marks: Marks) -> Blueprint {
+  if marks == :without_marks or rng.below(8) > 0 { return blueprint }
+  :scope(blueprint, kinds[rng.below(kinds.size)])
+}
+
+fn random_shape(edit rng: Rng, levels: Int, marks: Marks) -> Blueprint {
   min = Size(rng.below(3))
   max = min + Size(rng.below(4))
   match rng.below(if levels == 0 { 2 } else { 10 }) {
     0 | 1 => simple_blueprints[rng.below(simple_blueprints.size)]
-    2 | 3 => :list(random_slot(edit rng, levels - 1), min, max)
-    4 => :map(random_slot(edit rng, levels - 1), min, max)
-    5 | 6 => random_record(edit rng, levels)
+    2 | 3 => :list(random_slot(edit rng, levels - 1, marks), min, max)
+    4 => :map(random_slot(edit rng, levels - 1, marks), min, max)
+    5 | 6 => random_record(edit rng, levels, marks)
     7 => :tagged([
-      ("x", random_record(edit rng, levels)),
-      ("y", :without_zeros(random_record(edit rng, levels))),
+      ("x", random_record(edit rng, levels, marks)),
+      ("y", :without_zeros(random_record(edit rng, levels, marks))),
     ])
-    8 => :nullable(random_blueprint(edit rng, levels - 1))
-    else => :without_zeros(random_blueprint(edit rng, levels - 1))
+    8 => :nullable(random_blueprint(edit rng, levels - 1, marks))
+    else => :without_zeros(random_blueprint(edit rng, levels - 1, marks))
   }
 }
 
-fn random_record(edit rng: Rng, levels: Int) -> Blueprint {
+fn random_record(edit rng: Rng, levels: Int, marks: Marks) -> Blueprint {
   var slots = List<(Text, Slot)>()
   for name in names {
-    if rng.below(2) == 0 { slots.push((name, random_slot(edit rng, levels - 1))) }
+    if rng.below(2) == 0 { slots.push((name, random_slot(edit rng, levels - 1, marks))) }
   }
 
-  :record(slots, salvage.Unknown.all[rng.below(3)])
+  unknown = salvage.Unknown.all[rng.below(3)]
+  perhaps_a_scope(edit rng, :record(slots, unknown), marks)
 }
 
-fn random_slot(edit rng: Rng, levels: Int) -> Slot {
-  blueprint = random_blueprint(edit rng, levels)
+fn random_slot(edit rng: Rng, levels: Int, marks: Marks) -> Slot {
+  blueprint = random_blueprint(edit rng, levels, marks)
   fallback = random_document(edit rng, blueprint, 0)
   policy: Policy = match rng.below(6) {
     0 => :essential
     1 => :essential_if_present
-    2 | 3 if blueprint.schema().accepts(fallback) => :default(fallback)
+    2 | 3 if allows_fallback(blueprint.schema(marks), fallback) => :default(fallback)
     else => :drop
   }
 
   Slot { blueprint, policy }
+}
+
+pub fn allows_fallback(schema: Schema, fallback: Tree) -> Bool {
+  if not schema.accepts(fallback) { return false }
+  _ = schema.or_default(fallback) catch :marked_fallback(_) { return false }
+  true
 }
 
 // Each value, size and member has a `damage` percent chance of ignoring the blueprint.
@@ -171,7 +231,9 @@ pub fn random_document(edit rng: Rng, blueprint: Blueprint, damage: Int) -> Tree
     } else {
       random_document(edit rng, inner, damage)
     }
-    :without_zeros(inner) => random_document(edit rng, inner, damage)
+    :marked(inner, _) => pick(edit rng, if inner == :digit { int_ids } else { text_ids })
+    :without_zeros(inner) | :with_marked_names(inner, _) | :scope(inner, _) =>
+      random_document(edit rng, inner, damage)
   }
 }
 

@@ -1,42 +1,66 @@
-// Checks the package on random schemas and documents, against a slow model of SPEC.md and NOTES.md.
+// Checks the package on random schemas and documents, against a slow model of SPEC.md, NOTES.md and
+// the rounds in README.md.
 
 import json { Tree }
 import random
 import salvage { Location, Problem, Reason, Repair, Salvaged, Step }
-import ./blueprints { Blueprint, Slot, has_no_zero, random_blueprint, random_document }
+import ./mentions { Ban, bans_for, mentions_left }
+import ./blueprints {
+  Blueprint, Marks, Slot, allows_fallback, has_no_zero, random_blueprint, random_document,
+}
 
 // Says just what `salvage` should, down to the order of the repairs and the problem behind each.
+fn model_rounds(blueprint: Blueprint, original: Tree, edit rounds: Int) -> Salvaged fails Problem {
+  var bans = List<Ban>()
+  loop {
+    rounds += 1
+    salvaged = model(blueprint, original, [], bans)
+    more = bans_for(mentions_left(blueprint, original, [], salvaged.repairs))
+    if more.is_empty() { return salvaged }
+    bans += more
+  }
+}
+
+fn banned(bans: [Ban], path: [Step], is_name: Bool) -> Reason? {
+  bans.first_where(ban => ban.path == path and ban.is_name == is_name)?.reason
+}
+
 // Unlike the package, it hands each value its whole path on the way down.
-fn model(blueprint: Blueprint, value: Tree, path: [Step]) -> Salvaged fails Problem {
+fn model(blueprint: Blueprint, value: Tree, path: [Step], bans: [Ban]) -> Salvaged fails Problem {
   match blueprint {
     :list(slot, min, max) => {
       :list(items) = value else fail problem_at(path, :expected("a list"))
       steps = List.filled_by(items.size, i => Step.item(i))
-      (kept, repairs) = model_entries(slot, min, max, steps, items, path)
+      (kept, repairs) = model_entries(slot, min, max, steps, items, path, bans)
       Salvaged { document: :list(kept.map(entry => entry.1)), repairs }
     }
     :map(slot, min, max) => {
       :object(members) = value else fail problem_at(path, :expected("an object"))
       steps = members.names.map(name => Step.member(name))
-      (kept, repairs) = model_entries(slot, min, max, steps, members.values, path)
+      (kept, repairs) = model_entries(slot, min, max, steps, members.values, path, bans)
       document = json.from_members(kept.map(entry => (members.names[entry.0][..], entry.1)))
       Salvaged { document, repairs }
     }
-    :record(slots, unknown) => model_record(slots, unknown, value, path)
+    :record(slots, unknown) => model_record(slots, unknown, value, path, bans)
     :tagged(cases) => {
       if value is not :object(_) { fail problem_at(path, :expected("an object")) }
       place = path + [Step.member("type")]
       tag = value.get("type") else fail problem_at(place, :missing)
       case = cases.first_where(case => tag.as_text() == case.0)
         else fail problem_at(place, :expected(`one of "x", "y"`))
-      model(with_any_tag(case.1), value, path)
+      model(with_any_tag(case.1), value, path, bans)
     }
-    :nullable(inner) => model(if value == :null { :anything } else { inner }, value, path)
+    :nullable(inner) => model(if value == :null { :anything } else { inner }, value, path, bans)
     :without_zeros(inner) => {
-      salvaged = model(inner, value, path)
+      salvaged = model(inner, value, path, bans)
       if has_no_zero(salvaged.document) { return salvaged }
       fail problem_at(path, :broken_rule("have no zero"), salvaged.repairs)
     }
+    :marked(inner, _) => {
+      if banned(bans, path, false) is some(reason) { fail problem_at(path, reason) }
+      model(inner, value, path, bans)
+    }
+    :with_marked_names(inner, _) | :scope(inner, _) => model(inner, value, path, bans)
     :anything | :bool | :digit | :fraction | :word | :color => {
       (is_valid, description) = judge(blueprint, value)
       if not is_valid { fail problem_at(path, :expected(description)) }
@@ -50,7 +74,8 @@ fn judge(blueprint: Blueprint, value: Tree) -> (Bool, Str) {
   match blueprint {
     :anything => (true, "any value")
     :bool => (source is "true" | "false", "true or false")
-    :digit => (source.bytes is [digit] and digit.is_digit(), "an integer from 0 to 9")
+    :digit =>
+      (source == "-0" or source.bytes is [digit] and digit.is_digit(), "an integer from 0 to 9")
     :fraction => (source.to_float() is some(x) and -0.5 <= x <= 1.0, "a number from -0.5 to 1")
     :word => (
       value is :text(word) and word.char_list().size is 1 | 2,
@@ -66,6 +91,7 @@ fn with_any_tag(case: Blueprint) -> Blueprint {
     :record(slots, unknown) =>
       :record(slots + [("type", Slot { blueprint: :anything, policy: :essential })], unknown)
     :without_zeros(inner) => :without_zeros(with_any_tag(inner))
+    :scope(inner, kind) => :scope(with_any_tag(inner), kind)
     else => panic("a case is a record")
   }
 }
@@ -78,14 +104,16 @@ fn model_entries(
   steps: [Step],
   values: [Tree],
   path: [Step],
+  bans: [Ban],
 ) -> (List<(Size, Tree)>, List<Repair>) fails Problem {
   var kept = List<(Size, Tree)>(), repairs = List<Repair>()
   for index, value in values {
     place = path + [steps[index]]
-    if kept.size == max {
-      if slot.policy != :drop { fail problem_at(place, :over_limit(max)) }
-      repairs.push(repair_at(place, :dropped(value), problem_at(place, :over_limit(max))))
-    } else if model_slot(slot, value, place, edit repairs) is some(left) {
+    bar: Reason? = if kept.size == max { :over_limit(max) } else { banned(bans, place, true) }
+    if bar is some(reason) {
+      if slot.policy != :drop { fail problem_at(place, reason) }
+      repairs.push(repair_at(place, :dropped(value), problem_at(place, reason)))
+    } else if model_slot(slot, value, place, bans, edit repairs) is some(left) {
       kept.push((index, left))
     }
   }
@@ -99,6 +127,7 @@ fn model_record(
   unknown: salvage.Unknown,
   original: Tree,
   path: [Step],
+  bans: [Ban],
 ) -> Salvaged fails Problem {
   :object(members) = original else fail problem_at(path, :expected("an object"))
   var document = copy original, repairs = List<Repair>()
@@ -106,7 +135,7 @@ fn model_record(
     place = path + [Step.member(name)]
     member = members.values[index]
     if slots.first_where(slot => slot.0 == name) is some(slot) {
-      match model_slot(slot.1, member, place, edit repairs) {
+      match model_slot(slot.1, member, place, bans, edit repairs) {
         some(left) => _ = document.put(name, left)
         none => _ = document.remove(name)
       }
@@ -135,9 +164,14 @@ fn model_record(
 }
 
 // Returns what's left in a slot, or none if it's dropped.
-fn model_slot(slot: Slot, value: Tree, path: [Step], edit repairs: List<Repair>) -> Tree?
-    fails Problem {
-  inner = model(slot.blueprint, value, path) catch failure {
+fn model_slot(
+  slot: Slot,
+  value: Tree,
+  path: [Step],
+  bans: [Ban],
+  edit repairs: List<Repair>,
+) -> Tree? fails Problem {
+  inner = model(slot.blueprint, value, path, bans) catch failure {
     match slot.policy {
       :essential | :essential_if_present => fail failure
       :drop => {
@@ -203,23 +237,27 @@ fn sorted(take document: Tree) -> Tree {
 
 type Ending = untouched | repaired | refused
 
-fn check_one(seed: u64) -> Ending {
+// Returns how the case ended, and how many rounds that took.
+fn check_one(seed: u64, marks: Marks) -> (Ending, Int) {
   var rng = random.new(seed)
-  blueprint = random_blueprint(edit rng, 4)
+  blueprint = random_blueprint(edit rng, 4, marks)
   original = random_document(edit rng, blueprint, rng.below(25))
-  schema = blueprint.schema()
-  expected = model(blueprint, original, []) catch failure {
+  schema = blueprint.schema(marks)
+  var rounds = 0
+  expected = model_rounds(blueprint, original, edit rounds) catch failure {
     expect schema.salvage(original) fails refusal and refusal.problem == failure
     expect (failure.path.find_in(original) is none) == (failure.reason == :missing)
     expect not schema.accepts(original)
-    return :refused
+    return (:refused, rounds)
   }
 
   salvaged = schema.salvage(original)
   expect salvaged == expected
 
   // The model finds nothing left to repair, and the repairs are enough to get the original back.
-  expect model(blueprint, salvaged.document, []) == Salvaged { ..salvaged, repairs: [] }
+  expect model(blueprint, salvaged.document, [], []) == Salvaged { ..salvaged, repairs: [] }
+  left = mentions_left(blueprint, salvaged.document, [], [])
+  expect bans_for(left).is_empty()
   expect sorted(restored(salvaged)) == sorted(original)
   for repair in salvaged.repairs {
     expect repair.path.find_in(original) == repair.discarded()
@@ -227,12 +265,20 @@ fn check_one(seed: u64) -> Ending {
   }
 
   expect schema.accepts(original) == salvaged.repairs.is_empty()
-  if salvaged.repairs.is_empty() { :untouched } else { :repaired }
+  expect allows_fallback(schema, salvaged.document) == left.is_empty()
+  (if salvaged.repairs.is_empty() { :untouched } else { :repaired }, rounds)
 }
 
-test "salvage agrees with the model" (seed: u64) { _ = check_one(seed) }
+test "salvage agrees with the model" (seed: u64) { _ = check_one(seed, each(Marks.all)) }
 
 test "it agrees on 2,000 fixed cases, which end in each of the three ways" {
-  endings = List.filled_by(2_000, seed => check_one(u64(seed)))
+  endings = List.filled_by(2_000, seed => check_one(u64(seed), :without_marks).0)
   for ending in Ending.all { expect endings.count(each => each == ending) >= 200 }
+}
+
+test "it agrees on 4,000 fixed cases with marks, in some of which losses spread" {
+  cases = List.filled_by(4_000, seed => check_one(u64(seed), :with_marks))
+  for ending in Ending.all { expect cases.count(case => case.0 == ending) >= 400 }
+  expect cases.count(case => case.0 == :refused and case.1 > 1) >= 100
+  expect cases.count(case => case.1 > 3) >= 40
 }

@@ -1,0 +1,114 @@
+// The model's account of ids and references. Unlike the package, it reads the original document,
+// knows a scope by its path, and compares every pair.
+
+import json { Tree }
+import salvage { Id, Location, Reason, Repair, Step }
+import ./blueprints { Blueprint, Mark }
+
+// One with no scope shares the whole document.
+pub data Mention { mark: Mark, id: Id, path: List<Step>, is_name: Bool, scope: List<Step>? = none }
+
+// Something that's ruled out.
+pub data Ban { path: List<Step>, is_name: Bool, reason: Reason }
+
+// Lists the ids and references that the repairs leave in a value, in document order.
+pub fn mentions_left(
+  blueprint: Blueprint,
+  value: Tree,
+  path: [Step],
+  repairs: [Repair],
+) -> List<Mention> {
+  if change_at(path, repairs) is not none { return [] }
+  match blueprint {
+    :marked(_, mark) => {
+      id: Id = if value is :text(string) {
+        :text(string)
+      } else {
+        :int(value.json().to_int() else panic("an id is a string or an integer"))
+      }
+
+      [Mention { mark, id, path, is_name: false }]
+    }
+    :list(_, _, _) | :map(_, _, _) | :record(_, _) =>
+      in_entries(blueprint, none, value, path, repairs)
+    :with_marked_names(map, mark) => in_entries(map, mark, value, path, repairs)
+    :tagged(cases) => cases
+      .filter(case => value.get("type") == json.from_text(case.0))
+      .flat_map(case => mentions_left(case.1, value, path, repairs))
+    :nullable(_) if value == :null => []
+    :nullable(inner) | :without_zeros(inner) => mentions_left(inner, value, path, repairs)
+    :scope(inner, kind) => {
+      var mentions = mentions_left(inner, value, path, repairs)
+      for edit mention in mentions {
+        if mention.mark.kind == kind and mention.scope is none { mention.scope = path }
+      }
+
+      mentions
+    }
+    :anything | :bool | :digit | :fraction | :word | :color => []
+  }
+}
+
+fn in_entries(
+  blueprint: Blueprint,
+  names: Mark?,
+  value: Tree,
+  path: [Step],
+  repairs: [Repair],
+) -> List<Mention> {
+  var mentions = List<Mention>()
+  for (step, entry) in entries_of(value) {
+    place = path + [step]
+    if change_at(place, repairs) is some(:dropped(_)) { continue }
+    if names is some(mark) and step is :member(name) {
+      mentions.push(Mention { mark, id: :text(name), path: place, is_name: true })
+    }
+
+    mentions += mentions_left(blueprint_at(blueprint, step), entry, place, repairs)
+  }
+
+  mentions
+}
+
+fn entries_of(value: Tree) -> List<(Step, Tree)> {
+  match value {
+    :list(items) => List.filled_by(items.size, i => (Step.item(i), items[i]))
+    :object(members) =>
+      List.filled_by(members.names.size, i => (Step.member(members.names[i]), members.values[i]))
+    else => panic("only a list or an object has entries")
+  }
+}
+
+fn blueprint_at(blueprint: Blueprint, step: Step) -> Blueprint {
+  match blueprint {
+    :list(slot, _, _) | :map(slot, _, _) => slot.blueprint
+    :record(slots, _) if slots.first_where(slot => step == :member(slot.0)) is some(listed) =>
+      listed.1.blueprint
+    else => :anything
+  }
+}
+
+fn change_at(path: [Step], repairs: [Repair]) -> salvage.Change? {
+  repairs.first_where(repair => repair.path.steps() == path)?.change
+}
+
+// Says what a round rules out.
+pub fn bans_for(mentions: [Mention]) -> List<Ban> {
+  var dangling = List<Ban>(), repeats = List<Ban>()
+  for index, mention in mentions {
+    Mention { mark, id, path, is_name, scope } = mention
+    first = mentions.find_where(other => {
+      other.mark.is_id and other.mark.kind == mark.kind and other.id == id and other.scope == scope
+    })
+
+    match first {
+      none => dangling.push(Ban { path, is_name, reason: :dangling_reference(mark.kind, id) })
+      some(at) => if mark.is_id and at < index {
+        reason = Reason.repeated_id(mark.kind, id, Location(mentions[at].path))
+        repeats.push(Ban { path, is_name, reason })
+      }
+    }
+  }
+
+  if dangling.is_empty() { repeats } else { dangling }
+}

@@ -20,7 +20,7 @@ fn tabs(count: Size, line_of: fn(Int) -> Int) -> Tree {
   }))
 }
 
-fn main() {
+fn run_without_marks() {
   count = 500_000
   tab = record([("file", text(min: 1).essential()), ("line", int(min: 1).essential())])
   run("a valid list", list(tab.or_drop()), tabs(count, _ => 1), 0)
@@ -44,4 +44,58 @@ fn main() {
   }
 
   run("one bad value, {levels} levels down", nested, document, 1)
+}
+
+// Makes a window whose tabs have these ids and parents.
+fn window_of(count: Size, link_of: fn(Int) -> (Int, Int)) -> Tree {
+  linked_tabs = List.filled_by(count, i => {
+    (id, parent) = link_of(i)
+    json.from_members([
+      ("id", json.from_text("tab {id}")),
+      ("file", json.from_text("file {i}")),
+      ("parent", json.from_text("tab {parent}")),
+    ])
+  })
+
+  json.from_members([("active", :null), ("tabs", :list(linked_tabs))])
+}
+
+fn run_with_marks() {
+  id = text().as_id("tab")
+  reference = text().as_reference("tab")
+  tab = record([
+    ("id", id.essential()),
+    ("file", text().essential()),
+    ("parent", reference.essential_if_present()),
+  ])
+
+  window = record([
+    ("active", reference.or_null().or_default_json("null")),
+    ("tabs", list(tab.or_drop()).essential()),
+  ]).as_scope("tab")
+
+  count = 200_000
+  run("a circle of tabs", window, window_of(count, i => (i, (i + 1) % count)), 0)
+
+  // Each fourth tab's parent is missing, and it takes the next three with it.
+  fours = window_of(count, i => (i, if i % 4 == 0 { -1 } else { i - 1 }))
+  run("losses that spread three steps", window, fours, count)
+  run("tabs with the same id", window, window_of(count, _ => (0, 0)), count - 1)
+  run("a chain of tabs", window, window_of(1_000, i => (i, i - 1)), 1_000)
+
+  levels = 10_000
+  var nested = reference, document = json.from_text("gone")
+  for _ in 0..levels {
+    nested = record([("id", id.essential()), ("child", nested.or_drop())]).as_scope("tab")
+    var parent = json.from_members([("id", json.from_text("a"))])
+    _ = parent.put("child", document)
+    document = parent
+  }
+
+  run("a dangling reference, {levels} scopes down", nested, document, 1)
+}
+
+fn main() {
+  run_without_marks()
+  run_with_marks()
 }

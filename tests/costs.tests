@@ -46,6 +46,9 @@ fn each_damaged_list() -> Sample {
     (list(record([("a", int().or_default(0))]).essential()), `{}`),
     (list(record([("a", int().essential())]).or_drop()), `{}`),
     (list(record([], unknown: :drop).essential()), `{"a":0}`),
+    (list(int().as_id("tab").or_drop()), "0"),
+    (list(int().as_reference("tab").as_scope("tab").or_drop()), "0"),
+    (list(map(int().or_drop()).names_as_ids("tab").essential()), `{"a":0}`),
   )
 
   Sample { schema, source: "[{item}{",{item}".repeat(1_999)}]" }
@@ -86,4 +89,9 @@ fn time_zones(count: Size) -> List<Text> { List.filled_by(count, i => "Continent
 test "a long list of choices isn't copied for each bad item" {
   zone = one_of(time_zones(600).map(name => name[..]))
   expect_cheap(list(zone.or_drop()), "[0{",0".repeat(2_000)}]")
+}
+
+test "a long name isn't read for each repeated id below it" {
+  source = `{"` + "k".repeat(2_000_000) + `":[0` + ",0".repeat(100_000) + "]}"
+  expect_cheap(map(list(int().as_id("tab").or_drop()).or_drop()), source)
 }

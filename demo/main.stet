@@ -8,12 +8,16 @@ import salvage { Schema, int, list, one_of, record, tagged, text }
 const sample: [u8] = embed "workspace.json"
 
 fn workspace_schema() -> Schema {
-  editor = record([("file", text(min: 1).essential()), ("line", int(min: 1).or_default(1))])
-  terminal = record([("folder", text().or_drop())])
+  id = ("id", text().as_id("pane").or_drop())
+  editor = record([id, ("file", text(min: 1).essential()), ("line", int(min: 1).or_default(1))])
+  terminal = record([id, ("folder", text().or_drop())])
   pane = tagged("type", [("editor", editor), ("terminal", terminal)])
 
-  // A window with no panes left is no use, so it goes too.
-  window = record([("panes", list(pane.or_drop(), min: 1).essential())])
+  // A window with no panes left is no use, so it goes too. Its focus is one of its own panes.
+  window = record([
+    ("focus", text().as_reference("pane").or_drop()),
+    ("panes", list(pane.or_drop(), min: 1).essential()),
+  ]).as_scope("pane")
 
   record([
     ("version", int(1, 2).essential()),

@@ -4,10 +4,12 @@ test "the sample keeps its one usable window" {
       + `{"type":"terminal","folder":"src"}]}],"font_size":14}`,
     `reset /theme, because it must be one of "light", "dark"`,
     `  it was "solarized"`,
+    `dropped /windows/0/focus, because it refers to the "pane" "draft", which wasn't there`,
+    `  it was "draft"`,
     "reset /windows/0/panes/0/line, because it must be an integer of at least 1",
     "  it was -4",
     "dropped /windows/0/panes/1, because /windows/0/panes/1/file must be a string with a length of at least 1",
-    `  it was {"type":"editor","file":null,"line":10}`,
+    `  it was {"type":"editor","id":"draft","file":null,"line":10}`,
     "dropped /windows/1, because /windows/1/panes has 0 usable entries, but needs 1 "
       + `(/windows/1/panes/0/type must be one of "editor", "terminal")`,
     `  it was {"panes":[{"type":"hologram"}]}`,

@@ -3,9 +3,10 @@
   "theme": "solarized",
   "windows": [
     {
+      "focus": "draft",
       "panes": [
         { "type": "editor", "file": "notes.md", "line": -4 },
-        { "type": "editor", "file": null, "line": 10 },
+        { "type": "editor", "id": "draft", "file": null, "line": 10 },
         { "type": "terminal", "folder": "src" }
       ]
     },

@@ -1,78 +1,96 @@
-// The one right answer for a document that can be salvaged. None of this is compiled.
+// The one right answer for a document that can be salvaged, given what's been ruled out. In the
+// first round, nothing has. None of this is compiled.
 
 part of salvage
 
 // What becomes of an item or a member, if the list or the object around it is kept.
 spec type Verdict = keep | replace(fallback: Tree) | drop
 
-spec fn verdict(part: Part, value: Tree, has_room: Bool) -> Verdict {
-  if not has_room { return :drop }
-  if is_salvageable(part.schema, value) { return :keep }
+spec fn verdict(part: Part, value: Tree, has_room: Bool, rulings: Rulings) -> Verdict {
+  if not has_room or has_bad_name(part, rulings) { return :drop }
+  if is_salvageable_given(part.schema, value, rulings) { return :keep }
   if part.recovery is :fall_back(fallback) { :replace(fallback) } else { :drop }
 }
 
 // What's left of a value after its repairs.
 pub spec fn remains(schema: Schema, value: Tree) -> Tree {
-  if satisfies(schema, value) { return value }
+  remains_given(schema, value, no_rulings)
+}
+
+spec fn remains_given(schema: Schema, value: Tree, rulings: Rulings) -> Tree {
+  if is_intact(schema, value, rulings) { return value }
   match schema.shape {
     :simple(_) | :marked(_, _) | :forbidden => value
     :list(part, size) => if value is :list(items) {
-      remaining_list(part, size, items)
+      remaining_list(part, size, items, rulings)
     } else {
       value
     }
-    :object(layout) => remaining_object(layout, value)
-    :tagged(choice) => remaining_choice(choice, value)
-    :nullable(inner) | :checked(inner, _) | :scoped(inner, _) => remains(inner, value)
+    :object(layout) => remaining_object(layout, value, rulings)
+    :tagged(choice) => remaining_choice(choice, value, rulings)
+    :nullable(inner) | :checked(inner, _) | :scoped(inner, _) =>
+      remains_given(inner, value, rulings)
   }
 }
 
-spec fn remains_in_part(part: Part, value: Tree, has_room: Bool) -> Tree? {
-  match verdict(part, value, has_room) {
-    :keep => some(remains(part.schema, value))
+spec fn remains_in_part(part: Part, value: Tree, has_room: Bool, rulings: Rulings) -> Tree? {
+  match verdict(part, value, has_room, rulings) {
+    :keep => some(remains_given(part.schema, value, rulings))
     :replace(fallback) => some(fallback)
     :drop => none
   }
 }
 
-spec fn remaining_list(part: Part, size: Limits, items: [Tree]) -> Tree {
-  :list(remaining_items(part, size, items, min(items.size, Size.max_items())))
+spec fn remaining_list(part: Part, size: Limits, items: [Tree], rulings: Rulings) -> Tree {
+  :list(remaining_items(part, size, items, min(items.size, Size.max_items()), rulings))
 }
 
 // What's left of the first `end` items.
-spec fn remaining_items(part: Part, size: Limits, items: [Tree], end: Int) -> [Tree] {
+spec fn remaining_items(
+  part: Part,
+  size: Limits,
+  items: [Tree],
+  end: Int,
+  rulings: Rulings,
+) -> [Tree] {
   claim result.size <= max(end, 0)
 
   if not 0 < end <= items.size { return [] }
-  earlier = remaining_items(part, size, items, end - 1)
-  has_room = has_room_for(part, size, items, end - 1)
-  if remains_in_part(part, items[end - 1], has_room) is some(item) {
+  earlier = remaining_items(part, size, items, end - 1, rulings)
+  has_room = has_room_for_item(part, size, items, end - 1, rulings)
+  if remains_in_part(part, items[end - 1], has_room, in_item(rulings, end - 1)) is some(item) {
     earlier + [item]
   } else {
     earlier
   }
 }
 
-spec fn remaining_object(layout: Layout, value: Tree) -> Tree {
-  members = final_members(layout, value)
+spec fn remaining_object(layout: Layout, value: Tree, rulings: Rulings) -> Tree {
+  members = final_members(layout, value, rulings)
   if members.size <= Size.max_items() { json.from_members(members) } else { value }
 }
 
-spec fn final_members(layout: Layout, value: Tree) -> [(Str, Tree)] {
+spec fn final_members(layout: Layout, value: Tree, rulings: Rulings) -> [(Str, Tree)] {
   :object(members) = value else return []
-  remaining_members(layout, members, members.names.size)
+  remaining_members(layout, members, members.names.size, rulings)
     + fallbacks(value, layout.fields, layout.fields.size)
 }
 
 // What's left of the first `end` members.
-spec fn remaining_members(layout: Layout, members: json.Fields, end: Int) -> [(Str, Tree)] {
+spec fn remaining_members(
+  layout: Layout,
+  members: json.Fields,
+  end: Int,
+  rulings: Rulings,
+) -> [(Str, Tree)] {
   claim result.size <= max(end, 0)
 
   if not 0 < end <= members.names.size { return [] }
-  earlier = remaining_members(layout, members, end - 1)
+  earlier = remaining_members(layout, members, end - 1, rulings)
   name = members.names[end - 1]
-  has_room = has_room_for(layout.others, layout.size, members.values, end - 1)
-  if remains_in_part(layout.part_for(name), members.values[end - 1], has_room) is some(member) {
+  has_room = has_room_for_member(layout, members, end - 1, rulings)
+  if remains_in_part(layout.part_for(name), members.values[end - 1], has_room, rulings.member(name))
+      is some(member) {
     earlier + [(name, member)]
   } else {
     earlier
@@ -95,9 +113,9 @@ spec fn Choice.case_of(self, value: Tree) -> Size? {
   @cases.find_where(case => has_tag(value, @tag, case.name))
 }
 
-spec fn remaining_choice(choice: Choice, value: Tree) -> Tree {
+spec fn remaining_choice(choice: Choice, value: Tree, rulings: Rulings) -> Tree {
   index = choice.case_of(value) else return value
-  remains(choice.cases[index].schema, value)
+  remains_given(choice.cases[index].schema, value, rulings)
 }
 
 // A repair, apart from the problem that explains it.
@@ -109,48 +127,66 @@ pub spec fn actions_of(repairs: [Repair]) -> [Action] {
 
 // The repairs that a value needs, in document order. A record's filled members come last.
 pub spec fn actions_for(schema: Schema, value: Tree) -> [Action] {
-  if satisfies(schema, value) { return [] }
+  actions_given(schema, value, no_rulings)
+}
+
+spec fn actions_given(schema: Schema, value: Tree, rulings: Rulings) -> [Action] {
+  if is_intact(schema, value, rulings) { return [] }
   match schema.shape {
     :simple(_) | :marked(_, _) | :forbidden => []
     :list(part, size) => if value is :list(items) {
-      item_actions(part, size, items, items.size)
+      item_actions(part, size, items, items.size, rulings)
     } else {
       []
     }
-    :object(layout) => object_actions(layout, value)
-    :tagged(choice) => choice_actions(choice, value)
-    :nullable(inner) | :checked(inner, _) | :scoped(inner, _) => actions_for(inner, value)
+    :object(layout) => object_actions(layout, value, rulings)
+    :tagged(choice) => choice_actions(choice, value, rulings)
+    :nullable(inner) | :checked(inner, _) | :scoped(inner, _) =>
+      actions_given(inner, value, rulings)
   }
 }
 
-spec fn actions_in_part(part: Part, value: Tree, has_room: Bool) -> [Action] {
-  match verdict(part, value, has_room) {
-    :keep => actions_for(part.schema, value)
+spec fn actions_in_part(part: Part, value: Tree, has_room: Bool, rulings: Rulings) -> [Action] {
+  match verdict(part, value, has_room, rulings) {
+    :keep => actions_given(part.schema, value, rulings)
     :replace(_) => [Action { steps: [], change: :replaced(value) }]
     :drop => [Action { steps: [], change: :dropped(value) }]
   }
 }
 
-spec fn item_actions(part: Part, size: Limits, items: [Tree], end: Int) -> [Action] {
+spec fn item_actions(
+  part: Part,
+  size: Limits,
+  items: [Tree],
+  end: Int,
+  rulings: Rulings,
+) -> [Action] {
   if not 0 < end <= min(items.size, Size.max_items()) { return [] }
-  has_room = has_room_for(part, size, items, end - 1)
-  item_actions(part, size, items, end - 1)
-    + under(:item(end - 1), actions_in_part(part, items[end - 1], has_room))
+  has_room = has_room_for_item(part, size, items, end - 1, rulings)
+  item_actions(part, size, items, end - 1, rulings) + under(
+    :item(end - 1),
+    actions_in_part(part, items[end - 1], has_room, in_item(rulings, end - 1)),
+  )
 }
 
-spec fn object_actions(layout: Layout, value: Tree) -> [Action] {
+spec fn object_actions(layout: Layout, value: Tree, rulings: Rulings) -> [Action] {
   :object(members) = value else return []
-  member_actions(layout, members, members.names.size)
+  member_actions(layout, members, members.names.size, rulings)
     + fillings(value, layout.fields, layout.fields.size)
 }
 
-spec fn member_actions(layout: Layout, members: json.Fields, end: Int) -> [Action] {
+spec fn member_actions(
+  layout: Layout,
+  members: json.Fields,
+  end: Int,
+  rulings: Rulings,
+) -> [Action] {
   if not 0 < end <= members.names.size { return [] }
   name = members.names[end - 1]
-  has_room = has_room_for(layout.others, layout.size, members.values, end - 1)
-  member_actions(layout, members, end - 1) + under(
+  has_room = has_room_for_member(layout, members, end - 1, rulings)
+  member_actions(layout, members, end - 1, rulings) + under(
     :member(name),
-    actions_in_part(layout.part_for(name), members.values[end - 1], has_room),
+    actions_in_part(layout.part_for(name), members.values[end - 1], has_room, rulings.member(name)),
   )
 }
 
@@ -165,9 +201,9 @@ spec fn fillings(object: Tree, fields: [Field], end: Int) -> [Action] {
   }
 }
 
-spec fn choice_actions(choice: Choice, value: Tree) -> [Action] {
+spec fn choice_actions(choice: Choice, value: Tree, rulings: Rulings) -> [Action] {
   index = choice.case_of(value) else return []
-  actions_for(choice.cases[index].schema, value)
+  actions_given(choice.cases[index].schema, value, rulings)
 }
 
 spec fn under(step: Step, actions: [Action]) -> [Action] {

@@ -23,13 +23,19 @@ spec fn is_answer(
   }
 }
 
-spec fn is_right_outcome(schema: Schema, value: Tree, path: Location, outcome: Outcome) -> Bool {
+spec fn is_right_outcome(
+  schema: Schema,
+  value: Tree,
+  path: Location,
+  outcome: Outcome,
+  rulings: Rulings,
+) -> Bool {
   is_answer(
     outcome,
-    satisfies(schema, value),
-    is_salvageable(schema, value),
-    remains(schema, value),
-    placed_at(path, actions_for(schema, value)),
+    is_intact(schema, value, rulings),
+    is_salvageable_given(schema, value, rulings),
+    remains_given(schema, value, rulings),
+    placed_at(path, actions_given(schema, value, rulings)),
   ) and if outcome is :repaired(mended, _) { satisfies(schema, mended) }
 }
 
@@ -39,13 +45,14 @@ spec fn is_right_for_list(
   items: [Tree],
   path: Location,
   outcome: Outcome,
+  rulings: Rulings,
 ) -> Bool {
   is_answer(
     outcome,
-    fits_list(part, size, items),
-    is_salvageable_list(part, size, items),
-    remaining_list(part, size, items),
-    placed_at(path, item_actions(part, size, items, items.size)),
+    fits_list(part, size, items) and are_items_spared(part, items, rulings),
+    is_salvageable_list(part, size, items, rulings),
+    remaining_list(part, size, items, rulings),
+    placed_at(path, item_actions(part, size, items, items.size, rulings)),
   ) and if outcome is :repaired(mended, _) { mended is :list(kept) and fits_list(part, size, kept) }
 }
 
@@ -54,13 +61,14 @@ spec fn is_right_for_object(
   object: Tree,
   path: Location,
   outcome: Outcome,
+  rulings: Rulings,
 ) -> Bool {
   is_answer(
     outcome,
-    fits_layout(layout, object),
-    is_salvageable_object(layout, object),
-    remaining_object(layout, object),
-    placed_at(path, object_actions(layout, object)),
+    fits_layout(layout, object) and are_members_spared(layout, object, rulings),
+    is_salvageable_object(layout, object, rulings),
+    remaining_object(layout, object, rulings),
+    placed_at(path, object_actions(layout, object, rulings)),
   ) and if outcome is :repaired(mended, _) { fits_layout(layout, mended) }
 }
 
@@ -69,33 +77,41 @@ spec fn is_right_for_choice(
   object: Tree,
   path: Location,
   outcome: Outcome,
+  rulings: Rulings,
 ) -> Bool {
   is_answer(
     outcome,
-    fits_choice(choice, object),
-    is_salvageable_choice(choice, object),
-    remaining_choice(choice, object),
-    placed_at(path, choice_actions(choice, object)),
+    fits_choice(choice, object) and is_case_spared(choice, object, rulings),
+    is_salvageable_choice(choice, object, rulings),
+    remaining_choice(choice, object, rulings),
+    placed_at(path, choice_actions(choice, object, rulings)),
   ) and if outcome is :repaired(mended, _) { fits_choice(choice, mended) }
 }
 
-spec fn is_right_fate(part: Part, value: Tree, path: Location, has_room: Bool, fate: Fate) -> Bool {
-  (fate is :intact) == (has_room and satisfies(part.schema, value)) and match fate {
-    :intact => verdict(part, value, has_room) is :keep
-      and remains(part.schema, value) == value
-      and actions_for(part.schema, value).is_empty()
-    :failed(_) => not is_contained(part, value, has_room)
-    :changed(replacement, repairs) => is_contained(part, value, has_room)
-      and replacement == remains_in_part(part, value, has_room)
+spec fn is_right_fate(
+  part: Part,
+  value: Tree,
+  path: Location,
+  has_room: Bool,
+  fate: Fate,
+  rulings: Rulings,
+) -> Bool {
+  (fate is :intact) == (has_room and is_intact_in_part(part, value, rulings)) and match fate {
+    :intact => verdict(part, value, has_room, rulings) is :keep
+      and remains_given(part.schema, value, rulings) == value
+      and actions_given(part.schema, value, rulings).is_empty()
+    :failed(_) => not is_contained(part, value, has_room, rulings)
+    :changed(replacement, repairs) => is_contained(part, value, has_room, rulings)
+      and replacement == remains_in_part(part, value, has_room, rulings)
       and repairs.size > 0
-      and actions_of(repairs) == placed_at(path, actions_in_part(part, value, has_room))
+      and actions_of(repairs) == placed_at(path, actions_in_part(part, value, has_room, rulings))
       and if replacement is some(new) { satisfies(part.schema, new) }
   }
 }
 
 // Whether an entry lets the list or the object around it be kept.
-spec fn is_contained(part: Part, value: Tree, has_room: Bool) -> Bool {
-  part.recovery is :drop or has_room and fills(part, value)
+spec fn is_contained(part: Part, value: Tree, has_room: Bool, rulings: Rulings) -> Bool {
+  part.recovery is :drop or has_room and fills(part, value, rulings)
 }
 
 // The state of `mend_list` after the first `end` items.
@@ -108,14 +124,17 @@ spec fn is_list_settled_to(
   kept: [Tree],
   count: Int,
   repairs: [Repair],
+  rulings: Rulings,
 ) -> Bool {
-  left = remaining_items(part, size, items, end)
+  left = remaining_items(part, size, items, end, rulings)
   0 <= count <= end <= items.size
-    and count == min(usable_count(part, items, end), size.max)
-    and (part.recovery is :drop or count == end and every i in 0..end { fills(part, items[i]) })
-    and actions_of(repairs) == placed_at(path, item_actions(part, size, items, end))
+    and count == min(usable_items(part, items, end, rulings), size.max)
+    and (part.recovery is :drop
+      or count == end and every i in 0..end { fills(part, items[i], in_item(rulings, i)) })
+    and actions_of(repairs) == placed_at(path, item_actions(part, size, items, end, rulings))
     and repairs.is_empty()
-      == (end <= size.max and every i in 0..end { satisfies(part.schema, items[i]) })
+      == (end <= size.max
+        and every i in 0..end { is_intact_in_part(part, items[i], in_item(rulings, i)) })
     and (every value in kept { satisfies(part.schema, value) })
     and if repairs.is_empty() {
       count == end and kept.is_empty() and left == items[..end]
@@ -133,20 +152,29 @@ spec fn is_object_settled_to(
   kept: [(Str, Tree)],
   count: Int,
   repairs: [Repair],
+  rulings: Rulings,
 ) -> Bool {
-  left = remaining_members(layout, members, end)
+  left = remaining_members(layout, members, end, rulings)
   0 <= count <= end <= members.names.size
     and (layout.is_record
-      or count == min(usable_count(layout.others, members.values, end), layout.size.max)
+      or count == min(usable_members(layout.others, members, end, rulings), layout.size.max)
         and (layout.others.recovery is :drop or count == end))
     and (every i in 0..end {
       layout.part_for(members.names[i]).recovery is :drop
-        or fills(layout.part_for(members.names[i]), members.values[i])
+        or fills(
+          layout.part_for(members.names[i]),
+          members.values[i],
+          rulings.member(members.names[i]),
+        )
     })
-    and actions_of(repairs) == placed_at(path, member_actions(layout, members, end))
+    and actions_of(repairs) == placed_at(path, member_actions(layout, members, end, rulings))
     and repairs.is_empty()
       == (end <= layout.size.max and every i in 0..end {
-        satisfies(layout.part_for(members.names[i]).schema, members.values[i])
+        is_intact_in_part(
+          layout.part_for(members.names[i]),
+          members.values[i],
+          rulings.member(members.names[i]),
+        )
       })
     and are_valid_members(layout, kept)
     and (every entry in kept {
@@ -170,11 +198,12 @@ spec fn is_ready_to_fill(
   path: Location,
   kept: [(Str, Tree)],
   repairs: [Repair],
+  rulings: Rulings,
 ) -> Bool {
   object is :object(members)
-    and not fits_layout(layout, object)
-    and are_members_salvageable(layout, members)
-    and is_filled_to(0, layout, object, path, kept, repairs)
+    and not (fits_layout(layout, object) and are_members_spared(layout, object, rulings))
+    and are_members_salvageable(layout, members, rulings)
+    and is_filled_to(0, layout, object, path, kept, repairs, rulings)
 }
 
 // The state of `fill_in` after the first `end` fields.
@@ -185,21 +214,25 @@ spec fn is_filled_to(
   path: Location,
   kept: [(Str, Tree)],
   repairs: [Repair],
+  rulings: Rulings,
 ) -> Bool {
   :object(members) = object else return false
   fields = layout.fields
   end <= fields.size
     and kept
-      == remaining_members(layout, members, members.names.size) + fallbacks(object, fields, end)
+      == remaining_members(layout, members, members.names.size, rulings)
+        + fallbacks(object, fields, end)
     and actions_of(repairs) == placed_at(
       path,
-      member_actions(layout, members, members.names.size) + fillings(object, fields, end),
+      member_actions(layout, members, members.names.size, rulings) + fillings(object, fields, end),
     )
     and (every i in 0..end {
       fields[i].part.recovery is not :essential or is_supplied(fields[i], object)
     })
     and (repairs.size > 0
-      or members_fit(layout, object) and every i in 0..end { is_supplied(fields[i], object) })
+      or members_fit(layout, object)
+        and are_members_spared(layout, object, rulings)
+        and every i in 0..end { is_supplied(fields[i], object) })
     and (layout.is_record or layout.size.min <= kept.size <= layout.size.max)
     and are_valid_members(layout, kept)
     and every i, field in fields {

@@ -4,81 +4,101 @@
 part of salvage
 
 // The answer only has changes that are called for.
-proof fn actions_are_called_for(schema: Schema, value: Tree) {
-  require is_salvageable(schema, value)
-  claim every action in actions_for(schema, value) {
-    is_called_for(schema, value, action.steps, action.change)
+proof fn actions_are_called_for(schema: Schema, value: Tree, rulings: Rulings) {
+  require is_salvageable_given(schema, value, rulings)
+  claim every action in actions_given(schema, value, rulings) {
+    is_called_for_given(schema, value, action.steps, action.change, rulings)
   }
 
-  if satisfies(schema, value) { return }
+  if is_intact(schema, value, rulings) { return }
   match schema.shape {
     :simple(_) | :marked(_, _) | :forbidden => {}
     :list(part, size) => if value is :list(items) {
-      item_actions_are_called_for(part, size, items, items.size)
+      item_actions_are_called_for(part, size, items, items.size, rulings)
     }
     :object(layout) => if value is :object(members) {
-      member_actions_are_called_for(layout, value, members.names.size)
-      fillings_are_called_for(layout, value, layout.fields.size)
+      member_actions_are_called_for(layout, value, members.names.size, rulings)
+      fillings_are_called_for(layout, value, layout.fields.size, rulings)
     }
     :tagged(choice) => if choice.case_of(value) is some(index) {
-      actions_are_called_for(choice.cases[index].schema, value)
+      actions_are_called_for(choice.cases[index].schema, value, rulings)
     }
     :nullable(inner) | :checked(inner, _) | :scoped(inner, _) =>
-      actions_are_called_for(inner, value)
+      actions_are_called_for(inner, value, rulings)
   }
 }
 
-proof fn item_actions_are_called_for(part: Part, size: Limits, items: [Tree], end: Int) {
-  require is_salvageable_list(part, size, items)
-  claim every action in item_actions(part, size, items, end) {
-    is_called_for_in_list(part, size, items, action.steps, action.change)
+proof fn item_actions_are_called_for(
+  part: Part,
+  size: Limits,
+  items: [Tree],
+  end: Int,
+  rulings: Rulings,
+) {
+  require is_salvageable_list(part, size, items, rulings)
+  claim every action in item_actions(part, size, items, end, rulings) {
+    is_called_for_in_list(part, size, items, action.steps, action.change, rulings)
   }
 
   if not 0 < end <= min(items.size, Size.max_items()) { return }
-  item_actions_are_called_for(part, size, items, end - 1)
-  part_actions_are_called_for(part, items[end - 1], has_room_for(part, size, items, end - 1))
+  item_actions_are_called_for(part, size, items, end - 1, rulings)
+  part_actions_are_called_for(
+    part,
+    items[end - 1],
+    has_room_for_item(part, size, items, end - 1, rulings),
+    in_item(rulings, end - 1),
+  )
 }
 
-proof fn member_actions_are_called_for(layout: Layout, object: Tree, end: Int) {
-  require is_salvageable_object(layout, object)
+proof fn member_actions_are_called_for(layout: Layout, object: Tree, end: Int, rulings: Rulings) {
+  require is_salvageable_object(layout, object, rulings)
   claim if object is :object(members) {
-    every action in member_actions(layout, members, end) {
-      is_called_for_in_object(layout, object, action.steps, action.change)
+    every action in member_actions(layout, members, end, rulings) {
+      is_called_for_in_object(layout, object, action.steps, action.change, rulings)
     }
   }
 
   if object is :object(members) and 0 < end <= members.names.size {
-    member_actions_are_called_for(layout, object, end - 1)
-    has_room = has_room_for(layout.others, layout.size, members.values, end - 1)
+    member_actions_are_called_for(layout, object, end - 1, rulings)
+    has_room = has_room_for_member(layout, members, end - 1, rulings)
     part_actions_are_called_for(
       layout.part_for(members.names[end - 1]),
       members.values[end - 1],
       has_room,
+      rulings.member(members.names[end - 1]),
     )
   }
 }
 
-proof fn fillings_are_called_for(layout: Layout, object: Tree, end: Int) {
+proof fn fillings_are_called_for(layout: Layout, object: Tree, end: Int, rulings: Rulings) {
   require object is :object(_)
   claim every action in fillings(object, layout.fields, end) {
-    is_called_for_in_object(layout, object, action.steps, action.change)
+    is_called_for_in_object(layout, object, action.steps, action.change, rulings)
   }
 
-  if 0 < end <= layout.fields.size { fillings_are_called_for(layout, object, end - 1) }
+  if 0 < end <= layout.fields.size { fillings_are_called_for(layout, object, end - 1, rulings) }
 }
 
-proof fn part_actions_are_called_for(part: Part, value: Tree, has_room: Bool) {
-  require is_contained(part, value, has_room)
-  claim every action in actions_in_part(part, value, has_room) {
-    is_called_for_in_part(part, value, has_room, action.steps, action.change)
+proof fn part_actions_are_called_for(part: Part, value: Tree, has_room: Bool, rulings: Rulings) {
+  require is_contained(part, value, has_room, rulings)
+  claim every action in actions_in_part(part, value, has_room, rulings) {
+    is_called_for_in_part(part, value, has_room, action.steps, action.change, rulings)
   }
 
-  if is_salvageable(part.schema, value) { actions_are_called_for(part.schema, value) }
+  if is_salvageable_given(part.schema, value, rulings) {
+    actions_are_called_for(part.schema, value, rulings)
+  }
 }
 
 // A change that's called for holds just what its path leads to.
-proof fn path_leads_to_piece(schema: Schema, value: Tree, steps: [Step], change: Change) {
-  require is_called_for(schema, value, steps, change)
+proof fn path_leads_to_piece(
+  schema: Schema,
+  value: Tree,
+  steps: [Step],
+  change: Change,
+  rulings: Rulings,
+) {
+  require is_called_for_given(schema, value, steps, change, rulings)
   claim paths.leads_to(value, steps) == match change {
     :dropped(piece) | :replaced(piece) => some(piece)
     :filled => none
@@ -87,67 +107,91 @@ proof fn path_leads_to_piece(schema: Schema, value: Tree, steps: [Step], change:
   match schema.shape {
     :simple(_) | :marked(_, _) | :forbidden => {}
     :list(part, _) => if value is :list(items) and steps[0] is :item(index) and steps.size > 1 {
-      path_leads_to_piece(part.schema, items[index], steps[1..], change)
+      path_leads_to_piece(part.schema, items[index], steps[1..], change, in_item(rulings, index))
     }
     :object(layout) => if steps[0] is :member(name)
         and value.member_named(name) is some(member)
         and steps.size > 1 {
-      path_leads_to_piece(layout.part_for(name).schema, member, steps[1..], change)
+      path_leads_to_piece(
+        layout.part_for(name).schema,
+        member,
+        steps[1..],
+        change,
+        rulings.member(name),
+      )
     }
     :tagged(choice) => if choice.cases.find_where(
-      case => is_called_for(case.schema, value, steps, change)
+      case => is_called_for_given(case.schema, value, steps, change, rulings)
     ) is some(index) {
-      path_leads_to_piece(choice.cases[index].schema, value, steps, change)
+      path_leads_to_piece(choice.cases[index].schema, value, steps, change, rulings)
     }
     :nullable(inner) | :checked(inner, _) | :scoped(inner, _) =>
-      path_leads_to_piece(inner, value, steps, change)
+      path_leads_to_piece(inner, value, steps, change, rulings)
   }
 }
 
 // The answer's changes never overlap, since each entry's are under a step of its own.
-proof fn actions_are_apart(schema: Schema, value: Tree) {
-  claim are_apart(actions_for(schema, value))
+proof fn actions_are_apart(schema: Schema, value: Tree, rulings: Rulings) {
+  claim are_apart(actions_given(schema, value, rulings))
 
   match schema.shape {
     :simple(_) | :marked(_, _) | :forbidden => {}
     :list(part, size) => if value is :list(items) {
-      item_actions_are_apart(part, size, items, items.size)
+      item_actions_are_apart(part, size, items, items.size, rulings)
     }
     :object(layout) => if value is :object(members) {
-      member_actions_are_apart(layout, members, members.names.size)
+      member_actions_are_apart(layout, members, members.names.size, rulings)
       fillings_are_apart(value, layout.fields, layout.fields.size)
     }
     :tagged(choice) => if choice.case_of(value) is some(index) {
-      actions_are_apart(choice.cases[index].schema, value)
+      actions_are_apart(choice.cases[index].schema, value, rulings)
     }
-    :nullable(inner) | :checked(inner, _) | :scoped(inner, _) => actions_are_apart(inner, value)
+    :nullable(inner) | :checked(inner, _) | :scoped(inner, _) =>
+      actions_are_apart(inner, value, rulings)
   }
 }
 
-proof fn item_actions_are_apart(part: Part, size: Limits, items: [Tree], end: Int) {
-  claim are_apart(item_actions(part, size, items, end))
-  claim every action in item_actions(part, size, items, end) {
+proof fn item_actions_are_apart(
+  part: Part,
+  size: Limits,
+  items: [Tree],
+  end: Int,
+  rulings: Rulings,
+) {
+  claim are_apart(item_actions(part, size, items, end, rulings))
+  claim every action in item_actions(part, size, items, end, rulings) {
     action.steps.first() is some(:item(index)) and index < end
   }
 
   if not 0 < end <= min(items.size, Size.max_items()) { return }
-  item_actions_are_apart(part, size, items, end - 1)
-  has_room = has_room_for(part, size, items, end - 1)
-  part_actions_are_apart(:item(end - 1), part, items[end - 1], has_room)
+  item_actions_are_apart(part, size, items, end - 1, rulings)
+  has_room = has_room_for_item(part, size, items, end - 1, rulings)
+  part_actions_are_apart(:item(end - 1), part, items[end - 1], has_room, in_item(rulings, end - 1))
 }
 
-proof fn member_actions_are_apart(layout: Layout, members: json.Fields, end: Int) {
+proof fn member_actions_are_apart(
+  layout: Layout,
+  members: json.Fields,
+  end: Int,
+  rulings: Rulings,
+) {
   require end <= members.names.size
-  claim are_apart(member_actions(layout, members, end))
-  claim every action in member_actions(layout, members, end) {
+  claim are_apart(member_actions(layout, members, end, rulings))
+  claim every action in member_actions(layout, members, end, rulings) {
     action.steps.first() is some(:member(name)) and any i in 0..end { members.names[i] == name }
   }
 
   if end <= 0 { return }
-  member_actions_are_apart(layout, members, end - 1)
+  member_actions_are_apart(layout, members, end - 1, rulings)
   name = members.names[end - 1]
-  has_room = has_room_for(layout.others, layout.size, members.values, end - 1)
-  part_actions_are_apart(:member(name), layout.part_for(name), members.values[end - 1], has_room)
+  has_room = has_room_for_member(layout, members, end - 1, rulings)
+  part_actions_are_apart(
+    :member(name),
+    layout.part_for(name),
+    members.values[end - 1],
+    has_room,
+    rulings.member(name),
+  )
 }
 
 proof fn fillings_are_apart(object: Tree, fields: [Field], end: Int) {
@@ -166,124 +210,184 @@ proof fn fillings_are_apart(object: Tree, fields: [Field], end: Int) {
   if end > 0 { fillings_are_apart(object, fields, end - 1) }
 }
 
-proof fn part_actions_are_apart(step: Step, part: Part, value: Tree, has_room: Bool) {
-  claim are_apart(under(step, actions_in_part(part, value, has_room)))
+proof fn part_actions_are_apart(
+  step: Step,
+  part: Part,
+  value: Tree,
+  has_room: Bool,
+  rulings: Rulings,
+) {
+  claim are_apart(under(step, actions_in_part(part, value, has_room, rulings)))
 
-  actions_are_apart(part.schema, value)
+  actions_are_apart(part.schema, value, rulings)
 }
 
 // The answer's changes are just the differences between a value and what's left of it.
-proof fn actions_are_carried_out(schema: Schema, value: Tree) {
-  require is_salvageable(schema, value)
-  claim is_carried_out(actions_for(schema, value), value, remains(schema, value))
+proof fn actions_are_carried_out(schema: Schema, value: Tree, rulings: Rulings) {
+  require is_salvageable_given(schema, value, rulings)
+  claim is_carried_out(
+    actions_given(schema, value, rulings),
+    value,
+    remains_given(schema, value, rulings),
+  )
 
-  if satisfies(schema, value) { return }
-  actions_are_called_for(schema, value)
+  if is_intact(schema, value, rulings) { return }
+  actions_are_called_for(schema, value, rulings)
   match schema.shape {
     :simple(_) | :marked(_, _) | :forbidden => {}
     :list(part, size) => if value is :list(items) {
-      item_actions_are_carried_out(part, size, items, items.size)
+      item_actions_are_carried_out(part, size, items, items.size, rulings)
     }
     :object(layout) => if value is :object(members) {
-      left = remaining_object(layout, value)
-      actions = object_actions(layout, value)
+      left = remaining_object(layout, value, rulings)
+      actions = object_actions(layout, value, rulings)
       prove every i, name in members.names {
         is_carried_out(below(:member(name), actions), members.values[i], left.member_named(name))
       } by {
-        follow_name(layout, value, name)
-        has_room = has_room_for(layout.others, layout.size, members.values, i)
-        part_actions_are_carried_out(layout.part_for(name), members.values[i], has_room)
+        follow_name(layout, value, name, rulings)
+        has_room = has_room_for_member(layout, members, i, rulings)
+        part_actions_are_carried_out(
+          layout.part_for(name),
+          members.values[i],
+          has_room,
+          rulings.member(name),
+        )
       }
 
       prove every name: Text {
         if value.member_named(name) is none { is_added_as_told(actions, name, left) }
       } by {
-        follow_name(layout, value, name)
+        follow_name(layout, value, name, rulings)
       }
     }
     :tagged(choice) => if choice.case_of(value) is some(index) {
-      actions_are_carried_out(choice.cases[index].schema, value)
+      actions_are_carried_out(choice.cases[index].schema, value, rulings)
     }
     :nullable(inner) | :checked(inner, _) | :scoped(inner, _) =>
-      actions_are_carried_out(inner, value)
+      actions_are_carried_out(inner, value, rulings)
   }
 }
 
-proof fn part_actions_are_carried_out(part: Part, value: Tree, has_room: Bool) {
+proof fn part_actions_are_carried_out(part: Part, value: Tree, has_room: Bool, rulings: Rulings) {
   claim is_carried_out(
-    actions_in_part(part, value, has_room),
+    actions_in_part(part, value, has_room, rulings),
     value,
-    remains_in_part(part, value, has_room),
+    remains_in_part(part, value, has_room, rulings),
   )
 
-  if is_salvageable(part.schema, value) { actions_are_carried_out(part.schema, value) }
+  if is_salvageable_given(part.schema, value, rulings) {
+    actions_are_carried_out(part.schema, value, rulings)
+  }
 }
 
-proof fn item_actions_are_carried_out(part: Part, size: Limits, items: [Tree], end: Int) {
+proof fn item_actions_are_carried_out(
+  part: Part,
+  size: Limits,
+  items: [Tree],
+  end: Int,
+  rulings: Rulings,
+) {
   require end <= items.size <= Size.max_items()
   claim items_carry_over(
-    item_actions(part, size, items, items.size),
+    item_actions(part, size, items, items.size, rulings),
     items,
     end,
-    remaining_items(part, size, items, end),
+    remaining_items(part, size, items, end, rulings),
   )
 
   if end <= 0 { return }
-  item_actions_are_carried_out(part, size, items, end - 1)
-  below_item(part, size, items, items.size, end - 1)
-  part_actions_are_carried_out(part, items[end - 1], has_room_for(part, size, items, end - 1))
+  item_actions_are_carried_out(part, size, items, end - 1, rulings)
+  below_item(part, size, items, items.size, end - 1, rulings)
+  part_actions_are_carried_out(
+    part,
+    items[end - 1],
+    has_room_for_item(part, size, items, end - 1, rulings),
+    in_item(rulings, end - 1),
+  )
 }
 
 // What the answer for an object says about one name.
-proof fn follow_name(layout: Layout, object: Tree, name: Text) {
-  require is_salvageable_object(layout, object)
+proof fn follow_name(layout: Layout, object: Tree, name: Text, rulings: Rulings) {
+  require is_salvageable_object(layout, object, rulings)
   claim if object is :object(members) {
     every i, own in members.names {
       if own == name {
-        has_room = has_room_for(layout.others, layout.size, members.values, i)
-        below(:member(name), object_actions(layout, object))
-            == actions_in_part(layout.part_for(name), members.values[i], has_room)
-          and remaining_object(layout, object).member_named(name)
-            == remains_in_part(layout.part_for(name), members.values[i], has_room)
+        has_room = has_room_for_member(layout, members, i, rulings)
+        below(:member(name), object_actions(layout, object, rulings)) == actions_in_part(
+          layout.part_for(name),
+          members.values[i],
+          has_room,
+          rulings.member(name),
+        )
+          and remaining_object(layout, object, rulings).member_named(name) == remains_in_part(
+            layout.part_for(name),
+            members.values[i],
+            has_room,
+            rulings.member(name),
+          )
       }
     }
   }
 
   claim if object.member_named(name) is none {
-    is_added_as_told(object_actions(layout, object), name, remaining_object(layout, object))
+    is_added_as_told(
+      object_actions(layout, object, rulings),
+      name,
+      remaining_object(layout, object, rulings),
+    )
   }
 
   :object(members) = object else return
   end = members.names.size
-  follow_name_in_members(layout, members, end, name)
-  kept = remaining_members(layout, members, end)
-  earlier = member_actions(layout, members, end)
+  follow_name_in_members(layout, members, end, name, rulings)
+  kept = remaining_members(layout, members, end, rulings)
+  earlier = member_actions(layout, members, end, rulings)
   follow_name_in_fields(layout, object, kept, earlier, layout.fields.size, name)
 }
 
-proof fn follow_name_in_members(layout: Layout, members: json.Fields, end: Int, name: Text) {
+proof fn follow_name_in_members(
+  layout: Layout,
+  members: json.Fields,
+  end: Int,
+  name: Text,
+  rulings: Rulings,
+) {
   require end <= members.names.size
   claim every i in 0..end {
     if members.names[i] == name {
-      has_room = has_room_for(layout.others, layout.size, members.values, i)
-      below(:member(name), member_actions(layout, members, end))
-          == actions_in_part(layout.part_for(name), members.values[i], has_room)
-        and json.last_value_of(remaining_members(layout, members, end), name)
-          == remains_in_part(layout.part_for(name), members.values[i], has_room)
+      has_room = has_room_for_member(layout, members, i, rulings)
+      below(:member(name), member_actions(layout, members, end, rulings)) == actions_in_part(
+        layout.part_for(name),
+        members.values[i],
+        has_room,
+        rulings.member(name),
+      )
+        and json.last_value_of(remaining_members(layout, members, end, rulings), name)
+          == remains_in_part(
+            layout.part_for(name),
+            members.values[i],
+            has_room,
+            rulings.member(name),
+          )
     }
   }
 
   claim if every i in 0..end { members.names[i] != name } {
-    below(:member(name), member_actions(layout, members, end)).is_empty()
-      and json.last_value_of(remaining_members(layout, members, end), name) is none
+    below(:member(name), member_actions(layout, members, end, rulings)).is_empty()
+      and json.last_value_of(remaining_members(layout, members, end, rulings), name) is none
   }
 
   if end <= 0 { return }
-  follow_name_in_members(layout, members, end - 1, name)
+  follow_name_in_members(layout, members, end - 1, name, rulings)
   last = members.names[end - 1]
-  has_room = has_room_for(layout.others, layout.size, members.values, end - 1)
-  own = actions_in_part(layout.part_for(last), members.values[end - 1], has_room)
-  below_entry(:member(name), member_actions(layout, members, end - 1), :member(last), own)
+  has_room = has_room_for_member(layout, members, end - 1, rulings)
+  own = actions_in_part(
+    layout.part_for(last),
+    members.values[end - 1],
+    has_room,
+    rulings.member(last),
+  )
+  below_entry(:member(name), member_actions(layout, members, end - 1, rulings), :member(last), own)
 }
 
 proof fn follow_name_in_fields(
@@ -312,19 +416,36 @@ proof fn follow_name_in_fields(
   follow_name_in_fields(layout, object, kept, earlier, end - 1, name)
 }
 
-proof fn below_item(part: Part, size: Limits, items: [Tree], end: Int, index: Size) {
+proof fn below_item(
+  part: Part,
+  size: Limits,
+  items: [Tree],
+  end: Int,
+  index: Size,
+  rulings: Rulings,
+) {
   require end <= items.size <= Size.max_items()
-  claim below(:item(index), item_actions(part, size, items, end))
+  claim below(:item(index), item_actions(part, size, items, end, rulings))
     == if index < end {
-      actions_in_part(part, items[index], has_room_for(part, size, items, index))
+      actions_in_part(
+        part,
+        items[index],
+        has_room_for_item(part, size, items, index, rulings),
+        in_item(rulings, index),
+      )
     } else {
       []
     }
 
   if end <= 0 { return }
-  below_item(part, size, items, end - 1, index)
-  last = actions_in_part(part, items[end - 1], has_room_for(part, size, items, end - 1))
-  below_entry(:item(index), item_actions(part, size, items, end - 1), :item(end - 1), last)
+  below_item(part, size, items, end - 1, index, rulings)
+  last = actions_in_part(
+    part,
+    items[end - 1],
+    has_room_for_item(part, size, items, end - 1, rulings),
+    in_item(rulings, end - 1),
+  )
+  below_entry(:item(index), item_actions(part, size, items, end - 1, rulings), :item(end - 1), last)
 }
 
 // Adding one entry's actions changes what's below that entry, and no other.

@@ -14,10 +14,10 @@ type Fate = intact | changed(replacement: Tree?, List<Repair>) | failed(Problem)
 // allow(deep-input): it goes no deeper than the schema does, however deep the document is.
 fn mend(schema: Schema, value: Tree, path: Location, rulings: Rulings) -> Outcome {
   claim terminates
-  claim is_right_outcome(schema, value, path, result)
+  claim is_right_outcome(schema, value, path, result, rulings)
 
   match schema.shape {
-    :marked(_, _) if ruled_out(rulings, :value) is some(reason) => :failed(Problem { path, reason })
+    :marked(_, _) if rulings.against(:value) is some(reason) => :failed(Problem { path, reason })
     :simple(kind) | :marked(kind, _) => if kind.accepts(value) {
       :intact
     } else {
@@ -48,9 +48,9 @@ fn apply_rule(rule: Rule, original: Tree, path: Location, take outcome: Outcome)
 
 // Mends a value, and contains its failure if the part allows that.
 fn settle(part: Part, value: Tree, path: Location, rulings: Rulings) -> Fate {
-  claim is_right_fate(part, value, path, true, result)
+  claim is_right_fate(part, value, path, true, result, rulings)
 
-  if part.name_mark is not none and ruled_out(rulings, :name) is some(reason) {
+  if part.name_mark is not none and rulings.against(:name) is some(reason) {
     return turn_away(part, value, path, reason)
   }
 
@@ -75,12 +75,12 @@ fn turn_away(part: Part, value: Tree, path: Location, take reason: Reason) -> Fa
 }
 
 fn mend_list(part: Part, size: Limits, items: [Tree], path: Location, rulings: Rulings) -> Outcome {
-  claim is_right_for_list(part, size, items, path, result)
+  claim is_right_for_list(part, size, items, path, result, rulings)
 
   // Nothing is copied into `kept` until the first repair, so a valid list is only read.
   var kept = List<Tree>(), repairs = List<Repair>(), count: Size = 0
   for index, item in items {
-    invariant is_list_settled_to(index, part, size, items, path, kept, count, repairs)
+    invariant is_list_settled_to(index, part, size, items, path, kept, count, repairs, rulings)
 
     place = path.child(:item(index))
     fate = if count < size.max {
@@ -112,14 +112,14 @@ fn mend_list(part: Part, size: Limits, items: [Tree], path: Location, rulings: R
 }
 
 fn mend_object(layout: Layout, object: Tree, path: Location, rulings: Rulings) -> Outcome {
-  claim is_right_for_object(layout, object, path, result)
+  claim is_right_for_object(layout, object, path, result, rulings)
 
   :object(members) = object else return mismatch(path, "an object")
 
   // As in a list, nothing is copied into `kept` until the first repair.
   var kept = List<(Str, Tree)>(), repairs = List<Repair>(), count: Size = 0
   for index, name in members.names {
-    invariant is_object_settled_to(index, layout, members, path, kept, count, repairs)
+    invariant is_object_settled_to(index, layout, members, path, kept, count, repairs, rulings)
 
     part = layout.part_for(name)
     member = members.values[index]
@@ -130,9 +130,9 @@ fn mend_object(layout: Layout, object: Tree, path: Location, rulings: Rulings) -
       turn_away(part, member, place, :over_limit(layout.size.max))
     }
 
-    spec has_room = has_room_for(layout.others, layout.size, members.values, index)
+    spec has_room = has_room_for_member(layout, members, index, rulings)
     prove has_room == (count < layout.size.max)
-    prove is_right_fate(part, member, place, has_room, fate)
+    prove is_right_fate(part, member, place, has_room, fate, rulings.member(name))
     match take fate {
       :intact => {
         if not repairs.is_empty() { kept.push((name, member)) }
@@ -140,7 +140,7 @@ fn mend_object(layout: Layout, object: Tree, path: Location, rulings: Rulings) -
       }
       :changed(replacement, inner) => {
         if repairs.is_empty() { kept = first_members(members, index) }
-        prove kept == remaining_members(layout, members, index)
+        prove kept == remaining_members(layout, members, index, rulings)
         if take replacement is some(value) { kept.push((name, value)) }
         count = kept.size
         repairs.append(inner)
@@ -162,8 +162,8 @@ fn mend_object(layout: Layout, object: Tree, path: Location, rulings: Rulings) -
     kept = first_members(members, members.names.size)
   }
 
-  prove kept == remaining_members(layout, members, members.names.size)
-  fill_in(layout, object, path, kept, repairs)
+  prove kept == remaining_members(layout, members, members.names.size, rulings)
+  fill_in(layout, object, path, kept, repairs, rulings)
 }
 
 // Finishes an object whose own members are settled, by adding the ones that it lacks.
@@ -173,12 +173,13 @@ fn fill_in(
   path: Location,
   take kept: List<(Str, Tree)>,
   take repairs: List<Repair>,
+  _rulings: Rulings,
 ) -> Outcome {
-  proved require is_ready_to_fill(layout, object, path, kept, repairs)
-  claim is_right_for_object(layout, object, path, result)
+  proved require is_ready_to_fill(layout, object, path, kept, repairs, _rulings)
+  claim is_right_for_object(layout, object, path, result, _rulings)
 
   for index, field in layout.fields {
-    invariant is_filled_to(index, layout, object, path, kept, repairs)
+    invariant is_filled_to(index, layout, object, path, kept, repairs, _rulings)
 
     if not lacks(object, field) { continue }
     :fall_back(fallback) = field.part.recovery else return :failed(missing_member(path, field.name))
@@ -201,7 +202,7 @@ fn lacks(object: Tree, field: Field) -> Bool {
 
 // The tag is never guessed, since the other members could mean something else in another case.
 fn mend_tagged(choice: Choice, object: Tree, path: Location, rulings: Rulings) -> Outcome {
-  claim is_right_for_choice(choice, object, path, result)
+  claim is_right_for_choice(choice, object, path, result, rulings)
 
   Choice { tag, cases } = choice
   if object is not :object(_) { return mismatch(path, "an object") }

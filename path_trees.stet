@@ -13,6 +13,8 @@ type Node<Note: Copy + Owned> {
 
 pub fn PathTree.new() -> PathTree<Note> { PathTree { top: none } }
 
+pub fn PathTree.is_empty(self) -> Bool { @top is none }
+
 // Returns the notes on this value itself.
 pub fn PathTree.notes(self) -> [Note] {
   if @top is some(node) { node.notes } else { [] }
@@ -24,6 +26,12 @@ pub fn PathTree.item(self, index: Size) -> PathTree<Note> {
 
 pub fn PathTree.member(self, name: Str) -> PathTree<Note> {
   if @top is some(node) and node.members.get(name) is some(tree) { tree } else { PathTree() }
+}
+
+// Returns the indexes of the items that have notes of their own, in the order they were filed.
+pub fn PathTree.noted_items(self) -> List<Size> {
+  node = @top else return []
+  node.items.filter_map((index, tree) => if tree.notes().is_empty() { none } else { some(index) })
 }
 
 // Files more notes, which have to be in document order.

@@ -25,7 +25,8 @@ pub fn Location.new(steps: [Step]) -> Location {
 internal fn Location.child(self, take step: Step) -> Location {
   claim steps_of(result) == steps_of(self) + [old step]
 
-  Location { last: Frozen.of(Link { parent: self, step, depth: @depth() + 1 }) }
+  depth = Size.of(@depth() + 1) else panic("each of a location's steps is in memory")
+  Location { last: Frozen.of(Link { parent: self, step, depth }) }
 }
 
 fn Location.depth(self) -> Size { @last?.depth else 0 }

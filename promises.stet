@@ -1,8 +1,9 @@
 // The terms that the package's claims are written in. None of this is compiled.
+// Those that take rulings are about one round, in which whatever they rule out is invalid.
 
 part of salvage
 
-// What it means for a value to be valid.
+// What it means for a value to be valid, apart from matching up its ids and references.
 pub spec fn satisfies(schema: Schema, value: Tree) -> Bool {
   match schema.shape {
     :simple(kind) | :marked(kind, _) => is_of_kind(kind, value)
@@ -78,78 +79,201 @@ spec fn insists_on_tag(schema: Schema, tag: Str, name: Str) -> Bool {
   }
 }
 
-// Whether every failure in a value has somewhere inside that value to stop.
-pub spec fn is_salvageable(schema: Schema, value: Tree) -> Bool {
+// Whether this is what a round makes of a document, if what the rulings name is taken as invalid.
+pub spec fn is_result_of_round(
+  schema: Schema,
+  original: Tree,
+  rulings: Rulings,
+  salvaged: Salvaged,
+) -> Bool {
+  // All that's usable and fits is kept, in its order. Anything else is gone, or has its own
+  // fallback in its place.
+  salvaged.document == remains_given(schema, original, rulings)
+    // Each of those changes is reported, in document order, and nothing else is.
+    and actions_of(salvaged.repairs) == actions_given(schema, original, rulings)
+    // A repair is made at the lowest place that can take it, and only where the schema allows.
+    and every repair in salvaged.repairs {
+      is_called_for_given(schema, original, steps_of(repair.path), repair.change, rulings)
+    }
+}
+
+spec fn is_ruled_out(rulings: Rulings, target: Target) -> Bool {
+  any ruling in rulings.tree.notes() { ruling.target == target }
+}
+
+spec fn has_bad_name(part: Part, rulings: Rulings) -> Bool {
+  part.name_mark is not none and is_ruled_out(rulings, :name)
+}
+
+// A list in a claim may be longer than any real one.
+spec fn in_item(rulings: Rulings, index: Int) -> Rulings {
+  if 0 <= index <= Size.max_items() { rulings.item(index) } else { rulings }
+}
+
+// Whether a round has nothing to repair in a value.
+spec fn is_intact(schema: Schema, value: Tree, rulings: Rulings) -> Bool {
+  satisfies(schema, value) and is_spared(schema, value, rulings)
+}
+
+spec fn is_intact_in_part(part: Part, value: Tree, rulings: Rulings) -> Bool {
+  satisfies(part.schema, value) and is_spared_in_part(part, value, rulings)
+}
+
+// Whether nothing in a value is ruled out. A ruling only counts if it's on something that's marked.
+spec fn is_spared(schema: Schema, value: Tree, rulings: Rulings) -> Bool {
+  claim if rulings.tree.is_empty() { result }
+
   match schema.shape {
-    :simple(_) | :marked(_, _) | :forbidden => satisfies(schema, value)
-    :list(part, size) => value is :list(items) and is_salvageable_list(part, size, items)
-    :object(layout) => is_salvageable_object(layout, value)
-    :tagged(choice) => is_salvageable_choice(choice, value)
-    :nullable(inner) => value is :null or is_salvageable(inner, value)
-    :checked(inner, rule) => is_salvageable(inner, value) and rule.holds(remains(inner, value))
-    :scoped(inner, _) => is_salvageable(inner, value)
+    :simple(_) | :forbidden => true
+    :marked(_, _) => not is_ruled_out(rulings, :value)
+    :list(part, _) => if value is :list(items) {
+      are_items_spared(part, items, rulings)
+    } else {
+      true
+    }
+    :object(layout) => are_members_spared(layout, value, rulings)
+    :tagged(choice) => is_case_spared(choice, value, rulings)
+    :nullable(inner) => value is :null or is_spared(inner, value, rulings)
+    :checked(inner, _) | :scoped(inner, _) => is_spared(inner, value, rulings)
   }
 }
 
-spec fn is_salvageable_list(part: Part, size: Limits, items: [Tree]) -> Bool {
-  (part.recovery is :drop or items.size <= size.max and every item in items { fills(part, item) })
-    and usable_count(part, items, items.size) >= size.min
+spec fn is_spared_in_part(part: Part, value: Tree, rulings: Rulings) -> Bool {
+  not has_bad_name(part, rulings) and is_spared(part.schema, value, rulings)
 }
 
-spec fn is_salvageable_object(layout: Layout, value: Tree) -> Bool {
+spec fn are_items_spared(part: Part, items: [Tree], rulings: Rulings) -> Bool {
+  every i, item in items { is_spared_in_part(part, item, in_item(rulings, i)) }
+}
+
+spec fn are_members_spared(layout: Layout, value: Tree, rulings: Rulings) -> Bool {
+  :object(members) = value else return true
+  every i, name in members.names {
+    is_spared_in_part(layout.part_for(name), members.values[i], rulings.member(name))
+  }
+}
+
+spec fn is_case_spared(choice: Choice, value: Tree, rulings: Rulings) -> Bool {
+  every case in choice.cases {
+    if has_tag(value, choice.tag, case.name) { is_spared(case.schema, value, rulings) }
+  }
+}
+
+// Whether every failure in a value has somewhere inside that value to stop.
+pub spec fn is_salvageable(schema: Schema, value: Tree) -> Bool {
+  is_salvageable_given(schema, value, no_rulings)
+}
+
+spec fn is_salvageable_given(schema: Schema, value: Tree, rulings: Rulings) -> Bool {
+  match schema.shape {
+    :simple(_) | :marked(_, _) | :forbidden => is_intact(schema, value, rulings)
+    :list(part, size) => value is :list(items) and is_salvageable_list(part, size, items, rulings)
+    :object(layout) => is_salvageable_object(layout, value, rulings)
+    :tagged(choice) => is_salvageable_choice(choice, value, rulings)
+    :nullable(inner) => value is :null or is_salvageable_given(inner, value, rulings)
+    :checked(inner, rule) => is_salvageable_given(inner, value, rulings)
+      and rule.holds(remains_given(inner, value, rulings))
+    :scoped(inner, _) => is_salvageable_given(inner, value, rulings)
+  }
+}
+
+spec fn is_salvageable_list(part: Part, size: Limits, items: [Tree], rulings: Rulings) -> Bool {
+  (part.recovery is :drop
+      or items.size <= size.max
+        and every i in 0..items.size { fills(part, items[i], in_item(rulings, i)) })
+    and usable_items(part, items, items.size, rulings) >= size.min
+}
+
+spec fn is_salvageable_object(layout: Layout, value: Tree, rulings: Rulings) -> Bool {
   value is :object(members)
-    and are_members_salvageable(layout, members)
+    and are_members_salvageable(layout, members, rulings)
     and (every field in layout.fields {
       field.part.recovery is not :essential or is_supplied(field, value)
     })
     // No object can have more than this, which is 2^48.
-    and final_members(layout, value).size <= Size.max_items()
+    and final_members(layout, value, rulings).size <= Size.max_items()
 }
 
-spec fn are_members_salvageable(layout: Layout, members: json.Fields) -> Bool {
+spec fn are_members_salvageable(layout: Layout, members: json.Fields, rulings: Rulings) -> Bool {
   (members.names.size <= layout.size.max or layout.others.recovery is :drop)
     and (every i, name in members.names {
-      layout.part_for(name).recovery is :drop or fills(layout.part_for(name), members.values[i])
+      layout.part_for(name).recovery is :drop
+        or fills(layout.part_for(name), members.values[i], rulings.member(name))
     })
-    and usable_count(layout.others, members.values, members.values.size) >= layout.size.min
+    and usable_members(layout.others, members, members.values.size, rulings) >= layout.size.min
 }
 
-spec fn is_salvageable_choice(choice: Choice, value: Tree) -> Bool {
+spec fn is_salvageable_choice(choice: Choice, value: Tree, rulings: Rulings) -> Bool {
   any case in choice.cases {
-    has_tag(value, choice.tag, case.name) and is_salvageable(case.schema, value)
+    has_tag(value, choice.tag, case.name) and is_salvageable_given(case.schema, value, rulings)
   }
 }
 
 // Whether a part ends up holding something, and so counts toward a minimum size.
-spec fn fills(part: Part, value: Tree) -> Bool {
-  part.recovery is :fall_back(_) or is_salvageable(part.schema, value)
+spec fn fills(part: Part, value: Tree, rulings: Rulings) -> Bool {
+  not has_bad_name(part, rulings)
+    and (part.recovery is :fall_back(_) or is_salvageable_given(part.schema, value, rulings))
 }
 
 // How many of the first `end` values fill the part.
-spec fn usable_count(part: Part, values: [Tree], end: Int) -> Int {
+spec fn usable_items(part: Part, values: [Tree], end: Int, rulings: Rulings) -> Int {
   claim 0 <= result <= max(end, 0)
 
   if not 0 < end <= values.size { return 0 }
-  usable_count(part, values, end - 1) + if fills(part, values[end - 1]) { 1 } else { 0 }
+  is_usable = fills(part, values[end - 1], in_item(rulings, end - 1))
+  usable_items(part, values, end - 1, rulings) + if is_usable { 1 } else { 0 }
+}
+
+spec fn usable_members(part: Part, members: json.Fields, end: Int, rulings: Rulings) -> Int {
+  claim 0 <= result <= max(end, 0)
+
+  if not 0 < end <= members.names.size { return 0 }
+  is_usable = fills(part, members.values[end - 1], rulings.member(members.names[end - 1]))
+  usable_members(part, members, end - 1, rulings) + if is_usable { 1 } else { 0 }
 }
 
 // Only the usable entries in front of this one count toward a maximum size.
-spec fn has_room_for(part: Part, size: Limits, values: [Tree], index: Int) -> Bool {
-  usable_count(part, values, index) < size.max
+spec fn has_room_for_item(
+  part: Part,
+  size: Limits,
+  values: [Tree],
+  index: Int,
+  rulings: Rulings,
+) -> Bool {
+  usable_items(part, values, index, rulings) < size.max
+}
+
+spec fn has_room_for_member(
+  layout: Layout,
+  members: json.Fields,
+  index: Int,
+  rulings: Rulings,
+) -> Bool {
+  usable_members(layout.others, members, index, rulings) < layout.size.max
 }
 
 // Whether the schema allows a change at this path inside a value, and nothing smaller would do.
 pub spec fn is_called_for(schema: Schema, value: Tree, steps: [Step], change: Change) -> Bool {
+  is_called_for_given(schema, value, steps, change, no_rulings)
+}
+
+spec fn is_called_for_given(
+  schema: Schema,
+  value: Tree,
+  steps: [Step],
+  change: Change,
+  rulings: Rulings,
+) -> Bool {
   claim if result { steps.size > 0 }
 
   match schema.shape {
     :simple(_) | :marked(_, _) | :forbidden => false
     :list(part, size) =>
-      value is :list(items) and is_called_for_in_list(part, size, items, steps, change)
-    :object(layout) => is_called_for_in_object(layout, value, steps, change)
-    :tagged(choice) => is_called_for_in_choice(choice, value, steps, change)
+      value is :list(items) and is_called_for_in_list(part, size, items, steps, change, rulings)
+    :object(layout) => is_called_for_in_object(layout, value, steps, change, rulings)
+    :tagged(choice) => is_called_for_in_choice(choice, value, steps, change, rulings)
     :nullable(inner) | :checked(inner, _) | :scoped(inner, _) =>
-      is_called_for(inner, value, steps, change)
+      is_called_for_given(inner, value, steps, change, rulings)
   }
 }
 
@@ -159,15 +283,17 @@ spec fn is_called_for_in_list(
   items: [Tree],
   steps: [Step],
   change: Change,
+  rulings: Rulings,
 ) -> Bool {
   steps.first() is some(:item(index))
     and index < items.size
     and is_called_for_in_part(
       part,
       items[index],
-      has_room_for(part, size, items, index),
+      has_room_for_item(part, size, items, index, rulings),
       steps[1..],
       change,
+      in_item(rulings, index),
     )
 }
 
@@ -176,6 +302,7 @@ spec fn is_called_for_in_object(
   value: Tree,
   steps: [Step],
   change: Change,
+  rulings: Rulings,
 ) -> Bool {
   :object(members) = value else return false
   some(:member(name)) = steps.first() else return false
@@ -188,9 +315,10 @@ spec fn is_called_for_in_object(
       and is_called_for_in_part(
         layout.part_for(name),
         members.values[index],
-        has_room_for(layout.others, layout.size, members.values, index),
+        has_room_for_member(layout, members, index, rulings),
         steps[1..],
         change,
+        rulings.member(name),
       )
   }
 }
@@ -200,29 +328,33 @@ spec fn is_called_for_in_choice(
   value: Tree,
   steps: [Step],
   change: Change,
+  rulings: Rulings,
 ) -> Bool {
   any case in choice.cases {
-    has_tag(value, choice.tag, case.name) and is_called_for(case.schema, value, steps, change)
+    has_tag(value, choice.tag, case.name)
+      and is_called_for_given(case.schema, value, steps, change, rulings)
   }
 }
 
-// A value is only taken out whole if it can't be salvaged, or there's no room for it. Nothing
-// is changed inside one that is.
+// A value is only taken out whole if it can't be salvaged, or it has no room or a bad name.
+// Nothing is changed inside one that is.
 spec fn is_called_for_in_part(
   part: Part,
   value: Tree,
   has_room: Bool,
   steps: [Step],
   change: Change,
+  rulings: Rulings,
 ) -> Bool {
-  is_lost = not has_room or not is_salvageable(part.schema, value)
+  may_stay = has_room and not has_bad_name(part, rulings)
+  is_lost = not may_stay or not is_salvageable_given(part.schema, value, rulings)
   if steps.size > 0 {
-    return not is_lost and is_called_for(part.schema, value, steps, change)
+    return not is_lost and is_called_for_given(part.schema, value, steps, change, rulings)
   }
 
   match change {
     :dropped(piece) => piece == value and part.recovery is :drop and is_lost
-    :replaced(piece) => piece == value and part.recovery is :fall_back(_) and is_lost and has_room
+    :replaced(piece) => piece == value and part.recovery is :fall_back(_) and is_lost and may_stay
     :filled => false
   }
 }

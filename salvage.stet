@@ -29,29 +29,28 @@ pub fn Schema.salvage(self, take document: Tree) -> Salvaged fails Refusal {
   claim if succeeds { satisfies(self, result.document) }
 
   // A valid document comes back untouched, and any other is reported.
-  claim if satisfies(self, old document) {
-    succeeds and result.document == old document and result.repairs.is_empty()
-  } else {
-    fails or not result.repairs.is_empty()
-  }
-
-  // A document is refused just when it has a failure that can't be contained.
-  claim succeeds == is_salvageable(self, old document)
-
-  // All that's usable and fits is kept, in its order. Anything else is gone, or has its own
-  // fallback in its place.
-  claim if succeeds { result.document == remains(self, old document) }
-
-  // Each of those changes is reported, in document order, and nothing else is.
-  claim if succeeds {
-    actions_of(result.repairs) == actions_for(self, old document)
-  }
-
-  // A repair is made at the lowest place that can take it, and only where the schema allows.
-  claim if succeeds {
-    every repair in result.repairs {
-      is_called_for(self, old document, steps_of(repair.path), repair.change)
+  claim @has_marks
+    or if satisfies(self, old document) {
+      succeeds and result.document == old document and result.repairs.is_empty()
+    } else {
+      fails or not result.repairs.is_empty()
     }
+
+  // The answer is that of one round, which `is_result_of_round` spells out. A document is refused
+  // just when that round has a failure that can't be contained.
+  claim any rulings: Rulings {
+    succeeds == is_salvageable_given(self, old document, rulings)
+      and if succeeds { is_result_of_round(self, old document, rulings, result) }
+  }
+
+  // Without marks, nothing is ruled out.
+  claim if not @has_marks { succeeds == is_salvageable(self, old document) }
+  claim if not @has_marks and succeeds {
+    result.document == remains(self, old document)
+      and actions_of(result.repairs) == actions_for(self, old document)
+      and every repair in result.repairs {
+        is_called_for(self, old document, steps_of(repair.path), repair.change)
+      }
   }
 
   // No piece is reported twice, or inside another.
@@ -72,14 +71,14 @@ pub fn Schema.salvage(self, take document: Tree) -> Salvaged fails Refusal {
   match take mend_in_rounds(self, document, edit rulings) {
     :intact => Salvaged { document, repairs: [] }
     :repaired(value, repairs) => {
-      proof actions_are_apart(self, document)
-      proof actions_are_carried_out(self, document)
-      proof actions_are_called_for(self, document)
+      proof actions_are_apart(self, document, rulings)
+      proof actions_are_carried_out(self, document, rulings)
+      proof actions_are_called_for(self, document, rulings)
 
       prove every repair in repairs {
         paths.leads_to(document, steps_of(repair.path)) == repair.discarded()
       } by {
-        path_leads_to_piece(self, document, steps_of(repair.path), repair.change)
+        path_leads_to_piece(self, document, steps_of(repair.path), repair.change, rulings)
       }
 
       Salvaged { document: value, repairs }
@@ -90,7 +89,7 @@ pub fn Schema.salvage(self, take document: Tree) -> Salvaged fails Refusal {
 
 // Returns true if the document is valid as it is.
 pub fn Schema.accepts(self, document: Tree) -> Bool {
-  claim result == satisfies(self, document)
+  claim @has_marks or result == satisfies(self, document)
 
   mend(self, document, Location([]), no_rulings) is :intact and survey_of(self, document).is_clean()
 }

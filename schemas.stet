@@ -3,7 +3,7 @@
 part of salvage
 
 // Says what a valid value is. Copies share their contents, so a schema is cheap to reuse in others.
-pub type Schema { shape: Frozen<Shape>, has_marks: Bool }
+pub type Schema { shape: Frozen<Shape>, pub readonly has_marks: Bool }
   claim @has_marks == @shape.has_marks()
 
 type Shape =

@@ -32,13 +32,6 @@ fn Origin.member(self, name: Str) -> Origin {
   Origin { path: @path.child(:member(name)), drops: @drops.member(name) }
 }
 
-// Returns the original index of the first item from `start` on that wasn't dropped.
-fn Origin.next_kept(self, start: Size) -> Size {
-  var index = start
-  while not @drops.item(index).notes().is_empty() { index += 1 }
-  index
-}
-
 fn origin_of_document(repairs: [Repair]) -> Origin {
   var drops = PathTree<Dropped>()
   drops.add(repairs.filter_map(repair => {
@@ -60,6 +53,8 @@ fn Survey.is_clean(self) -> Bool { @dangling.is_empty() and @repeats.is_empty() 
 
 // allow(deep-input): it goes no deeper than the schema does, however deep the document is.
 fn Survey.visit(edit self, schema: Schema, value: Tree, origin: Origin) {
+  claim terminates
+
   if not schema.has_marks { return }
   match schema.shape {
     :simple(_) | :forbidden => {}
@@ -83,11 +78,12 @@ fn Survey.visit_scope(edit self, schema: Schema, kind: Str, value: Tree, origin:
 }
 
 fn Survey.visit_items(edit self, schema: Schema, items: [Tree], origin: Origin) {
-  var index: Size = 0
-  for item in items {
-    index = origin.next_kept(index)
-    @visit(schema, item, origin.item(index))
-    index += 1
+  // Each item has moved up by the number that were dropped in front of it.
+  dropped = origin.drops.noted_items()
+  var shift: Size = 0
+  for index, item in items {
+    while dropped.get(shift) == index + shift { shift += 1 }
+    @visit(schema, item, origin.item(index + shift))
   }
 }
 

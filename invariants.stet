@@ -1,4 +1,4 @@
-// What each function and loop of the walk in mending.stet guarantees to the one above it.
+// What each function and loop of mending.stet and surveys.stet guarantees to the one above it.
 
 part of salvage
 
@@ -10,12 +10,12 @@ spec fn placed_at(path: Location, actions: [Action]) -> [Action] {
 // Whether an outcome is the one that answers.stet gives, for a value of which all this is known.
 spec fn is_answer(
   outcome: Outcome,
-  is_valid: Bool,
+  needs_no_repair: Bool,
   can_be_salvaged: Bool,
   left: Tree,
   actions: [Action],
 ) -> Bool {
-  (outcome is :intact) == is_valid and match outcome {
+  (outcome is :intact) == needs_no_repair and match outcome {
     :intact => can_be_salvaged and actions.is_empty()
     :failed(_) => not can_be_salvaged
     :repaired(mended, repairs) =>
@@ -248,4 +248,13 @@ spec fn are_valid_members(layout: Layout, kept: [(Str, Tree)]) -> Bool {
 
 spec fn has_name(kept: [(Str, Tree)], name: Str) -> Bool {
   any entry in kept { entry.0 == name }
+}
+
+// What a survey has found so far.
+spec fn findings(survey: Survey) -> Links {
+  Links { unscoped: mentions_of(survey.waiting), are_scopes_matched: survey.is_clean() }
+}
+
+spec fn mentions_of(sightings: [Sighting]) -> [Mention] {
+  sightings.map(sighting => sighting.mention)
 }

@@ -465,3 +465,11 @@ proof fn nothing_to_fill(object: Tree, fields: [Field], end: Int) {
   require every field in fields { is_supplied(field, object) }
   claim fillings(object, fields, end).is_empty() and fallbacks(object, fields, end).is_empty()
 }
+
+// Choosing sightings by their kind chooses the same mentions.
+proof fn filters_agree(sightings: [Sighting], kind: Str) {
+  claim mentions_of(sightings.filter(sighting => sighting.mention.label.kind == kind))
+    == mentions_of(sightings).filter(mention => mention.label.kind == kind)
+  claim mentions_of(sightings.filter(sighting => sighting.mention.label.kind != kind))
+    == mentions_of(sightings).filter(mention => mention.label.kind != kind)
+}

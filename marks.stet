@@ -27,7 +27,11 @@ pub fn Schema.names_as_references(self, kind: Str) -> Schema fails BadSchema {
 
 // Makes each value of this schema a scope. Ids and references of that kind only meet those that
 // have the same nearest scope around them.
-pub fn Schema.as_scope(take self, kind: Str) -> Schema { schema_of(:scoped(self, kind)) }
+pub fn Schema.as_scope(take self, kind: Str) -> Schema {
+  claim result.shape is :scoped(inner, name) and identical(inner, old self) and name == kind
+
+  schema_of(:scoped(self, kind))
+}
 
 // The mark goes on the innermost schema, so it doesn't matter what was added to that first.
 fn with_mark(schema: Schema, mark: Mark) -> Schema fails BadSchema {
@@ -56,13 +60,16 @@ fn with_name_mark(schema: Schema, mark: Mark) -> Schema fails BadSchema {
 
 fn Part.has_marks(self) -> Bool { @name_mark is not none or @schema.has_marks }
 
+fn Layout.has_marks(self) -> Bool {
+  @others.has_marks() or @fields.any(field => field.part.has_marks())
+}
+
 fn Shape.has_marks(self) -> Bool {
   match self {
     :simple(_) | :forbidden => false
     :marked(_, _) => true
     :list(item, _) => item.has_marks()
-    :object(layout) =>
-      layout.others.has_marks() or layout.fields.any(field => field.part.has_marks())
+    :object(layout) => layout.has_marks()
     :tagged(choice) => choice.cases.any(case => case.schema.has_marks)
     :nullable(inner) | :checked(inner, _) | :scoped(inner, _) => inner.has_marks
   }

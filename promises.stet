@@ -97,6 +97,19 @@ pub spec fn is_result_of_round(
     }
 }
 
+// Whether a round ends in a refusal, or leaves nothing more to rule out.
+spec fn is_last_round(schema: Schema, original: Tree, rulings: Rulings) -> Bool {
+  not is_salvageable_given(schema, original, rulings)
+    or is_well_linked(schema, remains_given(schema, original, rulings))
+}
+
+// Whether nothing is ever ruled out.
+pub spec fn takes_one_round(schema: Schema, original: Tree) -> Bool {
+  claim if not schema.has_marks { result }
+
+  is_last_round(schema, original, no_rulings)
+}
+
 spec fn is_ruled_out(rulings: Rulings, target: Target) -> Bool {
   any ruling in rulings.tree.notes() { ruling.target == target }
 }

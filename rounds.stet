@@ -26,10 +26,11 @@ fn Rulings.against(self, target: Target) -> Reason? {
 // more.
 fn mend_in_rounds(schema: Schema, document: Tree, edit rulings: Rulings) -> Outcome {
   claim is_right_outcome(schema, document, Location([]), result, rulings)
-  claim schema.has_marks or identical(rulings, old rulings)
+  claim is_last_round(schema, document, rulings)
+  claim if is_last_round(schema, document, old rulings) { identical(rulings, old rulings) }
 
   loop {
-    invariant schema.has_marks or identical(rulings, old rulings)
+    invariant if is_last_round(schema, document, old rulings) { identical(rulings, old rulings) }
 
     outcome = mend(schema, document, Location([]), rulings)
     survey = match outcome {
@@ -39,6 +40,9 @@ fn mend_in_rounds(schema: Schema, document: Tree, edit rulings: Rulings) -> Outc
     }
 
     if survey.is_clean() { return outcome }
+
+    // So a schema without marks never takes a second round.
+    prove schema.has_marks
     rule_out(edit rulings, survey)
   }
 }

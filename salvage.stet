@@ -5,7 +5,7 @@ pub module
 // This runs on damaged input, so no index or sum may be left to chance.
 must only panic explicitly
 
-part schemas, marks, rounds, mending, surveys, promises, answers, invariants, lemmas
+part schemas, marks, rounds, mending, surveys, promises, links, answers, invariants, lemmas
 
 import json { Json, Tree }
 import ./path_trees { PathTree }
@@ -25,16 +25,15 @@ pub type Refusal = reports.Refusal
 // Returns a document that satisfies the schema, along with each repair that it took. It fails if a
 // problem has nothing around it that can be dropped or defaulted.
 pub fn Schema.salvage(self, take document: Tree) -> Salvaged fails Refusal {
-  // Whatever is returned satisfies the schema.
-  claim if succeeds { satisfies(self, result.document) }
+  // Whatever is returned satisfies the schema, and has no repeated id or dangling reference.
+  claim if succeeds { is_valid(self, result.document) }
 
   // A valid document comes back untouched, and any other is reported.
-  claim @has_marks
-    or if satisfies(self, old document) {
-      succeeds and result.document == old document and result.repairs.is_empty()
-    } else {
-      fails or not result.repairs.is_empty()
-    }
+  claim if is_valid(self, old document) {
+    succeeds and result.document == old document and result.repairs.is_empty()
+  } else {
+    fails or not result.repairs.is_empty()
+  }
 
   // The answer is that of one round, which `is_result_of_round` spells out. A document is refused
   // just when that round has a failure that can't be contained.
@@ -43,9 +42,9 @@ pub fn Schema.salvage(self, take document: Tree) -> Salvaged fails Refusal {
       and if succeeds { is_result_of_round(self, old document, rulings, result) }
   }
 
-  // Without marks, nothing is ruled out.
-  claim if not @has_marks { succeeds == is_salvageable(self, old document) }
-  claim if not @has_marks and succeeds {
+  // Nothing is ruled out unless the first round leaves a repeated id or a dangling reference.
+  claim if takes_one_round(self, old document) { succeeds == is_salvageable(self, old document) }
+  claim if takes_one_round(self, old document) and succeeds {
     result.document == remains(self, old document)
       and actions_of(result.repairs) == actions_for(self, old document)
       and every repair in result.repairs {
@@ -89,7 +88,7 @@ pub fn Schema.salvage(self, take document: Tree) -> Salvaged fails Refusal {
 
 // Returns true if the document is valid as it is.
 pub fn Schema.accepts(self, document: Tree) -> Bool {
-  claim @has_marks or result == satisfies(self, document)
+  claim result == is_valid(self, document)
 
   mend(self, document, Location([]), no_rulings) is :intact and survey_of(self, document).is_clean()
 }

@@ -42,6 +42,8 @@ fn origin_of_document(repairs: [Repair]) -> Origin {
 }
 
 fn survey_of(schema: Schema, document: Tree, repairs: [Repair] = []) -> Survey {
+  claim result.is_clean() == is_well_linked(schema, document)
+
   var survey = Survey {}
   if not schema.has_marks { return survey }
   survey.visit(schema, document, origin_of_document(repairs))
@@ -54,6 +56,7 @@ fn Survey.is_clean(self) -> Bool { @dangling.is_empty() and @repeats.is_empty() 
 // allow(deep-input): it goes no deeper than the schema does, however deep the document is.
 fn Survey.visit(edit self, schema: Schema, value: Tree, origin: Origin) {
   claim terminates
+  claim findings(self) == joined(findings(old self), links_in(schema, value))
 
   if not schema.has_marks { return }
   match schema.shape {
@@ -70,25 +73,39 @@ fn Survey.visit(edit self, schema: Schema, value: Tree, origin: Origin) {
 }
 
 fn Survey.visit_scope(edit self, schema: Schema, kind: Str, value: Tree, origin: Origin) {
+  claim findings(self) == joined(findings(old self), in_scope(kind, links_in(schema, value)))
+
   start = @waiting.size
   @visit(schema, value, origin)
   inside = @waiting.split_off(start)
+  prove mentions_of(inside) == links_in(schema, value).unscoped
+  prove mentions_of(@waiting) == mentions_of(old @waiting)
+  proof filters_agree(inside, kind)
   @match_up(inside.filter(sighting => sighting.mention.label.kind == kind))
   @waiting += inside.filter(sighting => sighting.mention.label.kind != kind)
 }
 
 fn Survey.visit_items(edit self, schema: Schema, items: [Tree], origin: Origin) {
+  claim findings(self) == joined(findings(old self), item_links(schema, items, items.size))
+
   // Each item has moved up by the number that were dropped in front of it.
   dropped = origin.drops.noted_items()
   var shift: Size = 0
   for index, item in items {
+    invariant findings(self) == joined(findings(old self), item_links(schema, items, index))
+
     while dropped.get(shift) == index + shift { shift += 1 }
     @visit(schema, item, origin.item(index + shift))
   }
 }
 
 fn Survey.visit_members(edit self, layout: Layout, members: json.Fields, origin: Origin) {
+  claim findings(self)
+    == joined(findings(old self), member_links(layout, members, members.names.size))
+
   for index, name in members.names {
+    invariant findings(self) == joined(findings(old self), member_links(layout, members, index))
+
     part = layout.part_for(name)
     if not part.has_marks() { continue }
     inner = origin.member(name)
@@ -105,8 +122,17 @@ fn Survey.note(edit self, mark: Mark, take id: Id, take path: Location, target: 
 
 // Finds the faults among sightings that all meet each other.
 fn Survey.match_up(edit self, sightings: [Sighting]) {
+  spec mentions = mentions_of(sightings)
+
+  claim identical(@waiting, old @waiting)
+  claim @is_clean() == ((old self).is_clean() and are_matched(mentions))
+
   var first_ids = Map<Label, Location>()
-  for sighting in sightings {
+  for _index, sighting in sightings {
+    invariant every label: Label { first_ids.has(label) == has_id(mentions[.._index], label) }
+    invariant @repeats.is_empty()
+      == ((old @repeats).is_empty() and has_no_repeat(mentions[.._index]))
+
     Mention { role, label } = sighting.mention
     if role is :reference { continue }
     if first_ids.get(label) is some(first) {
@@ -116,7 +142,11 @@ fn Survey.match_up(edit self, sightings: [Sighting]) {
     }
   }
 
-  for sighting in sightings {
+  for _index, sighting in sightings {
+    invariant @dangling.is_empty()
+      == ((old @dangling).is_empty()
+        and every i in 0.._index { has_id(mentions, mentions[i].label) })
+
     Mention { role, label } = sighting.mention
     if role is :reference and not first_ids.has(label) {
       @dangling.push(Fault { sighting, reason: :dangling_reference(label.kind, label.id) })

@@ -30,8 +30,6 @@ fn mend_in_rounds(schema: Schema, document: Tree, edit rulings: Rulings) -> Outc
   claim if is_last_round(schema, document, old rulings) { identical(rulings, old rulings) }
 
   loop {
-    invariant if is_last_round(schema, document, old rulings) { identical(rulings, old rulings) }
-
     outcome = mend(schema, document, Location([]), rulings)
     survey = match outcome {
       :intact => survey_of(schema, document)

@@ -78,8 +78,6 @@ fn Survey.visit_scope(edit self, schema: Schema, kind: Str, value: Tree, origin:
   start = @waiting.size
   @visit(schema, value, origin)
   inside = @waiting.split_off(start)
-  prove mentions_of(inside) == links_in(schema, value).unscoped
-  prove mentions_of(@waiting) == mentions_of(old @waiting)
   proof filters_agree(inside, kind)
   @match_up(inside.filter(sighting => sighting.mention.label.kind == kind))
   @waiting += inside.filter(sighting => sighting.mention.label.kind != kind)

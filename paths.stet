@@ -8,7 +8,7 @@ pub type Step = member(Text) | item(Size)
 // A location shares its parent's steps, so it's cheap to extend or copy, however long it is.
 pub type Location { last: Frozen<Link>? }
 
-type Link { parent: Location, step: Step, depth: Size }
+type Link { parent: Location, step: Step }
 
 pub Location is Equal
 Link is Equal
@@ -25,17 +25,21 @@ pub fn Location.new(steps: [Step]) -> Location {
 internal fn Location.child(self, take step: Step) -> Location {
   claim steps_of(result) == steps_of(self) + [old step]
 
-  depth = Size.of(@depth() + 1) else panic("each of a location's steps is in memory")
-  Location { last: Frozen.of(Link { parent: self, step, depth }) }
+  Location { last: Frozen.of(Link { parent: self, step }) }
 }
-
-fn Location.depth(self) -> Size { @last?.depth else 0 }
 
 // Returns the step that follows the first `count`, unless the location ends there.
 internal fn Location.step_after(self, count: Size) -> read Step? {
-  link = try @last
-  if link.depth <= count { return none }
-  if link.depth - 1 == count { link.step } else { link.parent.step_after(count) }
+  // `ahead` stays `count` links above `link`, until it reaches the top.
+  var link: read Link = (try @last).value
+  var ahead: read Link = link
+  for _ in 0..count { ahead = (try ahead.parent.last).value }
+  while ahead.parent.last is some(above) {
+    ahead = above.value
+    link = (try link.parent.last).value
+  }
+
+  link.step
 }
 
 // Returns a copy of the steps, from the top down.

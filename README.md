@@ -65,7 +65,7 @@ Each item or member is a *part*: a schema, and what to do when it isn't met.
 - **Sizes are checked after the drops.** A list or a map that's left under its `min` fails in turn.
   Over its `max`, it keeps the first usable entries if they may be dropped, and otherwise fails.
 - **Drops move later items up.** If one part refers to another by its index, it may then point at a
-  different item. Refer by a name or an id, and guard that with `such_that`.
+  different item. Use [ids and references](#ids-and-references) instead.
 - **A rule on a tagged case only sees the tag if its record keeps unknown members.** Otherwise it's
   given a copy of the record without the tag.
 - **For a document that nests,** build the schema in a loop, to the depth that you allow. Schemas
@@ -84,6 +84,48 @@ Each item or member is a *part*: a schema, and what to do when it isn't met.
   syntax, or a repeated name. `allow_duplicates` accepts that name, but silently keeps only its last
   value. Half a surrogate pair is read as U+FFFD, which `json.has_lone_surrogate` warns you of.
 
+## Ids and references
+
+```stet
+tab = record([
+  ("id", text().as_id("tab").essential()),
+  ("parent", text().as_reference("tab").essential_if_present()),
+])
+
+window = record([
+  ("active", text().as_reference("tab").or_null().or_default_json("null")),
+  ("tabs", list(tab.or_drop(), min: 1).essential()),
+]).as_scope("tab")
+```
+
+| Mark | What it means |
+|-|-|
+| `schema.as_id(kind)`, `schema.as_reference(kind)` | This `text`, `one_of` or `int` is an id of that kind, or refers to one. It may have rules, or allow null, which is neither |
+| `schema.names_as_ids(kind)`, `schema.names_as_references(kind)` | The same, for each of a `map`'s member names |
+| `schema.as_scope(kind)` | Ids and references of that kind only meet those with the same nearest scope value around them. The rest share the whole document |
+
+A document is only valid if no id repeats and every reference has its id, within their kind and
+scope. Several places may use one kind, and `"1"` doesn't match `1`. A reference may point forward,
+to its own entry, or in a circle. Marking anything else, marking twice, or a fallback that holds an
+id or a reference fails with `BadSchema`.
+
+A repeated id or a dangling reference fails where it stands, like any invalid value. A member with
+such a name is dropped if it may be. Otherwise its map fails, since a fallback wouldn't change the
+name. The answer is found in rounds, so losses spread, and sizes and your rules are checked again:
+
+1. Salvage the original document, treating whatever has been ruled out as invalid. At first nothing
+   has. A refusal is final.
+2. In what's left, rule out every reference that has no id there. Only if there's none, rule out
+   every id that repeats an earlier one, in document order.
+3. If that ruled out anything, go back to 1. Otherwise this round is the answer.
+
+That has two limits:
+
+- **What's ruled out stays so,** even if a later round removes the earlier id, or makes room for the
+  missing one.
+- **Your rules may be given values whose ids and references aren't settled yet.** So a rule can't
+  assume that an id is unique, or that a reference leads anywhere.
+
 ## Results
 
 `schema.salvage(tree)` returns `Salvaged { document, repairs }`, or fails with `Refusal { problem }`.
@@ -93,6 +135,9 @@ Each item or member is a *part*: a schema, and what to do when it isn't met.
   `problem` behind it. A piece is the whole original value, even if repairs were tried inside it.
 - A `Problem` has a `path` and a `reason`. If drops left a list too short or broke a rule, its
   `causes` say what was wrong further down.
+- The reasons `:dangling_reference(kind, id)` and `:repeated_id(kind, id, first)` are at the path of
+  the marked value or member. `id` is `:text(string)` or `:int(n)`, and `first` is the path of the
+  first id that it repeats.
 - A path is a `Location` in the *original* document. It has `steps()` and `find_in(document)`, and
   prints as a JSON Pointer. `Location(steps)` makes one to compare with.
 
@@ -102,14 +147,24 @@ the time grows with the document's size times its depth, since a piece is copied
 drops it. A failure that breaks a `min` at every level takes 30 ms for 1,000 levels, and 3 s for
 10,000.
 
+With marks, each round costs about that again: at worst, size times depth times the logarithm of the
+size. 200,000 tabs take about 1.2 s if losses spread three steps, and 0.5 s if they all have the same
+id. **The worst case is a round for each id or reference,** so the time can grow with the square of
+the size. A chain of tabs, each lost with the one before, takes 0.6 s for 1,000, and about two
+minutes for 10,000. Each round covers the whole document, so a short chain in a large one is slow too.
+
 ## What's proved
 
 These hold for any schema and document. The main claims are on `Schema.salvage` in salvage.stet.
-promises.stet defines their terms, and answers.stet defines the one right answer.
+promises.stet and links.stet define their terms, and answers.stet defines a round's one right answer.
 
-- Whatever is returned satisfies the schema, including its sizes and your rules.
+- Whatever is returned satisfies the schema, including its sizes and your rules. It has no repeated
+  id or dangling reference, within their kind and scope.
 - A valid document comes back untouched, with no repairs. An invalid one is never passed as valid,
   and `accepts` is true just for the valid ones.
+- Only marked values and names are ever ruled out, and none is unless the first round leaves a
+  repeated id or a dangling reference. So a schema without marks takes one round. In the lines below,
+  whatever is ruled out counts as a failure. Which ones are ruled out is only tested.
 - A document is refused just when it has a failure that can't be contained. A damaged value under
   `such_that` is kept if what's left of it passes the rule.
 - A part is only dropped or replaced if the schema allows that, and either its failure couldn't be
@@ -123,15 +178,18 @@ promises.stet defines their terms, and answers.stet defines the one right answer
 - Each discarded piece is exactly what its path leads to in the original document. None is reported
   twice, or inside another.
 - Each function in the tables above builds the schema or the part that you asked for, apart from
-  `tagged`, `such_that`, `or_default` and `or_default_json`.
-- The walk ends if your rules do, and no index or sum in it can fail.
+  `tagged`, `such_that`, `or_default`, `or_default_json` and the four that mark ids and references.
+- The walks that mend a document and match its ids end if your rules do, and no index or sum in them
+  can fail.
 
 ### Where the proofs stop
 
-- They start from a schema as it's stored. Any stored schema is proved to have valid fallbacks, no
-  repeated names, and cases that insist on their tags. That those are the cases, rules and
-  fallbacks that you gave is only tested, and so is hiding a case's tag from its rules.
+- They start from a schema as it's stored. Any stored schema is proved to have fallbacks that are
+  valid apart from marks, no repeated names, and cases that insist on their tags. That those are the
+  cases, rules, marks and fallbacks that you gave is only tested, and so is hiding a case's tag from
+  its rules.
 - They're about calls that return. A rule of yours may panic, and a call may run out of memory.
+  With marks, that the rounds come to an end is only tested.
 - They treat a rule as any function that always gives the same answer for the same value. To have
   your own build prove one of these claims, repeat it on the function of yours that calls `salvage`.
 - They rely on std's `json` for what a number's value is, and for finding and building members.
@@ -149,11 +207,13 @@ Random schemas of every kind, with random documents, are compared with a slow mo
 the same document, repairs and problems, or the same refusal. Each result's repairs are also undone
 to get the original back. Along with the examples in tests/, that's what covers:
 
-- what `tagged`, `such_that`, `or_default` and `or_default_json` build, and which mistakes in a
-  schema are refused;
+- what `tagged`, `such_that`, `or_default`, `or_default_json` and the marks build, and which mistakes
+  in a schema are refused;
+- which ids and references each round rules out, and that the rounds end;
 - which problem is named, with its path, reason and causes;
-- that a rule is only given values that satisfy the schema that it's added to;
+- that a rule is only given values that satisfy the schema that it's added to, apart from its marks;
 - the wording of messages, and how a path prints.
 
 tests/costs.tests limits the memory and the length of a message, for each kind of damage under long
-names and deep nesting. test/large.stet runs documents of 500,000 entries, and one of 10,000 levels.
+names and deep nesting. test/large.stet runs documents of 500,000 entries and of 10,000 levels,
+200,000 tabs with ids and references, and a chain of 1,000.

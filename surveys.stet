@@ -1,5 +1,5 @@
 // The walk that finds a document's ids and references, and matches them up. It's given documents
-// that are valid in every other way, and reports where things were before the repairs that took.
+// that are valid in every other way, and reports where things were before any repairs.
 
 part of salvage
 

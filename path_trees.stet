@@ -50,11 +50,10 @@ fn PathTree.add_below(edit self, depth: Size, notes: [(Location, Note)]) {
     }
 
     count = 1 + rest[1..].partition_point(other => other.0.step_after(depth) == step)
+    below = Size.of(depth + 1) else panic("each of a location's steps is in memory")
     match step {
-      :item(index) =>
-        node.items.get_or_insert(index, PathTree()).add_below(depth + 1, rest[..count])
-      :member(name) =>
-        node.members.get_or_insert(name, PathTree()).add_below(depth + 1, rest[..count])
+      :item(index) => node.items.get_or_insert(index, PathTree()).add_below(below, rest[..count])
+      :member(name) => node.members.get_or_insert(name, PathTree()).add_below(below, rest[..count])
     }
 
     rest = rest[count..]

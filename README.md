@@ -128,8 +128,8 @@ That has two limits:
 
 ## Results
 
-`schema.salvage(tree)` returns `Salvaged { document, repairs }`, or fails with `Refusal { problem }`.
-`schema.accepts(tree)` only says whether a document is valid.
+`schema.salvage(tree)` returns `Salvaged { document, repairs }`, or fails with `Refusal { problem
+}`. `schema.accepts(tree)` only says whether a document is valid.
 
 - A `Repair` has a `path`, a `change` (`:dropped(piece)`, `:replaced(piece)` or `:filled`) and the
   `problem` behind it. A piece is the whole original value, even if repairs were tried inside it.
@@ -142,29 +142,31 @@ That has two limits:
   prints as a JSON Pointer. `Location(steps)` makes one to compare with.
 
 A list of 500,000 small records takes about 80 ms if it's valid, and about 350 ms if every one is
-dropped. Paths share their steps, so long names and deep nesting don't multiply the memory. At worst,
-the time grows with the document's size times its depth, since a piece is copied at each level that
-drops it. A failure that breaks a `min` at every level takes 30 ms for 1,000 levels, and 3 s for
-10,000.
+dropped. Paths share their steps, so long names and deep nesting don't multiply the memory. At
+worst, the time grows with the document's size times its depth, since a piece is copied at each
+level that drops it. A failure that breaks a `min` at every level takes 30 ms for 1,000 levels, and
+3 s for 10,000.
 
 With marks, each round costs about that again: at worst, size times depth times the logarithm of the
-size. 200,000 tabs take about 1.2 s if losses spread three steps, and 0.5 s if they all have the same
-id. **The worst case is a round for each id or reference,** so the time can grow with the square of
-the size. A chain of tabs, each lost with the one before, takes 0.6 s for 1,000, and about two
-minutes for 10,000. Each round covers the whole document, so a short chain in a large one is slow too.
+size. 200,000 tabs take about 1.2 s if losses spread three steps, and 0.5 s if they all have the
+same id. **The worst case is a round for each id or reference,** so the time can grow with the
+square of the size. A chain of tabs, each lost with the one before, takes 0.6 s for 1,000, and about
+two minutes for 10,000. Each round covers the whole document, so a short chain in a large one is
+slow too.
 
 ## What's proved
 
 These hold for any schema and document. The main claims are on `Schema.salvage` in salvage.stet.
-promises.stet and links.stet define their terms, and answers.stet defines a round's one right answer.
+promises.stet and links.stet define their terms, and answers.stet defines a round's one right
+answer.
 
 - Whatever is returned satisfies the schema, including its sizes and your rules. It has no repeated
   id or dangling reference, within their kind and scope.
 - A valid document comes back untouched, with no repairs. An invalid one is never passed as valid,
   and `accepts` is true just for the valid ones.
 - Only marked values and names are ever ruled out, and none is unless the first round leaves a
-  repeated id or a dangling reference. So a schema without marks takes one round. In the lines below,
-  whatever is ruled out counts as a failure. Which ones are ruled out is only tested.
+  repeated id or a dangling reference. So a schema without marks takes one round. In the lines
+  below, whatever is ruled out counts as a failure. Which ones are ruled out is only tested.
 - A document is refused just when it has a failure that can't be contained. A damaged value under
   `such_that` is kept if what's left of it passes the rule.
 - A part is only dropped or replaced if the schema allows that, and either its failure couldn't be
@@ -207,8 +209,8 @@ Random schemas of every kind, with random documents, are compared with a slow mo
 the same document, repairs and problems, or the same refusal. Each result's repairs are also undone
 to get the original back. Along with the examples in tests/, that's what covers:
 
-- what `tagged`, `such_that`, `or_default`, `or_default_json` and the marks build, and which mistakes
-  in a schema are refused;
+- what `tagged`, `such_that`, `or_default`, `or_default_json` and the marks build, and which
+  mistakes in a schema are refused;
 - which ids and references each round rules out, and that the rounds end;
 - which problem is named, with its path, reason and causes;
 - that a rule is only given values that satisfy the schema that it's added to, apart from its marks;

@@ -1,11 +1,14 @@
 # Notes
 
 ## Open questions
-The ticket on ids and references is silent on these. Each says what the package does today.
+The ticket on moving references is silent on these. Each says what the package does today.
 
-- **May a schema be marked after `or_null`?** Yes. A mark means the same before or after `or_null`,
-  a rule or a scope, so a marked string that's also a scope is alone in that scope.
-- **May a fallback hold ids if it's a scope of its own?** No, since the ticket makes no exception.
+- **What if the first id isn't valid for the reference,** by its type, its limits or its rules? Rule
+  1 forbids that move, so the reference is ruled out and its part decides. No later id is tried.
+- **What if a move breaks a rule on a value around it?** Losing that value could break rule 3, so
+  the moved references inside it are all ruled out instead, and the rule is checked again.
+- **Does a reference still move if a later round makes room for its own id?** Yes, since it would
+  have stayed ruled out. That's reported as a reset, even if its own id is then the first.
 
 ## Rules that always hold
 1. Whatever I get back satisfies my schema, and has no repeated id or dangling reference.
@@ -15,7 +18,10 @@ The ticket on ids and references is silent on these. Each says what the package 
    a dangling reference is a failure like any other.
 4. However far a loss spreads, every piece that's taken out is handed back once, exactly as it was,
    with the path that it had in my original document.
-5. Nothing that I called essential is dropped or made up, unless the part around it goes too.
+5. Nothing that I called essential is dropped or made up, unless the part around it goes too, or
+   it's a reference that I asked to have moved.
+6. A reference is only moved if I asked for that and it dangled. It then has the first id of its own
+   kind and scope in the document that I get back.
 
 ## Other rules
 - A value is never converted or clamped: `"1"` and `1.0` aren't integers, and null isn't "absent".
@@ -30,6 +36,9 @@ The ticket on ids and references is silent on these. Each says what the package 
 - A map's member is judged by whether there's room for it, then by its name, and then by its value.
   Its name also comes before its value in document order.
 - Integer ids match by value, so `-0` is `0`. Strings match only if they have the same code points.
+- A mark, or asking for a move, means the same before or after `or_null`, a rule or a scope. So a
+  marked string that's also a scope is alone in that scope. Asking for a move twice is harmless.
+- A fallback can't hold ids, even if it's a scope of its own.
 - A description names the first ten choices or tags, and counts the rest.
 - A message follows a problem's first cause two levels down, and then skips to where that failure
   began. `causes` still has them all.

@@ -35,15 +35,19 @@ pub fn PathTree.noted_items(self) -> List<Size> {
 }
 
 // Files more notes, which have to be in document order.
-pub fn PathTree.add(edit self, notes: [(Location, Note)]) { @add_below(0, notes) }
+pub fn PathTree.add(edit self, notes: [(Location, Note)]) { @add_below(0, notes, true) }
+
+// Does what `add` does, but each note replaces any that its location already has.
+pub fn PathTree.put(edit self, notes: [(Location, Note)]) { @add_below(0, notes, false) }
 
 // The notes under one step are found by bisection, so a long name isn't read for each of them.
 // allow(may-not-terminate): each call is one step further along a location, so it stops at the end.
-fn PathTree.add_below(edit self, depth: Size, notes: [(Location, Note)]) {
+fn PathTree.add_below(edit self, depth: Size, notes: [(Location, Note)], keeps_old: Bool) {
   var node = if @top.take() is some(top) { top.into_owned() } else { Node<Note> {} }
   var rest = notes
   while rest.first() is some((path, note)) {
     step = path.step_after(depth) else {
+      if not keeps_old { node.notes.clear() }
       node.notes.push(note)
       rest = rest[1..]
       continue
@@ -51,11 +55,12 @@ fn PathTree.add_below(edit self, depth: Size, notes: [(Location, Note)]) {
 
     count = 1 + rest[1..].partition_point(other => other.0.step_after(depth) == step)
     below = Size.of(depth + 1) else panic("each of a location's steps is in memory")
-    match step {
-      :item(index) => node.items.get_or_insert(index, PathTree()).add_below(below, rest[..count])
-      :member(name) => node.members.get_or_insert(name, PathTree()).add_below(below, rest[..count])
+    edit branch = match step {
+      :item(index) => node.items.get_or_insert(index, PathTree())
+      :member(name) => node.members.get_or_insert(name, PathTree())
     }
 
+    branch.add_below(below, rest[..count], keeps_old)
     rest = rest[count..]
   }
 

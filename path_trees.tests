@@ -31,3 +31,13 @@ test "each note is found at its own location, and nowhere else" (
     }
   }
 }
+
+test "putting a note replaces those at its own location, and no others" {
+  outer = Location([steps[0]])
+  inner = Location([steps[0], steps[1]])
+  var tree = PathTree<Int>()
+  tree.add([(Location([]), 1), (outer, 2), (outer, 3), (inner, 4)])
+  tree.put([(outer, 5), (Location([steps[2]]), 6)])
+  expect notes_at(tree, []) == [1] and notes_at(tree, [0, 1]) == [4]
+  expect notes_at(tree, [0]) == [5] and notes_at(tree, [2]) == [6]
+}

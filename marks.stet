@@ -2,7 +2,7 @@
 
 part of salvage
 
-type Mark { role: Role, kind: Text }
+type Mark { role: Role, kind: Text, may_move: Bool = false }
 type Role = id | reference
 
 // Makes this string or integer an id. No two ids of one kind may be the same.
@@ -13,6 +13,18 @@ pub fn Schema.as_id(self, kind: Str) -> Schema fails BadSchema {
 // Makes this string or integer a reference, which has to be the same as an id of that kind.
 pub fn Schema.as_reference(self, kind: Str) -> Schema fails BadSchema {
   with_mark(self, Mark { role: :reference, kind })
+}
+
+// If this string or integer reference dangles, it's moved to the first id of its kind and scope in
+// the document that's returned. Only if it can't be does its part decide what becomes of it.
+pub fn Schema.or_first_id(self) -> Schema fails BadSchema {
+  schema_of(match @shape {
+    :marked(kind, mark) if mark.role is :reference => :marked(kind, Mark { ..mark, may_move: true })
+    :nullable(inner) => :nullable(inner.or_first_id())
+    :checked(inner, rule) => :checked(inner.or_first_id(), rule)
+    :scoped(inner, kind) => :scoped(inner.or_first_id(), kind)
+    else => fail :not_movable
+  })
 }
 
 // Makes the name of each of this map's members an id.

@@ -17,7 +17,8 @@ fn mend(schema: Schema, value: Tree, path: Location, rulings: Rulings) -> Outcom
   claim is_right_outcome(schema, value, path, result, rulings)
 
   match schema.shape {
-    :marked(_, _) if rulings.against(:value) is some(reason) => :failed(Problem { path, reason })
+    :marked(kind, mark) if rulings.against(:value) is some(reason) =>
+      move_or_fail(kind, mark, value, Problem { path, reason }, rulings)
     :simple(kind) | :marked(kind, _) => if kind.accepts(value) {
       :intact
     } else {
@@ -33,6 +34,22 @@ fn mend(schema: Schema, value: Tree, path: Location, rulings: Rulings) -> Outcom
     :nullable(inner) => if value is :null { :intact } else { mend(inner, value, path, rulings) }
     :checked(inner, rule) => apply_rule(rule, value, path, mend(inner, value, path, rulings))
     :scoped(inner, _) => mend(inner, value, path, rulings)
+  }
+}
+
+// Settles an id or a reference that's been ruled out. A reference can't take an id that's of the
+// wrong type for it, or outside its limits.
+fn move_or_fail(
+  kind: Simple,
+  mark: Mark,
+  value: Tree,
+  take problem: Problem,
+  rulings: Rulings,
+) -> Outcome {
+  if mark.may_move and rulings.destination() is some(id) and kind.accepts(id) {
+    :repaired(id, [Repair { path: problem.path, change: :replaced(value), problem }])
+  } else {
+    :failed(problem)
   }
 }
 

@@ -57,6 +57,7 @@ pub type BadSchema =
   | not_markable(kind: Text)
   | marked_twice(kind: Text)
   | marked_fallback(Text)
+  | not_movable
 
 pub BadSchema is Shown {
   fn text(self) -> Text {
@@ -68,6 +69,7 @@ pub BadSchema is Shown {
         "the mark for {json.quote(kind)} isn't on a string, an integer or a map's names"
       :marked_twice(kind) => "the mark for {json.quote(kind)} is on something that has one already"
       :marked_fallback(fallback) => "the fallback {fallback} holds an id or a reference"
+      :not_movable => "only a string or an integer that's a reference can move to the first id"
     }
   }
 }

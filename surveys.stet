@@ -8,7 +8,13 @@ type Mention { role: Role, label: Label }
 type Label { kind: Text, id: Id }
 
 // A mention at `path`, which has `order` others in front of it in the document.
-type Sighting { mention: Mention, path: Location, target: Target, order: Size }
+type Sighting { mention: Mention, path: Location, target: Target, order: Size, mobility: Mobility }
+
+// Whether a mention may move to the first id, and whether it has dangled in an earlier round.
+type Mobility = fixed | movable | moved
+
+// A reference that has to move, and the first id of its kind and scope.
+type Stray { sighting: Sighting, first: Id? }
 
 type Fault { sighting: Sighting, reason: Reason }
 
@@ -18,35 +24,49 @@ type Survey {
   waiting: List<Sighting> = [],
   dangling: List<Fault> = [],
   repeats: List<Fault> = [],
+  strays: List<Stray> = [],
 }
 
-// Where a value was in the original document, and which places inside it have been dropped.
-type Origin { path: Location, drops: PathTree<Dropped> }
+// Where a value was in the original document, and which places in it have been dropped or moved.
+type Origin { path: Location, drops: PathTree<Dropped>, moves: Moves }
 type Dropped {}
 
 fn Origin.item(self, index: Size) -> Origin {
-  Origin { path: @path.child(:item(index)), drops: @drops.item(index) }
+  Origin { path: @path.child(:item(index)), drops: @drops.item(index), moves: @moves.item(index) }
 }
 
 fn Origin.member(self, name: Str) -> Origin {
-  Origin { path: @path.child(:member(name)), drops: @drops.member(name) }
+  Origin {
+    path: @path.child(:member(name)),
+    drops: @drops.member(name),
+    moves: @moves.member(name),
+  }
 }
 
-fn origin_of_document(repairs: [Repair]) -> Origin {
+fn Origin.mobility(self, mark: Mark) -> Mobility {
+  if not mark.may_move { :fixed } else if @moves.is_empty() { :movable } else { :moved }
+}
+
+fn origin_of_document(repairs: [Repair], moves: Moves) -> Origin {
   var drops = PathTree<Dropped>()
   drops.add(repairs.filter_map(repair => {
     if repair.change is :dropped(_) { some((repair.path, Dropped {})) } else { none }
   }))
 
-  Origin { path: Location([]), drops }
+  Origin { path: Location([]), drops, moves }
 }
 
-fn survey_of(schema: Schema, document: Tree, repairs: [Repair] = []) -> Survey {
+fn survey_of(
+  schema: Schema,
+  document: Tree,
+  repairs: [Repair] = [],
+  moves: Moves = PathTree(),
+) -> Survey {
   claim result.is_clean() == is_well_linked(schema, document)
 
   var survey = Survey {}
   if not schema.has_marks { return survey }
-  survey.visit(schema, document, origin_of_document(repairs))
+  survey.visit(schema, document, origin_of_document(repairs, moves))
   survey.match_up(replace(edit survey.waiting, []))
   survey
 }
@@ -61,7 +81,7 @@ fn Survey.visit(edit self, schema: Schema, value: Tree, origin: Origin) {
   if not schema.has_marks { return }
   match schema.shape {
     :simple(_) | :forbidden => {}
-    :marked(_, mark) => if id_in(value) is some(id) { @note(mark, id, origin.path, :value) }
+    :marked(_, mark) => if id_in(value) is some(id) { @note(mark, id, origin, :value) }
     :list(item, _) => if value is :list(items) { @visit_items(item.schema, items, origin) }
     :object(layout) => if value is :object(members) { @visit_members(layout, members, origin) }
     :tagged(choice) => if choice.find_case(value) is some(index) {
@@ -107,14 +127,15 @@ fn Survey.visit_members(edit self, layout: Layout, members: json.Fields, origin:
     part = layout.part_for(name)
     if not part.has_marks() { continue }
     inner = origin.member(name)
-    if part.name_mark is some(mark) { @note(mark, :text(name), inner.path, :name) }
+    if part.name_mark is some(mark) { @note(mark, :text(name), inner, :name) }
     @visit(part.schema, members.values[index], inner)
   }
 }
 
-fn Survey.note(edit self, mark: Mark, take id: Id, take path: Location, target: Target) {
+fn Survey.note(edit self, mark: Mark, take id: Id, origin: Origin, target: Target) {
   mention = Mention { role: mark.role, label: Label { kind: mark.kind, id } }
-  @waiting.push(Sighting { mention, path, target, order: @count })
+  mobility = origin.mobility(mark)
+  @waiting.push(Sighting { mention, path: origin.path, target, order: @count, mobility })
   @count += 1
 }
 
@@ -149,6 +170,42 @@ fn Survey.match_up(edit self, sightings: [Sighting]) {
     if role is :reference and not first_ids.has(label) {
       @dangling.push(Fault { sighting, reason: :dangling_reference(label.kind, label.id) })
     }
+  }
+
+  @strays += strays_among(sightings, first_ids)
+}
+
+// A reference that has moved once follows the first id from then on, wherever that is.
+fn strays_among(sightings: [Sighting], ids: Map<Label, Location>) -> List<Stray> {
+  if sightings.all(sighting => sighting.mobility is :fixed) { return [] }
+  firsts = first_of_each_kind(sightings)
+  sightings.filter_map(sighting => {
+    label = sighting.mention.label
+    first = firsts.get(label.kind)
+    is_stray = match sighting.mobility {
+      :fixed => false
+      :movable => not ids.has(label)
+      :moved => first != label.id
+    }
+
+    if is_stray { some(Stray { sighting, first }) } else { none }
+  })
+}
+
+fn first_of_each_kind(sightings: [Sighting]) -> Map<Text, Id> {
+  var firsts = Map<Text, Id>()
+  for sighting in sightings {
+    Mention { role, label } = sighting.mention
+    if role is :id and not firsts.has(label.kind) { firsts[label.kind] = label.id }
+  }
+
+  firsts
+}
+
+fn value_of(id: Id) -> Tree {
+  match id {
+    :text(string) => json.from_text(string)
+    :int(n) => json.from_int(n)
   }
 }
 

@@ -1,0 +1,190 @@
+// How a dangling reference moves to the first id.
+
+import json { Tree }
+import salvage { BadSchema, Location, Part, Problem, Schema, int, list, map, record, text }
+import ./helpers { repairs, salvaged, tree }
+import ./windows { tab }
+
+fn moving() -> Schema { text().as_reference("tab").or_first_id() }
+
+fn window_with(active: Part, max_tabs: Int = Int.max_value()) -> Schema {
+  record([("active", active), ("tabs", list(tab().or_drop(), max: max_tabs).essential())])
+}
+
+fn window() -> Schema { window_with(moving().essential()) }
+
+fn each_nullable() -> Schema {
+  each(moving().or_null(), text().as_reference("tab").or_null().or_first_id())
+}
+
+fn dangling_active(id: Str) -> Problem {
+  Problem { path: Location([:member("active")]), reason: :dangling_reference("tab", :text(id)) }
+}
+
+fn is_short(value: Tree) -> Bool { value.json().size <= 3 }
+
+test "a reference only moves if it dangles, which still isn't valid" {
+  tabs = `"tabs":[{"id":"a","file":"x"},{"id":"b","file":"y"}]}`
+  expect window().accepts(tree(`{"active":"b",` + tabs))
+  expect salvaged(window(), `{"active":"b",` + tabs) == `{"active":"b",` + tabs
+  expect repairs(window(), `{"active":"b",` + tabs).is_empty()
+  expect not window().accepts(tree(`{"active":"q",` + tabs))
+  expect salvaged(window(), `{"active":"q",` + tabs) == `{"active":"a",` + tabs
+  expect repairs(window(), `{"active":"q",` + tabs) == [`replaced /active "q"`]
+}
+
+test "a move comes before a drop or a fallback" {
+  schema = window_with(
+    each(moving().essential(), moving().or_drop(), moving().or_null().or_default_json("null"))
+  )
+
+  left = `{"id":"c","file":"x"},{"id":"b","file":"y"}]}`
+  source = `{"active":"a","tabs":[{"id":"a","file":7},` + left
+  expect salvaged(schema, source) == `{"active":"c","tabs":[` + left
+  expect repairs(schema, source) == [`replaced /active "a"`, `dropped /tabs/0 {"id":"a","file":7}`]
+}
+
+test "the first id is the first that's left once losses have spread" {
+  source = `{"active":"q","tabs":[{"id":"a","file":"x","parent":"gone"},`
+    + `{"id":"b","file":"y","parent":"a"},{"id":"c","file":"z"}]}`
+  expect salvaged(window(), source) == `{"active":"c","tabs":[{"id":"c","file":"z"}]}`
+  expect repairs(window(), source) == [
+    `replaced /active "q"`,
+    `dropped /tabs/0 {"id":"a","file":"x","parent":"gone"}`,
+    `dropped /tabs/1 {"id":"b","file":"y","parent":"a"}`,
+  ]
+
+  reset = window().salvage(tree(source)).repairs[0]
+  expect reset.problem == dangling_active("q")
+  expect "{reset}" == `reset /active, because it refers to the "tab" "q", which wasn't there`
+}
+
+test "with no id to move to, the part decides" {
+  source = `{"active":"q","tabs":[{"id":"a","file":"x","parent":"gone"}]}`
+  expect window().salvage(tree(source)) fails refusal and refusal.problem == dangling_active("q")
+  expect salvaged(window_with(moving().or_drop()), source) == `{"tabs":[]}`
+
+  schema = window_with(each_nullable().or_default_json("null"))
+  expect salvaged(schema, source) == `{"active":null,"tabs":[]}`
+  expect repairs(schema, source)
+    == [`replaced /active "q"`, `dropped /tabs/0 {"id":"a","file":"x","parent":"gone"}`]
+  expect schema.salvage(tree(source)).repairs[0].problem == dangling_active("q")
+}
+
+test "a reference that's invalid, missing or null doesn't move" {
+  tabs = `"tabs":[{"id":"a","file":"x"}]}`
+  expect salvaged(window(), `{"active":7,` + tabs) == "refused: /active must be a string"
+  expect salvaged(window(), `{` + tabs) == "refused: /active is missing"
+
+  schema = window_with(each_nullable().essential())
+  expect salvaged(schema, `{"active":null,` + tabs) == `{"active":null,` + tabs
+  expect repairs(schema, `{"active":null,` + tabs).is_empty()
+  expect salvaged(schema, `{"active":"q",` + tabs) == `{"active":"a",` + tabs
+}
+
+test "a reference moves within its own scope" {
+  first = `[{"active":"a","tabs":[{"id":"a","file":"x"}]},`
+  tabs = `"tabs":[{"id":"b","file":"y"}]}]`
+  source = first + `{"active":"q",` + tabs
+  (schema, id) = each((window().as_scope("tab"), `"b"`), (window(), `"a"`))
+  expect salvaged(list(schema.or_drop()), source) == first + `{"active":` + id + "," + tabs
+  expect repairs(list(schema.or_drop()), source) == [`replaced /1/active "q"`]
+}
+
+test "it never moves to an id in a scope inside its own, or around it" {
+  scope = window().as_scope("tab")
+  schema = record([("in", list(scope.or_drop()).essential()), ("to", moving().or_drop())])
+  inner = `{"in":[{"active":"a","tabs":[{"id":"a","file":"x"}]}]`
+  expect salvaged(schema, inner + `,"to":"q"}`) == inner + "}"
+
+  outer = record([("id", text().as_id("tab").essential()), ("in", scope.or_drop())])
+  expect salvaged(outer, `{"id":"a","in":{"active":"a","tabs":[]}}`) == `{"id":"a"}`
+}
+
+test "each reference moves to its own kind, which may be a name or an integer" {
+  schema = record([
+    ("fonts", map(int().essential()).names_as_ids("font").essential()),
+    ("font", text().as_reference("font").or_first_id().essential()),
+    ("pages", list(int().as_id("page").or_drop()).essential()),
+    ("page", int().as_reference("page").or_first_id().essential()),
+  ])
+
+  fonts = `{"fonts":{"sans":14,"mono":12},`
+  source = fonts + `"font":"serif","pages":[4,2,4],"page":9}`
+  expect salvaged(schema, source) == fonts + `"font":"sans","pages":[4,2],"page":4}`
+  expect repairs(schema, source)
+    == [`replaced /font "serif"`, "dropped /pages/2 4", "replaced /page 9"]
+}
+
+test "only a string or integer reference can move" {
+  names = map(text().as_reference("tab").or_drop()).names_as_references("tab")
+  other = each(text(), text().as_id("tab"), names, list(moving().or_drop()))
+  schema = each(other, other.or_null(), other.such_that("be short", is_short))
+  expect schema.or_first_id() fails :not_movable
+  expect "{BadSchema.not_movable}"
+    == "only a string or an integer that's a reference can move to the first id"
+}
+
+test "a moved reference follows the first id, and its problem keeps the original value" {
+  entry = record([("id", text().as_id("tab").essential()), ("n", int().as_id("n").essential())])
+  schema = record([
+    ("active", moving().essential()),
+    ("n", int().as_id("n").essential()),
+    ("tabs", list(entry.or_drop()).essential()),
+  ])
+
+  lost = `{"active":"q","n":1,"tabs":[{"id":"a","n":1}`
+  outcome = schema.salvage(tree(lost + `,{"id":"b","n":2}]}`))
+  expect outcome.document.json() == `{"active":"b","n":1,"tabs":[{"id":"b","n":2}]}`
+  expect outcome.repairs.size == 2 and outcome.repairs[0].problem == dangling_active("q")
+  expect schema.salvage(tree(lost + "]}")) fails refusal and refusal.problem == dangling_active("q")
+}
+
+test "a reference still moves if a later round makes room for its id" {
+  schema = window_with(moving().essential(), max_tabs: 2)
+  a = `{"id":"a","file":"x"}`
+  lost = each(a, `{"id":"c","file":"x","parent":"gone"}`)
+  b = `{"id":"b","file":"z"}`
+  expect salvaged(schema, `{"active":"b","tabs":` + "[{a},{lost},{b}]}")
+    == `{"active":"a","tabs":` + "[{a},{b}]}"
+}
+
+test "it can move to an id that a lost reference makes room for, even in front of the old first" {
+  pinned = list(
+    record([
+      ("id", text().as_id("tab").or_drop()),
+      ("font", text().as_reference("font").essential_if_present()),
+    ]).or_drop(),
+    max: 1,
+  )
+
+  schema = record([("pinned", pinned.essential()), ("window", window().essential())])
+  tabs = each("[]", `[{"id":"b","file":"x"}]`)
+  source = `{"pinned":[{"font":"gone"},{"id":"a"}],"window":{"active":"q","tabs":` + tabs + "}}"
+  expect salvaged(schema, source)
+    == `{"pinned":[{"id":"a"}],"window":{"active":"a","tabs":` + tabs + "}}"
+}
+
+test "a reference that can't take the first id is ruled out" {
+  (plain, id) = each((text(max: 1), `"q"`), (int(), "1"))
+  active = plain.as_reference("tab").or_first_id()
+  tabs = `"tabs":[{"id":"long","file":"x"},{"id":"b","file":"y"}]}`
+  source = `{"active":` + id + "," + tabs
+  expect salvaged(window_with(active.or_drop()), source) == `{` + tabs
+  expect salvaged(window_with(active.essential()), source)
+    == `refused: /active refers to the "tab" ` + id + ", which wasn't there"
+}
+
+test "an id that it can't take is no matter if that's lost" {
+  active = text(max: 1).as_reference("tab").or_first_id()
+  source = `{"active":"q","tabs":[{"id":"long","file":"x","parent":"gone"},{"id":"b","file":"y"}]}`
+  expect salvaged(window_with(active.essential()), source)
+    == `{"active":"b","tabs":[{"id":"b","file":"y"}]}`
+}
+
+test "a reference that can't move is lost before any repeats are" {
+  named = record([("name", text().as_id("window").essential()), ("in", window().essential())])
+  good = `{"name":"w","in":{"active":"a","tabs":[{"id":"a","file":"x"}]}}`
+  source = `[{"name":"w","in":{"active":"q","tabs":[]}},` + good + "]"
+  expect salvaged(list(named.as_scope("tab").or_drop()), source) == "[{good}]"
+}

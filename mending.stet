@@ -32,7 +32,7 @@ fn mend(schema: Schema, value: Tree, path: Location, rulings: Rulings) -> Outcom
     :object(layout) => mend_object(layout, value, path, rulings)
     :tagged(choice) => mend_tagged(choice, value, path, rulings)
     :nullable(inner) => if value is :null { :intact } else { mend(inner, value, path, rulings) }
-    :checked(inner, rule) => apply_rule(rule, value, path, mend(inner, value, path, rulings))
+    :checked(inner, rule) => mend_checked(inner, rule, value, path, rulings)
     :scoped(inner, _) => mend(inner, value, path, rulings)
   }
 }
@@ -51,6 +51,22 @@ fn move_or_fail(
   } else {
     :failed(problem)
   }
+}
+
+// A move mustn't cost more than ruling the reference out would. So if the rule is broken with moves
+// inside the value, it's mended again without them.
+fn mend_checked(
+  inner: Schema,
+  rule: Rule,
+  value: Tree,
+  path: Location,
+  rulings: Rulings,
+) -> Outcome {
+  outcome = mend(inner, value, path, rulings)
+  may_have_moves = outcome is :repaired(_, _) and not rulings.moves.is_empty()
+  checked = apply_rule(rule, value, path, outcome)
+  if not may_have_moves or checked is not :failed(_) { return checked }
+  apply_rule(rule, value, path, mend(inner, value, path, rulings.without_moves()))
 }
 
 // Tests a rule on what's left of `original`, since a repair can break a rule or restore it.

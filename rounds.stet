@@ -24,6 +24,7 @@ fn Rulings.member(self, name: Str) -> Rulings {
   Rulings { tree: @tree.member(name), moves: @moves.member(name) }
 }
 
+fn Rulings.without_moves(self) -> Rulings { Rulings { tree: @tree, moves: PathTree() } }
 fn Rulings.destination(self) -> Tree? { try @moves.notes().first() }
 
 fn Rulings.against(self, target: Target) -> Reason? {

@@ -188,3 +188,38 @@ test "a reference that can't move is lost before any repeats are" {
   source = `[{"name":"w","in":{"active":"q","tabs":[]}},` + good + "]"
   expect salvaged(list(named.as_scope("tab").or_drop()), source) == "[{good}]"
 }
+
+test "a reference's own rule decides whether it can move, whichever was added first" {
+  active = each(
+    moving().such_that("be short", is_short),
+    text().such_that("be short", is_short).as_reference("tab").or_first_id(),
+    text().as_reference("tab").such_that("be short", is_short).or_first_id(),
+  )
+
+  short = `"tabs":[{"id":"a","file":"x"}]}`
+  expect salvaged(window_with(active.or_drop()), `{"active":"q",` + short)
+    == `{"active":"a",` + short
+
+  long = `"tabs":[{"id":"long","file":"x"}]}`
+  source = `{"active":"q",` + long
+  expect salvaged(window_with(active.or_drop()), source) == `{` + long
+  expect window_with(active.essential()).salvage(tree(source)) fails refusal
+    and refusal.problem == dangling_active("q")
+}
+
+fn is_not_on_a(window: Tree) -> Bool { window.get("active") != json.from_text("a") }
+
+test "a move that breaks a rule around it costs no more than the reference" {
+  schema = window_with(moving().or_drop()).such_that("not be on a", is_not_on_a).as_scope("tab")
+  a = `"tabs":[{"id":"a","file":"x"}]}`
+  b = `"tabs":[{"id":"b","file":"x"}]}`
+  source = `[{"active":"q",` + a + `,{"active":"q",` + b + "]"
+  expect salvaged(list(schema.essential()), source) == `[{` + a + `,{"active":"b",` + b + "]"
+  expect repairs(list(schema.essential()), source)
+    == [`dropped /0/active "q"`, `replaced /1/active "q"`]
+
+  expect window()
+      .such_that("not be on a", is_not_on_a)
+      .salvage(tree(`{"active":"q",` + a)) fails refusal
+    and refusal.problem == dangling_active("q")
+}

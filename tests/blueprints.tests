@@ -22,8 +22,8 @@ pub type Blueprint =
   | with_marked_names(Blueprint, Mark)
   | scope(Blueprint, kind: Text)
 
-pub data Mark { is_id: Bool, kind: Text }
-pub type Marks = with_marks | without_marks
+pub data Mark { is_id: Bool, kind: Text, may_move: Bool = false }
+pub type Marks = with_marks | with_moves | without_marks
 
 pub data Slot { blueprint: Blueprint, policy: Policy }
 pub type Policy = essential | essential_if_present | drop | default(Tree)
@@ -88,6 +88,8 @@ pub fn Blueprint.schema(self, marks: Marks) -> Schema {
     :marked(inner, _) | :with_marked_names(inner, _) if marks == :without_marks =>
       inner.schema(marks)
     :marked(inner, mark) if mark.is_id => inner.schema(marks).as_id(mark.kind)
+    :marked(inner, mark) if mark.may_move =>
+      inner.schema(marks).as_reference(mark.kind).or_first_id()
     :marked(inner, mark) => inner.schema(marks).as_reference(mark.kind)
     :with_marked_names(inner, mark) if mark.is_id => inner.schema(marks).names_as_ids(mark.kind)
     :with_marked_names(inner, mark) => inner.schema(marks).names_as_references(mark.kind)
@@ -109,12 +111,14 @@ pub fn random_blueprint(edit rng: Rng, levels: Int, marks: Marks) -> Blueprint {
   plain = random_shape(edit rng, levels, marks)
   if marks == :without_marks { return plain }
   mark = Mark { is_id: rng.below(5) < 3, kind: kinds[rng.below(kinds.size)] }
+  on_value = Mark { ..mark, may_move: marks == :with_moves and not mark.is_id and rng.below(4) > 0 }
   marked: Blueprint = match plain {
-    :digit | :word => :marked(plain, mark)
-    :bool | :fraction => :marked(:word, mark)
-    :color => :nullable(:marked(:word, mark))
+    :digit | :word => :marked(plain, on_value)
+    :bool | :fraction => :marked(:word, on_value)
+    :color => :nullable(:marked(:word, on_value))
     :map(_, _, _) if rng.below(3) > 0 => :with_marked_names(plain, mark)
-    :list(slot, min, max) if rng.below(3) > 0 => :list(linked(slot), min, max + 5)
+    :list(slot, min, max) if rng.below(3) > 0 =>
+      :list(linked(slot, marks == :with_moves and rng.below(2) == 0), min, max + 5)
     else => plain
   }
 
@@ -123,9 +127,9 @@ pub fn random_blueprint(edit rng: Rng, levels: Int, marks: Marks) -> Blueprint {
 
 // Puts a slot in an entry that can refer to others like it, since otherwise few losses would
 // spread.
-fn linked(take slot: Slot) -> Slot {
+fn linked(take slot: Slot, may_move: Bool) -> Slot {
   id = Blueprint.marked(:word, Mark { is_id: true, kind: "tab" })
-  parent = Blueprint.nullable(:marked(:word, Mark { is_id: false, kind: "tab" }))
+  parent = Blueprint.nullable(:marked(:word, Mark { is_id: false, kind: "tab", may_move }))
   members: List<(Text, Slot)> = [
     ("id", Slot { blueprint: id, policy: :essential }),
     ("parent", Slot { blueprint: parent, policy: :essential_if_present }),

@@ -8,8 +8,8 @@ import ./blueprints { Blueprint, Mark }
 // One with no scope shares the whole document.
 pub data Mention { mark: Mark, id: Id, path: List<Step>, is_name: Bool, scope: List<Step>? = none }
 
-// Something that's ruled out.
-pub data Ban { path: List<Step>, is_name: Bool, reason: Reason }
+// Something that's ruled out, unless it can move `to` an id.
+pub data Ban { path: List<Step>, is_name: Bool, reason: Reason, to: Id? = none }
 
 // Lists the ids and references that the repairs leave in a value, in document order.
 pub fn mentions_left(
@@ -90,6 +90,12 @@ fn blueprint_at(blueprint: Blueprint, step: Step) -> Blueprint {
 
 fn change_at(path: [Step], repairs: [Repair]) -> salvage.Change? {
   repairs.first_where(repair => repair.path.steps() == path)?.change
+}
+
+pub fn first_id(mentions: [Mention], reference: Mention) -> Id? {
+  mentions.first_where(other => {
+    other.mark.is_id and other.mark.kind == reference.mark.kind and other.scope == reference.scope
+  })?.id
 }
 
 // Says what a round rules out.

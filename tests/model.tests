@@ -3,8 +3,8 @@
 
 import json { Tree }
 import random
-import salvage { Location, Problem, Reason, Repair, Salvaged, Step }
-import ./mentions { Ban, bans_for, mentions_left }
+import salvage { Location, Id, Problem, Reason, Repair, Salvaged, Step }
+import ./mentions { Ban, Mention, bans_for, first_id, mentions_left }
 import ./blueprints {
   Blueprint, Marks, Slot, allows_fallback, has_no_zero, random_blueprint, random_document,
 }
@@ -14,11 +14,82 @@ fn model_rounds(blueprint: Blueprint, original: Tree, edit rounds: Int) -> Salva
   var bans = List<Ban>()
   loop {
     rounds += 1
-    salvaged = model(blueprint, original, [], bans)
-    more = bans_for(mentions_left(blueprint, original, [], salvaged.repairs))
-    if more.is_empty() { return salvaged }
-    bans += more
+    salvaged = model(blueprint, original, [], bans) catch failure {
+      // Moves are never the reason for a refusal.
+      expect model(blueprint, original, [], without_moves(bans)) fails Problem { .. }
+      fail failure
+    }
+
+    next = next_bans(bans, mentions_in(blueprint, original, salvaged))
+    if next == bans { return salvaged }
+    bans = next
   }
+}
+
+// Takes the first of a round's steps that applies.
+fn next_bans(bans: [Ban], mentions: [Mention]) -> List<Ban> {
+  faults = bans_for(mentions)
+  dangling = faults.filter(ban => ban.reason is :dangling_reference(_, _))
+  var next = bans + dangling.filter(ban => banned(bans, ban.path, ban.is_name) is none)
+  lost = mentions.filter(mention => banned(next, mention.path, mention.is_name) is not none)
+  stranded = lost.filter(mention => first_id(mentions, mention) is none)
+  for mention in lost {
+    edit ban = next.first_where(ban => ban.path == mention.path and ban.is_name == mention.is_name)
+      else panic("it was just found")
+    if not mention.mark.may_move { continue }
+    ban.to = if lost.any(other => not other.mark.may_move) {
+      mention.id
+    } else if stranded.is_empty() or stranded.has(mention) {
+      first_id(mentions, mention)
+    } else {
+      mention.id
+    }
+  }
+
+  if next == bans { bans + faults } else { next }
+}
+
+fn without_moves(bans: [Ban]) -> List<Ban> { bans.map(ban => Ban { ..ban, to: none }) }
+
+// Lists the ids and references in a salvaged document, by their original paths.
+fn mentions_in(blueprint: Blueprint, original: Tree, salvaged: Salvaged) -> List<Mention> {
+  losses = salvaged.repairs.filter(repair => moved_to(salvaged, repair) is none)
+  var mentions = mentions_left(blueprint, original, [], losses)
+  for edit mention in mentions {
+    repair =
+      salvaged.repairs.first_where(repair => repair.path.steps() == mention.path) else continue
+    if not mention.is_name and moved_to(salvaged, repair) is some(id) { mention.id = id }
+  }
+
+  mentions
+}
+
+// A reference's fallback can only be null, so if it's reset to anything else, it has moved.
+fn moved_to(salvaged: Salvaged, repair: Repair) -> Id? {
+  if repair.change is not :replaced(_)
+      or repair.problem.reason is not :dangling_reference(_, _)
+      or repair.problem.path != repair.path {
+    return none
+  }
+
+  match Location(after_drops(repair.path.steps(), salvaged.repairs)).find_in(salvaged.document) {
+    some(:text(string)) => :text(string)
+    some(:number(number)) => :int(try number.int())
+    else => none
+  }
+}
+
+fn after_drops(path: [Step], repairs: [Repair]) -> List<Step> {
+  drops = repairs.filter(repair => repair.change is :dropped(_)).map(repair => repair.path.steps())
+  List.filled_by(path.size, depth => {
+    :item(index) = path[depth] else return path[depth]
+    var position = index
+    for earlier in 0..index {
+      if drops.has(path[..depth] + [Step.item(earlier)]) { position -= 1 }
+    }
+
+    Step.item(position)
+  })
 }
 
 fn banned(bans: [Ban], path: [Step], is_name: Bool) -> Reason? {
@@ -54,11 +125,18 @@ fn model(blueprint: Blueprint, value: Tree, path: [Step], bans: [Ban]) -> Salvag
     :without_zeros(inner) => {
       salvaged = model(inner, value, path, bans)
       if has_no_zero(salvaged.document) { return salvaged }
-      fail problem_at(path, :broken_rule("have no zero"), salvaged.repairs)
+      unmoved = model(inner, value, path, without_moves(bans))
+      if has_no_zero(unmoved.document) { return unmoved }
+      fail problem_at(path, :broken_rule("have no zero"), unmoved.repairs)
     }
     :marked(inner, _) => {
-      if banned(bans, path, false) is some(reason) { fail problem_at(path, reason) }
-      model(inner, value, path, bans)
+      ban = bans.first_where(ban => ban.path == path and not ban.is_name)
+        else return model(inner, value, path, bans)
+      problem = problem_at(path, ban.reason)
+      id = ban.to else fail problem
+      document = Tree.read_json("{id}") else panic("an id is written as JSON")
+      if not judge(inner, document).0 { fail problem }
+      Salvaged { document, repairs: [repair_at(path, :replaced(value), problem)] }
     }
     :with_marked_names(inner, _) | :scope(inner, _) => model(inner, value, path, bans)
     :anything | :bool | :digit | :fraction | :word | :color => {
@@ -237,8 +315,27 @@ fn sorted(take document: Tree) -> Tree {
 
 type Ending = untouched | repaired | refused
 
-// Returns how the case ended, and how many rounds that took.
-fn check_one(seed: u64, marks: Marks) -> (Ending, Int) {
+// Checks each move against the documents alone, whatever the rounds did. Returns how many there
+// are.
+fn check_moves(blueprint: Blueprint, original: Tree, salvaged: Salvaged) -> Int {
+  mentions = mentions_left(blueprint, salvaged.document, [], [])
+  moves = salvaged.repairs.filter(repair => moved_to(salvaged, repair) is not none)
+  for repair in moves {
+    place = after_drops(repair.path.steps(), salvaged.repairs)
+    expect mentions.first_where(mention => mention.path == place and not mention.is_name)
+        is some(moved)
+      and moved.mark.may_move
+      and first_id(mentions, moved) == moved.id
+    expect repair.problem.reason is :dangling_reference(_, id)
+      and repair.path.find_in(original) is some(piece)
+      and "{id}" == piece.json().replace("-0", "0")
+  }
+
+  moves.size
+}
+
+// Returns how the case ended, how many rounds that took, and how many references were moved.
+fn check_one(seed: u64, marks: Marks) -> (Ending, Int, Int) {
   var rng = random.new(seed)
   blueprint = random_blueprint(edit rng, 4, marks)
   original = random_document(edit rng, blueprint, rng.below(25))
@@ -248,7 +345,7 @@ fn check_one(seed: u64, marks: Marks) -> (Ending, Int) {
     expect schema.salvage(original) fails refusal and refusal.problem == failure
     expect (failure.path.find_in(original) is none) == (failure.reason == :missing)
     expect not schema.accepts(original)
-    return (:refused, rounds)
+    return (:refused, rounds, 0)
   }
 
   salvaged = schema.salvage(original)
@@ -266,7 +363,8 @@ fn check_one(seed: u64, marks: Marks) -> (Ending, Int) {
 
   expect schema.accepts(original) == salvaged.repairs.is_empty()
   expect allows_fallback(schema, salvaged.document) == left.is_empty()
-  (if salvaged.repairs.is_empty() { :untouched } else { :repaired }, rounds)
+  moves = check_moves(blueprint, original, salvaged)
+  (if salvaged.repairs.is_empty() { :untouched } else { :repaired }, rounds, moves)
 }
 
 test "salvage agrees with the model" (seed: u64) { _ = check_one(seed, each(Marks.all)) }
@@ -281,4 +379,11 @@ test "it agrees on 4,000 fixed cases with marks, in some of which losses spread"
   for ending in Ending.all { expect cases.count(case => case.0 == ending) >= 400 }
   expect cases.count(case => case.0 == :refused and case.1 > 1) >= 100
   expect cases.count(case => case.1 > 3) >= 40
+}
+
+test "it agrees on 4,000 fixed cases with references that may move, as many of them do" {
+  cases = List.filled_by(4_000, seed => check_one(u64(seed), :with_moves))
+  for ending in Ending.all { expect cases.count(case => case.0 == ending) >= 400 }
+  expect cases.count(case => case.2 > 0) >= 200
+  expect cases.count(case => case.2 > 0 and case.1 > 3) >= 40
 }

@@ -95,7 +95,33 @@ fn run_with_marks() {
   run("a dangling reference, {levels} scopes down", nested, document, 1)
 }
 
+fn run_with_moves() {
+  id = text().as_id("tab")
+  reference = text().as_reference("tab").or_first_id()
+  tab = record([("id", id.essential()), ("parent", reference.essential())])
+  window = record([("tabs", list(tab.or_drop()).essential())])
+
+  count = 200_000
+  lost_parents = window_of(count, i => (i, -1 - i))
+  run("a move in each tab", window, copy lost_parents, count)
+
+  scopes = record([("tabs", list(tab.as_scope("tab").essential()).essential())])
+  run("a move in each scope", scopes, copy lost_parents, count)
+
+  // Each tab is kept, but without its parent.
+  ruled = record([("id", id.essential()), ("parent", reference.or_drop())])
+    .such_that("not be under the first tab", is_not_under_first)
+  picky = record([("tabs", list(ruled.essential()).essential())])
+  run("a move that breaks a rule in each tab", picky, lost_parents, count)
+
+  // Half of the tabs are repeats, which only go once the moves have been made.
+  run("moves and repeats", window, window_of(count, i => (i / 2, -1)), count)
+}
+
+fn is_not_under_first(tab: Tree) -> Bool { tab.get("parent")?.as_text() != "tab 0" }
+
 fn main() {
   run_without_marks()
   run_with_marks()
+  run_with_moves()
 }

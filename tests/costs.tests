@@ -95,3 +95,11 @@ test "a long name isn't read for each repeated id below it" {
   source = `{"` + "k".repeat(2_000_000) + `":[0` + ",0".repeat(100_000) + "]}"
   expect_cheap(map(list(int().as_id("tab").or_drop()).or_drop()), source)
 }
+
+test "a long name isn't read for each moved reference below it" {
+  references = list(int().as_reference("tab").or_first_id().essential())
+  schema =
+    record([("id", int().as_id("tab").essential()), ("to", map(references.or_drop()).or_drop())])
+  source = `{"id":1,"to":{"` + "k".repeat(2_000_000) + `":[0` + ",0".repeat(100_000) + "]}}"
+  expect_cheap(schema, source)
+}

@@ -13,9 +13,10 @@ fn workspace_schema() -> Schema {
   terminal = record([id, ("folder", text().or_drop())])
   pane = tagged("type", [("editor", editor), ("terminal", terminal)])
 
-  // A window with no panes left is no use, so it goes too. Its focus is one of its own panes.
+  // A window with no panes left is no use, so it goes too. Its focus is one of its own panes,
+  // and if that one is lost, it moves to the first that has an id.
   window = record([
-    ("focus", text().as_reference("pane").or_drop()),
+    ("focus", text().as_reference("pane").or_first_id().or_drop()),
     ("panes", list(pane.or_drop(), min: 1).essential()),
   ]).as_scope("pane")
 

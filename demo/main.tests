@@ -1,10 +1,11 @@
 test "the sample keeps its one usable window" {
   expect report(sample).lines() == [
-    `{"version":2,"theme":"light","windows":[{"panes":[{"type":"editor","file":"notes.md","line":1},`
+    `{"version":2,"theme":"light","windows":[{"focus":"notes",`
+      + `"panes":[{"type":"editor","id":"notes","file":"notes.md","line":1},`
       + `{"type":"terminal","folder":"src"}]}],"font_size":14}`,
     `reset /theme, because it must be one of "light", "dark"`,
     `  it was "solarized"`,
-    `dropped /windows/0/focus, because it refers to the "pane" "draft", which wasn't there`,
+    `reset /windows/0/focus, because it refers to the "pane" "draft", which wasn't there`,
     `  it was "draft"`,
     "reset /windows/0/panes/0/line, because it must be an integer of at least 1",
     "  it was -4",
@@ -15,6 +16,12 @@ test "the sample keeps its one usable window" {
     `  it was {"panes":[{"type":"hologram"}]}`,
     "filled in /font_size, which was missing",
   ]
+}
+
+test "the focus is dropped if no pane has an id" {
+  source = `{"version":2,"windows":[{"focus":"draft","panes":[{"type":"terminal"}]}]}`
+  expect report(source).lines()[0]
+    == `{"version":2,"windows":[{"panes":[{"type":"terminal"}]}],"theme":"light","font_size":14}`
 }
 
 test "a workspace from a later version is refused" {

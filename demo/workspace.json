@@ -5,7 +5,7 @@
     {
       "focus": "draft",
       "panes": [
-        { "type": "editor", "file": "notes.md", "line": -4 },
+        { "type": "editor", "id": "notes", "file": "notes.md", "line": -4 },
         { "type": "editor", "id": "draft", "file": null, "line": 10 },
         { "type": "terminal", "folder": "src" }
       ]

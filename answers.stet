@@ -20,7 +20,8 @@ pub spec fn remains(schema: Schema, value: Tree) -> Tree {
 spec fn remains_given(schema: Schema, value: Tree, rulings: Rulings) -> Tree {
   if is_intact(schema, value, rulings) { return value }
   match schema.shape {
-    :simple(_) | :marked(_, _) | :forbidden => value
+    :simple(_) | :forbidden => value
+    :marked(kind, mark) => moved_value(kind, mark, rulings) else value
     :list(part, size) => if value is :list(items) {
       remaining_list(part, size, items, rulings)
     } else {
@@ -28,8 +29,8 @@ spec fn remains_given(schema: Schema, value: Tree, rulings: Rulings) -> Tree {
     }
     :object(layout) => remaining_object(layout, value, rulings)
     :tagged(choice) => remaining_choice(choice, value, rulings)
-    :nullable(inner) | :checked(inner, _) | :scoped(inner, _) =>
-      remains_given(inner, value, rulings)
+    :nullable(inner) | :scoped(inner, _) => remains_given(inner, value, rulings)
+    :checked(inner, rule) => remains_given(inner, value, under_rule(rule, inner, value, rulings))
   }
 }
 
@@ -133,7 +134,12 @@ pub spec fn actions_for(schema: Schema, value: Tree) -> [Action] {
 spec fn actions_given(schema: Schema, value: Tree, rulings: Rulings) -> [Action] {
   if is_intact(schema, value, rulings) { return [] }
   match schema.shape {
-    :simple(_) | :marked(_, _) | :forbidden => []
+    :simple(_) | :forbidden => []
+    :marked(kind, mark) => if moved_value(kind, mark, rulings) is none {
+      []
+    } else {
+      [Action { steps: [], change: :replaced(value) }]
+    }
     :list(part, size) => if value is :list(items) {
       item_actions(part, size, items, items.size, rulings)
     } else {
@@ -141,8 +147,8 @@ spec fn actions_given(schema: Schema, value: Tree, rulings: Rulings) -> [Action]
     }
     :object(layout) => object_actions(layout, value, rulings)
     :tagged(choice) => choice_actions(choice, value, rulings)
-    :nullable(inner) | :checked(inner, _) | :scoped(inner, _) =>
-      actions_given(inner, value, rulings)
+    :nullable(inner) | :scoped(inner, _) => actions_given(inner, value, rulings)
+    :checked(inner, rule) => actions_given(inner, value, under_rule(rule, inner, value, rulings))
   }
 }
 

@@ -258,3 +258,23 @@ spec fn findings(survey: Survey) -> Links {
 spec fn mentions_of(sightings: [Sighting]) -> [Mention] {
   sightings.map(sighting => sighting.mention)
 }
+
+spec fn first_id_of(kind: Text, sightings: [Sighting]) -> Id? {
+  last = sightings.last() else return none
+  Mention { role, label } = last.mention
+  first_id_of(kind, sightings[..sightings.size - 1])
+    else if role is :id and label.kind == kind { some(label.id) } else { none }
+}
+
+// Until something has moved, a survey only finds strays if it finds a dangling reference.
+spec fn is_unmoved(survey: Survey) -> Bool {
+  has_none_moved(survey.waiting) and (survey.strays.is_empty() or not survey.dangling.is_empty())
+}
+
+spec fn has_none_moved(sightings: [Sighting]) -> Bool {
+  every sighting in sightings { sighting.mobility is not :moved }
+}
+
+spec fn stays_unmoved(origin: Origin, before: Survey, after: Survey) -> Bool {
+  if origin.moves.is_empty() and is_unmoved(before) { is_unmoved(after) } else { true }
+}

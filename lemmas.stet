@@ -23,8 +23,9 @@ proof fn actions_are_called_for(schema: Schema, value: Tree, rulings: Rulings) {
     :tagged(choice) => if choice.case_of(value) is some(index) {
       actions_are_called_for(choice.cases[index].schema, value, rulings)
     }
-    :nullable(inner) | :checked(inner, _) | :scoped(inner, _) =>
-      actions_are_called_for(inner, value, rulings)
+    :nullable(inner) | :scoped(inner, _) => actions_are_called_for(inner, value, rulings)
+    :checked(inner, rule) =>
+      actions_are_called_for(inner, value, under_rule(rule, inner, value, rulings))
   }
 }
 
@@ -104,6 +105,7 @@ proof fn path_leads_to_piece(
     :filled => none
   }
 
+  if steps.is_empty() { return }
   match schema.shape {
     :simple(_) | :marked(_, _) | :forbidden => {}
     :list(part, _) => if value is :list(items) and steps[0] is :item(index) and steps.size > 1 {
@@ -125,8 +127,10 @@ proof fn path_leads_to_piece(
     ) is some(index) {
       path_leads_to_piece(choice.cases[index].schema, value, steps, change, rulings)
     }
-    :nullable(inner) | :checked(inner, _) | :scoped(inner, _) =>
+    :nullable(inner) | :scoped(inner, _) =>
       path_leads_to_piece(inner, value, steps, change, rulings)
+    :checked(inner, rule) =>
+      path_leads_to_piece(inner, value, steps, change, under_rule(rule, inner, value, rulings))
   }
 }
 
@@ -146,8 +150,9 @@ proof fn actions_are_apart(schema: Schema, value: Tree, rulings: Rulings) {
     :tagged(choice) => if choice.case_of(value) is some(index) {
       actions_are_apart(choice.cases[index].schema, value, rulings)
     }
-    :nullable(inner) | :checked(inner, _) | :scoped(inner, _) =>
-      actions_are_apart(inner, value, rulings)
+    :nullable(inner) | :scoped(inner, _) => actions_are_apart(inner, value, rulings)
+    :checked(inner, rule) =>
+      actions_are_apart(inner, value, under_rule(rule, inner, value, rulings))
   }
 }
 
@@ -263,8 +268,9 @@ proof fn actions_are_carried_out(schema: Schema, value: Tree, rulings: Rulings) 
     :tagged(choice) => if choice.case_of(value) is some(index) {
       actions_are_carried_out(choice.cases[index].schema, value, rulings)
     }
-    :nullable(inner) | :checked(inner, _) | :scoped(inner, _) =>
-      actions_are_carried_out(inner, value, rulings)
+    :nullable(inner) | :scoped(inner, _) => actions_are_carried_out(inner, value, rulings)
+    :checked(inner, rule) =>
+      actions_are_carried_out(inner, value, under_rule(rule, inner, value, rulings))
   }
 }
 
@@ -458,6 +464,11 @@ proof fn below_entry(step: Step, earlier: [Action], entry: Step, own: [Action]) 
     all = earlier + under(entry, own)
     prove all[..all.size - 1] == earlier + under(entry, own[..own.size - 1])
   }
+}
+
+// Moves don't change what's ruled out.
+proof fn moves_spare_nothing(schema: Schema, value: Tree, rulings: Rulings) {
+  claim is_spared(schema, value, rulings.without_moves()) == is_spared(schema, value, rulings)
 }
 
 // An object that lacks nothing has nothing added.

@@ -66,6 +66,7 @@ fn mend_checked(
   may_have_moves = outcome is :repaired(_, _) and not rulings.moves.is_empty()
   checked = apply_rule(rule, value, path, outcome)
   if not may_have_moves or checked is not :failed(_) { return checked }
+  proof moves_spare_nothing(inner, value, rulings)
   apply_rule(rule, value, path, mend(inner, value, path, rulings.without_moves()))
 }
 

@@ -1,5 +1,6 @@
 // The terms that the package's claims are written in. None of this is compiled.
-// Those that take rulings are about one round, in which whatever they rule out is invalid.
+// Those that take rulings are about one round, in which whatever they rule out is invalid,
+// though they may give a reference another value.
 
 part of salvage
 
@@ -87,7 +88,7 @@ pub spec fn is_result_of_round(
   salvaged: Salvaged,
 ) -> Bool {
   // All that's usable and fits is kept, in its order. Anything else is gone, or has its own
-  // fallback in its place.
+  // fallback in its place, or is a reference that has moved.
   salvaged.document == remains_given(schema, original, rulings)
     // Each of those changes is reported, in document order, and nothing else is.
     and actions_of(salvaged.repairs) == actions_given(schema, original, rulings)
@@ -116,6 +117,28 @@ spec fn is_ruled_out(rulings: Rulings, target: Target) -> Bool {
 
 spec fn has_bad_name(part: Part, rulings: Rulings) -> Bool {
   part.name_mark is not none and is_ruled_out(rulings, :name)
+}
+
+// What takes the place of a reference that's ruled out, if its schema asks for that and allows it.
+spec fn moved_value(kind: Simple, mark: Mark, rulings: Rulings) -> Tree? {
+  id = try rulings.destination()
+  if mark.may_move and is_ruled_out(rulings, :value) and is_of_kind(kind, id) {
+    some(id)
+  } else {
+    none
+  }
+}
+
+// The rulings for a value that has a rule. No move is made inside it if that would break the rule.
+spec fn under_rule(rule: Rule, inner: Schema, value: Tree, rulings: Rulings) -> Rulings {
+  if not rulings.moves.is_empty()
+      and not is_intact(inner, value, rulings)
+      and is_salvageable_given(inner, value, rulings)
+      and not rule.holds(remains_given(inner, value, rulings)) {
+    rulings.without_moves()
+  } else {
+    rulings
+  }
 }
 
 // A list in a claim may be longer than any real one.
@@ -179,13 +202,17 @@ pub spec fn is_salvageable(schema: Schema, value: Tree) -> Bool {
 
 spec fn is_salvageable_given(schema: Schema, value: Tree, rulings: Rulings) -> Bool {
   match schema.shape {
-    :simple(_) | :marked(_, _) | :forbidden => is_intact(schema, value, rulings)
+    :simple(_) | :forbidden => is_intact(schema, value, rulings)
+    :marked(kind, mark) =>
+      is_intact(schema, value, rulings) or moved_value(kind, mark, rulings) is not none
     :list(part, size) => value is :list(items) and is_salvageable_list(part, size, items, rulings)
     :object(layout) => is_salvageable_object(layout, value, rulings)
     :tagged(choice) => is_salvageable_choice(choice, value, rulings)
     :nullable(inner) => value is :null or is_salvageable_given(inner, value, rulings)
-    :checked(inner, rule) => is_salvageable_given(inner, value, rulings)
-      and rule.holds(remains_given(inner, value, rulings))
+    :checked(inner, rule) => {
+      inside = under_rule(rule, inner, value, rulings)
+      is_salvageable_given(inner, value, inside) and rule.holds(remains_given(inner, value, inside))
+    }
     :scoped(inner, _) => is_salvageable_given(inner, value, rulings)
   }
 }
@@ -277,16 +304,23 @@ spec fn is_called_for_given(
   change: Change,
   rulings: Rulings,
 ) -> Bool {
-  claim if result { steps.size > 0 }
+  claim if result {
+    steps.size > 0 or change == :replaced(value) and not rulings.moves.is_empty()
+  }
 
   match schema.shape {
-    :simple(_) | :marked(_, _) | :forbidden => false
+    :simple(_) | :forbidden => false
+    :marked(kind, mark) => steps.is_empty()
+      and change == :replaced(value)
+      and moved_value(kind, mark, rulings) is not none
     :list(part, size) =>
       value is :list(items) and is_called_for_in_list(part, size, items, steps, change, rulings)
     :object(layout) => is_called_for_in_object(layout, value, steps, change, rulings)
     :tagged(choice) => is_called_for_in_choice(choice, value, steps, change, rulings)
-    :nullable(inner) | :checked(inner, _) | :scoped(inner, _) =>
+    :nullable(inner) | :scoped(inner, _) =>
       is_called_for_given(inner, value, steps, change, rulings)
+    :checked(inner, rule) =>
+      is_called_for_given(inner, value, steps, change, under_rule(rule, inner, value, rulings))
   }
 }
 
@@ -349,7 +383,7 @@ spec fn is_called_for_in_choice(
   }
 }
 
-// A value is only taken out whole if it can't be salvaged, or it has no room or a bad name.
+// A part only takes its value out if that can't be salvaged, or it has no room or a bad name.
 // Nothing is changed inside one that is.
 spec fn is_called_for_in_part(
   part: Part,
@@ -361,13 +395,13 @@ spec fn is_called_for_in_part(
 ) -> Bool {
   may_stay = has_room and not has_bad_name(part, rulings)
   is_lost = not may_stay or not is_salvageable_given(part.schema, value, rulings)
-  if steps.size > 0 {
-    return not is_lost and is_called_for_given(part.schema, value, steps, change, rulings)
+  if not is_lost {
+    return is_called_for_given(part.schema, value, steps, change, rulings)
   }
 
-  match change {
-    :dropped(piece) => piece == value and part.recovery is :drop and is_lost
-    :replaced(piece) => piece == value and part.recovery is :fall_back(_) and is_lost and may_stay
+  steps.is_empty() and match change {
+    :dropped(piece) => piece == value and part.recovery is :drop
+    :replaced(piece) => piece == value and part.recovery is :fall_back(_) and may_stay
     :filled => false
   }
 }

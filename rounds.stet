@@ -38,7 +38,9 @@ fn Rulings.against(self, target: Target) -> Reason? {
 fn mend_in_rounds(schema: Schema, document: Tree, edit rulings: Rulings) -> Outcome {
   claim is_right_outcome(schema, document, Location([]), result, rulings)
   claim is_last_round(schema, document, rulings)
-  claim if is_last_round(schema, document, old rulings) { identical(rulings, old rulings) }
+  claim if (old rulings).moves.is_empty() and is_last_round(schema, document, old rulings) {
+    identical(rulings, old rulings)
+  }
 
   loop {
     outcome = mend(schema, document, Location([]), rulings)

@@ -63,6 +63,7 @@ fn survey_of(
   moves: Moves = PathTree(),
 ) -> Survey {
   claim result.is_clean() == is_well_linked(schema, document)
+  claim if moves.is_empty() { is_unmoved(result) }
 
   var survey = Survey {}
   if not schema.has_marks { return survey }
@@ -77,6 +78,7 @@ fn Survey.is_clean(self) -> Bool { @dangling.is_empty() and @repeats.is_empty() 
 fn Survey.visit(edit self, schema: Schema, value: Tree, origin: Origin) {
   claim terminates
   claim findings(self) == joined(findings(old self), links_in(schema, value))
+  claim stays_unmoved(origin, old self, self)
 
   if not schema.has_marks { return }
   match schema.shape {
@@ -94,6 +96,7 @@ fn Survey.visit(edit self, schema: Schema, value: Tree, origin: Origin) {
 
 fn Survey.visit_scope(edit self, schema: Schema, kind: Str, value: Tree, origin: Origin) {
   claim findings(self) == joined(findings(old self), in_scope(kind, links_in(schema, value)))
+  claim stays_unmoved(origin, old self, self)
 
   start = @waiting.size
   @visit(schema, value, origin)
@@ -105,12 +108,14 @@ fn Survey.visit_scope(edit self, schema: Schema, kind: Str, value: Tree, origin:
 
 fn Survey.visit_items(edit self, schema: Schema, items: [Tree], origin: Origin) {
   claim findings(self) == joined(findings(old self), item_links(schema, items, items.size))
+  claim stays_unmoved(origin, old self, self)
 
   // Each item has moved up by the number that were dropped in front of it.
   dropped = origin.drops.noted_items()
   var shift: Size = 0
   for index, item in items {
     invariant findings(self) == joined(findings(old self), item_links(schema, items, index))
+    invariant stays_unmoved(origin, old self, self)
 
     while dropped.get(shift) == index + shift { shift += 1 }
     @visit(schema, item, origin.item(index + shift))
@@ -120,9 +125,11 @@ fn Survey.visit_items(edit self, schema: Schema, items: [Tree], origin: Origin) 
 fn Survey.visit_members(edit self, layout: Layout, members: json.Fields, origin: Origin) {
   claim findings(self)
     == joined(findings(old self), member_links(layout, members, members.names.size))
+  claim stays_unmoved(origin, old self, self)
 
   for index, name in members.names {
     invariant findings(self) == joined(findings(old self), member_links(layout, members, index))
+    invariant stays_unmoved(origin, old self, self)
 
     part = layout.part_for(name)
     if not part.has_marks() { continue }
@@ -145,6 +152,7 @@ fn Survey.match_up(edit self, sightings: [Sighting]) {
 
   claim identical(@waiting, old @waiting)
   claim @is_clean() == ((old self).is_clean() and are_matched(mentions))
+  claim if is_unmoved(old self) and has_none_moved(sightings) { is_unmoved(self) }
 
   var first_ids = Map<Label, Location>()
   for _index, sighting in sightings {
@@ -177,6 +185,15 @@ fn Survey.match_up(edit self, sightings: [Sighting]) {
 
 // A reference that has moved once follows the first id from then on, wherever that is.
 fn strays_among(sightings: [Sighting], ids: Map<Label, Location>) -> List<Stray> {
+  // Only one that may move and has dangled is a stray, and it's only given an id of its own kind.
+  claim every stray in result {
+    label = stray.sighting.mention.label
+    sightings.has(stray.sighting)
+      and (stray.sighting.mobility is :moved
+        or stray.sighting.mobility is :movable and not ids.has(label))
+      and stray.first == first_id_of(label.kind, sightings)
+  }
+
   if sightings.all(sighting => sighting.mobility is :fixed) { return [] }
   firsts = first_of_each_kind(sightings)
   sightings.filter_map(sighting => {
@@ -193,8 +210,12 @@ fn strays_among(sightings: [Sighting], ids: Map<Label, Location>) -> List<Stray>
 }
 
 fn first_of_each_kind(sightings: [Sighting]) -> Map<Text, Id> {
+  claim every kind: Text { result.get(kind) == first_id_of(kind, sightings) }
+
   var firsts = Map<Text, Id>()
-  for sighting in sightings {
+  for _index, sighting in sightings {
+    invariant every kind: Text { firsts.get(kind) == first_id_of(kind, sightings[.._index]) }
+
     Mention { role, label } = sighting.mention
     if role is :id and not firsts.has(label.kind) { firsts[label.kind] = label.id }
   }

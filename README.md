@@ -126,6 +126,33 @@ That has two limits:
 - **Your rules may be given values whose ids and references aren't settled yet.** So a rule can't
   assume that an id is unique, or that a reference leads anywhere.
 
+### Moving a lost reference
+
+```stet
+window = record([
+  ("active", text().as_reference("tab").or_first_id().essential()),
+  ("tabs", list(tab.or_drop()).essential()),
+]).as_scope("tab")
+```
+
+If a reference with `or_first_id()` dangles, it's given the value of the first id of its kind and
+scope in the document that you get back. That comes before its part's drop or fallback. The repair
+is a `:replaced`, whose piece and whose `:dangling_reference` both have the original value. A
+reference that's null, missing or invalid in another way doesn't move, and a document with a
+dangling reference still isn't valid. Asking this of anything but a string or integer reference
+fails with `BadSchema`.
+
+A reference that can't move is ruled out as usual, and its part decides. That happens if:
+
+- **There's no id** of its kind and scope.
+- **The first id isn't valid for it,** by its type, its limits or its rules. No later id is tried.
+- **A rule on a value around it would be broken.** Then nothing inside that value moves.
+
+In the rounds, such a reference keeps its value until no other sort of reference dangles. Then those
+with no id are ruled out, then the rest move, and only then are repeats ruled out. If that changes
+which id is first, they follow it. The first limit above applies here too: a reference that dangled
+moves even if its own id turns up later, and one that had no id to take stays ruled out.
+
 ## Results
 
 `schema.salvage(tree)` returns `Salvaged { document, repairs }`, or fails with `Refusal { problem
@@ -154,6 +181,10 @@ square of the size. A chain of tabs, each lost with the one before, takes 0.6 s 
 two minutes for 10,000. Each round covers the whole document, so a short chain in a large one is
 slow too.
 
+Moving a reference in each of 200,000 tabs takes about 0.9 s. A value that breaks its rule, with a
+reference inside that was to move, is mended twice, which at worst multiplies a round's time by the
+depth again. With a rule broken at every level, that's 2 ms for 40 levels, and 18 s for 1,000.
+
 ## What's proved
 
 These hold for any schema and document. The main claims are on `Schema.salvage` in salvage.stet.
@@ -166,14 +197,17 @@ answer.
   and `accepts` is true just for the valid ones.
 - Only marked values and names are ever ruled out, and none is unless the first round leaves a
   repeated id or a dangling reference. So a schema without marks takes one round. In the lines
-  below, whatever is ruled out counts as a failure. Which ones are ruled out is only tested.
+  below, whatever is ruled out counts as a failure, unless it moves. Which ones are ruled out is
+  only tested.
+- Only a reference that's ruled out, and whose schema asks for it, is moved. It ends up matching an
+  id of its own kind and scope. That it had dangled, and that the id is the first, is only tested.
 - A document is refused just when it has a failure that can't be contained. A damaged value under
   `such_that` is kept if what's left of it passes the rule.
 - A part is only dropped or replaced if the schema allows that, and either its failure couldn't be
-  contained inside it, or it's dropped because the usable entries in front of it reach the `max`.
-  Everything else is kept.
-- What's put in is the part's own fallback. Items and members keep their order, and filled members
-  go at the end of their record.
+  contained inside it, or it's dropped because the usable entries in front of it reach the `max`, or
+  it's a reference that moves. Everything else is kept.
+- Apart from a move, what's put in is the part's own fallback. Items and members keep their order,
+  and filled members go at the end of their record.
 - The repairs are just the changes that were made, in document order, with a record's filled members
   after its others. What's reported as dropped is gone, and nothing is lost, added or changed
   without a repair.
@@ -181,6 +215,7 @@ answer.
   twice, or inside another.
 - Each function in the tables above builds the schema or the part that you asked for, apart from
   `tagged`, `such_that`, `or_default`, `or_default_json` and the four that mark ids and references.
+  What `or_first_id` builds is only tested too.
 - The walks that mend a document and match its ids end if your rules do, and no index or sum in them
   can fail.
 
@@ -209,13 +244,15 @@ Random schemas of every kind, with random documents, are compared with a slow mo
 the same document, repairs and problems, or the same refusal. Each result's repairs are also undone
 to get the original back. Along with the examples in tests/, that's what covers:
 
-- what `tagged`, `such_that`, `or_default`, `or_default_json` and the marks build, and which
-  mistakes in a schema are refused;
+- what `tagged`, `such_that`, `or_default`, `or_default_json`, the marks and `or_first_id` build,
+  and which mistakes in a schema are refused;
 - which ids and references each round rules out, and that the rounds end;
+- that a reference only moves if it dangled, that it ends on the first id, and that a round is never
+  refused because of a move;
 - which problem is named, with its path, reason and causes;
 - that a rule is only given values that satisfy the schema that it's added to, apart from its marks;
 - the wording of messages, and how a path prints.
 
 tests/costs.tests limits the memory and the length of a message, for each kind of damage under long
 names and deep nesting. test/large.stet runs documents of 500,000 entries and of 10,000 levels,
-200,000 tabs with ids and references, and a chain of 1,000.
+200,000 tabs with ids, references and moves, and a chain of 1,000.

@@ -187,7 +187,8 @@ depth again. With a rule broken at every level, that's 2 ms for 40 levels, and 1
 
 ## What's proved
 
-These hold for any schema and document. The main claims are on `Schema.salvage` in salvage.stet.
+These hold for any schema and document. With ids and references, what counts as a failure is only
+[partly proved](#where-the-proofs-stop). The main claims are on `Schema.salvage` in salvage.stet.
 promises.stet and links.stet define their terms, and answers.stet defines a round's one right
 answer.
 
@@ -195,22 +196,17 @@ answer.
   id or dangling reference, within their kind and scope.
 - A valid document comes back untouched, with no repairs. An invalid one is never passed as valid,
   and `accepts` is true just for the valid ones.
-- Only marked values and names are ever ruled out, and none is unless the first round leaves a
-  repeated id or a dangling reference. So a schema without marks takes one round. In the lines
-  below, whatever is ruled out counts as a failure, unless it moves. Which ones are ruled out is
-  only tested.
-- Only a reference that's ruled out, and whose schema asks for it, is moved. It ends up matching an
-  id of its own kind and scope. That it had dangled, and that the id is the first, is only tested.
 - A document is refused just when it has a failure that can't be contained. A damaged value under
   `such_that` is kept if what's left of it passes the rule.
-- A part is only dropped or replaced if the schema allows that, and either its failure couldn't be
-  contained inside it, or it's dropped because the usable entries in front of it reach the `max`, or
-  it's a reference that moves. Everything else is kept.
-- Apart from a move, what's put in is the part's own fallback. Items and members keep their order,
-  and filled members go at the end of their record.
-- The repairs are just the changes that were made, in document order, with a record's filled members
-  after its others. What's reported as dropped is gone, and nothing is lost, added or changed
-  without a repair.
+- A part is only dropped or reset if the schema allows that, and only for one of three reasons: it
+  has a failure that can't be contained inside it, the usable entries in front of it reach the
+  `max`, or it's a reference that moves. Everything else is kept.
+- A reference only moves if its schema asks for that, and it then matches an id of its own kind and
+  scope. Anything else that's put in is the part's own fallback.
+- Items and members keep their order, and filled members go at the end of their record.
+- Nothing is lost, added or changed without a repair, and each repair was carried out, though a move
+  may end on the value that it began with. Repairs are in document order, with a record's filled
+  members after its others.
 - Each discarded piece is exactly what its path leads to in the original document. None is reported
   twice, or inside another.
 - Each function in the tables above builds the schema or the part that you asked for, apart from
@@ -221,6 +217,11 @@ answer.
 
 ### Where the proofs stop
 
+- **They don't say which ids and references are ruled out or moved.** They show that none is, unless
+  the first round leaves a repeated id or a dangling reference. If it does, any id or reference may
+  count as a failure in the lines above. So it's only tested that the good ones are kept, that a
+  lost reference moves at all, that it had dangled, and that it gets the first id. REVIEWS.md has
+  cases where a rule or a limit stops a move that should be made, and good data is lost.
 - They start from a schema as it's stored. Any stored schema is proved to have fallbacks that are
   valid apart from marks, no repeated names, and cases that insist on their tags. That those are the
   cases, rules, marks and fallbacks that you gave is only tested, and so is hiding a case's tag from
@@ -247,8 +248,9 @@ to get the original back. Along with the examples in tests/, that's what covers:
 - what `tagged`, `such_that`, `or_default`, `or_default_json`, the marks and `or_first_id` build,
   and which mistakes in a schema are refused;
 - which ids and references each round rules out, and that the rounds end;
-- that a reference only moves if it dangled, that it ends on the first id, and that a round is never
-  refused because of a move;
+- which references move, and to which id;
+- that a round which is refused would also be refused if nothing moved. Even so, asking one
+  reference to move can stop another from moving, and so cause a refusal;
 - which problem is named, with its path, reason and causes;
 - that a rule is only given values that satisfy the schema that it's added to, apart from its marks;
 - the wording of messages, and how a path prints.

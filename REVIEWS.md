@@ -90,3 +90,83 @@ These follow from what README.md, NOTES.md or the tickets say, but could hurt a 
 - **Without a limit on the references, bug 5's result is itself 1 GB,** and the call takes 2.9 GB.
 - **`int()` has limits that no page gives.** It drops 9223372036854775808 "because it must be an
   integer", which would cost a user with unsigned 64-bit ids half of them.
+
+## 2027-01-07, second review, at 8cc4e29
+
+### What was tried
+The first review looked at moves under rules, and didn't judge how much was lost under a `max`. This
+one looked there, at schemas that don't move, and at what a caller does around `salvage`. Everything
+went through separate programs that import the package. The five bugs above are still open.
+
+- 150,000 random cases with ids, scopes, map names, tags, rules, `min` and `max`, but no moves,
+  against a separate model of the ticket's three steps. The documents, repairs, pieces and problems'
+  paths all matched, and so did the refusals.
+- 100,000 with moves, but no rule, `max` or mixed types. The documents and the repairs' paths
+  matched a model, so nothing extra was lost.
+- 150,000 with no id to move to, each with and without `or_first_id()`. The documents matched, and
+  430 differed in their reports, as by naming another problem. Bug 2 was built by hand.
+- With nothing wrong: `or_default` with extreme numbers, records, variants and none; numbers beyond
+  an F64; pieces 9,990 levels deep, in tasks too; 16 tasks that share a schema; `find_in` on 20,000
+  repairs; `decode` on a result; and repeating two claims in a caller's own build.
+
+### Bugs, worst first
+Below, a *tab* is a droppable record whose `id` is an essential string id of kind "tab".
+
+**1. A `max` on a list of ids or references turns a fraction of a second into minutes.** It takes no
+move, rule or chain. The document is a record with an essential list `tabs`, and a tab's `file` is
+an essential string.
+
+| Input | Without the `max` | With it |
+|-|-|-|
+| 200,000 of `{"id":"a","file":"x"}`, and `max: 100` on `tabs` | 0.3 s | 356 s |
+| 20,000 of those (440 KB), and `max: 10` | 58 ms | 38 s |
+| That tab once, and `recent`, a list of droppable references with `max: 10`, which holds `"t0"` to `"t49999"` (439 KB) | 80 ms | 121 s |
+
+- Right: the same answers in a few seconds, which is what the ticket "Ids and references" allows for
+  "200,000 tabs with the same id". README.md gives 0.5 s for those. A list that a faulty writer kept
+  adding to is just what a `max` is for.
+- Seen: the times above, which grow with the square of the list's size. README.md warns of a round
+  for each id, but shows only a chain, and doesn't say that a `max` brings it on.
+
+**2. Asking for a move loses a good tab, though there's no id to move to.** `tabs` has `max: 2`. A
+tab's `parent` is a plain reference to "tab", and its `font` is a reference to "font" that moves.
+Both are essential if present. There's no rule, and the document has no fonts.
+```json
+{"tabs":[{"id":"a","font":"gone"},{"id":"b","parent":"gone"},{"id":"c","parent":"d"},{"id":"d"}]}
+```
+- Right: `{"tabs":[{"id":"c","parent":"d"},{"id":"d"}]}`, which is the answer if `font` doesn't ask
+  to move. The ticket says "If there's no id to move to, it's ruled out as today".
+- Seen: `{"tabs":[{"id":"d"}]}`. Tab "c" is dropped too, for referring to "d", "which wasn't there".
+  With `min: 2` as well, the document is refused, but it's salvaged if `font` doesn't ask to move.
+- This follows from the order of rounds in README.md, but that order isn't the ticket's.
+
+**3. A message blames a harmless repair, and leaves out the damage.** This needs no marks. Take the
+schema in README.md's first example, without `theme`, and with `min: 2` on `tabs`.
+`{"tabs":[{"file":"a"},{"file":7}]}`
+- Right: "/tabs has 1 usable entry, but needs 2 (/tabs/1/file must be a string …)", as when the
+  first tab has a `line`. That drop is what left the list short, and README.md says that the causes
+  explain such drops.
+- Seen: "… but needs 2 (/tabs/0/line is missing, and 1 more)". That tab was usable, since `line` has
+  a fallback, and adding a `line` doesn't help. So an old file that lacks a newer member can hide
+  its real damage. A repair's message does the same, as when the list's window is dropped.
+- `{"tabs":[{"file":"a","line":0}]}` blames only `line`, though nothing was dropped.
+- A rule does it too. With a `theme` that has a fallback, and the rule "have a tab" on the record,
+  `{"theme":7,"tabs":[{"file":7}]}` gives "it must have a tab (/theme must be a string, and 1 more)".
+
+### For the owner to decide
+These follow from what README.md, NOTES.md or the tickets say, but could hurt a user.
+
+- **One repeated entry can cost the whole document, if a rule counts it.** With the rule "have at
+  most one pinned tab", `{"tabs":[{"id":"a","pinned":true},{"id":"a","pinned":true},{"id":"b"}]}` is
+  refused. Dropping the repeat would have passed the rule, but the first round's refusal is final.
+- **One tab too many can cost all the others.** With `max: 3`, and three tabs whose `parent` is a
+  fourth that comes after them, only the fourth is kept. The three are said to refer to a tab that
+  "wasn't there", and nothing mentions the limit.
+- **A short chain in a large document is slow,** as README.md warns without a figure. 300 entries,
+  each lost with the one before, take 31 s in a list of 200,000.
+- **Moves in a list make copies of the first id.** With the ids "a" and "b", a list `["x","y"]` of
+  droppable references that move becomes `["a","a"]`. That's unsafe for a list of tabs to close.
+- **A message prints a member's name raw.** A name with a newline or an escape code comes out in
+  `"{repair}"` as it is, so a file can add lines to the report, or clear the terminal that shows it.
+- **The advice to parse with `max_depth: 10_000` isn't safe as JavaScript or Wasm.** There, one
+  entry that's 9,990 levels deep panics in std's `tree()`, before `salvage` is called. 3,000 work.

@@ -70,7 +70,7 @@ fn in_entries(
   mentions
 }
 
-fn entries_of(value: Tree) -> List<(Step, Tree)> {
+pub fn entries_of(value: Tree) -> List<(Step, Tree)> {
   match value {
     :list(items) => List.filled_by(items.size, i => (Step.item(i), items[i]))
     :object(members) =>

@@ -4,7 +4,7 @@
 import json { Tree }
 import random
 import salvage { Location, Id, Problem, Reason, Repair, Salvaged, Step }
-import ./mentions { Ban, Mention, bans_for, first_id, mentions_left }
+import ./mentions { Ban, Mention, bans_for, entries_of, first_id, mentions_left }
 import ./blueprints {
   Blueprint, Marks, Slot, allows_fallback, has_no_zero, random_blueprint, random_document,
 }
@@ -127,7 +127,9 @@ fn model(blueprint: Blueprint, value: Tree, path: [Step], bans: [Ban]) -> Salvag
       if has_no_zero(salvaged.document) { return salvaged }
       unmoved = model(inner, value, path, without_moves(bans))
       if has_no_zero(unmoved.document) { return unmoved }
-      fail problem_at(path, :broken_rule("have no zero"), unmoved.repairs)
+      drops = unmoved.repairs.filter(repair => repair.change is :dropped(_))
+      others = unmoved.repairs.filter(repair => repair.change is not :dropped(_))
+      fail problem_at(path, :broken_rule("have no zero"), drops + others)
     }
     :marked(inner, _) => {
       ban = bans.first_where(ban => ban.path == path and not ban.is_name)
@@ -196,7 +198,14 @@ fn model_entries(
     }
   }
 
-  if kept.size < min { fail problem_at(path, :too_few(kept.size, min), repairs) }
+  if kept.size < min {
+    drops = repairs.filter(repair => {
+      repair.change is :dropped(_) and repair.path.steps().size == path.size + 1
+    })
+
+    fail problem_at(path, :too_few(kept.size, min), drops)
+  }
+
   (kept, repairs)
 }
 
@@ -334,6 +343,16 @@ fn check_moves(blueprint: Blueprint, original: Tree, salvaged: Salvaged) -> Int 
   moves.size
 }
 
+// Whatever the model says, each of a short list's entries is either usable or blamed.
+fn check_causes(problem: Problem, original: Tree) {
+  if problem.reason is :too_few(usable, _) {
+    expect problem.path.find_in(original) is some(short)
+      and usable + problem.causes.size == entries_of(short).size
+  }
+
+  for cause in problem.causes { check_causes(cause, original) }
+}
+
 // Returns how the case ended, how many rounds that took, and how many references were moved.
 fn check_one(seed: u64, marks: Marks) -> (Ending, Int, Int) {
   var rng = random.new(seed)
@@ -344,6 +363,7 @@ fn check_one(seed: u64, marks: Marks) -> (Ending, Int, Int) {
   expected = model_rounds(blueprint, original, edit rounds) catch failure {
     expect schema.salvage(original) fails refusal and refusal.problem == failure
     expect (failure.path.find_in(original) is none) == (failure.reason == :missing)
+    check_causes(failure, original)
     expect not schema.accepts(original)
     return (:refused, rounds, 0)
   }
@@ -359,6 +379,7 @@ fn check_one(seed: u64, marks: Marks) -> (Ending, Int, Int) {
   for repair in salvaged.repairs {
     expect repair.path.find_in(original) == repair.discarded()
     expect repair.problem.path.steps().first_items(repair.path.steps().size) == repair.path.steps()
+    check_causes(repair.problem, original)
   }
 
   expect schema.accepts(original) == salvaged.repairs.is_empty()

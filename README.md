@@ -160,8 +160,11 @@ moves even if its own id turns up later, and one that had no id to take stays ru
 
 - A `Repair` has a `path`, a `change` (`:dropped(piece)`, `:replaced(piece)` or `:filled`) and the
   `problem` behind it. A piece is the whole original value, even if repairs were tried inside it.
-- A `Problem` has a `path` and a `reason`. If drops left a list too short or broke a rule, its
-  `causes` say what was wrong further down.
+- A `Problem` has a `path`, a `reason` and `causes`. If a list or a map is too short, those are the
+  problems of the entries that were dropped from it, in document order, and there may be none. A
+  broken rule can't say which repair broke it, so it has the problems of all the repairs inside its
+  value, with the drops first. A message names the first cause, which for a rule is only the
+  likeliest.
 - The reasons `:dangling_reference(kind, id)` and `:repeated_id(kind, id, first)` are at the path of
   the marked value or member. `id` is `:text(string)` or `:int(n)`, and `first` is the path of the
   first id that it repeats.

@@ -73,9 +73,8 @@ fn mend_checked(
 // Tests a rule on what's left of `original`, since a repair can break a rule or restore it.
 fn apply_rule(rule: Rule, original: Tree, path: Location, take outcome: Outcome) -> Outcome {
   match outcome {
-    :intact if not rule.holds(original) => failure_after(path, [], :broken_rule(rule.description))
-    :repaired(mended, repairs) if not rule.holds(mended) =>
-      failure_after(path, repairs, :broken_rule(rule.description))
+    :intact if not rule.holds(original) => broken_rule(path, [], rule)
+    :repaired(mended, repairs) if not rule.holds(mended) => broken_rule(path, repairs, rule)
     :intact | :repaired(_, _) | :failed(_) => outcome
   }
 }
@@ -138,9 +137,7 @@ fn mend_list(part: Part, size: Limits, items: [Tree], path: Location, rulings: R
     }
   }
 
-  if count < size.min {
-    return failure_after(path, repairs, :too_few(count, size.min))
-  }
+  if count < size.min { return too_short(path, repairs, count, size) }
 
   if repairs.is_empty() { :intact } else { :repaired(:list(kept), repairs) }
 }
@@ -183,9 +180,7 @@ fn mend_object(layout: Layout, object: Tree, path: Location, rulings: Rulings) -
     }
   }
 
-  if count < layout.size.min {
-    return failure_after(path, repairs, :too_few(count, layout.size.min))
-  }
+  if count < layout.size.min { return too_short(path, repairs, count, layout.size) }
 
   if repairs.is_empty() {
     if not layout.fields.any(field => lacks(object, field)) {
@@ -264,6 +259,18 @@ fn mismatch(path: Location, take description: Text) -> Outcome {
 
 fn missing_member(object_path: Location, name: Str) -> Problem {
   Problem { path: object_path.child(:member(name)), reason: :missing }
+}
+
+// A repair inside an entry that was kept did nothing to shorten its list or map.
+fn too_short(path: Location, take repairs: List<Repair>, count: Size, size: Limits) -> Outcome {
+  repairs.retain(repair => repair.is_drop() and repair.path.depth() - 1 == path.depth())
+  failure_after(path, repairs, :too_few(count, size.min))
+}
+
+// Any repair may have broken a rule, but a drop is the likeliest to have.
+fn broken_rule(path: Location, take repairs: List<Repair>, rule: Rule) -> Outcome {
+  repairs.sort_by_int(repair => if repair.is_drop() { 0 } else { 1 })
+  failure_after(path, repairs, :broken_rule(rule.description))
 }
 
 // Fails a value that's still invalid after these repairs, or that they made invalid.

@@ -28,6 +28,19 @@ internal fn Location.child(self, take step: Step) -> Location {
   Location { last: Frozen.of(Link { parent: self, step }) }
 }
 
+// Returns how many steps there are.
+internal fn Location.depth(self) -> Size {
+  last = @last else return 0
+  var link: read Link = last.value
+  var depth: Size = 1
+  while link.parent.last is some(above) {
+    link = above.value
+    depth = Size.of(depth + 1) else panic("each of a location's steps is in memory")
+  }
+
+  depth
+}
+
 // Returns the step that follows the first `count`, unless the location ends there.
 internal fn Location.step_after(self, count: Size) -> read Step? {
   // `ahead` stays `count` links above `link`, until it reaches the top.

@@ -13,8 +13,9 @@ pub data Repair { path: Location, change: Change, problem: Problem }
 // Nothing is taken out when a missing member is filled in with its fallback.
 pub type Change = dropped(Tree) | replaced(Tree) | filled
 
-// Something that's wrong with the value at `path` in the original document. If the value was judged
-// after repairs inside it, as a list's size is, then `causes` has the problems behind those.
+// Something that's wrong with the value at `path` in the original document. If a list or a map is
+// too short, `causes` has the problems of the entries that were dropped from it. If a rule is
+// broken, it has those of all the repairs inside the value, with the drops first.
 pub data Problem { path: Location, reason: Reason, causes: List<Problem> = [] }
 
 pub type Reason =
@@ -50,6 +51,8 @@ pub fn Repair.discarded(self) -> Tree? {
     :filled => none
   }
 }
+
+internal fn Repair.is_drop(self) -> Bool { @change is :dropped(_) }
 
 pub Repair is Shown {
   fn text(self) -> Text {

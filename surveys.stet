@@ -50,7 +50,7 @@ fn Origin.mobility(self, mark: Mark) -> Mobility {
 fn origin_of_document(repairs: [Repair], moves: Moves) -> Origin {
   var drops = PathTree<Dropped>()
   drops.add(repairs.filter_map(repair => {
-    if repair.change is :dropped(_) { some((repair.path, Dropped {})) } else { none }
+    if repair.is_drop() { some((repair.path, Dropped {})) } else { none }
   }))
 
   Origin { path: Location([]), drops, moves }

@@ -1,8 +1,11 @@
 // What a move that can't be made may cost.
 
 import json { Tree }
+import random
 import salvage { Part, Schema, list, record, text }
 import ./helpers { repairs, salvaged }
+import ./sample_rules { Rule }
+import ./workspaces { Plan, Reference, random_plan, random_workspace }
 
 fn moving() -> Schema { text().as_reference("tab").or_first_id() }
 
@@ -12,21 +15,15 @@ fn window_with(name: Str, member: Part, active: Part = moving().essential()) -> 
   record([("active", active), ("tabs", list(tab.or_drop()).essential())])
 }
 
-fn tabs_of(window: Tree) -> [Tree] { window.list_at("tabs") else panic("a window has tabs") }
+fn keeps(value: Tree, rule: Rule) -> Bool { rule.holds(value) }
 
-fn has_no_own_parent(window: Tree) -> Bool {
-  tabs_of(window).all(tab => tab.get("parent") != tab.get("id"))
+fn ruled(schema: Schema, rule: Rule) -> Schema {
+  schema.such_that(rule.description, keeps(_, rule))
 }
-
-fn none_has_own_parent(windows: Tree) -> Bool {
-  windows is :list(items) and items.all(has_no_own_parent)
-}
-
-const no_own_parent = "have no tab that's its own parent"
 
 test "a droppable reference that can't move doesn't cost another window" {
-  windows = list(window_with("parent", moving().or_drop()).as_scope("tab").or_drop())
-    .such_that(no_own_parent, none_has_own_parent)
+  window = window_with("parent", moving().or_drop()).as_scope("tab")
+  windows = ruled(list(window.or_drop()), :no_own_parent)
   source = `[{"active":"a","tabs":[{"id":"a","parent":"gone"}]},`
     + `{"active":"q","tabs":[{"id":"b"},{"id":"c"}]}]`
   expect salvaged(windows, source)
@@ -37,7 +34,7 @@ test "a droppable reference that can't move doesn't cost another window" {
 const orphans = `{"active":"a","tabs":[{"id":7},{"id":"b","parent":"a"},{"id":"c","parent":"a"}]}`
 
 test "nor does it get the document refused, though the others like it don't move either" {
-  window = window_with("parent", moving().or_drop()).such_that(no_own_parent, has_no_own_parent)
+  window = ruled(window_with("parent", moving().or_drop()), :no_own_parent)
   expect salvaged(window, orphans) == `{"active":"b","tabs":[{"id":"b"},{"id":"c"}]}`
   expect repairs(window, orphans) == [
     `replaced /active "a"`,
@@ -51,14 +48,43 @@ test "nor does it get the document refused, though the others like it don't move
 }
 
 test "the same goes for a reference that has a fallback" {
-  window = window_with("parent", moving().or_null().or_default_json("null"))
-    .such_that(no_own_parent, has_no_own_parent)
+  window = ruled(window_with("parent", moving().or_null().or_default_json("null")), :no_own_parent)
   expect salvaged(window, orphans)
     == `{"active":"b","tabs":[{"id":"b","parent":null},{"id":"c","parent":null}]}`
 }
 
 test "if an essential reference's move breaks the rule, nothing inside moves" {
-  window = window_with("parent", moving().essential_if_present())
-    .such_that(no_own_parent, has_no_own_parent)
+  window = ruled(window_with("parent", moving().essential_if_present()), :no_own_parent)
   expect salvaged(window, orphans) == `refused: /active refers to the "tab" "a", which wasn't there`
+}
+
+// Returns the paths of the windows and tabs that were dropped, or none for a refusal.
+fn lost_entries(plan: Plan, document: Tree) -> List<Text>? {
+  outcome = plan.blueprint().schema(:with_moves).salvage(document) catch salvage.Refusal(_) {
+    return none
+  }
+
+  outcome.repairs
+    .filter(repair => repair.path.steps().last() is some(:item(_)))
+    .map(repair => "{repair.path}")
+}
+
+test "asking a parent that can be spared to move never costs a window or a tab" {
+  for seed in 0..500 {
+    var rng = random.new(u64(seed))
+    drawn = random_plan(edit rng)
+    plan = Plan {
+      ..drawn,
+      parent: Reference { policy: if seed % 2 == 0 { :drop } else { :default(:null) } },
+      active: Reference { policy: :essential },
+      tab_rule: none,
+      window_rule: if drawn.window_rule is none { none } else { :no_own_parent },
+      top_rule: :no_own_parent,
+      has_files: false,
+    }
+
+    document = random_workspace(edit rng, plan)
+    fixed = Plan { ..plan, parent: Reference { ..plan.parent, may_move: false } }
+    expect lost_entries(plan, document) == lost_entries(fixed, document)
+  }
 }

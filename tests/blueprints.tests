@@ -4,12 +4,14 @@
 import json { Tree }
 import random { Rng }
 import salvage { Part, Schema }
+import ./sample_rules { Rule }
 
 pub type Blueprint =
   | anything
   | bool
   | digit
   | fraction
+  | letter
   | word
   | color
   | list(Slot, min: Size, max: Size)
@@ -17,7 +19,7 @@ pub type Blueprint =
   | record(List<(Text, Slot)>, salvage.Unknown)
   | tagged(List<(Text, Blueprint)>)
   | nullable(Blueprint)
-  | without_zeros(Blueprint)
+  | checked(Blueprint, Rule)
   | marked(Blueprint, Mark)
   | with_marked_names(Blueprint, Mark)
   | scope(Blueprint, kind: Text)
@@ -27,6 +29,8 @@ pub type Marks = with_marks | with_moves | without_marks
 
 pub data Slot { blueprint: Blueprint, policy: Policy }
 pub type Policy = essential | essential_if_present | drop | default(Tree)
+
+pub fn Policy.is_optional(self) -> Bool { self is :drop | :default(_) }
 
 const names: List<Text> = ["a", "b", "0", "a/b", ""]
 const kinds: List<Text> = ["tab", "tab", "tab", "font"]
@@ -58,13 +62,10 @@ const near_misses: List<Text> = [
   `"Red"`,
 ]
 
-// Dropping a zero restores this rule, and a fallback that has one breaks it.
-pub fn has_no_zero(value: Tree) -> Bool { not value.json().contains("0") }
-
 // Wherever a rule ends up, it may rely on the schema that it was added to, apart from its marks.
-fn trusting_rule(value: Tree, added_to: Schema) -> Bool {
+fn trusting_rule(value: Tree, rule: Rule, added_to: Schema) -> Bool {
   if not added_to.accepts(value) { panic("a rule was given a value that its schema rules out") }
-  has_no_zero(value)
+  rule.holds(value)
 }
 
 pub fn Blueprint.schema(self, marks: Marks) -> Schema {
@@ -73,6 +74,7 @@ pub fn Blueprint.schema(self, marks: Marks) -> Schema {
     :bool => salvage.bool()
     :digit => salvage.int(0, 9)
     :fraction => salvage.number(-0.5, 1.0)
+    :letter => salvage.text(1, 1)
     :word => salvage.text(1, 2)
     :color => salvage.one_of(["red", "green"])
     :list(slot, min, max) => salvage.list(slot.part(marks), min, max)
@@ -81,9 +83,9 @@ pub fn Blueprint.schema(self, marks: Marks) -> Schema {
       salvage.record(slots.map(slot => (slot.0[..], slot.1.part(marks))), unknown)
     :tagged(cases) => salvage.tagged("type", cases.map(case => (case.0[..], case.1.schema(marks))))
     :nullable(inner) => inner.schema(marks).or_null()
-    :without_zeros(inner) => {
+    :checked(inner, rule) => {
       added_to = inner.schema(:without_marks)
-      inner.schema(marks).such_that("have no zero", trusting_rule(_, added_to))
+      inner.schema(marks).such_that(rule.description, trusting_rule(_, rule, added_to))
     }
     :marked(inner, _) | :with_marked_names(inner, _) if marks == :without_marks =>
       inner.schema(marks)
@@ -154,10 +156,10 @@ fn random_shape(edit rng: Rng, levels: Int, marks: Marks) -> Blueprint {
     5 | 6 => random_record(edit rng, levels, marks)
     7 => :tagged([
       ("x", random_record(edit rng, levels, marks)),
-      ("y", :without_zeros(random_record(edit rng, levels, marks))),
+      ("y", :checked(random_record(edit rng, levels, marks), :no_zero)),
     ])
     8 => :nullable(random_blueprint(edit rng, levels - 1, marks))
-    else => :without_zeros(random_blueprint(edit rng, levels - 1, marks))
+    else => :checked(random_blueprint(edit rng, levels - 1, marks), :no_zero)
   }
 }
 
@@ -198,6 +200,7 @@ pub fn random_document(edit rng: Rng, blueprint: Blueprint, damage: Int) -> Tree
     :bool => pick(edit rng, bools)
     :digit => json.from_int(rng.below(10))
     :fraction => pick(edit rng, fractions)
+    :letter => pick(edit rng, text_ids)
     :word => pick(edit rng, words)
     :color => pick(edit rng, colors)
     :list(slot, min, max) => :list(random_entries(edit rng, slot, min, max, damage))
@@ -236,7 +239,7 @@ pub fn random_document(edit rng: Rng, blueprint: Blueprint, damage: Int) -> Tree
       random_document(edit rng, inner, damage)
     }
     :marked(inner, _) => pick(edit rng, if inner == :digit { int_ids } else { text_ids })
-    :without_zeros(inner) | :with_marked_names(inner, _) | :scope(inner, _) =>
+    :checked(inner, _) | :with_marked_names(inner, _) | :scope(inner, _) =>
       random_document(edit rng, inner, damage)
   }
 }

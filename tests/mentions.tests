@@ -3,13 +3,27 @@
 
 import json { Tree }
 import salvage { Id, Location, Reason, Repair, Step }
-import ./blueprints { Blueprint, Mark }
+import ./blueprints { Blueprint, Mark, Slot }
 
-// One with no scope shares the whole document.
-pub data Mention { mark: Mark, id: Id, path: List<Step>, is_name: Bool, scope: List<Step>? = none }
+// One with no scope shares the whole document. An optional one is in a slot that can be dropped or
+// defaulted.
+pub data Mention {
+  mark: Mark,
+  id: Id,
+  path: List<Step>,
+  is_name: Bool,
+  scope: List<Step>? = none,
+  is_optional: Bool = false,
+}
 
 // Something that's ruled out, unless it can move `to` an id.
-pub data Ban { path: List<Step>, is_name: Bool, reason: Reason, to: Id? = none }
+pub data Ban {
+  path: List<Step>,
+  is_name: Bool,
+  reason: Reason,
+  to: Id? = none,
+  is_optional: Bool = false,
+}
 
 // Lists the ids and references that the repairs leave in a value, in document order.
 pub fn mentions_left(
@@ -36,7 +50,7 @@ pub fn mentions_left(
       .filter(case => value.get("type") == json.from_text(case.0))
       .flat_map(case => mentions_left(case.1, value, path, repairs))
     :nullable(_) if value == :null => []
-    :nullable(inner) | :without_zeros(inner) => mentions_left(inner, value, path, repairs)
+    :nullable(inner) | :checked(inner, _) => mentions_left(inner, value, path, repairs)
     :scope(inner, kind) => {
       var mentions = mentions_left(inner, value, path, repairs)
       for edit mention in mentions {
@@ -45,7 +59,7 @@ pub fn mentions_left(
 
       mentions
     }
-    :anything | :bool | :digit | :fraction | :word | :color => []
+    :anything | :bool | :digit | :fraction | :letter | :word | :color => []
   }
 }
 
@@ -64,7 +78,11 @@ fn in_entries(
       mentions.push(Mention { mark, id: :text(name), path: place, is_name: true })
     }
 
-    mentions += mentions_left(blueprint_at(blueprint, step), entry, place, repairs)
+    slot = slot_at(blueprint, step)
+    for mention in mentions_left(slot.blueprint, entry, place, repairs) {
+      is_optional = mention.is_optional or mention.path == place and slot.policy.is_optional()
+      mentions.push(Mention { ..mention, is_optional })
+    }
   }
 
   mentions
@@ -79,12 +97,12 @@ pub fn entries_of(value: Tree) -> List<(Step, Tree)> {
   }
 }
 
-fn blueprint_at(blueprint: Blueprint, step: Step) -> Blueprint {
+fn slot_at(blueprint: Blueprint, step: Step) -> Slot {
   match blueprint {
-    :list(slot, _, _) | :map(slot, _, _) => slot.blueprint
+    :list(slot, _, _) | :map(slot, _, _) => slot
     :record(slots, _) if slots.first_where(slot => step == :member(slot.0)) is some(listed) =>
-      listed.1.blueprint
-    else => :anything
+      listed.1
+    else => Slot { blueprint: :anything, policy: :essential }
   }
 }
 
@@ -102,13 +120,18 @@ pub fn first_id(mentions: [Mention], reference: Mention) -> Id? {
 pub fn bans_for(mentions: [Mention]) -> List<Ban> {
   var dangling = List<Ban>(), repeats = List<Ban>()
   for index, mention in mentions {
-    Mention { mark, id, path, is_name, scope } = mention
+    Mention { mark, id, path, is_name, scope, is_optional } = mention
     first = mentions.find_where(other => {
       other.mark.is_id and other.mark.kind == mark.kind and other.id == id and other.scope == scope
     })
 
     match first {
-      none => dangling.push(Ban { path, is_name, reason: :dangling_reference(mark.kind, id) })
+      none => dangling.push(Ban {
+        path,
+        is_name,
+        reason: :dangling_reference(mark.kind, id),
+        is_optional,
+      })
       some(at) => if mark.is_id and at < index {
         reason = Reason.repeated_id(mark.kind, id, Location(mentions[at].path))
         repeats.push(Ban { path, is_name, reason })

@@ -5,9 +5,8 @@ import json { Tree }
 import random
 import salvage { Location, Id, Problem, Reason, Repair, Salvaged, Step }
 import ./mentions { Ban, Mention, bans_for, entries_of, first_id, mentions_left }
-import ./blueprints {
-  Blueprint, Marks, Slot, allows_fallback, has_no_zero, random_blueprint, random_document,
-}
+import ./workspaces { random_plan, random_workspace }
+import ./blueprints { Blueprint, Marks, Slot, allows_fallback, random_blueprint, random_document }
 
 // Says just what `salvage` should, down to the order of the repairs and the problem behind each.
 fn model_rounds(blueprint: Blueprint, original: Tree, edit rounds: Int) -> Salvaged fails Problem {
@@ -50,6 +49,10 @@ fn next_bans(bans: [Ban], mentions: [Mention]) -> List<Ban> {
 }
 
 fn without_moves(bans: [Ban]) -> List<Ban> { bans.map(ban => Ban { ..ban, to: none }) }
+
+fn without_optional_moves(bans: [Ban]) -> List<Ban> {
+  bans.map(ban => if ban.is_optional { Ban { ..ban, to: none } } else { ban })
+}
 
 // Lists the ids and references in a salvaged document, by their original paths.
 fn mentions_in(blueprint: Blueprint, original: Tree, salvaged: Salvaged) -> List<Mention> {
@@ -122,14 +125,16 @@ fn model(blueprint: Blueprint, value: Tree, path: [Step], bans: [Ban]) -> Salvag
       model(with_any_tag(case.1), value, path, bans)
     }
     :nullable(inner) => model(if value == :null { :anything } else { inner }, value, path, bans)
-    :without_zeros(inner) => {
+    :checked(inner, rule) => {
       salvaged = model(inner, value, path, bans)
-      if has_no_zero(salvaged.document) { return salvaged }
+      if rule.holds(salvaged.document) { return salvaged }
+      partly_moved = some(model(inner, value, path, without_optional_moves(bans))) catch _ { none }
+      if partly_moved is some(second) and rule.holds(second.document) { return second }
       unmoved = model(inner, value, path, without_moves(bans))
-      if has_no_zero(unmoved.document) { return unmoved }
+      if rule.holds(unmoved.document) { return unmoved }
       drops = unmoved.repairs.filter(repair => repair.change is :dropped(_))
       others = unmoved.repairs.filter(repair => repair.change is not :dropped(_))
-      fail problem_at(path, :broken_rule("have no zero"), drops + others)
+      fail problem_at(path, :broken_rule(rule.description), drops + others)
     }
     :marked(inner, _) => {
       ban = bans.first_where(ban => ban.path == path and not ban.is_name)
@@ -141,7 +146,7 @@ fn model(blueprint: Blueprint, value: Tree, path: [Step], bans: [Ban]) -> Salvag
       Salvaged { document, repairs: [repair_at(path, :replaced(value), problem)] }
     }
     :with_marked_names(inner, _) | :scope(inner, _) => model(inner, value, path, bans)
-    :anything | :bool | :digit | :fraction | :word | :color => {
+    :anything | :bool | :digit | :fraction | :letter | :word | :color => {
       (is_valid, description) = judge(blueprint, value)
       if not is_valid { fail problem_at(path, :expected(description)) }
       Salvaged { document: value, repairs: [] }
@@ -157,6 +162,10 @@ fn judge(blueprint: Blueprint, value: Tree) -> (Bool, Str) {
     :digit =>
       (source == "-0" or source.bytes is [digit] and digit.is_digit(), "an integer from 0 to 9")
     :fraction => (source.to_float() is some(x) and -0.5 <= x <= 1.0, "a number from -0.5 to 1")
+    :letter => (
+      value is :text(letter) and letter.char_list().size == 1,
+      "a string with a length from 1 to 1",
+    )
     :word => (
       value is :text(word) and word.char_list().size is 1 | 2,
       "a string with a length from 1 to 2",
@@ -170,7 +179,7 @@ fn with_any_tag(case: Blueprint) -> Blueprint {
   match case {
     :record(slots, unknown) =>
       :record(slots + [("type", Slot { blueprint: :anything, policy: :essential })], unknown)
-    :without_zeros(inner) => :without_zeros(with_any_tag(inner))
+    :checked(inner, rule) => :checked(with_any_tag(inner), rule)
     :scope(inner, kind) => :scope(with_any_tag(inner), kind)
     else => panic("a case is a record")
   }
@@ -358,6 +367,10 @@ fn check_one(seed: u64, marks: Marks) -> (Ending, Int, Int) {
   var rng = random.new(seed)
   blueprint = random_blueprint(edit rng, 4, marks)
   original = random_document(edit rng, blueprint, rng.below(25))
+  check_case(blueprint, original, marks)
+}
+
+fn check_case(blueprint: Blueprint, original: Tree, marks: Marks) -> (Ending, Int, Int) {
   schema = blueprint.schema(marks)
   var rounds = 0
   expected = model_rounds(blueprint, original, edit rounds) catch failure {
@@ -407,4 +420,22 @@ test "it agrees on 4,000 fixed cases with references that may move, as many of t
   for ending in Ending.all { expect cases.count(case => case.0 == ending) >= 400 }
   expect cases.count(case => case.2 > 0) >= 200
   expect cases.count(case => case.2 > 0 and case.1 > 3) >= 40
+}
+
+// Returns how a random workspace's case ended, and its rounds and moves.
+fn check_workspace(seed: u64) -> (Ending, Int, Int) {
+  var rng = random.new(seed)
+  plan = random_plan(edit rng)
+  check_case(plan.blueprint(), random_workspace(edit rng, plan), :with_moves)
+}
+
+test "it agrees on workspaces, where moves meet rules and limits" (seed: u64) {
+  _ = check_workspace(seed)
+}
+
+test "it agrees on 1,000 fixed workspaces" {
+  set_time_limit(120s)
+  cases = List.filled_by(1_000, seed => check_workspace(u64(seed)))
+  expect cases.count(case => case.0 == :refused) >= 50
+  expect cases.count(case => case.2 > 0) >= 300
 }

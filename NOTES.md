@@ -1,14 +1,7 @@
 # Notes
 
 ## Open questions
-The ticket on moving references is silent on these. Each says what the package does today.
-
-- **What if the first id isn't valid for the reference,** by its type, its limits or its rules? Rule
-  1 forbids that move, so the reference is ruled out and its part decides. No later id is tried.
-- **What if a move breaks a rule on a value around it?** Losing that value could break rule 3, so
-  the moved references inside it are all ruled out instead, and the rule is checked again.
-- **Does a reference still move if a later round makes room for its own id?** Yes, since it would
-  have stayed ruled out. That's reported as a reset, even if its own id is then the first.
+None.
 
 ## Rules that always hold
 1. Whatever I get back satisfies my schema, and has no repeated id or dangling reference.
@@ -38,6 +31,10 @@ The ticket on moving references is silent on these. Each says what the package d
 - Integer ids match by value, so `-0` is `0`. Strings match only if they have the same code points.
 - A mark, or asking for a move, means the same before or after `or_null`, a rule or a scope. So a
   marked string that's also a scope is alone in that scope. Asking for a move twice is harmless.
+- A reference that moves though its own id turned up later is reported as a reset, even if that id
+  is then the first.
+- If a rule costs a droppable reference, and its tab goes with it, the essential references move on
+  to the next id. The droppable one then stays lost, even if the rule would now allow it.
 - A fallback can't hold ids, even if it's a scope of its own.
 - A description names the first ten choices or tags, and counts the rest.
 - A message follows a problem's first cause two levels down, and then skips to where that failure

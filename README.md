@@ -146,7 +146,11 @@ A reference that can't move is ruled out as usual, and its part decides. That ha
 
 - **There's no id** of its kind and scope.
 - **The first id isn't valid for it,** by its type, its limits or its rules. No later id is tried.
-- **A rule on a value around it would be broken.** Then nothing inside that value moves.
+- **A rule on a value around it would be broken.** A rule can't say which move broke it. So first
+  the moving references inside that value whose own part is droppable or has a fallback are ruled
+  out, the others move, and the rule is checked again. Only if that fails too does nothing inside
+  move. The limit is that each group goes together: one bad move costs all the droppable ones, and
+  one bad move by an essential reference stops them all.
 
 In the rounds, such a reference keeps its value until no other sort of reference dangles. Then those
 with no id are ruled out, then the rest move, and only then are repeats ruled out. If that changes

@@ -469,6 +469,8 @@ proof fn below_entry(step: Step, earlier: [Action], entry: Step, own: [Action]) 
 // Moves don't change what's ruled out.
 proof fn moves_spare_nothing(schema: Schema, value: Tree, rulings: Rulings) {
   claim is_spared(schema, value, rulings.without_moves()) == is_spared(schema, value, rulings)
+  claim is_spared(schema, value, rulings.without_optional_moves())
+    == is_spared(schema, value, rulings)
 }
 
 // An object that lacks nothing has nothing added.

@@ -54,7 +54,7 @@ fn move_or_fail(
 }
 
 // A move mustn't cost more than ruling the reference out would. So if the rule is broken with moves
-// inside the value, it's mended again without them.
+// inside the value, it's mended again with just the essential ones, and then with none.
 fn mend_checked(
   inner: Schema,
   rule: Rule,
@@ -67,6 +67,12 @@ fn mend_checked(
   checked = apply_rule(rule, value, path, outcome)
   if not may_have_moves or checked is not :failed(_) { return checked }
   proof moves_spare_nothing(inner, value, rulings)
+  if rulings.moves.has_both_sorts() {
+    partly_moved = mend(inner, value, path, rulings.without_optional_moves())
+    rechecked = apply_rule(rule, value, path, partly_moved)
+    if rechecked is not :failed(_) { return rechecked }
+  }
+
   apply_rule(rule, value, path, mend(inner, value, path, rulings.without_moves()))
 }
 

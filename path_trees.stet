@@ -43,6 +43,7 @@ pub fn PathTree.put(edit self, notes: [(Location, Note)]) { @add_below(0, notes,
 // The notes under one step are found by bisection, so a long name isn't read for each of them.
 // allow(may-not-terminate): each call is one step further along a location, so it stops at the end.
 fn PathTree.add_below(edit self, depth: Size, notes: [(Location, Note)], keeps_old: Bool) {
+  if notes.is_empty() { return }
   var node = if @top.take() is some(top) { top.into_owned() } else { Node<Note> {} }
   var rest = notes
   while rest.first() is some((path, note)) {

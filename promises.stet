@@ -129,15 +129,23 @@ spec fn moved_value(kind: Simple, mark: Mark, rulings: Rulings) -> Tree? {
   }
 }
 
-// The rulings for a value that has a rule. No move is made inside it if that would break the rule.
+// The rulings for a value that has a rule. If the moves inside it would break the rule, only the
+// essential ones are made, or failing that, none.
 spec fn under_rule(rule: Rule, inner: Schema, value: Tree, rulings: Rulings) -> Rulings {
-  if not rulings.moves.is_empty()
-      and not is_intact(inner, value, rulings)
-      and is_salvageable_given(inner, value, rulings)
-      and not rule.holds(remains_given(inner, value, rulings)) {
-    rulings.without_moves()
+  if rulings.moves.is_empty()
+      or is_intact(inner, value, rulings)
+      or not is_salvageable_given(inner, value, rulings)
+      or rule.holds(remains_given(inner, value, rulings)) {
+    return rulings
+  }
+
+  fewer = rulings.without_optional_moves()
+  if rulings.moves.has_both_sorts()
+      and is_salvageable_given(inner, value, fewer)
+      and rule.holds(remains_given(inner, value, fewer)) {
+    fewer
   } else {
-    rulings
+    rulings.without_moves()
   }
 }
 

@@ -7,14 +7,10 @@ part of salvage
 pub type Rulings { tree: PathTree<Ruling>, moves: Moves }
 type Ruling { target: Target, reason: Reason }
 
-// The values that some of the references in `tree` are given instead. None means that there's no id
-// to move to.
-type Moves = PathTree<Tree?>
-
 // A member's name has the same path as its value.
 type Target = name | value
 
-const no_rulings = Rulings { tree: PathTree(), moves: PathTree() }
+const no_rulings = Rulings { tree: PathTree(), moves: Moves {} }
 
 fn Rulings.item(self, index: Size) -> Rulings {
   Rulings { tree: @tree.item(index), moves: @moves.item(index) }
@@ -24,14 +20,26 @@ fn Rulings.member(self, name: Str) -> Rulings {
   Rulings { tree: @tree.member(name), moves: @moves.member(name) }
 }
 
-fn Rulings.without_moves(self) -> Rulings { Rulings { tree: @tree, moves: PathTree() } }
-fn Rulings.destination(self) -> Tree? { try @moves.notes().first() }
+fn Rulings.without_moves(self) -> Rulings { Rulings { tree: @tree, moves: Moves {} } }
+
+fn Rulings.without_optional_moves(self) -> Rulings {
+  Rulings { tree: @tree, moves: Moves { essential: @moves.essential } }
+}
+
+fn Rulings.destination(self) -> Tree? { @moves.destination() }
 
 fn Rulings.against(self, target: Target) -> Reason? {
   claim (result is not none) == is_ruled_out(self, target)
 
   @tree.notes().first_where(ruling => ruling.target == target)?.reason
 }
+
+// What's done about a round's survey. Only the first of these that applies is, since losing a
+// reference can change which id is first, and may take away the ids that others repeat.
+type Stage = lose_fixed | lose_stranded | move | lose_repeats
+
+// What's carried from one round to the next, apart from the rulings.
+type Course { last_stage: Stage? = none }
 
 // Each round starts again from the original, so that its repairs tell the whole story. Only so much
 // can be ruled out, and a reference only needs a new destination after something has been.
@@ -42,6 +50,7 @@ fn mend_in_rounds(schema: Schema, document: Tree, edit rulings: Rulings) -> Outc
     identical(rulings, old rulings)
   }
 
+  var course = Course {}
   loop {
     outcome = mend(schema, document, Location([]), rulings)
     survey = match outcome {
@@ -54,18 +63,24 @@ fn mend_in_rounds(schema: Schema, document: Tree, edit rulings: Rulings) -> Outc
 
     // So a schema without marks never takes a second round.
     prove schema.has_marks
-    rule_out(edit rulings, survey)
+    course.rule_out(edit rulings, survey)
   }
 }
 
-// Dangling references go first, since losing them may take away the ids that others repeat.
-fn rule_out(edit rulings: Rulings, take survey: Survey) {
-  are_references_settled = survey.dangling.is_empty() and survey.strays.is_empty()
-  if not survey.strays.is_empty() {
-    rulings.moves.put(moves_for(take survey.strays, survey.dangling))
-  }
+fn Survey.stage(self) -> Stage {
+  if @dangling.any(fault => fault.sighting.mobility is :fixed) { return :lose_fixed }
+  if @strays.any(stray => stray.first is none) { return :lose_stranded }
+  if @strays.is_empty() { :lose_repeats } else { :move }
+}
 
-  var faults = if are_references_settled { take survey.repeats } else { take survey.dangling }
+fn Course.rule_out(edit self, edit rulings: Rulings, take survey: Survey) {
+  stage = survey.stage()
+  if @could_circle(survey) { rulings.moves.keep_optional(survey.moved) }
+  @last_stage = stage
+  survey.strays.sort_by_int(stray => stray.sighting.order)
+  rulings.moves.put(survey.strays.map(stray => (stray.sighting, stray.destination(stage))))
+
+  var faults = if stage is :lose_repeats { take survey.repeats } else { take survey.dangling }
 
   // A moved reference keeps its first ruling, which names its original value.
   faults.retain(fault => fault.sighting.mobility is not :moved)
@@ -75,16 +90,17 @@ fn rule_out(edit rulings: Rulings, take survey: Survey) {
   }))
 }
 
-// Losing a reference can change which id is first, and one that can't take the first id is lost for
-// good. So the fixed references are lost first, and then the strays with no id to move to. Until
-// its turn comes, a stray is moved to the value that it already has.
-fn moves_for(take strays: List<Stray>, dangling: [Fault]) -> List<(Location, Tree?)> {
-  is_any_fixed = dangling.any(fault => fault.sighting.mobility is :fixed)
-  is_any_stranded = strays.any(stray => stray.first is none)
-  strays.sort_by_int(stray => stray.sighting.order)
-  strays.map(stray => {
-    has_to_wait = is_any_fixed or is_any_stranded and stray.first is not none
-    id = if has_to_wait { some(stray.sighting.mention.label.id) } else { stray.first }
-    (stray.sighting.path, id.map(value_of))
+// If a rule cost an optional reference and so the first id, an essential one has to move again.
+// That could mend the rule and bring the id back, without end, unless the optional one stays lost.
+fn Course.could_circle(self, survey: Survey) -> Bool {
+  @last_stage == :move and survey.stage() is :move and survey.strays.any(stray => {
+    stray.sighting.mobility is :moved and not stray.sighting.is_optional
   })
+}
+
+// One that can't take the first id is lost for good. So until its turn comes, a stray is moved to
+// the value that it already has.
+fn Stray.destination(self, stage: Stage) -> Id? {
+  is_due = stage is :move or stage is :lose_stranded and @first is none
+  if is_due { @first } else { @sighting.mention.label.id }
 }

@@ -5,7 +5,7 @@ pub module
 // This runs on damaged input, so no index or sum may be left to chance.
 must only panic explicitly
 
-part schemas, marks, rounds, mending, surveys, promises, links, answers, invariants, lemmas
+part schemas, marks, rounds, moves, mending, surveys, promises, links, answers, invariants, lemmas
 
 import json { Json, Tree }
 import ./path_trees { PathTree }

@@ -289,6 +289,8 @@ pub fn Schema.or_default_json(take self, fallback: Str) -> Part fails BadSchema 
   Part { schema: self, recovery: :fall_back(value) }
 }
 
+fn Part.is_optional(self) -> Bool { @recovery is :drop | :fall_back(_) }
+
 fn Layout.part_for(self, name: Str) -> read Part {
   claim every field in @fields {
     if field.name == name { identical(result, field.part) }

@@ -7,8 +7,16 @@ part of salvage
 type Mention { role: Role, label: Label }
 type Label { kind: Text, id: Id }
 
-// A mention at `path`, which has `order` others in front of it in the document.
-type Sighting { mention: Mention, path: Location, target: Target, order: Size, mobility: Mobility }
+// A mention at `path`, which has `order` others in front of it in the document. It's optional if
+// its own part is droppable or has a fallback.
+type Sighting {
+  mention: Mention,
+  path: Location,
+  target: Target,
+  order: Size,
+  mobility: Mobility,
+  is_optional: Bool,
+}
 
 // Whether a mention may move to the first id, and whether it has dangled in an earlier round.
 type Mobility = fixed | movable | moved
@@ -18,28 +26,36 @@ type Stray { sighting: Sighting, first: Id? }
 
 type Fault { sighting: Sighting, reason: Reason }
 
-// A sighting waits until the walk leaves its scope, or the document.
+// A sighting waits until the walk leaves its scope, or the document. `moved` has each reference
+// that dangled in an earlier round and is still there, in document order.
 type Survey {
   count: Size = 0,
   waiting: List<Sighting> = [],
   dangling: List<Fault> = [],
   repeats: List<Fault> = [],
   strays: List<Stray> = [],
+  moved: List<Sighting> = [],
 }
 
 // Where a value was in the original document, and which places in it have been dropped or moved.
-type Origin { path: Location, drops: PathTree<Dropped>, moves: Moves }
+type Origin { path: Location, drops: PathTree<Dropped>, moves: Moves, is_optional: Bool }
 type Dropped {}
 
-fn Origin.item(self, index: Size) -> Origin {
-  Origin { path: @path.child(:item(index)), drops: @drops.item(index), moves: @moves.item(index) }
+fn Origin.item(self, index: Size, part: Part) -> Origin {
+  Origin {
+    path: @path.child(:item(index)),
+    drops: @drops.item(index),
+    moves: @moves.item(index),
+    is_optional: part.is_optional(),
+  }
 }
 
-fn Origin.member(self, name: Str) -> Origin {
+fn Origin.member(self, name: Str, part: Part) -> Origin {
   Origin {
     path: @path.child(:member(name)),
     drops: @drops.member(name),
     moves: @moves.member(name),
+    is_optional: part.is_optional(),
   }
 }
 
@@ -53,14 +69,14 @@ fn origin_of_document(repairs: [Repair], moves: Moves) -> Origin {
     if repair.is_drop() { some((repair.path, Dropped {})) } else { none }
   }))
 
-  Origin { path: Location([]), drops, moves }
+  Origin { path: Location([]), drops, moves, is_optional: false }
 }
 
 fn survey_of(
   schema: Schema,
   document: Tree,
   repairs: [Repair] = [],
-  moves: Moves = PathTree(),
+  moves: Moves = Moves {},
 ) -> Survey {
   claim result.is_clean() == is_well_linked(schema, document)
   claim if moves.is_empty() { is_unmoved(result) }
@@ -84,7 +100,7 @@ fn Survey.visit(edit self, schema: Schema, value: Tree, origin: Origin) {
   match schema.shape {
     :simple(_) | :forbidden => {}
     :marked(_, mark) => if id_in(value) is some(id) { @note(mark, id, origin, :value) }
-    :list(item, _) => if value is :list(items) { @visit_items(item.schema, items, origin) }
+    :list(item, _) => if value is :list(items) { @visit_items(item, items, origin) }
     :object(layout) => if value is :object(members) { @visit_members(layout, members, origin) }
     :tagged(choice) => if choice.find_case(value) is some(index) {
       @visit(choice.cases[index].schema, value, origin)
@@ -106,19 +122,19 @@ fn Survey.visit_scope(edit self, schema: Schema, kind: Str, value: Tree, origin:
   @waiting += inside.filter(sighting => sighting.mention.label.kind != kind)
 }
 
-fn Survey.visit_items(edit self, schema: Schema, items: [Tree], origin: Origin) {
-  claim findings(self) == joined(findings(old self), item_links(schema, items, items.size))
+fn Survey.visit_items(edit self, part: Part, items: [Tree], origin: Origin) {
+  claim findings(self) == joined(findings(old self), item_links(part.schema, items, items.size))
   claim stays_unmoved(origin, old self, self)
 
   // Each item has moved up by the number that were dropped in front of it.
   dropped = origin.drops.noted_items()
   var shift: Size = 0
   for index, item in items {
-    invariant findings(self) == joined(findings(old self), item_links(schema, items, index))
+    invariant findings(self) == joined(findings(old self), item_links(part.schema, items, index))
     invariant stays_unmoved(origin, old self, self)
 
     while dropped.get(shift) == index + shift { shift += 1 }
-    @visit(schema, item, origin.item(index + shift))
+    @visit(part.schema, item, origin.item(index + shift, part))
   }
 }
 
@@ -133,16 +149,24 @@ fn Survey.visit_members(edit self, layout: Layout, members: json.Fields, origin:
 
     part = layout.part_for(name)
     if not part.has_marks() { continue }
-    inner = origin.member(name)
+    inner = origin.member(name, part)
     if part.name_mark is some(mark) { @note(mark, :text(name), inner, :name) }
     @visit(part.schema, members.values[index], inner)
   }
 }
 
 fn Survey.note(edit self, mark: Mark, take id: Id, origin: Origin, target: Target) {
-  mention = Mention { role: mark.role, label: Label { kind: mark.kind, id } }
-  mobility = origin.mobility(mark)
-  @waiting.push(Sighting { mention, path: origin.path, target, order: @count, mobility })
+  sighting = Sighting {
+    mention: Mention { role: mark.role, label: Label { kind: mark.kind, id } },
+    path: origin.path,
+    target,
+    order: @count,
+    mobility: origin.mobility(mark),
+    is_optional: origin.is_optional,
+  }
+
+  if sighting.mobility is :moved { @moved.push(sighting) }
+  @waiting.push(sighting)
   @count += 1
 }
 

@@ -58,6 +58,14 @@ test "if an essential reference's move breaks the rule, nothing inside moves" {
   expect salvaged(window, orphans) == `refused: /active refers to the "tab" "a", which wasn't there`
 }
 
+test "a reference that's ruled out for a rule stays so, if that changes which id is first" {
+  tab = record([("id", text().as_id("tab").essential()), ("parent", moving().or_drop())])
+  tabs = list(ruled(tab, :no_orphan).or_drop())
+  window = record([("active", moving().essential()), ("tabs", tabs.essential())])
+  source = `{"active":"q","tabs":[{"id":"a","hidden":true,"parent":"q"},{"id":"b"}]}`
+  expect salvaged(ruled(window, :not_on_hidden), source) == `{"active":"b","tabs":[{"id":"b"}]}`
+}
+
 // Returns the paths of the windows and tabs that were dropped, or none for a refusal.
 fn lost_entries(plan: Plan, document: Tree) -> List<Text>? {
   outcome = plan.blueprint().schema(:with_moves).salvage(document) catch salvage.Refusal(_) {

@@ -10,7 +10,7 @@ import ./blueprints { Blueprint, Marks, Slot, allows_fallback, random_blueprint,
 
 // Says just what `salvage` should, down to the order of the repairs and the problem behind each.
 fn model_rounds(blueprint: Blueprint, original: Tree, edit rounds: Int) -> Salvaged fails Problem {
-  var bans = List<Ban>()
+  var bans = List<Ban>(), has_just_moved = false
   loop {
     rounds += 1
     salvaged = model(blueprint, original, [], bans) catch failure {
@@ -19,33 +19,69 @@ fn model_rounds(blueprint: Blueprint, original: Tree, edit rounds: Int) -> Salva
       fail failure
     }
 
-    next = next_bans(bans, mentions_in(blueprint, original, salvaged))
+    mentions = mentions_in(blueprint, original, salvaged)
+    var next = with_references_ruled_out(bans, mentions)
+    strays = strays_among(next, mentions)
+    is_moving = not strays.is_empty() and not is_any_lost(next, mentions)
+    if is_moving {
+      if has_just_moved and strays.any(stray => not stray.is_optional and has_ban(bans, stray)) {
+        next = with_losses_final(next, mentions)
+      }
+
+      for stray in strays { send(edit next, stray, first_id(mentions, stray)) }
+    }
+
+    if next == bans { next += bans_for(mentions) }
     if next == bans { return salvaged }
     bans = next
+    has_just_moved = is_moving
   }
 }
 
-// Takes the first of a round's steps that applies.
-fn next_bans(bans: [Ban], mentions: [Mention]) -> List<Ban> {
-  faults = bans_for(mentions)
-  dangling = faults.filter(ban => ban.reason is :dangling_reference(_, _))
-  var next = bans + dangling.filter(ban => banned(bans, ban.path, ban.is_name) is none)
-  lost = mentions.filter(mention => banned(next, mention.path, mention.is_name) is not none)
-  stranded = lost.filter(mention => first_id(mentions, mention) is none)
-  for mention in lost {
-    edit ban = next.first_where(ban => ban.path == mention.path and ban.is_name == mention.is_name)
-      else panic("it was just found")
-    if not mention.mark.may_move { continue }
-    ban.to = if lost.any(other => not other.mark.may_move) {
-      mention.id
-    } else if stranded.is_empty() or stranded.has(mention) {
-      first_id(mentions, mention)
-    } else {
-      mention.id
-    }
+// Bans the references that dangle. Those that may move keep their values, unless they have no id
+// and no other sort of reference dangles.
+fn with_references_ruled_out(bans: [Ban], mentions: [Mention]) -> List<Ban> {
+  var next = bans + bans_for(mentions).filter(ban => {
+    ban.reason is :dangling_reference(_, _) and banned(bans, ban.path, ban.is_name) is none
+  })
+
+  lost = mentions.filter(mention => has_ban(next, mention))
+  is_any_fixed = lost.any(mention => not mention.mark.may_move)
+  for mention in lost.filter(mention => mention.mark.may_move) {
+    is_stranded = not is_any_fixed and first_id(mentions, mention) is none
+    send(edit next, mention, if is_stranded { none } else { mention.id })
   }
 
-  if next == bans { bans + faults } else { next }
+  next
+}
+
+// Whether any of these has been ruled out with nowhere to move to.
+fn is_any_lost(bans: [Ban], mentions: [Mention]) -> Bool {
+  bans.any(ban => ban.to is none and mentions.any(mention => is_on(ban, mention)))
+}
+
+// Lists the references that have dangled, and don't have the first id.
+fn strays_among(bans: [Ban], mentions: [Mention]) -> List<Mention> {
+  mentions.filter(mention => has_ban(bans, mention) and first_id(mentions, mention) != mention.id)
+}
+
+// Sees to it that no optional reference that's gone comes back.
+fn with_losses_final(bans: [Ban], mentions: [Mention]) -> List<Ban> {
+  bans.map(ban => {
+    is_gone = ban.is_optional and not mentions.any(mention => is_on(ban, mention))
+    if is_gone { Ban { ..ban, to: none } } else { ban }
+  })
+}
+
+fn is_on(ban: Ban, mention: Mention) -> Bool {
+  ban.path == mention.path and ban.is_name == mention.is_name
+}
+
+fn has_ban(bans: [Ban], mention: Mention) -> Bool { bans.any(ban => is_on(ban, mention)) }
+
+fn send(edit bans: List<Ban>, reference: Mention, take to: Id?) {
+  edit ban = bans.first_where(ban => is_on(ban, reference)) else panic("it has dangled")
+  ban.to = to
 }
 
 fn without_moves(bans: [Ban]) -> List<Ban> { bans.map(ban => Ban { ..ban, to: none }) }

@@ -1,0 +1,40 @@
+// Where the references that have dangled are moved to.
+
+part of salvage
+
+// The values that ruled-out references are given instead. None means that there's no id to move to.
+// The optional references' are kept apart, since a broken rule gives up on those first.
+type Moves { essential: PathTree<Tree?> = PathTree(), optional: PathTree<Tree?> = PathTree() }
+
+fn Moves.is_empty(self) -> Bool { @essential.is_empty() and @optional.is_empty() }
+fn Moves.has_both_sorts(self) -> Bool { not @essential.is_empty() and not @optional.is_empty() }
+
+fn Moves.item(self, index: Size) -> Moves {
+  Moves { essential: @essential.item(index), optional: @optional.item(index) }
+}
+
+fn Moves.member(self, name: Str) -> Moves {
+  Moves { essential: @essential.member(name), optional: @optional.member(name) }
+}
+
+fn Moves.destination(self) -> Tree? {
+  if @essential.notes().first() is some(id) { id } else { try @optional.notes().first() }
+}
+
+// Sends each of these references, which have to be in document order, to an id.
+fn Moves.put(edit self, moves: [(Sighting, Id?)]) {
+  var essential = List<(Location, Tree?)>(), optional = List<(Location, Tree?)>()
+  for (sighting, id) in moves {
+    edit notes = if sighting.is_optional { optional } else { essential }
+    notes.push((sighting.path, id.map(value_of)))
+  }
+
+  @essential.put(essential)
+  @optional.put(optional)
+}
+
+// Leaves each optional reference that isn't among these with nowhere to move to.
+fn Moves.keep_optional(edit self, moved: [Sighting]) {
+  @optional = PathTree()
+  @put(moved.map(sighting => (sighting, some(sighting.mention.label.id))))
+}

@@ -223,3 +223,18 @@ test "a move that breaks a rule around it costs no more than the reference" {
       .salvage(tree(`{"active":"q",` + a)) fails refusal
     and refusal.problem == dangling_active("q")
 }
+
+test "with no id of its kind at all, asking a reference to move loses nothing more" {
+  entry = record([
+    ("id", text().as_id("tab").essential()),
+    ("parent", text().as_reference("tab").essential_if_present()),
+    ("font", text().as_reference("font").or_first_id().essential_if_present()),
+  ])
+
+  schema = record([("tabs", list(entry.or_drop(), each(0, 2), 2).essential())])
+  good = `{"id":"c","parent":"d"},{"id":"d"}]}`
+  source = `{"tabs":[{"id":"a","font":"gone"},{"id":"b","parent":"gone"},` + good
+  expect salvaged(schema, source) == `{"tabs":[` + good
+  expect repairs(schema, source)
+    == [`dropped /tabs/0 {"id":"a","font":"gone"}`, `dropped /tabs/1 {"id":"b","parent":"gone"}`]
+}

@@ -110,6 +110,32 @@ fn change_at(path: [Step], repairs: [Repair]) -> salvage.Change? {
   repairs.first_where(repair => repair.path.steps() == path)?.change
 }
 
+// Lists the kind of each id in a value, however damaged the rest of it is.
+pub fn id_kinds(blueprint: Blueprint, value: Tree) -> List<Text> {
+  match blueprint {
+    :marked(inner, mark) if mark.is_id and is_valid(inner, value) => [mark.kind]
+    :list(_, _, _) if value is :list(_) => id_kinds_in_entries(blueprint, value)
+    :map(_, _, _) | :record(_, _) if value is :object(_) => id_kinds_in_entries(blueprint, value)
+    :with_marked_names(map, mark) if mark.is_id and value is :object(members) =>
+      members.names.map(_ => mark.kind) + id_kinds(map, value)
+    :tagged(cases) => cases
+      .filter(case => value.get("type") == json.from_text(case.0))
+      .flat_map(case => id_kinds(case.1, value))
+    :with_marked_names(inner, _) | :nullable(inner) | :checked(inner, _) | :scope(inner, _) =>
+      id_kinds(inner, value)
+    else => []
+  }
+}
+
+fn is_valid(simple: Blueprint, value: Tree) -> Bool {
+  schema = simple.schema(:without_marks) catch _ { panic("a simple schema has no mistakes") }
+  schema.accepts(value)
+}
+
+fn id_kinds_in_entries(blueprint: Blueprint, value: Tree) -> List<Text> {
+  entries_of(value).flat_map(entry => id_kinds(slot_at(blueprint, entry.0).blueprint, entry.1))
+}
+
 pub fn first_id(mentions: [Mention], reference: Mention) -> Id? {
   mentions.first_where(other => {
     other.mark.is_id and other.mark.kind == reference.mark.kind and other.scope == reference.scope

@@ -4,7 +4,7 @@
 import json { Tree }
 import random
 import salvage { Location, Id, Problem, Reason, Repair, Salvaged, Step }
-import ./mentions { Ban, Mention, bans_for, entries_of, first_id, mentions_left }
+import ./mentions { Ban, Mention, bans_for, entries_of, first_id, id_kinds, mentions_left }
 import ./workspaces { random_plan, random_workspace }
 import ./blueprints { Blueprint, Marks, Slot, allows_fallback, random_blueprint, random_document }
 
@@ -90,11 +90,14 @@ fn without_optional_moves(bans: [Ban]) -> List<Ban> {
   bans.map(ban => if ban.is_optional { Ban { ..ban, to: none } } else { ban })
 }
 
-// Lists the ids and references in a salvaged document, by their original paths.
+// Lists the ids and references in a salvaged document, by their original paths. It's as if nobody
+// had asked for moves to a kind that the original has no id of.
 fn mentions_in(blueprint: Blueprint, original: Tree, salvaged: Salvaged) -> List<Mention> {
   losses = salvaged.repairs.filter(repair => moved_to(salvaged, repair) is none)
   var mentions = mentions_left(blueprint, original, [], losses)
+  kinds = id_kinds(blueprint, original)
   for edit mention in mentions {
+    if not kinds.has(mention.mark.kind) { mention.mark.may_move = false }
     repair =
       salvaged.repairs.first_where(repair => repair.path.steps() == mention.path) else continue
     if not mention.is_name and moved_to(salvaged, repair) is some(id) { mention.id = id }

@@ -1,9 +1,11 @@
 // How a dangling reference moves to the first id.
 
 import json { Tree }
+import random
 import salvage { BadSchema, Location, Part, Problem, Schema, int, list, map, record, text }
 import ./helpers { repairs, salvaged, tree }
 import ./windows { tab }
+import ./workspaces { Limits, Plan, Reference, random_plan, random_workspace }
 
 fn moving() -> Schema { text().as_reference("tab").or_first_id() }
 
@@ -237,4 +239,24 @@ test "with no id of its kind at all, asking a reference to move loses nothing mo
   expect salvaged(schema, source) == `{"tabs":[` + good
   expect repairs(schema, source)
     == [`dropped /tabs/0 {"id":"a","font":"gone"}`, `dropped /tabs/1 {"id":"b","parent":"gone"}`]
+}
+
+test "nor does it make any difference to a random workspace" {
+  set_time_limit(120s)
+  for seed in 0..2_000 {
+    var rng = random.new(u64(seed))
+
+    // It matters most when a reference is lost if that makes room for another tab.
+    plan = Plan {
+      ..random_plan(edit rng),
+      tabs: Limits { min: Size(seed % 2), max: 2 },
+      parent: Reference { policy: :essential_if_present, may_move: false },
+      font: Reference { policy: :essential_if_present },
+    }
+
+    source = random_workspace(edit rng, plan).json()
+    fixed = Plan { ..plan, font: Reference { ..plan.font, may_move: false } }
+    expect salvaged(plan.blueprint().schema(:with_moves), source)
+      == salvaged(fixed.blueprint().schema(:with_moves), source)
+  }
 }

@@ -15,6 +15,7 @@ pub data Limits { min: Size, max: Size }
 pub data Plan {
   active: Reference,
   parent: Reference,
+  font: Reference,
   tabs: Limits,
   windows: Limits?,
   has_files: Bool,
@@ -38,6 +39,7 @@ pub fn random_plan(edit rng: Rng) -> Plan {
   Plan {
     active: random_reference(edit rng),
     parent: random_reference(edit rng),
+    font: random_reference(edit rng),
     tabs: random_limits(edit rng),
     windows: if rng.below(4) > 0 { random_limits(edit rng) } else { none },
     has_files: rng.below(3) > 0,
@@ -64,6 +66,8 @@ pub fn Plan.blueprint(self) -> Blueprint {
   var members = List<(Text, Slot)>()
   members.push(("id", id_slot("tab")))
   members.push(("parent", @parent.slot("tab")))
+  members.push(("font", @font.slot("font")))
+  members.push(("new_font", Slot { ..id_slot("font"), policy: :drop }))
   if @has_files { members.push(("file", id_slot("file"))) }
   tab = ruled(:record(members, :keep), @tab_rule)
   tabs = Slot { blueprint: list_of(tab, @tabs), policy: :essential }
@@ -103,9 +107,12 @@ fn random_window(edit rng: Rng) -> Tree {
   json.from_members([("active", random_target(edit rng)), ("tabs", :list(tabs))])
 }
 
+// No font's id is ever valid, so a font has nothing to move to.
 fn random_tab(edit rng: Rng) -> Tree {
   var tab = json.from_members([("id", pick(edit rng, tab_ids)), ("file", pick(edit rng, files))])
   if rng.below(3) == 0 { _ = tab.put("parent", random_target(edit rng)) }
+  if rng.below(6) == 0 { _ = tab.put("font", json.from_text("q")) }
+  if rng.below(12) == 0 { _ = tab.put("new_font", json.from_int(7)) }
   if rng.below(4) == 0 { _ = tab.put("hidden", :bool(true)) }
   if rng.below(12) == 0 { _ = tab.put("id", json.from_int(7)) }
   tab

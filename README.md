@@ -157,6 +157,9 @@ with no id are ruled out, then the rest move, and only then are repeats ruled ou
 which id is first, they follow it. The first limit above applies here too: a reference that dangled
 moves even if its own id turns up later, and one that had no id to take stays ruled out.
 
+If the document has no id of a kind at all, asking for moves to that kind makes no difference, and
+those references don't wait. An id in another scope or in a damaged entry is still an id here.
+
 ## Results
 
 `schema.salvage(tree)` returns `Salvaged { document, repairs }`, or fails with `Refusal { problem

@@ -38,3 +38,34 @@ fn Moves.keep_optional(edit self, moved: [Sighting]) {
   @optional = PathTree()
   @put(moved.map(sighting => (sighting, some(sighting.mention.label.id))))
 }
+
+// Returns the kind of each id in a document, however damaged the rest of that is.
+fn id_kinds_in(schema: Schema, document: Tree) -> Set<Text> {
+  var kinds = Set<Text>()
+  add_id_kinds(edit kinds, schema, document)
+  kinds
+}
+
+// allow(deep-input): it goes no deeper than the schema does, however deep the document is.
+fn add_id_kinds(edit kinds: Set<Text>, schema: Schema, value: Tree) {
+  if not schema.has_marks { return }
+  match schema.shape {
+    :simple(_) | :forbidden => {}
+    :marked(kind, mark) => if mark.role is :id and kind.accepts(value) { kinds.add(mark.kind) }
+    :list(part, _) => if value is :list(items) {
+      for item in items { add_id_kinds(edit kinds, part.schema, item) }
+    }
+    :object(layout) => if value is :object(members) {
+      for index, name in members.names {
+        part = layout.part_for(name)
+        if part.name_mark is some(mark) and mark.role is :id { kinds.add(mark.kind) }
+        add_id_kinds(edit kinds, part.schema, members.values[index])
+      }
+    }
+    :tagged(choice) => if choice.find_case(value) is some(index) {
+      add_id_kinds(edit kinds, choice.cases[index].schema, value)
+    }
+    :nullable(inner) | :checked(inner, _) | :scoped(inner, _) =>
+      add_id_kinds(edit kinds, inner, value)
+  }
+}

@@ -39,7 +39,13 @@ fn Rulings.against(self, target: Target) -> Reason? {
 type Stage = lose_fixed | lose_stranded | move | lose_repeats
 
 // What's carried from one round to the next, apart from the rulings.
-type Course { last_stage: Stage? = none }
+type Course {
+  schema: Schema,
+  document: read Tree,
+  last_stage: Stage? = none,
+  // The kinds that the original document has ids of, once that's been needed.
+  id_kinds: Set<Text>? = none,
+}
 
 // Each round starts again from the original, so that its repairs tell the whole story. Only so much
 // can be ruled out, and a reference only needs a new destination after something has been.
@@ -50,7 +56,7 @@ fn mend_in_rounds(schema: Schema, document: Tree, edit rulings: Rulings) -> Outc
     identical(rulings, old rulings)
   }
 
-  var course = Course {}
+  var course = Course { schema, document }
   loop {
     outcome = mend(schema, document, Location([]), rulings)
     survey = match outcome {
@@ -74,6 +80,7 @@ fn Survey.stage(self) -> Stage {
 }
 
 fn Course.rule_out(edit self, edit rulings: Rulings, take survey: Survey) {
+  @fix_those_without_ids(edit survey)
   stage = survey.stage()
   if @could_circle(survey) { rulings.moves.keep_optional(survey.moved) }
   @last_stage = stage
@@ -88,6 +95,18 @@ fn Course.rule_out(edit self, edit rulings: Rulings, take survey: Survey) {
   rulings.tree.add(faults.map(fault => {
     (fault.sighting.path, Ruling { target: fault.sighting.target, reason: fault.reason })
   }))
+}
+
+// Waiting is no use to a reference if the document has no id of its kind at all, and it could keep
+// a good entry out meanwhile. So it's treated as if it hadn't asked to move.
+fn Course.fix_those_without_ids(edit self, edit survey: Survey) {
+  if survey.strays.all(stray => stray.first is not none) { return }
+  if @id_kinds is none { @id_kinds = id_kinds_in(@schema, @document) }
+  kinds = @id_kinds else panic("they've just been found")
+  survey.strays.retain(stray => kinds.has(stray.sighting.mention.label.kind))
+  for edit fault in survey.dangling {
+    if not kinds.has(fault.sighting.mention.label.kind) { fault.sighting.mobility = :fixed }
+  }
 }
 
 // If a rule cost an optional reference and so the first id, an essential one has to move again.

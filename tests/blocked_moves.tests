@@ -3,7 +3,7 @@
 import json { Tree }
 import random
 import salvage { Part, Schema, list, record, text }
-import ./helpers { repairs, salvaged }
+import ./helpers { repairs, salvaged, tree }
 import ./sample_rules { Rule }
 import ./workspaces { Plan, Reference, random_plan, random_workspace }
 
@@ -64,6 +64,51 @@ test "a reference that's ruled out for a rule stays so, if that changes which id
   window = record([("active", moving().essential()), ("tabs", tabs.essential())])
   source = `{"active":"q","tabs":[{"id":"a","hidden":true,"parent":"q"},{"id":"b"}]}`
   expect salvaged(ruled(window, :not_on_hidden), source) == `{"active":"b","tabs":[{"id":"b"}]}`
+}
+
+fn file() -> Part { text().as_id("file").essential() }
+
+fn picky_windows() -> Schema {
+  list(ruled(window_with("file", file()), :not_on_hidden).as_scope("tab").or_drop())
+}
+
+const plain = `{"active":"a","tabs":[{"id":"a","file":"x"}]}`
+const hidden_tab = `{"id":"b","file":"x","hidden":true}`
+const hidden_first = `{"active":"q","tabs":[` + hidden_tab + `,{"id":"c","file":"y"}]}`
+const saved = `{"active":"c","tabs":[{"id":"c","file":"y"}]}`
+
+test "a first id that breaks a rule is no matter if its tab is dropped for a repeat" {
+  source = "[{plain},{hidden_first}]"
+  expect salvaged(picky_windows(), source) == "[{plain},{saved}]"
+  expect repairs(picky_windows(), source)
+    == [`replaced /1/active "q"`, "dropped /1/tabs/0 {hidden_tab}"]
+  expect "{picky_windows().salvage(tree(source)).repairs[1].problem}"
+    == `/1/tabs/0/file repeats the "file" "x" at /0/tabs/0/file`
+}
+
+test "nor is one that's outside the reference's limits" {
+  active = text(max: 1).as_reference("tab").or_first_id().or_drop()
+  windows = list(window_with("file", file(), active).as_scope("tab").or_drop())
+  source = "[{plain},{hidden_first}]".replace(`"b"`, `"long"`)
+  expect salvaged(windows, source) == "[{plain},{saved}]"
+  expect repairs(windows, source)
+    == [`replaced /1/active "q"`, `dropped /1/tabs/0 {"id":"long","file":"x","hidden":true}`]
+}
+
+test "a window that can't be saved doesn't cost a later one its tab" {
+  source = "[{hidden_first},{plain}]"
+  expect salvaged(picky_windows(), source) == "[{plain}]"
+  expect repairs(picky_windows(), source) == ["dropped /0 {hidden_first}"]
+}
+
+test "nor does it cost a later one the tab that it would move to" {
+  hopeless = `{"active":"q","tabs":[{"id":"h","file":"y","hidden":true}]}`
+  expect salvaged(picky_windows(), "[{hopeless},{plain},{hidden_first}]") == "[{plain},{saved}]"
+}
+
+test "a window that still can't be saved without its repeats costs no other tab either" {
+  hopeless = hidden_first.replace(`"y"`, `"y","hidden":true`)
+  expect salvaged(picky_windows(), "[{plain},{hopeless},{saved}]") == "[{plain},{saved}]"
 }
 
 // Returns the paths of the windows and tabs that were dropped, or none for a refusal.

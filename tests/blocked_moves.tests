@@ -1,7 +1,7 @@
 // What a move that can't be made may cost.
 
 import json { Tree }
-import random
+import random { Rng }
 import salvage { Part, Schema, list, record, text }
 import ./helpers { repairs, salvaged, tree }
 import ./sample_rules { Rule }
@@ -140,4 +140,36 @@ test "asking a parent that can be spared to move never costs a window or a tab" 
     fixed = Plan { ..plan, parent: Reference { ..plan.parent, may_move: false } }
     expect lost_entries(plan, document) == lost_entries(fixed, document)
   }
+}
+
+// Returns tabs with ids of their own, of which some are hidden, and some repeat the file "x".
+fn random_tabs(edit rng: Rng, window: Int) -> List<Text> {
+  var tabs = List<Text>()
+  for i in 0..1 + rng.below(4) {
+    name = if rng.below(2) == 0 { "x" } else { "{window}/{i}" }
+    hidden = if rng.below(2) == 0 { `,"hidden":true` } else { "" }
+    tabs.push("\{\"id\":\"{i}\",\"file\":\"{name}\"{hidden}}")
+  }
+
+  tabs
+}
+
+fn lost_window(tabs: [Text]) -> Text { `{"active":"q","tabs":[` + tabs.join(",") + "]}" }
+
+test "neither repeats nor a window that can't be saved change what else is kept" (seed: u64) {
+  var rng = random.new(seed)
+  var damaged: Text = plain, tidied: Text = plain
+  for window in 0..1 + rng.below(4) {
+    // This one has the same files as the next, and its first tab is hidden and no repeat.
+    if rng.below(3) == 0 {
+      first = `{"id":"h","hidden":true,"file":` + "\"h{window}\"}"
+      damaged += ",{lost_window([first] + random_tabs(edit rng, window))}"
+    }
+
+    tabs = random_tabs(edit rng, window)
+    damaged += ",{lost_window(tabs)}"
+    tidied += ",{lost_window(tabs.filter(tab => not tab.contains(`"x"`)))}"
+  }
+
+  expect salvaged(picky_windows(), "[{damaged}]") == salvaged(picky_windows(), "[{tidied}]")
 }

@@ -142,7 +142,7 @@ pub fn first_id(mentions: [Mention], reference: Mention) -> Id? {
   })?.id
 }
 
-// Says what a round rules out.
+// Lists the dangling references, and then the repeated ids.
 pub fn bans_for(mentions: [Mention]) -> List<Ban> {
   var dangling = List<Ban>(), repeats = List<Ban>()
   for index, mention in mentions {
@@ -165,5 +165,5 @@ pub fn bans_for(mentions: [Mention]) -> List<Ban> {
     }
   }
 
-  if dangling.is_empty() { repeats } else { dangling }
+  dangling + repeats
 }

@@ -8,34 +8,93 @@ import ./mentions { Ban, Mention, bans_for, entries_of, first_id, id_kinds, ment
 import ./workspaces { random_plan, random_workspace }
 import ./blueprints { Blueprint, Marks, Slot, allows_fallback, random_blueprint, random_document }
 
+// What the rounds have decided. `moves` are the references that the last one moved, with their ids.
+data Progress { bans: List<Ban> = [], moves: List<(Mention, Id?)> = [], had_repeats: Bool = false }
+
 // Says just what `salvage` should, down to the order of the repairs and the problem behind each.
 fn model_rounds(blueprint: Blueprint, original: Tree, edit rounds: Int) -> Salvaged fails Problem {
-  var bans = List<Ban>(), has_just_moved = false
+  var progress = Progress {}
   loop {
     rounds += 1
-    salvaged = model(blueprint, original, [], bans) catch failure {
-      // Moves are never the reason for a refusal.
-      expect model(blueprint, original, [], without_moves(bans)) fails Problem { .. }
-      fail failure
+    mentions = mentions_given(blueprint, original, progress.bans)
+    blocked = progress.moves.filter(move => not is_among(move.0, mentions))
+    next = if progress.had_repeats and not blocked.is_empty() {
+      after_trial(blueprint, original, progress, blocked)
+    } else {
+      after_round(progress, mentions, false)
     }
 
-    mentions = mentions_in(blueprint, original, salvaged)
-    var next = with_references_ruled_out(bans, mentions)
-    strays = strays_among(next, mentions)
-    is_moving = not strays.is_empty() and not is_any_lost(next, mentions)
-    if is_moving {
-      if has_just_moved and strays.any(stray => not stray.is_optional and has_ban(bans, stray)) {
-        next = with_losses_final(next, mentions)
-      }
-
-      for stray in strays { send(edit next, stray, first_id(mentions, stray)) }
-    }
-
-    if next == bans { next += bans_for(mentions) }
-    if next == bans { return salvaged }
-    bans = next
-    has_just_moved = is_moving
+    if next == Progress { bans: progress.bans } { break }
+    progress = next
   }
+
+  model(blueprint, original, [], progress.bans) catch failure {
+    // Moves are never the reason for a refusal.
+    expect model(blueprint, original, [], without_moves(progress.bans)) fails Problem { .. }
+    fail failure
+  }
+}
+
+// Takes the first of a round's steps that applies. In a trial, repeats go before moves.
+fn after_round(progress: Progress, mentions: [Mention], is_trial: Bool) -> Progress {
+  var bans = with_references_ruled_out(progress.bans, mentions)
+  if is_any_lost(bans, mentions) { return Progress { bans } }
+  strays = strays_among(bans, mentions)
+  repeats = bans_for(mentions).filter(ban => ban.reason is :repeated_id(_, _, _))
+  if strays.is_empty() or is_trial and not repeats.is_empty() {
+    return Progress { bans: bans + repeats }
+  }
+
+  if not progress.moves.is_empty()
+      and strays.any(stray => not stray.is_optional and has_ban(progress.bans, stray)) {
+    bans = with_losses_final(bans, mentions)
+  }
+
+  moves = strays.map(stray => (stray, first_id(mentions, stray)))
+  for (stray, id) in moves { send(edit bans, stray, id) }
+  Progress { bans, moves, had_repeats: not repeats.is_empty() }
+}
+
+// Tries the blocked moves again once the repeats are gone. If some still fail, that's forgotten,
+// and those go ahead without the others.
+fn after_trial(
+  blueprint: Blueprint,
+  original: Tree,
+  progress: Progress,
+  blocked: [(Mention, Id?)],
+) -> Progress {
+  var bans = progress.bans
+  for (stray, _) in blocked { send(edit bans, stray, stray.id) }
+
+  var trial = Progress { bans }
+  while trial.moves.is_empty() {
+    next = after_round(trial, mentions_given(blueprint, original, trial.bans), true)
+    if next == trial { break }
+    trial = next
+  }
+
+  left = mentions_given(blueprint, original, trial.bans)
+  failed = blocked.filter(move => not is_among(move.0, left))
+  if failed.is_empty() { return trial }
+  hopeless = failed.filter(move => trial.moves.any(other => {
+    is_among(other.0, [move.0]) and other.1 == move.1
+  }))
+
+  for (stray, id) in if hopeless.is_empty() { failed } else { hopeless } {
+    send(edit bans, stray, id)
+  }
+
+  Progress { bans, moves: progress.moves }
+}
+
+fn is_among(mention: Mention, mentions: [Mention]) -> Bool {
+  mentions.any(other => other.path == mention.path and other.is_name == mention.is_name)
+}
+
+// A refusal leaves no mentions.
+fn mentions_given(blueprint: Blueprint, original: Tree, bans: [Ban]) -> List<Mention> {
+  salvaged = model(blueprint, original, [], bans) catch _ { return [] }
+  mentions_in(blueprint, original, salvaged)
 }
 
 // Bans the references that dangle. Those that may move keep their values, unless they have no id

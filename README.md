@@ -157,6 +157,13 @@ with no id are ruled out, then the rest move, and only then are repeats ruled ou
 which id is first, they follow it. The first limit above applies here too: a reference that dangled
 moves even if its own id turns up later, and one that had no id to take stays ruled out.
 
+A first id that a reference can't take may itself be about to go, for a repeat. So if references are
+lost by moving while ids still repeat, there's a trial, in which they wait until the repeats and all
+that follows are gone, and then move. If that saves them all, it stands. If not, it's forgotten, so
+a window that can't be saved costs no other window its tabs. Then the ones that failed on the same
+id as before are given up, or else all that failed, and the rest get another trial. The limit is
+that those are given up together, even if losing one would have saved another.
+
 If the document has no id of a kind at all, asking for moves to that kind makes no difference, and
 those references don't wait. An id in another scope or in a damaged entry is still an id here.
 

@@ -272,7 +272,7 @@ spec fn is_unmoved(survey: Survey) -> Bool {
 }
 
 spec fn has_none_moved(sightings: [Sighting]) -> Bool {
-  every sighting in sightings { sighting.mobility is not :moved }
+  every sighting in sightings { sighting.mobility is not :moved(_) }
 }
 
 spec fn stays_unmoved(origin: Origin, before: Survey, after: Survey) -> Bool {

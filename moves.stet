@@ -2,9 +2,11 @@
 
 part of salvage
 
-// The values that ruled-out references are given instead. None means that there's no id to move to.
-// The optional references' are kept apart, since a broken rule gives up on those first.
-type Moves { essential: PathTree<Tree?> = PathTree(), optional: PathTree<Tree?> = PathTree() }
+// The value that a ruled-out reference is given instead. None means that there's no id to move to.
+type Move { serial: Int, destination: Tree? }
+
+// The optional references' moves are kept apart, since a broken rule gives up on those first.
+type Moves { essential: PathTree<Move> = PathTree(), optional: PathTree<Move> = PathTree() }
 
 fn Moves.is_empty(self) -> Bool { @essential.is_empty() and @optional.is_empty() }
 fn Moves.has_both_sorts(self) -> Bool { not @essential.is_empty() and not @optional.is_empty() }
@@ -17,16 +19,15 @@ fn Moves.member(self, name: Str) -> Moves {
   Moves { essential: @essential.member(name), optional: @optional.member(name) }
 }
 
-fn Moves.destination(self) -> Tree? {
-  if @essential.notes().first() is some(id) { id } else { try @optional.notes().first() }
-}
+// Returns the move of this value itself.
+fn Moves.own(self) -> read Move? { @essential.notes().first() else @optional.notes().first() }
 
 // Sends each of these references, which have to be in document order, to an id.
 fn Moves.put(edit self, moves: [(Sighting, Id?)]) {
-  var essential = List<(Location, Tree?)>(), optional = List<(Location, Tree?)>()
+  var essential = List<(Location, Move)>(), optional = List<(Location, Move)>()
   for (sighting, id) in moves {
     edit notes = if sighting.is_optional { optional } else { essential }
-    notes.push((sighting.path, id.map(value_of)))
+    notes.push((sighting.path, Move { serial: sighting.serial(), destination: id.map(value_of) }))
   }
 
   @essential.put(essential)

@@ -26,7 +26,7 @@ fn Rulings.without_optional_moves(self) -> Rulings {
   Rulings { tree: @tree, moves: Moves { essential: @moves.essential } }
 }
 
-fn Rulings.destination(self) -> Tree? { @moves.destination() }
+fn Rulings.destination(self) -> Tree? { (try @moves.own()).destination }
 
 fn Rulings.against(self, target: Target) -> Reason? {
   claim (result is not none) == is_ruled_out(self, target)
@@ -42,7 +42,12 @@ type Stage = lose_fixed | lose_stranded | move | lose_repeats
 type Course {
   schema: Schema,
   document: read Tree,
-  last_stage: Stage? = none,
+  // In a trial, repeats are lost before anything moves.
+  is_trial: Bool = false,
+  // The strays that the last round moved, and whether any id was a repeat when it did.
+  just_moved: List<Stray> = [],
+  had_repeats: Bool = false,
+  stray_count: Int = 0,
   // The kinds that the original document has ids of, once that's been needed.
   id_kinds: Set<Text>? = none,
 }
@@ -59,38 +64,58 @@ fn mend_in_rounds(schema: Schema, document: Tree, edit rulings: Rulings) -> Outc
   var course = Course { schema, document }
   loop {
     outcome = mend(schema, document, Location([]), rulings)
-    survey = match outcome {
-      :intact => survey_of(schema, document)
-      :repaired(left, repairs) => survey_of(schema, left, repairs, rulings.moves)
-      :failed(_) => return outcome
+    survey = survey_after(schema, document, outcome, rulings)
+    blocked = course.blocked_strays(survey.moved)
+    if not blocked.is_empty() {
+      course.reconsider(edit rulings, blocked)
+    } else if survey.is_settled() {
+      return outcome
+    } else {
+      // So a schema without marks never takes a second round.
+      prove schema.has_marks
+      course.rule_out(edit rulings, survey)
     }
-
-    if survey.is_clean() and survey.strays.is_empty() { return outcome }
-
-    // So a schema without marks never takes a second round.
-    prove schema.has_marks
-    course.rule_out(edit rulings, survey)
   }
 }
 
-fn Survey.stage(self) -> Stage {
-  if @dangling.any(fault => fault.sighting.mobility is :fixed) { return :lose_fixed }
-  if @strays.any(stray => stray.first is none) { return :lose_stranded }
-  if @strays.is_empty() { :lose_repeats } else { :move }
+// A refusal leaves nothing to survey.
+fn survey_after(schema: Schema, original: Tree, outcome: Outcome, rulings: Rulings) -> Survey {
+  match outcome {
+    :intact => survey_of(schema, original)
+    :repaired(left, repairs) => survey_of(schema, left, repairs, rulings.moves)
+    :failed(_) => Survey {}
+  }
+}
+
+fn Course.stage_for(self, survey: Survey) -> Stage {
+  if survey.dangling.any(fault => fault.sighting.mobility is :fixed) { return :lose_fixed }
+  if survey.strays.any(stray => stray.first is none) { return :lose_stranded }
+  is_held_up = @is_trial and not survey.repeats.is_empty()
+  if survey.strays.is_empty() or is_held_up { :lose_repeats } else { :move }
 }
 
 fn Course.rule_out(edit self, edit rulings: Rulings, take survey: Survey) {
   @fix_those_without_ids(edit survey)
-  stage = survey.stage()
+  stage = @stage_for(survey)
   if @could_circle(survey) { rulings.moves.keep_optional(survey.moved) }
-  @last_stage = stage
-  survey.strays.sort_by_int(stray => stray.sighting.order)
-  rulings.moves.put(survey.strays.map(stray => (stray.sighting, stray.destination(stage))))
 
-  var faults = if stage is :lose_repeats { take survey.repeats } else { take survey.dangling }
+  var strays = take survey.strays
+  strays.sort_by_int(stray => stray.sighting.order)
+  for edit stray in strays {
+    if stray.sighting.mobility is :movable {
+      stray.sighting.mobility = :moved(@stray_count)
+      @stray_count += 1
+    }
+  }
+
+  rulings.moves.put(strays.map(stray => (stray.sighting, stray.destination(stage))))
+  @just_moved = if stage is :move { strays } else { [] }
+  @had_repeats = not survey.repeats.is_empty()
 
   // A moved reference keeps its first ruling, which names its original value.
-  faults.retain(fault => fault.sighting.mobility is not :moved)
+  var faults = take survey.dangling
+  faults.retain(fault => fault.sighting.mobility is not :moved(_))
+  if stage is :lose_repeats { faults.append(take survey.repeats) }
   faults.sort_by_int(fault => fault.sighting.order)
   rulings.tree.add(faults.map(fault => {
     (fault.sighting.path, Ruling { target: fault.sighting.target, reason: fault.reason })
@@ -112,8 +137,8 @@ fn Course.fix_those_without_ids(edit self, edit survey: Survey) {
 // If a rule cost an optional reference and so the first id, an essential one has to move again.
 // That could mend the rule and bring the id back, without end, unless the optional one stays lost.
 fn Course.could_circle(self, survey: Survey) -> Bool {
-  @last_stage == :move and survey.stage() is :move and survey.strays.any(stray => {
-    stray.sighting.mobility is :moved and not stray.sighting.is_optional
+  not @just_moved.is_empty() and @stage_for(survey) is :move and survey.strays.any(stray => {
+    stray.sighting.mobility is :moved(_) and not stray.sighting.is_optional
   })
 }
 

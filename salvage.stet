@@ -5,7 +5,18 @@ pub module
 // This runs on damaged input, so no index or sum may be left to chance.
 must only panic explicitly
 
-part schemas, marks, rounds, moves, mending, surveys, promises, links, answers, invariants, lemmas
+part schemas
+part marks
+part rounds
+part moves
+part trials
+part mending
+part surveys
+part promises
+part links
+part answers
+part invariants
+part lemmas
 
 import json { Json, Tree }
 import ./path_trees { PathTree }

@@ -18,8 +18,14 @@ type Sighting {
   is_optional: Bool,
 }
 
-// Whether a mention may move to the first id, and whether it has dangled in an earlier round.
-type Mobility = fixed | movable | moved
+// Whether a mention may move to the first id, and whether it has dangled in an earlier round. If
+// so, its serial number tells it from the others, which costs less than comparing their paths.
+type Mobility = fixed | movable | moved(serial: Int)
+
+fn Sighting.serial(self) -> Int {
+  :moved(serial) = @mobility else panic("a stray is numbered before it's moved")
+  serial
+}
 
 // A reference that has to move, and the first id of its kind and scope.
 type Stray { sighting: Sighting, first: Id? }
@@ -60,7 +66,8 @@ fn Origin.member(self, name: Str, part: Part) -> Origin {
 }
 
 fn Origin.mobility(self, mark: Mark) -> Mobility {
-  if not mark.may_move { :fixed } else if @moves.is_empty() { :movable } else { :moved }
+  if not mark.may_move { return :fixed }
+  if @moves.own() is some(move) { :moved(move.serial) } else { :movable }
 }
 
 fn origin_of_document(repairs: [Repair], moves: Moves) -> Origin {
@@ -89,6 +96,7 @@ fn survey_of(
 }
 
 fn Survey.is_clean(self) -> Bool { @dangling.is_empty() and @repeats.is_empty() }
+fn Survey.is_settled(self) -> Bool { @is_clean() and @strays.is_empty() }
 
 // allow(deep-input): it goes no deeper than the schema does, however deep the document is.
 fn Survey.visit(edit self, schema: Schema, value: Tree, origin: Origin) {
@@ -165,7 +173,7 @@ fn Survey.note(edit self, mark: Mark, take id: Id, origin: Origin, target: Targe
     is_optional: origin.is_optional,
   }
 
-  if sighting.mobility is :moved { @moved.push(sighting) }
+  if sighting.mobility is :moved(_) { @moved.push(sighting) }
   @waiting.push(sighting)
   @count += 1
 }
@@ -213,7 +221,7 @@ fn strays_among(sightings: [Sighting], ids: Map<Label, Location>) -> List<Stray>
   claim every stray in result {
     label = stray.sighting.mention.label
     sightings.has(stray.sighting)
-      and (stray.sighting.mobility is :moved
+      and (stray.sighting.mobility is :moved(_)
         or stray.sighting.mobility is :movable and not ids.has(label))
       and stray.first == first_id_of(label.kind, sightings)
   }
@@ -226,7 +234,7 @@ fn strays_among(sightings: [Sighting], ids: Map<Label, Location>) -> List<Stray>
     is_stray = match sighting.mobility {
       :fixed => false
       :movable => not ids.has(label)
-      :moved => first != label.id
+      :moved(_) => first != label.id
     }
 
     if is_stray { some(Stray { sighting, first }) } else { none }

@@ -7,9 +7,9 @@ import ./helpers { tree }
 
 // Expects a damaged document to be repaired or refused, in memory that's in proportion to its size.
 // The same goes for the length of the first message.
-fn expect_cheap(schema: Schema, source: Str) {
+fn expect_cheap(schema: Schema, source: Str, cpu: Duration = 10s) {
   document = json.parse_with(source, json.Options { max_depth: 10_000 }).tree()
-  limits = tasks.Limits { cpu: :total(10s), memory: (1 << 20) + 1_000 * source.size }
+  limits = tasks.Limits { cpu: :total(cpu), memory: (1 << 20) + 1_000 * source.size }
   message = tasks.isolated(limits, () => {
     "{schema.salvage(document).repairs[0]}" catch salvage.Refusal(refusal) { "{refusal}" }
   })
@@ -102,4 +102,52 @@ test "a long name isn't read for each moved reference below it" {
     record([("id", int().as_id("tab").essential()), ("to", map(references.or_drop()).or_drop())])
   source = `{"id":1,"to":{"` + "k".repeat(2_000_000) + `":[0` + ",0".repeat(100_000) + "]}}"
   expect_cheap(schema, source)
+}
+
+// Returns an entry's schema, and 4,000 entries of which nearly all are lost once they have room.
+fn each_doomed_entry() -> (Schema, List<Text>) {
+  id = text().as_id("tab")
+  plain = text().as_reference("tab")
+  moving = plain.or_first_id()
+  (parent, tab) = each(
+    (plain.essential(), `{"id":"b","parent":"a"}`),
+    (plain.essential(), `{"id":"QUARTER","parent":"a"}`),
+    (plain.essential(), `{"id":"THIS","parent":"gone"}`),
+    (plain.essential(), `{"id":"THIS","parent":"LAST"}`),
+    (plain.or_drop(), `{"id":"b","parent":"gone"}`),
+    (moving.essential(), `{"id":"b","parent":"gone"}`),
+    (moving.as_scope("tab").essential(), `{"id":"THIS","parent":"gone"}`),
+    (int().as_reference("tab").or_first_id().essential(), `{"id":"THIS","parent":1}`),
+    (list(id.or_drop(), min: 1).essential(), `{"id":"THIS","parent":["a"]}`),
+  )
+
+  entries = List.filled_by(4_000, i => {
+    tab.replace("THIS", "{i}").replace("LAST", "{i - 1}").replace("QUARTER", "{i / 1_000}")
+  })
+
+  (record([("id", id.essential()), ("parent", parent)]), entries)
+}
+
+fn is_not_null(value: Tree) -> Bool { not is_null(value) }
+
+test "no way of losing entries costs more for each loss making room for another" {
+  set_time_limit(120s)
+  (entry, entries) = each_doomed_entry()
+  in_list = "[{entries.join(",")}]"
+  in_map = "\{{List.filled_by(entries.size, i => "\"{i}\":{entries[i]}").join(",")}}"
+  capped = list(entry.or_drop(), max: 5)
+  (schema, source) = each(
+    (capped, in_list),
+    (map(entry.or_drop(), max: 5), in_map),
+    (capped.such_that("not be null", is_not_null), in_list),
+    (list(capped.or_drop(), max: 2), "[{in_list}{",[]".repeat(20)}]"),
+  )
+
+  window = record([
+    ("active", text().as_reference("tab").or_first_id().essential()),
+    ("home", text().as_id("tab").essential()),
+    ("tabs", schema.essential()),
+  ])
+
+  expect_cheap(window, `{"active":"gone","home":"a","tabs":` + source + "}", cpu: 1s)
 }

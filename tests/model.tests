@@ -2,11 +2,13 @@
 // the rounds in README.md.
 
 import json { Tree }
-import random
+import random { Rng }
 import salvage { Location, Id, Problem, Reason, Repair, Salvaged, Step }
 import ./mentions { Ban, Mention, bans_for, entries_of, first_id, id_kinds, mentions_left }
-import ./workspaces { random_plan, random_workspace }
-import ./blueprints { Blueprint, Marks, Slot, allows_fallback, random_blueprint, random_document }
+import ./workspaces { Limits, Plan, random_plan, random_workspace }
+import ./blueprints {
+  Blueprint, Mark, Marks, Slot, allows_fallback, random_blueprint, random_document,
+}
 
 // What the rounds have decided. `moves` are the references that the last one moved, with their ids.
 data Progress { bans: List<Ban> = [], moves: List<(Mention, Id?)> = [], had_repeats: Bool = false }
@@ -536,4 +538,51 @@ test "it agrees on 1,000 fixed workspaces" {
   cases = List.filled_by(1_000, seed => check_workspace(u64(seed)))
   expect cases.count(case => case.0 == :refused) >= 50
   expect cases.count(case => case.2 > 0) >= 300
+}
+
+// Returns a plan with little room for tabs or windows, and a workspace that has far too many.
+fn crowded_workspace(edit rng: Rng) -> (Plan, Tree) {
+  drawn = random_plan(edit rng)
+  few = Limits { min: Size(rng.below(2)), max: Size(1 + rng.below(4)) }
+  (plan, windows, tabs) = match rng.below(3) {
+    0 => (Plan { ..drawn, tabs: few }, 2, 30)
+    1 => (Plan { ..drawn, windows: few }, 30, 3)
+    else => (Plan { ..drawn, windows: few, tabs: few }, 16, 16)
+  }
+
+  (plan, random_workspace(edit rng, plan, windows, tabs))
+}
+
+test "it agrees on crowded workspaces, if there's no rule around the crowded lists" {
+  set_time_limit(120s)
+  for seed in 0..300 {
+    var rng = random.new(u64(seed))
+    (plan, document) = crowded_workspace(edit rng)
+    window_rule = if plan.tabs.max <= 4 { none } else { plan.window_rule }
+    _ = check_case(Plan { ..plan, window_rule, top_rule: none }.blueprint(), document, :with_moves)
+  }
+}
+
+test "it agrees on a crowded list or map of anything" (seed: u64) {
+  var rng = random.new(seed)
+  slot = Slot { blueprint: random_blueprint(edit rng, 2, :with_moves), policy: :drop }
+  max = Size(1 + rng.below(3))
+  names = Mark { is_id: rng.below(2) == 0, kind: "tab" }
+  (crowded, long) = each(
+    (Blueprint.list(slot, 1, max), Blueprint.list(slot, 20, 20)),
+    (Blueprint.with_marked_names(:map(slot, 1, max), names), Blueprint.map(slot, 20, 20)),
+  )
+
+  other = random_blueprint(edit rng, 2, :with_moves)
+  original = json.from_members([
+    ("a", random_document(edit rng, other, 0)),
+    ("b", random_document(edit rng, long, rng.below(10))),
+  ])
+
+  slots: List<(Text, Slot)> = [
+    ("a", Slot { blueprint: other, policy: :drop }),
+    ("b", Slot { blueprint: crowded, policy: :drop }),
+  ]
+
+  _ = check_case(:record(slots, :keep), original, :with_moves)
 }

@@ -94,16 +94,16 @@ fn ruled(take blueprint: Blueprint, rule: Rule?) -> Blueprint {
   :checked(blueprint, rule else return blueprint)
 }
 
-pub fn random_workspace(edit rng: Rng, plan: Plan) -> Tree {
-  if plan.windows is none { return random_window(edit rng) }
+pub fn random_workspace(edit rng: Rng, plan: Plan, most_windows: Int = 4, most_tabs: Int = 5) -> Tree {
+  if plan.windows is none { return random_window(edit rng, most_tabs) }
   var windows = List<Tree>()
-  for _ in 0..1 + rng.below(4) { windows.push(random_window(edit rng)) }
+  for _ in 0..1 + rng.below(most_windows) { windows.push(random_window(edit rng, most_tabs)) }
   :list(windows)
 }
 
-fn random_window(edit rng: Rng) -> Tree {
+fn random_window(edit rng: Rng, most_tabs: Int) -> Tree {
   var tabs = List<Tree>()
-  for _ in 0..1 + rng.below(5) { tabs.push(random_tab(edit rng)) }
+  for _ in 0..1 + rng.below(most_tabs) { tabs.push(random_tab(edit rng)) }
   json.from_members([("active", random_target(edit rng)), ("tabs", :list(tabs))])
 }
 

@@ -119,12 +119,17 @@ name. The answer is found in rounds, so losses spread, and sizes and your rules 
    every id that repeats an earlier one, in document order.
 3. If that ruled out anything, go back to 1. Otherwise this round is the answer.
 
-That has two limits:
+That has three limits:
 
 - **What's ruled out stays so,** even if a later round removes the earlier id, or makes room for the
   missing one.
 - **Your rules may be given values whose ids and references aren't settled yet.** So a rule can't
   assume that an id is unique, or that a reference leads anywhere.
+- **A rule around a crowded list or map isn't checked in every round.** If more than eight entries
+  are over its `max`, each one that's lost lets another in. Those rounds rule out the same things in
+  the same order, but only mend the entries that change. So a rule on the list, or further out, may
+  be broken for a while unnoticed, and only stops a move once those rounds are over. It's always
+  checked on what you get back.
 
 ### Moving a lost reference
 

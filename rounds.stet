@@ -20,6 +20,18 @@ fn Rulings.member(self, name: Str) -> Rulings {
   Rulings { tree: @tree.member(name), moves: @moves.member(name) }
 }
 
+fn Rulings.at(self, path: Location) -> Rulings {
+  var inner = copy self
+  for step in path.steps() {
+    inner = match step {
+      :item(index) => inner.item(index)
+      :member(name) => inner.member(name)
+    }
+  }
+
+  inner
+}
+
 fn Rulings.without_moves(self) -> Rulings { Rulings { tree: @tree, moves: Moves {} } }
 
 fn Rulings.without_optional_moves(self) -> Rulings {
@@ -50,6 +62,8 @@ type Course {
   stray_count: Int = 0,
   // The kinds that the original document has ids of, once that's been needed.
   id_kinds: Set<Text>? = none,
+  // How many entries have been over a limit, each time that it changed.
+  waiting_counts: List<Size> = [],
 }
 
 // Each round starts again from the original, so that its repairs tell the whole story. Only so much
@@ -73,7 +87,7 @@ fn mend_in_rounds(schema: Schema, document: Tree, edit rulings: Rulings) -> Outc
     } else {
       // So a schema without marks never takes a second round.
       prove schema.has_marks
-      course.rule_out(edit rulings, survey)
+      course.advance(edit rulings, outcome, survey)
     }
   }
 }
@@ -84,6 +98,15 @@ fn survey_after(schema: Schema, original: Tree, outcome: Outcome, rulings: Rulin
     :intact => survey_of(schema, original)
     :repaired(left, repairs) => survey_of(schema, left, repairs, rulings.moves)
     :failed(_) => Survey {}
+  }
+}
+
+// Rules out what a round's survey calls for, and perhaps what the next rounds' would too.
+fn Course.advance(edit self, edit rulings: Rulings, outcome: Outcome, take survey: Survey) {
+  if outcome is :repaired(left, repairs) and @notices_queue(repairs) and not @could_circle(survey) {
+    @rule_out_in_queues(edit rulings, left, repairs)
+  } else {
+    @rule_out(edit rulings, survey)
   }
 }
 

@@ -10,6 +10,8 @@ part marks
 part rounds
 part moves
 part trials
+part queues
+part ledgers
 part mending
 part surveys
 part promises

@@ -70,6 +70,18 @@ fn Origin.mobility(self, mark: Mark) -> Mobility {
   if @moves.own() is some(move) { :moved(move.serial) } else { :movable }
 }
 
+fn Origin.sighting(self, mark: Mark, take id: Id, target: Target, order: Size = 0) -> Sighting {
+  mention = Mention { role: mark.role, label: Label { kind: mark.kind, id } }
+  Sighting {
+    mention,
+    path: @path,
+    target,
+    order,
+    mobility: @mobility(mark),
+    is_optional: @is_optional,
+  }
+}
+
 fn origin_of_document(repairs: [Repair], moves: Moves) -> Origin {
   var drops = PathTree<Dropped>()
   drops.add(repairs.filter_map(repair => {
@@ -164,15 +176,7 @@ fn Survey.visit_members(edit self, layout: Layout, members: json.Fields, origin:
 }
 
 fn Survey.note(edit self, mark: Mark, take id: Id, origin: Origin, target: Target) {
-  sighting = Sighting {
-    mention: Mention { role: mark.role, label: Label { kind: mark.kind, id } },
-    path: origin.path,
-    target,
-    order: @count,
-    mobility: origin.mobility(mark),
-    is_optional: origin.is_optional,
-  }
-
+  sighting = origin.sighting(mark, id, target, @count)
   if sighting.mobility is :moved(_) { @moved.push(sighting) }
   @waiting.push(sighting)
   @count += 1

@@ -43,6 +43,6 @@ fn Course.run_until_moved(edit self, edit rulings: Rulings) -> Survey {
     outcome = mend(@schema, @document, Location([]), rulings)
     survey = survey_after(@schema, @document, outcome, rulings)
     if survey.is_settled() or not @just_moved.is_empty() { return survey }
-    @rule_out(edit rulings, survey)
+    @advance(edit rulings, outcome, survey)
   }
 }

@@ -120,8 +120,65 @@ fn run_with_moves() {
 
 fn is_not_under_first(tab: Tree) -> Bool { tab.get("parent")?.as_text() != "tab 0" }
 
+// Each entry that's lost makes room for the next.
+fn run_with_maximums() {
+  id = text().as_id("tab")
+  reference = text().as_reference("tab")
+  count = 200_000
+  for (case, parent) in [("", reference), (" and moves", reference.or_first_id())] {
+    tab = record([("id", id.essential()), ("parent", parent.essential())])
+    window = record([("tabs", list(tab.or_drop(), max: 10).essential())])
+    same = window_of(count, _ => (0, if case.is_empty() { 0 } else { -1 }))
+    run(
+      "the same id{case}, with room for 10",
+      window,
+      same,
+      if case.is_empty() { count - 1 } else { count },
+    )
+  }
+
+  names = List.filled_by(count + 1, i => if i < count { "t{i}" } else { "a" })
+  in_list = Tree.list(names.map(name => json.from_text(name)))
+  in_map = json.from_members(names.map(name => (name[..], json.from_int(1))))
+  for (case, recent, stale) in [
+    ("list", list(reference.or_drop(), max: 10), in_list),
+    ("map", map(int().or_drop(), max: 10).names_as_references("tab"), in_map),
+  ] {
+    window = record([("id", id.essential()), ("recent", recent.essential())])
+    document = json.from_members([("id", json.from_text("a")), ("recent", stale)])
+    run("stale references in a {case} with room for 10", window, document, count)
+  }
+}
+
+// Each window's `active` can't take its first tab's id, but that tab is a repeat.
+fn run_with_trials() {
+  tab = record([
+    ("id", text().as_id("tab").essential()),
+    ("file", text().as_id("file").essential()),
+  ])
+  window = record([
+    ("active", text(max: 1).as_reference("tab").or_first_id().essential()),
+    ("tabs", list(tab.or_drop()).essential()),
+  ]).as_scope("tab")
+
+  count = 100_000
+  windows = List.filled_by(count, i => {
+    `,{"active":"q","tabs":[{"id":"long","file":"x"},{"id":"c","file":"` + "{i}" + `"}]}`
+  })
+
+  source = `[{"active":"a","tabs":[{"id":"a","file":"x"}]}` + windows.join("") + "]"
+  run(
+    "a move after a repeat in each window",
+    list(window.or_drop()),
+    json.parse(source).tree(),
+    2 * count,
+  )
+}
+
 fn main() {
   run_without_marks()
   run_with_marks()
   run_with_moves()
+  run_with_trials()
+  run_with_maximums()
 }

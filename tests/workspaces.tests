@@ -94,7 +94,12 @@ fn ruled(take blueprint: Blueprint, rule: Rule?) -> Blueprint {
   :checked(blueprint, rule else return blueprint)
 }
 
-pub fn random_workspace(edit rng: Rng, plan: Plan, most_windows: Int = 4, most_tabs: Int = 5) -> Tree {
+pub fn random_workspace(
+  edit rng: Rng,
+  plan: Plan,
+  most_windows: Int = 4,
+  most_tabs: Int = 5,
+) -> Tree {
   if plan.windows is none { return random_window(edit rng, most_tabs) }
   var windows = List<Tree>()
   for _ in 0..1 + rng.below(most_windows) { windows.push(random_window(edit rng, most_tabs)) }

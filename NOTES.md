@@ -33,8 +33,8 @@ None.
   marked string that's also a scope is alone in that scope. Asking for a move twice is harmless.
 - A reference that moves though its own id turned up later is reported as a reset, even if that id
   is then the first.
-- If a rule costs a droppable reference, and its tab goes with it, the essential references move on
-  to the next id. The droppable one then stays lost, even if the rule would now allow it.
+- If a failed move changes which id is first, so that references have to move again at once, those
+  that have been lost by then stay lost, even if their rule would now allow them.
 - A fallback can't hold ids, even if it's a scope of its own.
 - A description names the first ten choices or tags, and counts the rest.
 - A message follows a problem's first cause two levels down, and then skips to where that failure

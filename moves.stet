@@ -34,9 +34,9 @@ fn Moves.put(edit self, moves: [(Sighting, Id?)]) {
   @optional.put(optional)
 }
 
-// Leaves each optional reference that isn't among these with nowhere to move to.
-fn Moves.keep_optional(edit self, moved: [Sighting]) {
-  @optional = PathTree()
+// Leaves each reference that isn't among these with nowhere to move to.
+fn Moves.keep_only(edit self, moved: [Sighting]) {
+  self = Moves {}
   @put(moved.map(sighting => (sighting, some(sighting.mention.label.id))))
 }
 

@@ -67,7 +67,7 @@ type Course {
 }
 
 // Each round starts again from the original, so that its repairs tell the whole story. Only so much
-// can be ruled out, and a reference only needs a new destination after something has been.
+// can be ruled out, and a reference only needs a new destination after something is lost for good.
 fn mend_in_rounds(schema: Schema, document: Tree, edit rulings: Rulings) -> Outcome {
   claim is_right_outcome(schema, document, Location([]), result, rulings)
   claim is_last_round(schema, document, rulings)
@@ -120,7 +120,7 @@ fn Course.stage_for(self, survey: Survey) -> Stage {
 fn Course.rule_out(edit self, edit rulings: Rulings, take survey: Survey) {
   @fix_those_without_ids(edit survey)
   stage = @stage_for(survey)
-  if @could_circle(survey) { rulings.moves.keep_optional(survey.moved) }
+  if @could_circle(survey) { rulings.moves.keep_only(survey.moved) }
 
   var strays = take survey.strays
   strays.sort_by_int(stray => stray.sighting.order)
@@ -157,12 +157,12 @@ fn Course.fix_those_without_ids(edit self, edit survey: Survey) {
   }
 }
 
-// If a rule cost an optional reference and so the first id, an essential one has to move again.
-// That could mend the rule and bring the id back, without end, unless the optional one stays lost.
+// A move that breaks a rule can cost a reference, and so the first id. The others' next move could
+// mend the rule and bring that id back, without end, unless the references that are lost stay so.
 fn Course.could_circle(self, survey: Survey) -> Bool {
-  not @just_moved.is_empty() and @stage_for(survey) is :move and survey.strays.any(stray => {
-    stray.sighting.mobility is :moved(_) and not stray.sighting.is_optional
-  })
+  not @just_moved.is_empty()
+    and @stage_for(survey) is :move
+    and survey.strays.any(stray => stray.sighting.mobility is :moved(_))
 }
 
 // One that can't take the first id is lost for good. So until its turn comes, a stray is moved to

@@ -20,7 +20,7 @@ fn missing_from(moved: [Sighting], strays: [Stray]) -> List<Stray> {
 fn Course.reconsider(edit self, edit rulings: Rulings, blocked: [Stray]) {
   rulings.moves.put(blocked.map(stray => (stray.sighting, some(stray.sighting.mention.label.id))))
 
-  var trial = Course { ..self, is_trial: true, just_moved: [] }, tried = copy rulings
+  var trial = Course { ..self, is_trial: true }, tried = copy rulings
   failed = missing_from(trial.run_until_moved(edit tried).moved, blocked)
   if failed.is_empty() {
     self = Course { ..trial, is_trial: false }
@@ -39,10 +39,12 @@ fn Course.reconsider(edit self, edit rulings: Rulings, blocked: [Stray]) {
 
 // Takes rounds until the strays have moved or there are none, and returns the last survey.
 fn Course.run_until_moved(edit self, edit rulings: Rulings) -> Survey {
+  var has_moved = false
   loop {
     outcome = mend(@schema, @document, Location([]), rulings)
     survey = survey_after(@schema, @document, outcome, rulings)
-    if survey.is_settled() or not @just_moved.is_empty() { return survey }
+    if has_moved or survey.is_settled() { return survey }
     @advance(edit rulings, outcome, survey)
+    has_moved = not @just_moved.is_empty()
   }
 }

@@ -111,6 +111,17 @@ test "a window that still can't be saved without its repeats costs no other tab 
   expect salvaged(picky_windows(), "[{plain},{hopeless},{saved}]") == "[{plain},{saved}]"
 }
 
+test "a trial can't bring back the first id, and so go round in circles" {
+  id = text().as_id("tab").essential()
+  tab = record([("id", id), ("file", file()), ("parent", moving().or_drop())])
+  tabs = list(ruled(tab, :no_orphan).or_drop())
+  window = record([("active", moving().essential()), ("tabs", tabs.essential())])
+  source = `{"active":"q","tabs":[{"id":"a","file":"x","hidden":true,"parent":"q"},`
+    + `{"id":"b","file":"x"}]}`
+  expect salvaged(ruled(window, :not_on_hidden), source)
+    == `{"active":"b","tabs":[{"id":"b","file":"x"}]}`
+}
+
 // Returns the paths of the windows and tabs that were dropped, or none for a refusal.
 fn lost_entries(plan: Plan, document: Tree) -> List<Text>? {
   outcome = plan.blueprint().schema(:with_moves).salvage(document) catch salvage.Refusal(_) {

@@ -47,8 +47,7 @@ fn after_round(progress: Progress, mentions: [Mention], is_trial: Bool) -> Progr
     return Progress { bans: bans + repeats }
   }
 
-  if not progress.moves.is_empty()
-      and strays.any(stray => not stray.is_optional and has_ban(progress.bans, stray)) {
+  if not progress.moves.is_empty() and strays.any(stray => has_ban(progress.bans, stray)) {
     bans = with_losses_final(bans, mentions)
   }
 
@@ -68,11 +67,11 @@ fn after_trial(
   var bans = progress.bans
   for (stray, _) in blocked { send(edit bans, stray, stray.id) }
 
-  var trial = Progress { bans }
-  while trial.moves.is_empty() {
-    next = after_round(trial, mentions_given(blueprint, original, trial.bans), true)
-    if next == trial { break }
-    trial = next
+  var trial = Progress { bans, moves: progress.moves }
+  loop {
+    before = trial.bans
+    trial = after_round(trial, mentions_given(blueprint, original, before), true)
+    if trial.bans == before or not trial.moves.is_empty() { break }
   }
 
   left = mentions_given(blueprint, original, trial.bans)
@@ -126,10 +125,10 @@ fn strays_among(bans: [Ban], mentions: [Mention]) -> List<Mention> {
   mentions.filter(mention => has_ban(bans, mention) and first_id(mentions, mention) != mention.id)
 }
 
-// Sees to it that no optional reference that's gone comes back.
+// Sees to it that no reference that's gone comes back.
 fn with_losses_final(bans: [Ban], mentions: [Mention]) -> List<Ban> {
   bans.map(ban => {
-    is_gone = ban.is_optional and not mentions.any(mention => is_on(ban, mention))
+    is_gone = not mentions.any(mention => is_on(ban, mention))
     if is_gone { Ban { ..ban, to: none } } else { ban }
   })
 }

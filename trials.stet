@@ -9,31 +9,32 @@ fn Course.blocked_strays(self, moved: [Sighting]) -> List<Stray> {
   if @had_repeats { missing_from(moved, @just_moved) } else { [] }
 }
 
-fn missing_from(moved: [Sighting], strays: [Stray]) -> List<Stray> {
+fn missing_from(sightings: [Sighting], strays: [Stray]) -> List<Stray> {
   if strays.is_empty() { return [] }
-  serials = Set.of(moved.map(sighting => sighting.serial()))
+  serials = Set.of(sightings.map(sighting => sighting.serial()))
   strays.filter(stray => not serials.has(stray.sighting.serial()))
 }
 
-// Takes these strays' moves back, and makes them after the repeats have gone. If that doesn't save
-// them all, some are moved as before, and the others are left for another trial.
-fn Course.reconsider(edit self, edit rulings: Rulings, blocked: [Stray]) {
-  rulings.moves.put(blocked.map(stray => (stray.sighting, some(stray.sighting.mention.label.id))))
+// Looks for a trial that saves these strays, or some of them. If there's none, nothing changes.
+fn Course.reconsider(edit self, edit rulings: Rulings, take blocked: List<Stray>) {
+  while not blocked.is_empty() {
+    var trial = Course { ..self, is_trial: true }, tried = copy rulings
+    tried.moves.put(blocked.map(stray => (stray.sighting, some(stray.sighting.mention.label.id))))
+    failed = missing_from(trial.run_until_moved(edit tried).moved, blocked)
+    if failed.is_empty() {
+      self = Course { ..trial, is_trial: false }
+      rulings = tried
+      return
+    }
 
-  var trial = Course { ..self, is_trial: true }, tried = copy rulings
-  failed = missing_from(trial.run_until_moved(edit tried).moved, blocked)
-  if failed.is_empty() {
-    self = Course { ..trial, is_trial: false }
-    rulings = tried
-    return
+    // One that was offered the same id again was never going to move. It may be all that stood in
+    // the others' way, since its window's tabs took part in the trial.
+    offers = Map.of(trial.just_moved, stray => (stray.sighting.serial(), stray.first))
+    hopeless = failed.filter(stray => offers.get(stray.sighting.serial()) == some(stray.first))
+    given_up = if hopeless.is_empty() { failed } else { hopeless }
+    blocked = missing_from(given_up.map(stray => stray.sighting), blocked)
   }
 
-  // One that was offered the same id again was never going to move. It may be all that stood in the
-  // others' way, since its window's tabs took part in the trial.
-  offers = Map.of(trial.just_moved, stray => (stray.sighting.serial(), stray.first))
-  hopeless = failed.filter(stray => offers.get(stray.sighting.serial()) == some(stray.first))
-  given_up = if hopeless.is_empty() { failed } else { hopeless }
-  rulings.moves.put(given_up.map(stray => (stray.sighting, stray.first)))
   @had_repeats = false
 }
 

@@ -122,6 +122,22 @@ test "a trial can't bring back the first id, and so go round in circles" {
     == `{"active":"b","tabs":[{"id":"b","file":"x"}]}`
 }
 
+test "a trial that saves nothing costs nothing" {
+  tab = record([
+    ("id", text().as_id("tab").essential()),
+    ("parent", moving().essential_if_present()),
+  ])
+  tabs = list(ruled(tab, :no_own_parent).or_drop())
+  window = record([("active", moving().essential()), ("tabs", tabs.essential())])
+  windows = list(ruled(window, :not_on_hidden).as_scope("tab").or_drop())
+  source = `[{"active":"c","tabs":[{"id":"a","parent":"q"},{"id":"c"}]},{"active":"q","tabs":`
+    + `[{"id":"c"},{"id":"c","parent":"q","hidden":true},{"id":"e"},{"id":"e"}]},`
+    + `{"active":"q","tabs":[{"id":"a","parent":"q"},{"id":"c"}]}]`
+  one = `{"active":"c","tabs":[{"id":"c"}]}`
+  expect salvaged(windows, source)
+    == "[{one}," + `{"active":"c","tabs":[{"id":"c"},{"id":"e"}]}` + ",{one}]"
+}
+
 // Returns the paths of the windows and tabs that were dropped, or none for a refusal.
 fn lost_entries(plan: Plan, document: Tree) -> List<Text>? {
   outcome = plan.blueprint().schema(:with_moves).salvage(document) catch salvage.Refusal(_) {

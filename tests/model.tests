@@ -57,17 +57,16 @@ fn after_round(progress: Progress, mentions: [Mention], is_trial: Bool) -> Progr
 }
 
 // Tries the blocked moves again once the repeats are gone. If some still fail, that's forgotten,
-// and those go ahead without the others.
+// and fewer are tried.
 fn after_trial(
   blueprint: Blueprint,
   original: Tree,
   progress: Progress,
   blocked: [(Mention, Id?)],
 ) -> Progress {
-  var bans = progress.bans
-  for (stray, _) in blocked { send(edit bans, stray, stray.id) }
-
-  var trial = Progress { bans, moves: progress.moves }
+  if blocked.is_empty() { return Progress { ..progress, had_repeats: false } }
+  var trial = progress
+  for (stray, _) in blocked { send(edit trial.bans, stray, stray.id) }
   loop {
     before = trial.bans
     trial = after_round(trial, mentions_given(blueprint, original, before), true)
@@ -81,11 +80,8 @@ fn after_trial(
     is_among(other.0, [move.0]) and other.1 == move.1
   }))
 
-  for (stray, id) in if hopeless.is_empty() { failed } else { hopeless } {
-    send(edit bans, stray, id)
-  }
-
-  Progress { bans, moves: progress.moves }
+  given_up = if hopeless.is_empty() { failed } else { hopeless }
+  after_trial(blueprint, original, progress, blocked.filter(move => not given_up.has(move)))
 }
 
 fn is_among(mention: Mention, mentions: [Mention]) -> Bool {

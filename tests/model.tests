@@ -478,11 +478,18 @@ fn check_case(blueprint: Blueprint, original: Tree, marks: Marks) -> (Ending, In
 
   salvaged = schema.salvage(original)
   expect salvaged == expected
+  expect schema.accepts(original) == salvaged.repairs.is_empty()
+  left = mentions_left(blueprint, salvaged.document, [], [])
+  expect allows_fallback(schema, salvaged.document) == left.is_empty()
+  moves = check_result(blueprint, original, salvaged)
+  (if salvaged.repairs.is_empty() { :untouched } else { :repaired }, rounds, moves)
+}
 
+// Checks what has to hold whatever the rounds did, and returns how many references were moved.
+fn check_result(blueprint: Blueprint, original: Tree, salvaged: Salvaged) -> Int {
   // The model finds nothing left to repair, and the repairs are enough to get the original back.
   expect model(blueprint, salvaged.document, [], []) == Salvaged { ..salvaged, repairs: [] }
-  left = mentions_left(blueprint, salvaged.document, [], [])
-  expect bans_for(left).is_empty()
+  expect bans_for(mentions_left(blueprint, salvaged.document, [], [])).is_empty()
   expect sorted(restored(salvaged)) == sorted(original)
   for repair in salvaged.repairs {
     expect repair.path.find_in(original) == repair.discarded()
@@ -490,10 +497,7 @@ fn check_case(blueprint: Blueprint, original: Tree, marks: Marks) -> (Ending, In
     check_causes(repair.problem, original)
   }
 
-  expect schema.accepts(original) == salvaged.repairs.is_empty()
-  expect allows_fallback(schema, salvaged.document) == left.is_empty()
-  moves = check_moves(blueprint, original, salvaged)
-  (if salvaged.repairs.is_empty() { :untouched } else { :repaired }, rounds, moves)
+  check_moves(blueprint, original, salvaged)
 }
 
 test "salvage agrees with the model" (seed: u64) { _ = check_one(seed, each(Marks.all)) }
@@ -556,6 +560,18 @@ test "it agrees on crowded workspaces, if there's no rule around the crowded lis
     window_rule = if plan.tabs.max <= 4 { none } else { plan.window_rule }
     _ = check_case(Plan { ..plan, window_rule, top_rule: none }.blueprint(), document, :with_moves)
   }
+}
+
+test "with rules around them too, the result is valid, and its repairs and moves are right" (
+  seed: u64,
+) {
+  var rng = random.new(seed)
+  (plan, document) = crowded_workspace(edit rng)
+  salvaged = plan.blueprint().schema(:with_moves).salvage(document) catch salvage.Refusal(_) {
+    return
+  }
+
+  _ = check_result(plan.blueprint(), document, salvaged)
 }
 
 test "it agrees on a crowded list or map of anything" (seed: u64) {

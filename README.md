@@ -125,11 +125,11 @@ That has three limits:
   missing one.
 - **Your rules may be given values whose ids and references aren't settled yet.** So a rule can't
   assume that an id is unique, or that a reference leads anywhere.
-- **A rule around a crowded list or map isn't checked in every round.** If more than eight entries
-  are over its `max`, each one that's lost lets another in. Those rounds rule out the same things in
-  the same order, but only mend the entries that change. So a rule on the list, or further out, may
-  be broken for a while unnoticed, and only stops a move once those rounds are over. It's always
-  checked on what you get back.
+- **A rule around a crowded list or map isn't checked in every round.** One is crowded if it has
+  more than eight entries over its `max`. Each that's lost lets another in, and those rounds rule
+  out the same things in the same order, but only mend the entries that change. So a rule on the
+  list, or further out, may be broken for a while unnoticed, and only stops a move once those rounds
+  are over. It's always checked on what you get back.
 
 ### Moving a lost reference
 

@@ -4,9 +4,9 @@
 
 part of salvage
 
-// Rules around a queue aren't checked between its rounds. So a list or a map with no more entries
-// than this waiting, which can only add a few rounds, isn't treated as one.
-const max_waiting_without_queue = 8
+// Rules around a queue aren't checked between its rounds. So a list or a map that's no more than
+// this over its maximum, which can only add a few rounds, isn't treated as one.
+const max_excess_without_queue = 8
 
 // A list or a map inside the seat `owner`. `count` of its entries are seated, and those from `next`
 // on are waiting for room.
@@ -43,7 +43,7 @@ fn Course.notices_queue(edit self, repairs: [Repair]) -> Bool {
   waiting = repairs.count(repair => repair.problem.reason is :over_limit(_))
   has_changed = @waiting_counts.last() != waiting
   if has_changed { @waiting_counts.push(waiting) }
-  has_changed and @waiting_counts.size > 2 and waiting > max_waiting_without_queue
+  has_changed and @waiting_counts.size > 2 and waiting > max_excess_without_queue
 }
 
 // Does what `rule_out` would about this round's result, and goes on for as many rounds as it can
@@ -172,9 +172,10 @@ fn Seating.visit_entries(
   scopes: Scopes,
 ) {
   kept = kept_indexes(original, left, origin)
-  next = (kept.last() else return) + 1
+  last = kept.last() else return
   var queue: Int? = none
-  if kept.size == layout.size.max and size_of(original) - next > max_waiting_without_queue {
+  if size_of(original) - layout.size.max > max_excess_without_queue {
+    next = if kept.size == layout.size.max { last + 1 } else { size_of(original) }
     place = Place { layout, entries: original, path: origin.path, rank: @next_rank(seat), scopes }
     number = @new_number()
     @queues[number] = Queue { place: Frozen.of(place), owner: seat, next }

@@ -79,16 +79,12 @@ fn mend_in_rounds(schema: Schema, document: Tree, edit rulings: Rulings) -> Outc
   loop {
     outcome = mend(schema, document, Location([]), rulings)
     survey = survey_after(schema, document, outcome, rulings)
-    blocked = course.blocked_strays(survey.moved)
-    if not blocked.is_empty() {
-      course.reconsider(edit rulings, blocked)
-    } else if survey.is_settled() {
-      return outcome
-    } else {
-      // So a schema without marks never takes a second round.
-      prove schema.has_marks
-      course.advance(edit rulings, outcome, survey)
-    }
+    if course.saves_by_trial(edit rulings, course.blocked_strays(survey.moved)) { continue }
+    if survey.is_settled() { return outcome }
+
+    // So a schema without marks never takes a second round.
+    prove schema.has_marks
+    course.advance(edit rulings, outcome, survey)
   }
 }
 

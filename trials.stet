@@ -16,7 +16,9 @@ fn missing_from(sightings: [Sighting], strays: [Stray]) -> List<Stray> {
 }
 
 // Looks for a trial that saves these strays, or some of them. If there's none, nothing changes.
-fn Course.reconsider(edit self, edit rulings: Rulings, take blocked: List<Stray>) {
+fn Course.saves_by_trial(edit self, edit rulings: Rulings, take blocked: List<Stray>) -> Bool {
+  claim if result { not (old blocked).is_empty() } else { identical(rulings, old rulings) }
+
   while not blocked.is_empty() {
     var trial = Course { ..self, is_trial: true }, tried = copy rulings
     tried.moves.put(blocked.map(stray => (stray.sighting, some(stray.sighting.mention.label.id))))
@@ -24,7 +26,7 @@ fn Course.reconsider(edit self, edit rulings: Rulings, take blocked: List<Stray>
     if failed.is_empty() {
       self = Course { ..trial, is_trial: false }
       rulings = tried
-      return
+      return true
     }
 
     // One that was offered the same id again was never going to move. It may be all that stood in
@@ -35,7 +37,7 @@ fn Course.reconsider(edit self, edit rulings: Rulings, take blocked: List<Stray>
     blocked = missing_from(given_up.map(stray => stray.sighting), blocked)
   }
 
-  @had_repeats = false
+  false
 }
 
 // Takes rounds until the strays have moved or there are none, and returns the last survey.

@@ -88,6 +88,25 @@ spec fn is_right_for_choice(
   ) and if outcome is :repaired(mended, _) { fits_choice(choice, mended) }
 }
 
+spec fn is_right_for_rule(
+  inner: Schema,
+  rule: Rule,
+  value: Tree,
+  path: Location,
+  outcome: Outcome,
+  rulings: Rulings,
+) -> Bool {
+  inside = under_rule(rule, inner, value, rulings)
+  left = remains_given(inner, value, inside)
+  is_answer(
+    outcome,
+    is_intact(inner, value, rulings) and rule.holds(value),
+    is_salvageable_given(inner, value, inside) and rule.holds(left),
+    left,
+    placed_at(path, actions_given(inner, value, inside)),
+  ) and if outcome is :repaired(mended, _) { satisfies(inner, mended) }
+}
+
 spec fn is_right_fate(
   part: Part,
   value: Tree,

@@ -62,6 +62,8 @@ fn mend_checked(
   path: Location,
   rulings: Rulings,
 ) -> Outcome {
+  claim is_right_for_rule(inner, rule, value, path, result, rulings)
+
   outcome = mend(inner, value, path, rulings)
   may_have_moves = outcome is :repaired(_, _) and not rulings.moves.is_empty()
   checked = apply_rule(rule, value, path, outcome)

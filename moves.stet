@@ -49,6 +49,8 @@ fn id_kinds_in(schema: Schema, document: Tree) -> Set<Text> {
 
 // allow(deep-input): it goes no deeper than the schema does, however deep the document is.
 fn add_id_kinds(edit kinds: Set<Text>, schema: Schema, value: Tree) {
+  claim terminates
+
   if not schema.has_marks { return }
   match schema.shape {
     :simple(_) | :forbidden => {}

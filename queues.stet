@@ -109,6 +109,7 @@ fn Seating.admit(edit self, queue: Int, index: Size, rulings: Rulings) {
   @seat(queue, index, left, origin)
 }
 
+// allow(may-not-terminate): a queue inside this entry is at least one level down the schema.
 fn Seating.seat(edit self, queue: Int, index: Size, left: Tree, origin: Origin) {
   place = @queue(queue).place
   seat = @add_seat(Entry { queue, index }, place.rank + [index])

@@ -203,9 +203,19 @@ square of the size. A chain of tabs, each lost with the one before, takes 0.6 s 
 two minutes for 10,000. Each round covers the whole document, so a short chain in a large one is
 slow too.
 
+A `max` adds little, since a crowded list's rounds don't cover the whole document. With room for 10,
+200,000 tabs with the same id, or 200,000 stale references, take one to two seconds.
+
 Moving a reference in each of 200,000 tabs takes about 0.9 s. A value that breaks its rule, with a
 reference inside that was to move, is mended twice, which at worst multiplies a round's time by the
-depth again. With a rule broken at every level, that's 2 ms for 40 levels, and 18 s for 1,000.
+depth again. With a rule broken at every level, that's 2 ms for 40 levels, and 18 s for 1,000. If it
+has both essential and other references that move, it's mended three times, which at worst
+multiplies the time by the depth once more.
+
+A trial takes its rounds again, so 200,000 moves that fail take about three times as long if an id
+also repeats. In a crowded list, each round in which that happens needs a trial of the whole
+document, so the time can grow with the square of the size. 2,000 tabs with the same id and room for
+10, each with a `parent` that can't move, take 2 s.
 
 ## What's proved
 
@@ -234,16 +244,16 @@ answer.
 - Each function in the tables above builds the schema or the part that you asked for, apart from
   `tagged`, `such_that`, `or_default`, `or_default_json` and the four that mark ids and references.
   What `or_first_id` builds is only tested too.
-- The walks that mend a document and match its ids end if your rules do, and no index or sum in them
-  can fail.
+- The walks that mend a whole document and match its ids end if your rules do, and no index or sum
+  in them can fail.
 
 ### Where the proofs stop
 
 - **They don't say which ids and references are ruled out or moved.** They show that none is, unless
   the first round leaves a repeated id or a dangling reference. If it does, any id or reference may
   count as a failure in the lines above. So it's only tested that the good ones are kept, that a
-  lost reference moves at all, that it had dangled, and that it gets the first id. REVIEWS.md has
-  cases where a rule or a limit stops a move that should be made, and good data is lost.
+  lost reference moves at all, that it had dangled, and that it gets the first id. The same goes for
+  which references count as essential under a rule, for trials, and for a crowded list's rounds.
 - They start from a schema as it's stored. Any stored schema is proved to have fallbacks that are
   valid apart from marks, no repeated names, and cases that insist on their tags. That those are the
   cases, rules, marks and fallbacks that you gave is only tested, and so is hiding a case's tag from
@@ -259,18 +269,23 @@ answer.
 ## What's checked as it runs
 
 - A schema's mistakes, as it's built: those that fail with `BadSchema`, and those that panic.
+- The records that are kept of moved references and of a crowded list's entries. A slip there would
+  panic, or rule out the wrong thing, but couldn't give you an invalid document.
 - The stack. The walk recurses only as deep as the schema goes, but a schema may be of any depth.
 
 ## What's only tested
 
-Random schemas of every kind, with random documents, are compared with a slow model. It has to give
-the same document, repairs and problems, or the same refusal. Each result's repairs are also undone
-to get the original back. Along with the examples in tests/, that's what covers:
+Random schemas of every kind, with random documents, are compared with a slow model, and so are
+random workspaces in which moves meet rules, repeats and limits. It has to give the same document,
+repairs and problems, or the same refusal. Each result's repairs are also undone to get the original
+back. If there's a rule around a crowded list, the result is checked, but not compared. Along with
+the examples in tests/, that's what covers:
 
 - what `tagged`, `such_that`, `or_default`, `or_default_json`, the marks and `or_first_id` build,
   and which mistakes in a schema are refused;
 - which ids and references each round rules out, and that the rounds end;
-- which references move, and to which id;
+- which references move, and to which id, and which are saved by a trial;
+- that asking for moves to a kind with no id makes no difference;
 - that a round which is refused would also be refused if nothing moved. Even so, asking one
   reference to move can stop another from moving, and so cause a refusal;
 - which problem is named, with its path, reason and causes;
@@ -278,5 +293,6 @@ to get the original back. Along with the examples in tests/, that's what covers:
 - the wording of messages, and how a path prints.
 
 tests/costs.tests limits the memory and the length of a message, for each kind of damage under long
-names and deep nesting. test/large.stet runs documents of 500,000 entries and of 10,000 levels,
-200,000 tabs with ids, references and moves, and a chain of 1,000.
+names and deep nesting, and the time for each way of losing entries from a crowded list.
+test/large.stet runs documents of 500,000 entries and of 10,000 levels, 200,000 tabs with ids,
+references, moves, trials and a `max`, and a chain of 1,000.

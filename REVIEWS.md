@@ -1,5 +1,8 @@
 # Reviews
 
+The first review's bugs 1 and 2 have since been fixed, and so have all three of the second's. The
+other findings stand.
+
 ## 2027-01-07, at 3a543e6
 
 ### What was tried

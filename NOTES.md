@@ -17,25 +17,19 @@ None.
    kind and scope in the document that I get back.
 
 ## Other rules
-- A value is never converted or clamped: `"1"` and `1.0` aren't integers, and null isn't "absent".
-- `number` compares the nearest F64, so a number too large for one is invalid.
+- A value is never converted or clamped. `"1"` isn't an integer, null isn't "absent", and `number`
+  compares the nearest F64, so a number too large for one is invalid.
 - The top of a document is always essential. A caller that has a default for it catches the refusal.
 - A damaged or unknown tag fails its whole record. No case is guessed.
-- Repairs are listed in document order. A filled member goes at the end of its record, and its
-  repair comes after those for the record's other members.
-- A refusal or a repair names one problem: the first that couldn't be contained further down.
-  A tag is judged before the rest of its record. Missing members come after those that are there,
-  and then a `min`, and then a rule.
-- A map's member is judged by whether there's room for it, then by its name, and then by its value.
-  Its name also comes before its value in document order.
+- A refusal or a repair names one problem: the first that couldn't be contained further down. A tag
+  is judged first, then the members that are there, then missing ones, then a `min`, and then a
+  rule. A map's member is judged by whether there's room for it, then by its name, and then by its
+  value, which also comes after its name in document order.
 - Integer ids match by value, so `-0` is `0`. Strings match only if they have the same code points.
 - A mark, or asking for a move, means the same before or after `or_null`, a rule or a scope. So a
   marked string that's also a scope is alone in that scope. Asking for a move twice is harmless.
-- A reference that moves though its own id turned up later is reported as a reset, even if that id
-  is then the first.
 - If a failed move changes which id is first, so that references have to move again at once, those
   that have been lost by then stay lost, even if their rule would now allow them.
-- A fallback can't hold ids, even if it's a scope of its own.
-- A description names the first ten choices or tags, and counts the rest.
-- A message follows a problem's first cause two levels down, and then skips to where that failure
-  began. `causes` still has them all.
+- Messages stay short. One names the first ten choices or tags, and counts the rest. It follows a
+  problem's first cause two levels down, and then skips to where that failure began, though `causes`
+  still has them all.

@@ -2,27 +2,16 @@
 
 import json { Tree }
 import random { Rng }
-import salvage { Part, Schema, list, record, text }
+import salvage { Part, Schema, list, text }
 import ./helpers { repairs, salvaged, tree }
-import ./sample_rules { Rule }
+import ./sample_rules { ruled }
+import ./windows { moving, tab_with, tabs_of, window_with }
 import ./workspaces { Plan, Reference, random_plan, random_workspace }
 
-fn moving() -> Schema { text().as_reference("tab").or_first_id() }
-
-// Each tab has an id, and one other member.
-fn window_with(name: Str, member: Part, active: Part = moving().essential()) -> Schema {
-  tab = record([("id", text().as_id("tab").essential()), (name, member)])
-  record([("active", active), ("tabs", list(tab.or_drop()).essential())])
-}
-
-fn keeps(value: Tree, rule: Rule) -> Bool { rule.holds(value) }
-
-fn ruled(schema: Schema, rule: Rule) -> Schema {
-  schema.such_that(rule.description, keeps(_, rule))
-}
+fn child_tab(parent: Part) -> Schema { tab_with([("parent", parent)]) }
 
 test "a droppable reference that can't move doesn't cost another window" {
-  window = window_with("parent", moving().or_drop()).as_scope("tab")
+  window = window_with(tabs: tabs_of(child_tab(moving().or_drop()))).as_scope("tab")
   windows = ruled(list(window.or_drop()), :no_own_parent)
   source = `[{"active":"a","tabs":[{"id":"a","parent":"gone"}]},`
     + `{"active":"q","tabs":[{"id":"b"},{"id":"c"}]}]`
@@ -34,7 +23,8 @@ test "a droppable reference that can't move doesn't cost another window" {
 const orphans = `{"active":"a","tabs":[{"id":7},{"id":"b","parent":"a"},{"id":"c","parent":"a"}]}`
 
 test "nor does it get the document refused, though the others like it don't move either" {
-  window = ruled(window_with("parent", moving().or_drop()), :no_own_parent)
+  tab = child_tab(moving().or_drop())
+  window = ruled(window_with(tabs: tabs_of(tab)), :no_own_parent)
   expect salvaged(window, orphans) == `{"active":"b","tabs":[{"id":"b"},{"id":"c"}]}`
   expect repairs(window, orphans) == [
     `replaced /active "a"`,
@@ -48,28 +38,29 @@ test "nor does it get the document refused, though the others like it don't move
 }
 
 test "the same goes for a reference that has a fallback" {
-  window = ruled(window_with("parent", moving().or_null().or_default_json("null")), :no_own_parent)
+  tab = child_tab(moving().or_null().or_default_json("null"))
+  window = ruled(window_with(tabs: tabs_of(tab)), :no_own_parent)
   expect salvaged(window, orphans)
     == `{"active":"b","tabs":[{"id":"b","parent":null},{"id":"c","parent":null}]}`
 }
 
 test "if an essential reference's move breaks the rule, nothing inside moves" {
-  window = ruled(window_with("parent", moving().essential_if_present()), :no_own_parent)
+  tab = child_tab(moving().essential_if_present())
+  window = ruled(window_with(tabs: tabs_of(tab)), :no_own_parent)
   expect salvaged(window, orphans) == `refused: /active refers to the "tab" "a", which wasn't there`
 }
 
 test "a reference that's ruled out for a rule stays so, if that changes which id is first" {
-  tab = record([("id", text().as_id("tab").essential()), ("parent", moving().or_drop())])
-  tabs = list(ruled(tab, :no_orphan).or_drop())
-  window = record([("active", moving().essential()), ("tabs", tabs.essential())])
+  window = window_with(tabs: tabs_of(ruled(child_tab(moving().or_drop()), :no_orphan)))
   source = `{"active":"q","tabs":[{"id":"a","hidden":true,"parent":"q"},{"id":"b"}]}`
   expect salvaged(ruled(window, :not_on_hidden), source) == `{"active":"b","tabs":[{"id":"b"}]}`
 }
 
 fn file() -> Part { text().as_id("file").essential() }
+fn tabs_with_files() -> Part { tabs_of(tab_with([("file", file())])) }
 
 fn picky_windows() -> Schema {
-  list(ruled(window_with("file", file()), :not_on_hidden).as_scope("tab").or_drop())
+  list(ruled(window_with(tabs: tabs_with_files()), :not_on_hidden).as_scope("tab").or_drop())
 }
 
 const plain = `{"active":"a","tabs":[{"id":"a","file":"x"}]}`
@@ -88,7 +79,7 @@ test "a first id that breaks a rule is no matter if its tab is dropped for a rep
 
 test "nor is one that's outside the reference's limits" {
   active = text(max: 1).as_reference("tab").or_first_id().or_drop()
-  windows = list(window_with("file", file(), active).as_scope("tab").or_drop())
+  windows = list(window_with(active, tabs_with_files()).as_scope("tab").or_drop())
   source = "[{plain},{hidden_first}]".replace(`"b"`, `"long"`)
   expect salvaged(windows, source) == "[{plain},{saved}]"
   expect repairs(windows, source)
@@ -112,10 +103,8 @@ test "a window that still can't be saved without its repeats costs no other tab 
 }
 
 test "a trial can't bring back the first id, and so go round in circles" {
-  id = text().as_id("tab").essential()
-  tab = record([("id", id), ("file", file()), ("parent", moving().or_drop())])
-  tabs = list(ruled(tab, :no_orphan).or_drop())
-  window = record([("active", moving().essential()), ("tabs", tabs.essential())])
+  tab = tab_with([("file", file()), ("parent", moving().or_drop())])
+  window = window_with(tabs: tabs_of(ruled(tab, :no_orphan)))
   source = `{"active":"q","tabs":[{"id":"a","file":"x","hidden":true,"parent":"q"},`
     + `{"id":"b","file":"x"}]}`
   expect salvaged(ruled(window, :not_on_hidden), source)
@@ -123,12 +112,8 @@ test "a trial can't bring back the first id, and so go round in circles" {
 }
 
 test "a trial that saves nothing costs nothing" {
-  tab = record([
-    ("id", text().as_id("tab").essential()),
-    ("parent", moving().essential_if_present()),
-  ])
-  tabs = list(ruled(tab, :no_own_parent).or_drop())
-  window = record([("active", moving().essential()), ("tabs", tabs.essential())])
+  tab = child_tab(moving().essential_if_present())
+  window = window_with(tabs: tabs_of(ruled(tab, :no_own_parent)))
   windows = list(ruled(window, :not_on_hidden).as_scope("tab").or_drop())
   source = `[{"active":"c","tabs":[{"id":"a","parent":"q"},{"id":"c"}]},{"active":"q","tabs":`
     + `[{"id":"c"},{"id":"c","parent":"q","hidden":true},{"id":"e"},{"id":"e"}]},`

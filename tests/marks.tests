@@ -1,13 +1,11 @@
 // What can be marked, and which documents are then valid.
 
-import json { Tree }
 import salvage {
   BadSchema, Schema, anything, bool, int, list, map, number, one_of, record, tagged, text,
 }
 import ./helpers { tree }
+import ./sample_rules { is_short }
 import ./windows { tab, window }
-
-fn is_short(value: Tree) -> Bool { value.json().size <= 3 }
 
 fn ids_and_references(id: Schema, reference: Schema) -> Schema {
   record([("ids", list(id.or_drop()).or_drop()), ("to", list(reference.or_drop()).or_drop())])

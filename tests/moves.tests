@@ -2,37 +2,28 @@
 
 import json { Tree }
 import random
-import salvage { BadSchema, Location, Part, Problem, Schema, int, list, map, record, text }
+import salvage { BadSchema, Location, Problem, Schema, int, list, map, record, text }
 import ./helpers { repairs, salvaged, tree }
-import ./windows { tab }
+import ./sample_rules { is_short }
+import ./windows { moving, reference, tab, tab_with, tabs_of, window_with }
 import ./workspaces { Limits, Plan, Reference, random_plan, random_workspace }
 
-fn moving() -> Schema { text().as_reference("tab").or_first_id() }
-
-fn window_with(active: Part, max_tabs: Int = Int.max_value()) -> Schema {
-  record([("active", active), ("tabs", list(tab().or_drop(), max: max_tabs).essential())])
-}
-
-fn window() -> Schema { window_with(moving().essential()) }
-
 fn each_nullable() -> Schema {
-  each(moving().or_null(), text().as_reference("tab").or_null().or_first_id())
+  each(moving().or_null(), reference().or_null().or_first_id())
 }
 
 fn dangling_active(id: Str) -> Problem {
   Problem { path: Location([:member("active")]), reason: :dangling_reference("tab", :text(id)) }
 }
 
-fn is_short(value: Tree) -> Bool { value.json().size <= 3 }
-
 test "a reference only moves if it dangles, which still isn't valid" {
   tabs = `"tabs":[{"id":"a","file":"x"},{"id":"b","file":"y"}]}`
-  expect window().accepts(tree(`{"active":"b",` + tabs))
-  expect salvaged(window(), `{"active":"b",` + tabs) == `{"active":"b",` + tabs
-  expect repairs(window(), `{"active":"b",` + tabs).is_empty()
-  expect not window().accepts(tree(`{"active":"q",` + tabs))
-  expect salvaged(window(), `{"active":"q",` + tabs) == `{"active":"a",` + tabs
-  expect repairs(window(), `{"active":"q",` + tabs) == [`replaced /active "q"`]
+  expect window_with().accepts(tree(`{"active":"b",` + tabs))
+  expect salvaged(window_with(), `{"active":"b",` + tabs) == `{"active":"b",` + tabs
+  expect repairs(window_with(), `{"active":"b",` + tabs).is_empty()
+  expect not window_with().accepts(tree(`{"active":"q",` + tabs))
+  expect salvaged(window_with(), `{"active":"q",` + tabs) == `{"active":"a",` + tabs
+  expect repairs(window_with(), `{"active":"q",` + tabs) == [`replaced /active "q"`]
 }
 
 test "a move comes before a drop or a fallback" {
@@ -49,21 +40,22 @@ test "a move comes before a drop or a fallback" {
 test "the first id is the first that's left once losses have spread" {
   source = `{"active":"q","tabs":[{"id":"a","file":"x","parent":"gone"},`
     + `{"id":"b","file":"y","parent":"a"},{"id":"c","file":"z"}]}`
-  expect salvaged(window(), source) == `{"active":"c","tabs":[{"id":"c","file":"z"}]}`
-  expect repairs(window(), source) == [
+  expect salvaged(window_with(), source) == `{"active":"c","tabs":[{"id":"c","file":"z"}]}`
+  expect repairs(window_with(), source) == [
     `replaced /active "q"`,
     `dropped /tabs/0 {"id":"a","file":"x","parent":"gone"}`,
     `dropped /tabs/1 {"id":"b","file":"y","parent":"a"}`,
   ]
 
-  reset = window().salvage(tree(source)).repairs[0]
+  reset = window_with().salvage(tree(source)).repairs[0]
   expect reset.problem == dangling_active("q")
   expect "{reset}" == `reset /active, because it refers to the "tab" "q", which wasn't there`
 }
 
 test "with no id to move to, the part decides" {
   source = `{"active":"q","tabs":[{"id":"a","file":"x","parent":"gone"}]}`
-  expect window().salvage(tree(source)) fails refusal and refusal.problem == dangling_active("q")
+  expect window_with().salvage(tree(source)) fails refusal
+    and refusal.problem == dangling_active("q")
   expect salvaged(window_with(moving().or_drop()), source) == `{"tabs":[]}`
 
   schema = window_with(each_nullable().or_default_json("null"))
@@ -75,8 +67,8 @@ test "with no id to move to, the part decides" {
 
 test "a reference that's invalid, missing or null doesn't move" {
   tabs = `"tabs":[{"id":"a","file":"x"}]}`
-  expect salvaged(window(), `{"active":7,` + tabs) == "refused: /active must be a string"
-  expect salvaged(window(), `{` + tabs) == "refused: /active is missing"
+  expect salvaged(window_with(), `{"active":7,` + tabs) == "refused: /active must be a string"
+  expect salvaged(window_with(), `{` + tabs) == "refused: /active is missing"
 
   schema = window_with(each_nullable().essential())
   expect salvaged(schema, `{"active":null,` + tabs) == `{"active":null,` + tabs
@@ -88,18 +80,18 @@ test "a reference moves within its own scope" {
   first = `[{"active":"a","tabs":[{"id":"a","file":"x"}]},`
   tabs = `"tabs":[{"id":"b","file":"y"}]}]`
   source = first + `{"active":"q",` + tabs
-  (schema, id) = each((window().as_scope("tab"), `"b"`), (window(), `"a"`))
+  (schema, id) = each((window_with().as_scope("tab"), `"b"`), (window_with(), `"a"`))
   expect salvaged(list(schema.or_drop()), source) == first + `{"active":` + id + "," + tabs
   expect repairs(list(schema.or_drop()), source) == [`replaced /1/active "q"`]
 }
 
 test "it never moves to an id in a scope inside its own, or around it" {
-  scope = window().as_scope("tab")
+  scope = window_with().as_scope("tab")
   schema = record([("in", list(scope.or_drop()).essential()), ("to", moving().or_drop())])
   inner = `{"in":[{"active":"a","tabs":[{"id":"a","file":"x"}]}]`
   expect salvaged(schema, inner + `,"to":"q"}`) == inner + "}"
 
-  outer = record([("id", text().as_id("tab").essential()), ("in", scope.or_drop())])
+  outer = tab_with([("in", scope.or_drop())])
   expect salvaged(outer, `{"id":"a","in":{"active":"a","tabs":[]}}`) == `{"id":"a"}`
 }
 
@@ -119,7 +111,7 @@ test "each reference moves to its own kind, which may be a name or an integer" {
 }
 
 test "only a string or integer reference can move" {
-  names = map(text().as_reference("tab").or_drop()).names_as_references("tab")
+  names = map(reference().or_drop()).names_as_references("tab")
   other = each(text(), text().as_id("tab"), names, list(moving().or_drop()))
   schema = each(other, other.or_null(), other.such_that("be short", is_short))
   expect schema.or_first_id() fails :not_movable
@@ -128,12 +120,8 @@ test "only a string or integer reference can move" {
 }
 
 test "a moved reference follows the first id, and its problem keeps the original value" {
-  entry = record([("id", text().as_id("tab").essential()), ("n", int().as_id("n").essential())])
-  schema = record([
-    ("active", moving().essential()),
-    ("n", int().as_id("n").essential()),
-    ("tabs", list(entry.or_drop()).essential()),
-  ])
+  number = ("n", int().as_id("n").essential())
+  schema = record([("active", moving().essential()), number, ("tabs", tabs_of(tab_with([number])))])
 
   lost = `{"active":"q","n":1,"tabs":[{"id":"a","n":1}`
   outcome = schema.salvage(tree(lost + `,{"id":"b","n":2}]}`))
@@ -143,7 +131,7 @@ test "a moved reference follows the first id, and its problem keeps the original
 }
 
 test "a reference still moves if a later round makes room for its id" {
-  schema = window_with(moving().essential(), max_tabs: 2)
+  schema = window_with(tabs: tabs_of(tab(), max: 2))
   a = `{"id":"a","file":"x"}`
   lost = each(a, `{"id":"c","file":"x","parent":"gone"}`)
   b = `{"id":"b","file":"z"}`
@@ -160,7 +148,7 @@ test "it can move to an id that a lost reference makes room for, even in front o
     max: 1,
   )
 
-  schema = record([("pinned", pinned.essential()), ("window", window().essential())])
+  schema = record([("pinned", pinned.essential()), ("window", window_with().essential())])
   tabs = each("[]", `[{"id":"b","file":"x"}]`)
   source = `{"pinned":[{"font":"gone"},{"id":"a"}],"window":{"active":"q","tabs":` + tabs + "}}"
   expect salvaged(schema, source)
@@ -185,7 +173,7 @@ test "an id that it can't take is no matter if that's lost" {
 }
 
 test "a reference that can't move is lost before any repeats are" {
-  named = record([("name", text().as_id("window").essential()), ("in", window().essential())])
+  named = record([("name", text().as_id("window").essential()), ("in", window_with().essential())])
   good = `{"name":"w","in":{"active":"a","tabs":[{"id":"a","file":"x"}]}}`
   source = `[{"name":"w","in":{"active":"q","tabs":[]}},` + good + "]"
   expect salvaged(list(named.as_scope("tab").or_drop()), source) == "[{good}]"
@@ -195,7 +183,7 @@ test "a reference's own rule decides whether it can move, whichever was added fi
   active = each(
     moving().such_that("be short", is_short),
     text().such_that("be short", is_short).as_reference("tab").or_first_id(),
-    text().as_reference("tab").such_that("be short", is_short).or_first_id(),
+    reference().such_that("be short", is_short).or_first_id(),
   )
 
   short = `"tabs":[{"id":"a","file":"x"}]}`
@@ -220,20 +208,19 @@ test "a move that breaks a rule around it costs no more than the reference" {
   expect repairs(list(schema.essential()), source)
     == [`dropped /0/active "q"`, `replaced /1/active "q"`]
 
-  expect window()
+  expect window_with()
       .such_that("not be on a", is_not_on_a)
       .salvage(tree(`{"active":"q",` + a)) fails refusal
     and refusal.problem == dangling_active("q")
 }
 
 test "with no id of its kind at all, asking a reference to move loses nothing more" {
-  entry = record([
-    ("id", text().as_id("tab").essential()),
-    ("parent", text().as_reference("tab").essential_if_present()),
+  entry = tab_with([
+    ("parent", reference().essential_if_present()),
     ("font", text().as_reference("font").or_first_id().essential_if_present()),
   ])
 
-  schema = record([("tabs", list(entry.or_drop(), each(0, 2), 2).essential())])
+  schema = record([("tabs", tabs_of(entry, each(0, 2), 2))])
   good = `{"id":"c","parent":"d"},{"id":"d"}]}`
   source = `{"tabs":[{"id":"a","font":"gone"},{"id":"b","parent":"gone"},` + good
   expect salvaged(schema, source) == `{"tabs":[` + good

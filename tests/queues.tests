@@ -1,16 +1,13 @@
 // Lists and maps that are over their maximum, so that each entry that's lost lets another in.
 
-import salvage { Schema, int, list, map, record, text }
+import salvage { Schema, int, list, map, record }
 import tasks
 import ./helpers { salvaged, tree }
+import ./windows { reference, tab_with, tabs_of }
 
-fn tabs(max: Int) -> (Str, salvage.Part) {
-  tab = record([("id", text().as_id("tab").essential())])
-  ("tabs", list(tab.or_drop(), max: max).essential())
-}
-
+fn tabs(max: Int) -> (Str, salvage.Part) { ("tabs", tabs_of(tab_with([]), max: max)) }
 fn with_recent(recent: Schema) -> Schema { record([tabs(100), ("recent", recent.essential())]) }
-fn recent_list(max: Int) -> Schema { list(text().as_reference("tab").or_drop(), max: max) }
+fn recent_list(max: Int) -> Schema { list(reference().or_drop(), max: max) }
 
 fn messages(schema: Schema, source: Str) -> List<Text> {
   schema.salvage(tree(source)).repairs.map(repair => "{repair}")

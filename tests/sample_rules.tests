@@ -1,7 +1,12 @@
-// Rules that can be put on any value, since each looks at everything inside it.
+// The rules that several tests share.
 
 import json { Tree }
+import salvage { Schema }
 
+pub fn is_short(value: Tree) -> Bool { value.json().size <= 3 }
+pub fn has_type(value: Tree) -> Bool { value.get("type") is not none }
+
+// These can be put on any value, since each looks at everything inside it.
 pub table Rule  | description: Str {
   no_zero       | "have no zero"
   no_own_parent | "have no tab that's its own parent"
@@ -22,6 +27,12 @@ pub fn Rule.holds(self, value: Tree) -> Bool {
     :no_orphan => not has_any(value, tab => is_hidden(tab) and tab.get("parent") is none)
   }
 }
+
+pub fn ruled(schema: Schema, rule: Rule) -> Schema {
+  schema.such_that(rule.description, keeps(_, rule))
+}
+
+fn keeps(value: Tree, rule: Rule) -> Bool { rule.holds(value) }
 
 fn is_hidden(tab: Tree) -> Bool { tab.get("hidden") is not none }
 

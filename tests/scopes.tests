@@ -1,6 +1,6 @@
-import json { Tree }
 import salvage { int, list, map, record, tagged, text }
 import ./helpers { repairs, salvaged, tree }
+import ./sample_rules { has_type }
 import ./windows { tab, window }
 
 test "windows only have their own tabs if they're scopes" {
@@ -35,8 +35,6 @@ test "a marked value that's a scope is alone in it" {
   expect list(id.or_drop()).accepts(tree("[1,1]"))
   expect id.as_reference("tab") fails :marked_twice("tab")
 }
-
-fn has_type(value: Tree) -> Bool { value.get("type") is not none }
 
 test "a tagged case can be a scope" {
   panes = list(tagged("type", [("tab", tab().as_scope("tab"))]).or_drop())

@@ -1,6 +1,7 @@
 import json { Tree }
 import salvage { Schema, anything, int, list, map, record, tagged, text }
 import ./helpers { repairs, salvaged, tree }
+import ./sample_rules { has_type }
 
 fn has_no_line(pane: Tree) -> Bool { pane.get("line") is none }
 
@@ -51,8 +52,6 @@ test "a case's rule isn't given the tag, if its record allows no unknown members
   expect salvaged(contacts, source) == `[{"type":"person","mail":"a"}]`
   expect repairs(contacts, source) == [`dropped /1 {"type":"person","mail":1}`]
 }
-
-fn has_type(value: Tree) -> Bool { value.get("type") is not none }
 
 test "a rule sees the tag if its record keeps unknown members, or if it's on the whole choice" {
   on_case = tagged("type", [("a", record([]).such_that("have a type", has_type))])

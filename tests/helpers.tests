@@ -18,3 +18,8 @@ pub fn repairs(schema: Schema, source: Str) -> List<Text> {
     :filled => "filled {repair.path}"
   })
 }
+
+// Lists each repair as it prints.
+pub fn messages(schema: Schema, source: Str) -> List<Text> {
+  schema.salvage(tree(source)).repairs.map(repair => "{repair}")
+}

@@ -2,16 +2,12 @@
 
 import salvage { Schema, int, list, map, record }
 import tasks
-import ./helpers { salvaged, tree }
+import ./helpers { messages, salvaged, tree }
 import ./windows { reference, tab_with, tabs_of }
 
 fn tabs(max: Int) -> (Str, salvage.Part) { ("tabs", tabs_of(tab_with([]), max: max)) }
 fn with_recent(recent: Schema) -> Schema { record([tabs(100), ("recent", recent.essential())]) }
 fn recent_list(max: Int) -> Schema { list(reference().or_drop(), max: max) }
-
-fn messages(schema: Schema, source: Str) -> List<Text> {
-  schema.salvage(tree(source)).repairs.map(repair => "{repair}")
-}
 
 fn quickly(schema: Schema, source: Str) -> salvage.Salvaged {
   document = tree(source)

@@ -2,7 +2,7 @@
 // knows a scope by its path, and compares every pair.
 
 import json { Tree }
-import salvage { Id, Location, Reason, Repair, Step }
+import salvage { Id, Location, Reason, Repair, Salvaged, Step }
 import ./blueprints { Blueprint, Mark, Slot }
 
 // One with no scope shares the whole document. An optional one is in a slot that can be dropped or
@@ -166,4 +166,32 @@ pub fn bans_for(mentions: [Mention]) -> List<Ban> {
   }
 
   dangling + repeats
+}
+
+// A reference's fallback can only be null, so if it's reset to anything else, it has moved.
+pub fn moved_to(salvaged: Salvaged, repair: Repair) -> Id? {
+  if repair.change is not :replaced(_)
+      or repair.problem.reason is not :dangling_reference(_, _)
+      or repair.problem.path != repair.path {
+    return none
+  }
+
+  match Location(after_drops(repair.path.steps(), salvaged.repairs)).find_in(salvaged.document) {
+    some(:text(string)) => :text(string)
+    some(:number(number)) => :int(try number.int())
+    else => none
+  }
+}
+
+pub fn after_drops(path: [Step], repairs: [Repair]) -> List<Step> {
+  drops = repairs.filter(repair => repair.change is :dropped(_)).map(repair => repair.path.steps())
+  List.filled_by(path.size, depth => {
+    :item(index) = path[depth] else return path[depth]
+    var position = index
+    for earlier in 0..index {
+      if drops.has(path[..depth] + [Step.item(earlier)]) { position -= 1 }
+    }
+
+    Step.item(position)
+  })
 }

@@ -1,201 +1,13 @@
-// Checks the package on random schemas and documents, against a slow model of SPEC.md, NOTES.md and
-// the rounds in README.md.
+// A slow model of one round, written from SPEC.md, NOTES.md and README.md.
 
 import json { Tree }
-import random { Rng }
-import salvage { Location, Id, Problem, Reason, Repair, Salvaged, Step }
-import ./mentions { Ban, Mention, bans_for, entries_of, first_id, id_kinds, mentions_left }
-import ./workspaces { Limits, Plan, random_plan, random_workspace }
-import ./blueprints {
-  Blueprint, Mark, Marks, Slot, allows_fallback, random_blueprint, random_document,
-}
-
-// What the rounds have decided. `moves` are the references that the last one moved, with their ids.
-data Progress { bans: List<Ban> = [], moves: List<(Mention, Id?)> = [], had_repeats: Bool = false }
-
-// Says just what `salvage` should, down to the order of the repairs and the problem behind each.
-fn model_rounds(blueprint: Blueprint, original: Tree, edit rounds: Int) -> Salvaged fails Problem {
-  var progress = Progress {}
-  loop {
-    rounds += 1
-    mentions = mentions_given(blueprint, original, progress.bans)
-    blocked = progress.moves.filter(move => not is_among(move.0, mentions))
-    next = if progress.had_repeats and not blocked.is_empty() {
-      after_trial(blueprint, original, progress, blocked)
-    } else {
-      after_round(progress, mentions, false)
-    }
-
-    if next == Progress { bans: progress.bans } { break }
-    progress = next
-  }
-
-  model(blueprint, original, [], progress.bans) catch failure {
-    // Moves are never the reason for a refusal.
-    expect model(blueprint, original, [], without_moves(progress.bans)) fails Problem { .. }
-    fail failure
-  }
-}
-
-// Takes the first of a round's steps that applies. In a trial, repeats go before moves.
-fn after_round(progress: Progress, mentions: [Mention], is_trial: Bool) -> Progress {
-  var bans = with_references_ruled_out(progress.bans, mentions)
-  if is_any_lost(bans, mentions) { return Progress { bans } }
-  strays = strays_among(bans, mentions)
-  repeats = bans_for(mentions).filter(ban => ban.reason is :repeated_id(_, _, _))
-  if strays.is_empty() or is_trial and not repeats.is_empty() {
-    return Progress { bans: bans + repeats }
-  }
-
-  if not progress.moves.is_empty() and strays.any(stray => has_ban(progress.bans, stray)) {
-    bans = with_losses_final(bans, mentions)
-  }
-
-  moves = strays.map(stray => (stray, first_id(mentions, stray)))
-  for (stray, id) in moves { send(edit bans, stray, id) }
-  Progress { bans, moves, had_repeats: not repeats.is_empty() }
-}
-
-// Tries the blocked moves again once the repeats are gone. If some still fail, that's forgotten,
-// and fewer are tried.
-fn after_trial(
-  blueprint: Blueprint,
-  original: Tree,
-  progress: Progress,
-  blocked: [(Mention, Id?)],
-) -> Progress {
-  if blocked.is_empty() { return Progress { ..progress, had_repeats: false } }
-  var trial = progress
-  for (stray, _) in blocked { send(edit trial.bans, stray, stray.id) }
-  loop {
-    before = trial.bans
-    trial = after_round(trial, mentions_given(blueprint, original, before), true)
-    if trial.bans == before or not trial.moves.is_empty() { break }
-  }
-
-  left = mentions_given(blueprint, original, trial.bans)
-  failed = blocked.filter(move => not is_among(move.0, left))
-  if failed.is_empty() { return trial }
-  hopeless = failed.filter(move => trial.moves.any(other => {
-    is_among(other.0, [move.0]) and other.1 == move.1
-  }))
-
-  given_up = if hopeless.is_empty() { failed } else { hopeless }
-  after_trial(blueprint, original, progress, blocked.filter(move => not given_up.has(move)))
-}
-
-fn is_among(mention: Mention, mentions: [Mention]) -> Bool {
-  mentions.any(other => other.path == mention.path and other.is_name == mention.is_name)
-}
-
-// A refusal leaves no mentions.
-fn mentions_given(blueprint: Blueprint, original: Tree, bans: [Ban]) -> List<Mention> {
-  salvaged = model(blueprint, original, [], bans) catch _ { return [] }
-  mentions_in(blueprint, original, salvaged)
-}
-
-// Bans the references that dangle. Those that may move keep their values, unless they have no id
-// and no other sort of reference dangles.
-fn with_references_ruled_out(bans: [Ban], mentions: [Mention]) -> List<Ban> {
-  var next = bans + bans_for(mentions).filter(ban => {
-    ban.reason is :dangling_reference(_, _) and banned(bans, ban.path, ban.is_name) is none
-  })
-
-  lost = mentions.filter(mention => has_ban(next, mention))
-  is_any_fixed = lost.any(mention => not mention.mark.may_move)
-  for mention in lost.filter(mention => mention.mark.may_move) {
-    is_stranded = not is_any_fixed and first_id(mentions, mention) is none
-    send(edit next, mention, if is_stranded { none } else { mention.id })
-  }
-
-  next
-}
-
-// Whether any of these has been ruled out with nowhere to move to.
-fn is_any_lost(bans: [Ban], mentions: [Mention]) -> Bool {
-  bans.any(ban => ban.to is none and mentions.any(mention => is_on(ban, mention)))
-}
-
-// Lists the references that have dangled, and don't have the first id.
-fn strays_among(bans: [Ban], mentions: [Mention]) -> List<Mention> {
-  mentions.filter(mention => has_ban(bans, mention) and first_id(mentions, mention) != mention.id)
-}
-
-// Sees to it that no reference that's gone comes back.
-fn with_losses_final(bans: [Ban], mentions: [Mention]) -> List<Ban> {
-  bans.map(ban => {
-    is_gone = not mentions.any(mention => is_on(ban, mention))
-    if is_gone { Ban { ..ban, to: none } } else { ban }
-  })
-}
-
-fn is_on(ban: Ban, mention: Mention) -> Bool {
-  ban.path == mention.path and ban.is_name == mention.is_name
-}
-
-fn has_ban(bans: [Ban], mention: Mention) -> Bool { bans.any(ban => is_on(ban, mention)) }
-
-fn send(edit bans: List<Ban>, reference: Mention, take to: Id?) {
-  edit ban = bans.first_where(ban => is_on(ban, reference)) else panic("it has dangled")
-  ban.to = to
-}
-
-fn without_moves(bans: [Ban]) -> List<Ban> { bans.map(ban => Ban { ..ban, to: none }) }
-
-fn without_optional_moves(bans: [Ban]) -> List<Ban> {
-  bans.map(ban => if ban.is_optional { Ban { ..ban, to: none } } else { ban })
-}
-
-// Lists the ids and references in a salvaged document, by their original paths. It's as if nobody
-// had asked for moves to a kind that the original has no id of.
-fn mentions_in(blueprint: Blueprint, original: Tree, salvaged: Salvaged) -> List<Mention> {
-  losses = salvaged.repairs.filter(repair => moved_to(salvaged, repair) is none)
-  var mentions = mentions_left(blueprint, original, [], losses)
-  kinds = id_kinds(blueprint, original)
-  for edit mention in mentions {
-    if not kinds.has(mention.mark.kind) { mention.mark.may_move = false }
-    repair =
-      salvaged.repairs.first_where(repair => repair.path.steps() == mention.path) else continue
-    if not mention.is_name and moved_to(salvaged, repair) is some(id) { mention.id = id }
-  }
-
-  mentions
-}
-
-// A reference's fallback can only be null, so if it's reset to anything else, it has moved.
-fn moved_to(salvaged: Salvaged, repair: Repair) -> Id? {
-  if repair.change is not :replaced(_)
-      or repair.problem.reason is not :dangling_reference(_, _)
-      or repair.problem.path != repair.path {
-    return none
-  }
-
-  match Location(after_drops(repair.path.steps(), salvaged.repairs)).find_in(salvaged.document) {
-    some(:text(string)) => :text(string)
-    some(:number(number)) => :int(try number.int())
-    else => none
-  }
-}
-
-fn after_drops(path: [Step], repairs: [Repair]) -> List<Step> {
-  drops = repairs.filter(repair => repair.change is :dropped(_)).map(repair => repair.path.steps())
-  List.filled_by(path.size, depth => {
-    :item(index) = path[depth] else return path[depth]
-    var position = index
-    for earlier in 0..index {
-      if drops.has(path[..depth] + [Step.item(earlier)]) { position -= 1 }
-    }
-
-    Step.item(position)
-  })
-}
-
-fn banned(bans: [Ban], path: [Step], is_name: Bool) -> Reason? {
-  bans.first_where(ban => ban.path == path and ban.is_name == is_name)?.reason
-}
+import salvage { Location, Problem, Reason, Repair, Salvaged, Step }
+import ./blueprints { Blueprint, Slot }
+import ./mentions { Ban }
 
 // Unlike the package, it hands each value its whole path on the way down.
-fn model(blueprint: Blueprint, value: Tree, path: [Step], bans: [Ban]) -> Salvaged fails Problem {
+pub fn model(blueprint: Blueprint, value: Tree, path: [Step], bans: [Ban]) -> Salvaged
+    fails Problem {
   match blueprint {
     :list(slot, min, max) => {
       :list(items) = value else fail problem_at(path, :expected("a list"))
@@ -388,212 +200,12 @@ fn repair_at(steps: [Step], take change: salvage.Change, take problem: Problem) 
   Repair { path: Location(steps), change, problem }
 }
 
-// Undoes the repairs. They're in document order, so by the time that one is undone, every item in
-// front of it is back at its original position.
-fn restored(salvaged: Salvaged) -> Tree {
-  var document = copy salvaged.document
-  for repair in salvaged.repairs { undo(edit document, repair.path.steps(), repair.change) }
-  document
+pub fn banned(bans: [Ban], path: [Step], is_name: Bool) -> Reason? {
+  bans.first_where(ban => ban.path == path and ban.is_name == is_name)?.reason
 }
 
-fn undo(edit value: Tree, steps: [Step], change: salvage.Change) {
-  if steps.size > 1 {
-    name = match steps[0] {
-      :member(member) => member
-      :item(index) => "{index}"
-    }
+pub fn without_moves(bans: [Ban]) -> List<Ban> { bans.map(ban => Ban { ..ban, to: none }) }
 
-    expect value.edit_at([name], child => undo(edit child, steps[1..], change)) is not none
-    return
-  }
-
-  match (steps[0], change) {
-    (:member(name), :filled) => expect value.remove(name) is not none
-    (:member(name), :dropped(piece) | :replaced(piece)) => expect value.put(name, piece)
-    (:item(index), _) => {
-      :list(items) = edit value else panic("an index leads into a list")
-      match change {
-        :dropped(piece) => items.insert(index, piece)
-        :replaced(piece) => items[index] = piece
-        :filled => panic("only members are filled in")
-      }
-    }
-  }
-}
-
-fn sorted(take document: Tree) -> Tree {
-  document.sort()
-  document
-}
-
-type Ending = untouched | repaired | refused
-
-// Checks each move against the documents alone, whatever the rounds did. Returns how many there
-// are.
-fn check_moves(blueprint: Blueprint, original: Tree, salvaged: Salvaged) -> Int {
-  mentions = mentions_left(blueprint, salvaged.document, [], [])
-  moves = salvaged.repairs.filter(repair => moved_to(salvaged, repair) is not none)
-  for repair in moves {
-    place = after_drops(repair.path.steps(), salvaged.repairs)
-    expect mentions.first_where(mention => mention.path == place and not mention.is_name)
-        is some(moved)
-      and moved.mark.may_move
-      and first_id(mentions, moved) == moved.id
-    expect repair.problem.reason is :dangling_reference(_, id)
-      and repair.path.find_in(original) is some(piece)
-      and "{id}" == piece.json().replace("-0", "0")
-  }
-
-  moves.size
-}
-
-// Whatever the model says, each of a short list's entries is either usable or blamed.
-fn check_causes(problem: Problem, original: Tree) {
-  if problem.reason is :too_few(usable, _) {
-    expect problem.path.find_in(original) is some(short)
-      and usable + problem.causes.size == entries_of(short).size
-  }
-
-  for cause in problem.causes { check_causes(cause, original) }
-}
-
-// Returns how the case ended, how many rounds that took, and how many references were moved.
-fn check_one(seed: u64, marks: Marks) -> (Ending, Int, Int) {
-  var rng = random.new(seed)
-  blueprint = random_blueprint(edit rng, 4, marks)
-  original = random_document(edit rng, blueprint, rng.below(25))
-  check_case(blueprint, original, marks)
-}
-
-fn check_case(blueprint: Blueprint, original: Tree, marks: Marks) -> (Ending, Int, Int) {
-  schema = blueprint.schema(marks)
-  var rounds = 0
-  expected = model_rounds(blueprint, original, edit rounds) catch failure {
-    expect schema.salvage(original) fails refusal and refusal.problem == failure
-    expect (failure.path.find_in(original) is none) == (failure.reason == :missing)
-    check_causes(failure, original)
-    expect not schema.accepts(original)
-    return (:refused, rounds, 0)
-  }
-
-  salvaged = schema.salvage(original)
-  expect salvaged == expected
-  expect schema.accepts(original) == salvaged.repairs.is_empty()
-  left = mentions_left(blueprint, salvaged.document, [], [])
-  expect allows_fallback(schema, salvaged.document) == left.is_empty()
-  moves = check_result(blueprint, original, salvaged)
-  (if salvaged.repairs.is_empty() { :untouched } else { :repaired }, rounds, moves)
-}
-
-// Checks what has to hold whatever the rounds did, and returns how many references were moved.
-fn check_result(blueprint: Blueprint, original: Tree, salvaged: Salvaged) -> Int {
-  // The model finds nothing left to repair, and the repairs are enough to get the original back.
-  expect model(blueprint, salvaged.document, [], []) == Salvaged { ..salvaged, repairs: [] }
-  expect bans_for(mentions_left(blueprint, salvaged.document, [], [])).is_empty()
-  expect sorted(restored(salvaged)) == sorted(original)
-  for repair in salvaged.repairs {
-    expect repair.path.find_in(original) == repair.discarded()
-    expect repair.problem.path.steps().first_items(repair.path.steps().size) == repair.path.steps()
-    check_causes(repair.problem, original)
-  }
-
-  check_moves(blueprint, original, salvaged)
-}
-
-test "salvage agrees with the model" (seed: u64) { _ = check_one(seed, each(Marks.all)) }
-
-test "it agrees on 2,000 fixed cases, which end in each of the three ways" {
-  endings = List.filled_by(2_000, seed => check_one(u64(seed), :without_marks).0)
-  for ending in Ending.all { expect endings.count(each => each == ending) >= 200 }
-}
-
-test "it agrees on 4,000 fixed cases with marks, in some of which losses spread" {
-  cases = List.filled_by(4_000, seed => check_one(u64(seed), :with_marks))
-  for ending in Ending.all { expect cases.count(case => case.0 == ending) >= 400 }
-  expect cases.count(case => case.0 == :refused and case.1 > 1) >= 100
-  expect cases.count(case => case.1 > 3) >= 40
-}
-
-test "it agrees on 4,000 fixed cases with references that may move, as many of them do" {
-  cases = List.filled_by(4_000, seed => check_one(u64(seed), :with_moves))
-  for ending in Ending.all { expect cases.count(case => case.0 == ending) >= 400 }
-  expect cases.count(case => case.2 > 0) >= 200
-  expect cases.count(case => case.2 > 0 and case.1 > 3) >= 40
-}
-
-// Returns how a random workspace's case ended, and its rounds and moves.
-fn check_workspace(seed: u64) -> (Ending, Int, Int) {
-  var rng = random.new(seed)
-  plan = random_plan(edit rng)
-  check_case(plan.blueprint(), random_workspace(edit rng, plan), :with_moves)
-}
-
-test "it agrees on workspaces, where moves meet rules and limits" (seed: u64) {
-  _ = check_workspace(seed)
-}
-
-test "it agrees on 1,000 fixed workspaces" {
-  set_time_limit(120s)
-  cases = List.filled_by(1_000, seed => check_workspace(u64(seed)))
-  expect cases.count(case => case.0 == :refused) >= 50
-  expect cases.count(case => case.2 > 0) >= 300
-}
-
-// Returns a plan with little room for tabs or windows, and a workspace that has far too many.
-fn crowded_workspace(edit rng: Rng) -> (Plan, Tree) {
-  drawn = random_plan(edit rng)
-  few = Limits { min: Size(rng.below(2)), max: Size(1 + rng.below(4)) }
-  (plan, windows, tabs) = match rng.below(3) {
-    0 => (Plan { ..drawn, tabs: few }, 2, 30)
-    1 => (Plan { ..drawn, windows: few }, 30, 3)
-    else => (Plan { ..drawn, windows: few, tabs: few }, 16, 16)
-  }
-
-  (plan, random_workspace(edit rng, plan, windows, tabs))
-}
-
-test "it agrees on crowded workspaces, if there's no rule around the crowded lists" {
-  set_time_limit(120s)
-  for seed in 0..300 {
-    var rng = random.new(u64(seed))
-    (plan, document) = crowded_workspace(edit rng)
-    window_rule = if plan.tabs.max <= 4 { none } else { plan.window_rule }
-    _ = check_case(Plan { ..plan, window_rule, top_rule: none }.blueprint(), document, :with_moves)
-  }
-}
-
-test "with rules around them too, the result is valid, and its repairs and moves are right" (
-  seed: u64,
-) {
-  var rng = random.new(seed)
-  (plan, document) = crowded_workspace(edit rng)
-  salvaged = plan.blueprint().schema(:with_moves).salvage(document) catch salvage.Refusal(_) {
-    return
-  }
-
-  _ = check_result(plan.blueprint(), document, salvaged)
-}
-
-test "it agrees on a crowded list or map of anything" (seed: u64) {
-  var rng = random.new(seed)
-  slot = Slot { blueprint: random_blueprint(edit rng, 2, :with_moves), policy: :drop }
-  max = Size(1 + rng.below(3))
-  names = Mark { is_id: rng.below(2) == 0, kind: "tab" }
-  (crowded, long) = each(
-    (Blueprint.list(slot, 1, max), Blueprint.list(slot, 20, 20)),
-    (Blueprint.with_marked_names(:map(slot, 1, max), names), Blueprint.map(slot, 20, 20)),
-  )
-
-  other = random_blueprint(edit rng, 2, :with_moves)
-  original = json.from_members([
-    ("a", random_document(edit rng, other, 0)),
-    ("b", random_document(edit rng, long, rng.below(10))),
-  ])
-
-  slots: List<(Text, Slot)> = [
-    ("a", Slot { blueprint: other, policy: :drop }),
-    ("b", Slot { blueprint: crowded, policy: :drop }),
-  ]
-
-  _ = check_case(:record(slots, :keep), original, :with_moves)
+fn without_optional_moves(bans: [Ban]) -> List<Ban> {
+  bans.map(ban => if ban.is_optional { Ban { ..ban, to: none } } else { ban })
 }

@@ -106,6 +106,19 @@ pub fn random_workspace(
   :list(windows)
 }
 
+// Returns a plan with little room for tabs or windows, and a workspace that has far too many.
+pub fn crowded_workspace(edit rng: Rng) -> (Plan, Tree) {
+  drawn = random_plan(edit rng)
+  few = Limits { min: Size(rng.below(2)), max: Size(1 + rng.below(4)) }
+  (plan, windows, tabs) = match rng.below(3) {
+    0 => (Plan { ..drawn, tabs: few }, 2, 30)
+    1 => (Plan { ..drawn, windows: few }, 30, 3)
+    else => (Plan { ..drawn, windows: few, tabs: few }, 16, 16)
+  }
+
+  (plan, random_workspace(edit rng, plan, windows, tabs))
+}
+
 fn random_window(edit rng: Rng, most_tabs: Int) -> Tree {
   var tabs = List<Tree>()
   for _ in 0..1 + rng.below(most_tabs) { tabs.push(random_tab(edit rng)) }

@@ -120,22 +120,22 @@ fn run_with_moves() {
 
 fn is_not_under_first(tab: Tree) -> Bool { tab.get("parent")?.as_text() != "tab 0" }
 
+fn with_room_for_10(parent: Schema) -> Schema {
+  tab = record([("id", text().as_id("tab").essential()), ("parent", parent.essential())])
+  record([("tabs", list(tab.or_drop(), max: 10).essential())])
+}
+
 // Each entry that's lost makes room for the next.
 fn run_with_maximums() {
   id = text().as_id("tab")
   reference = text().as_reference("tab")
   count = 200_000
-  for (case, parent) in [("", reference), (" and moves", reference.or_first_id())] {
-    tab = record([("id", id.essential()), ("parent", parent.essential())])
-    window = record([("tabs", list(tab.or_drop(), max: 10).essential())])
-    same = window_of(count, _ => (0, if case.is_empty() { 0 } else { -1 }))
-    run(
-      "the same id{case}, with room for 10",
-      window,
-      same,
-      if case.is_empty() { count - 1 } else { count },
-    )
-  }
+  crowded = with_room_for_10(reference)
+  run("the same id, with room for 10", crowded, window_of(count, _ => (0, 0)), count - 1)
+
+  // The one tab that's kept has a repair too, since its parent moves.
+  moving = with_room_for_10(reference.or_first_id())
+  run("the same id and moves, with room for 10", moving, window_of(count, _ => (0, -1)), count)
 
   names = List.filled_by(count + 1, i => if i < count { "t{i}" } else { "a" })
   in_list = Tree.list(names.map(name => json.from_text(name)))

@@ -45,19 +45,19 @@ fn check_case(blueprint: Blueprint, original: Tree, marks: Marks) -> Tally {
 
 test "salvage agrees with the model" (seed: u64) { _ = check_one(seed, each(Marks.all)) }
 
-test "it agrees on 2,000 fixed cases, which end in each of the three ways" {
+test "salvage agrees with the model on 2,000 fixed cases, which end in each of the three ways" {
   endings = List.filled_by(2_000, seed => check_one(u64(seed), :without_marks).ending)
   for ending in Ending.all { expect endings.count(each => each == ending) >= 200 }
 }
 
-test "it agrees on 4,000 fixed cases with marks, in some of which losses spread" {
+test "salvage agrees with the model on 4,000 fixed cases with marks, in which losses may spread" {
   cases = List.filled_by(4_000, seed => check_one(u64(seed), :with_marks))
   for ending in Ending.all { expect cases.count(case => case.ending == ending) >= 400 }
   expect cases.count(case => case.ending == :refused and case.rounds > 1) >= 100
   expect cases.count(case => case.rounds > 3) >= 40
 }
 
-test "it agrees on 4,000 fixed cases with references that may move, as many of them do" {
+test "salvage agrees with the model on 4,000 fixed cases in which many references move" {
   cases = List.filled_by(4_000, seed => check_one(u64(seed), :with_moves))
   for ending in Ending.all { expect cases.count(case => case.ending == ending) >= 400 }
   expect cases.count(case => case.moves > 0) >= 200
@@ -70,18 +70,18 @@ fn check_workspace(seed: u64) -> Tally {
   check_case(plan.blueprint(), random_workspace(edit rng, plan), :with_moves)
 }
 
-test "it agrees on workspaces, where moves meet rules and limits" (seed: u64) {
+test "salvage agrees with the model on workspaces, where moves meet rules and limits" (seed: u64) {
   _ = check_workspace(seed)
 }
 
-test "it agrees on 1,000 fixed workspaces" {
+test "salvage agrees with the model on 1,000 fixed workspaces" {
   set_time_limit(120s)
   cases = List.filled_by(1_000, seed => check_workspace(u64(seed)))
   expect cases.count(case => case.ending == :refused) >= 50
   expect cases.count(case => case.moves > 0) >= 300
 }
 
-test "it agrees on crowded workspaces, if there's no rule around the crowded lists" {
+test "salvage agrees with the model on crowded workspaces with no rule around the crowded lists" {
   set_time_limit(120s)
   for seed in 0..300 {
     var rng = random.new(u64(seed))
@@ -91,7 +91,7 @@ test "it agrees on crowded workspaces, if there's no rule around the crowded lis
   }
 }
 
-test "with rules around them too, the result is valid, and its repairs and moves are right" (
+test "with rules around crowded lists, the result is valid, and its repairs and moves are right" (
   seed: u64,
 ) {
   var rng = random.new(seed)
@@ -103,7 +103,7 @@ test "with rules around them too, the result is valid, and its repairs and moves
   _ = check_result(plan.blueprint(), document, salvaged)
 }
 
-test "it agrees on a crowded list or map of anything" (seed: u64) {
+test "salvage agrees with the model on a crowded list or map of anything" (seed: u64) {
   var rng = random.new(seed)
   slot = Slot { blueprint: random_blueprint(edit rng, 2, :with_moves), policy: :drop }
   max = Size(1 + rng.below(3))

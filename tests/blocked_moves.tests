@@ -22,7 +22,7 @@ test "a droppable reference that can't move doesn't cost another window" {
 
 const orphans = `{"active":"a","tabs":[{"id":7},{"id":"b","parent":"a"},{"id":"c","parent":"a"}]}`
 
-test "nor does it get the document refused, though the others like it don't move either" {
+test "a droppable move that breaks a rule stops the droppable moves, and causes no refusal" {
   tab = child_tab(moving().or_drop())
   window = ruled(window_with(tabs: tabs_of(tab)), :no_own_parent)
   expect salvaged(window, orphans) == `{"active":"b","tabs":[{"id":"b"},{"id":"c"}]}`
@@ -37,7 +37,7 @@ test "nor does it get the document refused, though the others like it don't move
     == `{"active":"b","tabs":[{"id":"b"},{"id":"c","parent":"b"}]}`
 }
 
-test "the same goes for a reference that has a fallback" {
+test "references whose moves break a rule take their fallbacks, and cause no refusal" {
   tab = child_tab(moving().or_null().or_default_json("null"))
   window = ruled(window_with(tabs: tabs_of(tab)), :no_own_parent)
   expect salvaged(window, orphans)
@@ -77,7 +77,7 @@ test "a first id that breaks a rule is no matter if its tab is dropped for a rep
     == `/1/tabs/0/file repeats the "file" "x" at /0/tabs/0/file`
 }
 
-test "nor is one that's outside the reference's limits" {
+test "a first id outside a reference's limits is no matter if its tab is dropped for a repeat" {
   active = text(max: 1).as_reference("tab").or_first_id().or_drop()
   windows = list(window_with(active, tabs_with_files()).as_scope("tab").or_drop())
   source = "[{plain},{hidden_first}]".replace(`"b"`, `"long"`)
@@ -92,12 +92,12 @@ test "a window that can't be saved doesn't cost a later one its tab" {
   expect repairs(picky_windows(), source) == ["dropped /0 {hidden_first}"]
 }
 
-test "nor does it cost a later one the tab that it would move to" {
+test "a window that can't be saved doesn't cost a later one the tab that it would move to" {
   hopeless = `{"active":"q","tabs":[{"id":"h","file":"y","hidden":true}]}`
   expect salvaged(picky_windows(), "[{hopeless},{plain},{hidden_first}]") == "[{plain},{saved}]"
 }
 
-test "a window that still can't be saved without its repeats costs no other tab either" {
+test "a window that still can't be saved without its repeats costs no other tab" {
   hopeless = hidden_first.replace(`"y"`, `"y","hidden":true`)
   expect salvaged(picky_windows(), "[{plain},{hopeless},{saved}]") == "[{plain},{saved}]"
 }

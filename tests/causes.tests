@@ -32,7 +32,7 @@ test "a list that was short to begin with has no cause" {
     and refusal.problem.causes.is_empty()
 }
 
-test "the same goes for a map, and for a repair" {
+test "the repair that drops a short map only blames the members that were dropped from it" {
   windows = list(map(tab().or_drop(), min: 2).or_drop())
   outcome = windows.salvage(tree(`[{"z":7,"b":{"file":"a","title":7},"a":{"file":7}}]`))
   expect cause_paths(outcome.repairs[0].problem) == ["/0/z", "/0/a/file"]

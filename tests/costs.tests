@@ -152,7 +152,7 @@ test "no way of losing entries costs more for each loss making room for another"
   expect_cheap(window, `{"active":"gone","home":"a","tabs":` + source + "}", cpu: 1s)
 }
 
-test "nor do many full lists that run out of entries one after another" {
+test "many full lists that run out of entries one after another are cheap" {
   lists = List.filled_by(250, i => "[0{",0".repeat(i)}]")
   numbers = list(int().as_id("tab").or_drop(), max: 2).as_scope("tab")
   expect_cheap(list(numbers.or_drop()), "[{lists.join(",")}]", cpu: 1s)

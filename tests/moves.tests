@@ -52,7 +52,7 @@ test "the first id is the first that's left once losses have spread" {
   expect "{reset}" == `reset /active, because it refers to the "tab" "q", which wasn't there`
 }
 
-test "with no id to move to, the part decides" {
+test "with no id to move to, a reference's part decides what becomes of it" {
   source = `{"active":"q","tabs":[{"id":"a","file":"x","parent":"gone"}]}`
   expect window_with().salvage(tree(source)) fails refusal
     and refusal.problem == dangling_active("q")
@@ -85,7 +85,7 @@ test "a reference moves within its own scope" {
   expect repairs(list(schema.or_drop()), source) == [`replaced /1/active "q"`]
 }
 
-test "it never moves to an id in a scope inside its own, or around it" {
+test "a reference never moves to an id in a scope inside its own, or around it" {
   scope = window_with().as_scope("tab")
   schema = record([("in", list(scope.or_drop()).essential()), ("to", moving().or_drop())])
   inner = `{"in":[{"active":"a","tabs":[{"id":"a","file":"x"}]}]`
@@ -139,7 +139,7 @@ test "a reference still moves if a later round makes room for its id" {
     == `{"active":"a","tabs":` + "[{a},{b}]}"
 }
 
-test "it can move to an id that a lost reference makes room for, even in front of the old first" {
+test "a reference can move to an id that a loss makes room for, even in front of the old first" {
   pinned = list(
     record([
       ("id", text().as_id("tab").or_drop()),
@@ -165,7 +165,7 @@ test "a reference that can't take the first id is ruled out" {
     == `refused: /active refers to the "tab" ` + id + ", which wasn't there"
 }
 
-test "an id that it can't take is no matter if that's lost" {
+test "a first id that a reference can't take is no matter if that id is lost" {
   active = text(max: 1).as_reference("tab").or_first_id()
   source = `{"active":"q","tabs":[{"id":"long","file":"x","parent":"gone"},{"id":"b","file":"y"}]}`
   expect salvaged(window_with(active.essential()), source)
@@ -228,7 +228,7 @@ test "with no id of its kind at all, asking a reference to move loses nothing mo
     == [`dropped /tabs/0 {"id":"a","font":"gone"}`, `dropped /tabs/1 {"id":"b","parent":"gone"}`]
 }
 
-test "nor does it make any difference to a random workspace" {
+test "asking for moves to a kind with no id makes no difference to a random workspace" {
   set_time_limit(120s)
   for seed in 0..2_000 {
     var rng = random.new(u64(seed))

@@ -43,7 +43,7 @@ test "20,000 tabs with the same id are no slower for a maximum" {
   }
 }
 
-test "nor are 20,000 stale references, in a list or a map" {
+test "20,000 stale references in a list or a map are no slower for a maximum" {
   names = List.filled_by(20_000, i => "\"t{i}\"")
   recent_map = map(int().or_drop(), max: 10).names_as_references("tab")
   (recent, source, left) = each(

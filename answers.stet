@@ -21,7 +21,7 @@ spec fn remains_given(schema: Schema, value: Tree, rulings: Rulings) -> Tree {
   if is_intact(schema, value, rulings) { return value }
   match schema.shape {
     :simple(_) | :forbidden => value
-    :marked(kind, mark) => moved_value(kind, mark, rulings) else value
+    :marked(simple, mark) => moved_value(simple, mark, rulings) else value
     :list(part, size) => if value is :list(items) {
       remaining_list(part, size, items, rulings)
     } else {
@@ -135,7 +135,7 @@ spec fn actions_given(schema: Schema, value: Tree, rulings: Rulings) -> [Action]
   if is_intact(schema, value, rulings) { return [] }
   match schema.shape {
     :simple(_) | :forbidden => []
-    :marked(kind, mark) => if moved_value(kind, mark, rulings) is none {
+    :marked(simple, mark) => if moved_value(simple, mark, rulings) is none {
       []
     } else {
       [Action { steps: [], change: :replaced(value) }]

@@ -271,7 +271,7 @@ spec fn has_name(kept: [(Str, Tree)], name: Str) -> Bool {
 
 // What a survey has found so far.
 spec fn findings(survey: Survey) -> Links {
-  Links { unscoped: mentions_of(survey.waiting), are_scopes_matched: survey.is_clean() }
+  Links { unscoped: mentions_of(survey.unmatched), are_scopes_matched: survey.is_clean() }
 }
 
 spec fn mentions_of(sightings: [Sighting]) -> [Mention] {
@@ -285,15 +285,16 @@ spec fn first_id_of(kind: Text, sightings: [Sighting]) -> Id? {
     else if role is :id and label.kind == kind { some(label.id) } else { none }
 }
 
-// Until something has moved, a survey only finds strays if it finds a dangling reference.
-spec fn is_unmoved(survey: Survey) -> Bool {
-  has_none_moved(survey.waiting) and (survey.strays.is_empty() or not survey.dangling.is_empty())
+// Until there are followers, a survey only finds strays if it finds a dangling reference.
+spec fn has_no_followers(survey: Survey) -> Bool {
+  are_no_followers(survey.unmatched)
+    and (survey.strays.is_empty() or not survey.dangling.is_empty())
 }
 
-spec fn has_none_moved(sightings: [Sighting]) -> Bool {
-  every sighting in sightings { sighting.mobility is not :moved(_) }
+spec fn are_no_followers(sightings: [Sighting]) -> Bool {
+  every sighting in sightings { sighting.mobility is not :follower(_) }
 }
 
-spec fn stays_unmoved(origin: Origin, before: Survey, after: Survey) -> Bool {
-  if origin.moves.is_empty() and is_unmoved(before) { is_unmoved(after) } else { true }
+spec fn adds_no_followers(origin: Origin, before: Survey, after: Survey) -> Bool {
+  if origin.moves.is_empty() and has_no_followers(before) { has_no_followers(after) } else { true }
 }

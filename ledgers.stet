@@ -13,13 +13,13 @@ type Namesakes {
   references: List<Frozen<Line>> = [],
 }
 
-// The lines that have one kind in one scope. A moved reference is a follower while it has the id
-// `followed`, and a suspect until that's been checked.
+// The lines that have one kind in one scope. A follower is `checked` while it's known to have the
+// id `followed`.
 type Kin {
   ids: Heap<Frozen<Line>> = Heap(),
   followed: Id? = none,
-  followers: List<Frozen<Line>> = [],
-  suspects: List<Frozen<Line>> = [],
+  checked: List<Frozen<Line>> = [],
+  unchecked: List<Frozen<Line>> = [],
 }
 
 // A line stays in its lists once its seat has been vacated, until it's next come across.
@@ -52,8 +52,8 @@ fn Ledger.add(edit self, line: Frozen<Line>) {
 
     @by_kind.get_or_insert(line.kind(), Kin {}).ids.push(line, comes_first)
     @may_strand.push(line)
-  } else if line.sighting.mobility is :moved(_) {
-    @by_kind.get_or_insert(line.kind(), Kin {}).suspects.push(line)
+  } else if line.sighting.mobility is :follower(_) {
+    @by_kind.get_or_insert(line.kind(), Kin {}).unchecked.push(line)
     @may_strand.push(line)
   } else {
     @by_label.get_or_insert(line.label(), Namesakes {}).references.push(line)
@@ -102,7 +102,7 @@ fn Ledger.survey(edit self, lines: [Frozen<Line>]) -> Survey {
       continue
     }
 
-    if sighting.mobility is not :moved(_) {
+    if sighting.mobility is not :follower(_) {
       survey.dangling.push(Fault { sighting, reason: :dangling_reference(kind, id) })
     }
 
@@ -129,10 +129,10 @@ fn Ledger.take_stranded(edit self) -> List<Frozen<Line>> {
   for changed in replace(edit @may_strand, []) {
     first = @first_id(changed)
     edit kin = @by_kind.get(changed.kind()) else panic("each line was added")
-    if kin.followed != first { kin.suspects += replace(edit kin.followers, []) }
+    if kin.followed != first { kin.unchecked += replace(edit kin.checked, []) }
     kin.followed = first
-    if first is none { lines += replace(edit kin.suspects, []) }
-    if not kin.suspects.is_empty() { @may_stray.push(changed) }
+    if first is none { lines += replace(edit kin.unchecked, []) }
+    if not kin.unchecked.is_empty() { @may_stray.push(changed) }
   }
 
   @still_seated(lines)
@@ -142,9 +142,9 @@ fn Ledger.take_strays(edit self) -> List<Frozen<Line>> {
   var lines = List<Frozen<Line>>()
   for changed in replace(edit @may_stray, []) {
     edit kin = @by_kind.get(changed.kind()) else panic("each line was added")
-    for line in replace(edit kin.suspects, []) {
+    for line in replace(edit kin.unchecked, []) {
       if kin.followed == line.sighting.mention.label.id {
-        kin.followers.push(line)
+        kin.checked.push(line)
       } else {
         lines.push(line)
       }

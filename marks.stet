@@ -19,7 +19,8 @@ pub fn Schema.as_reference(self, kind: Str) -> Schema fails BadSchema {
 // the document that's returned. Only if it can't be does its part decide what becomes of it.
 pub fn Schema.or_first_id(self) -> Schema fails BadSchema {
   schema_of(match @shape {
-    :marked(kind, mark) if mark.role is :reference => :marked(kind, Mark { ..mark, may_move: true })
+    :marked(simple, mark) if mark.role is :reference =>
+      :marked(simple, Mark { ..mark, may_move: true })
     :nullable(inner) => :nullable(inner.or_first_id())
     :checked(inner, rule) => :checked(inner.or_first_id(), rule)
     :scoped(inner, kind) => :scoped(inner.or_first_id(), kind)
@@ -48,7 +49,7 @@ pub fn Schema.as_scope(take self, kind: Str) -> Schema {
 // The mark goes on the innermost schema, so it doesn't matter what was added to that first.
 fn with_mark(schema: Schema, mark: Mark) -> Schema fails BadSchema {
   schema_of(match schema.shape {
-    :simple(kind) if kind is :int(_, _) | :text(_) | :one_of(_) => :marked(kind, mark)
+    :simple(simple) if simple is :int(_, _) | :text(_) | :one_of(_) => :marked(simple, mark)
     :marked(_, _) => fail :marked_twice(mark.kind)
     :nullable(inner) => :nullable(with_mark(inner, mark))
     :checked(inner, rule) => :checked(with_mark(inner, mark), rule)

@@ -17,12 +17,12 @@ fn mend(schema: Schema, value: Tree, path: Location, rulings: Rulings) -> Outcom
   claim is_right_outcome(schema, value, path, result, rulings)
 
   match schema.shape {
-    :marked(kind, mark) if rulings.against(:value) is some(reason) =>
-      move_or_fail(kind, mark, value, Problem { path, reason }, rulings)
-    :simple(kind) | :marked(kind, _) => if kind.accepts(value) {
+    :marked(simple, mark) if rulings.against(:value) is some(reason) =>
+      move_or_fail(simple, mark, value, Problem { path, reason }, rulings)
+    :simple(simple) | :marked(simple, _) => if simple.accepts(value) {
       :intact
     } else {
-      mismatch(path, kind.description())
+      mismatch(path, simple.description())
     }
     :forbidden => :failed(Problem { path, reason: :unknown_member })
     :list(item, size) => {
@@ -40,13 +40,13 @@ fn mend(schema: Schema, value: Tree, path: Location, rulings: Rulings) -> Outcom
 // Settles an id or a reference that's been ruled out. A reference can't take an id that's of the
 // wrong type for it, or outside its limits.
 fn move_or_fail(
-  kind: Simple,
+  simple: Simple,
   mark: Mark,
   value: Tree,
   take problem: Problem,
   rulings: Rulings,
 ) -> Outcome {
-  if mark.may_move and rulings.destination() is some(id) and kind.accepts(id) {
+  if mark.may_move and rulings.destination() is some(id) and simple.accepts(id) {
     :repaired(id, [Repair { path: problem.path, change: :replaced(value), problem }])
   } else {
     :failed(problem)

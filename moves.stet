@@ -3,7 +3,7 @@
 part of salvage
 
 // The value that a ruled-out reference is given instead. None means that there's no id to move to.
-type Move { serial: Int, destination: Tree? }
+type Move { serial: Serial, destination: Tree? }
 
 // The optional references' moves are kept apart, since a broken rule gives up on those first.
 type Moves { essential: PathTree<Move> = PathTree(), optional: PathTree<Move> = PathTree() }
@@ -35,9 +35,9 @@ fn Moves.put(edit self, moves: [(Sighting, Id?)]) {
 }
 
 // Leaves each reference that isn't among these with nowhere to move to.
-fn Moves.keep_only(edit self, moved: [Sighting]) {
+fn Moves.keep_only(edit self, followers: [Sighting]) {
   self = Moves {}
-  @put(moved.map(sighting => (sighting, some(sighting.mention.label.id))))
+  @put(followers.map(sighting => (sighting, some(sighting.mention.label.id))))
 }
 
 // Returns the kind of each id in a document, however damaged the rest of that is.
@@ -54,7 +54,7 @@ fn add_id_kinds(edit kinds: Set<Text>, schema: Schema, value: Tree) {
   if not schema.has_marks { return }
   match schema.shape {
     :simple(_) | :forbidden => {}
-    :marked(kind, mark) => if mark.role is :id and kind.accepts(value) { kinds.add(mark.kind) }
+    :marked(simple, mark) => if mark.role is :id and simple.accepts(value) { kinds.add(mark.kind) }
     :list(part, _) => if value is :list(items) {
       for item in items { add_id_kinds(edit kinds, part.schema, item) }
     }

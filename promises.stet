@@ -7,7 +7,7 @@ part of salvage
 // What it means for a value to be valid, apart from matching up its ids and references.
 pub spec fn satisfies(schema: Schema, value: Tree) -> Bool {
   match schema.shape {
-    :simple(kind) | :marked(kind, _) => is_of_kind(kind, value)
+    :simple(simple) | :marked(simple, _) => fits_simple(simple, value)
     :forbidden => false
     :list(part, size) => value is :list(items) and fits_list(part, size, items)
     :object(layout) => fits_layout(layout, value)
@@ -45,8 +45,8 @@ spec fn fits_choice(choice: Choice, value: Tree) -> Bool {
   }
 }
 
-spec fn is_of_kind(kind: Simple, value: Tree) -> Bool {
-  match (kind, value) {
+spec fn fits_simple(simple: Simple, value: Tree) -> Bool {
+  match (simple, value) {
     (:anything, _) | (:bool, :bool(_)) => true
     (:int(min, max), :number(number)) => number.int() is some(n) and min <= n <= max
     (:number(min, max), :number(number)) => number.float() is some(x) and min <= x <= max
@@ -120,9 +120,9 @@ spec fn has_bad_name(part: Part, rulings: Rulings) -> Bool {
 }
 
 // What takes the place of a reference that's ruled out, if its schema asks for that and allows it.
-spec fn moved_value(kind: Simple, mark: Mark, rulings: Rulings) -> Tree? {
+spec fn moved_value(simple: Simple, mark: Mark, rulings: Rulings) -> Tree? {
   id = try rulings.destination()
-  if mark.may_move and is_ruled_out(rulings, :value) and is_of_kind(kind, id) {
+  if mark.may_move and is_ruled_out(rulings, :value) and fits_simple(simple, id) {
     some(id)
   } else {
     none
@@ -211,8 +211,8 @@ pub spec fn is_salvageable(schema: Schema, value: Tree) -> Bool {
 spec fn is_salvageable_given(schema: Schema, value: Tree, rulings: Rulings) -> Bool {
   match schema.shape {
     :simple(_) | :forbidden => is_intact(schema, value, rulings)
-    :marked(kind, mark) =>
-      is_intact(schema, value, rulings) or moved_value(kind, mark, rulings) is not none
+    :marked(simple, mark) =>
+      is_intact(schema, value, rulings) or moved_value(simple, mark, rulings) is not none
     :list(part, size) => value is :list(items) and is_salvageable_list(part, size, items, rulings)
     :object(layout) => is_salvageable_object(layout, value, rulings)
     :tagged(choice) => is_salvageable_choice(choice, value, rulings)
@@ -318,9 +318,9 @@ spec fn is_called_for_given(
 
   match schema.shape {
     :simple(_) | :forbidden => false
-    :marked(kind, mark) => steps.is_empty()
+    :marked(simple, mark) => steps.is_empty()
       and change == :replaced(value)
-      and moved_value(kind, mark, rulings) is not none
+      and moved_value(simple, mark, rulings) is not none
     :list(part, size) =>
       value is :list(items) and is_called_for_in_list(part, size, items, steps, change, rulings)
     :object(layout) => is_called_for_in_object(layout, value, steps, change, rulings)

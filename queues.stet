@@ -34,8 +34,8 @@ type Seating {
   seats: Map<Int, Seat> = Map(),
   queues: Map<Int, Queue> = Map(),
   last_number: Int = 0,
-  // The moved references that have been seated since the last round.
-  moved: List<Sighting> = [],
+  // The followers that have been seated since the last round.
+  followers: List<Sighting> = [],
 }
 
 // Returns true if entries have been let in before, and again in this round, and more are waiting.
@@ -59,13 +59,13 @@ fn Course.rule_out_in_queues(edit self, edit rulings: Rulings, left: Tree, repai
     @rule_out(edit rulings, survey)
     @had_repeats = seating.ledger.repeat_count > 0
 
-    seating.moved.clear()
+    seating.followers.clear()
     for seat in lines.map(line => line.seat).sorted() {
       if not seating.mend_again(seat, rulings) { return }
     }
 
     has_ended_trial = @is_trial and not @just_moved.is_empty()
-    if has_ended_trial or not @blocked_strays(seating.moved).is_empty() { return }
+    if has_ended_trial or not @blocked_strays(seating.followers).is_empty() { return }
   }
 }
 
@@ -220,7 +220,7 @@ fn Seating.visit_entry(
 fn Seating.note(edit self, take sighting: Sighting, seat: Int, scopes: Scopes) {
   kind = sighting.mention.label.kind
   if not @id_kinds.has(kind) { sighting.mobility = :fixed }
-  if sighting.mobility is :moved(_) { @moved.push(sighting) }
+  if sighting.mobility is :follower(_) { @followers.push(sighting) }
 
   // The whole document is scope 0.
   scope = scopes.get(kind) else 0

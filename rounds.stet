@@ -59,7 +59,7 @@ type Course {
   // The strays that the last round moved, and whether any id was a repeat when it did.
   just_moved: List<Stray> = [],
   had_repeats: Bool = false,
-  stray_count: Int = 0,
+  next_serial: Serial = 0,
   // The kinds that the original document has ids of, once that's been needed.
   id_kinds: Set<Text>? = none,
   // How many entries have been over a limit, each time that it changed.
@@ -79,7 +79,7 @@ fn mend_in_rounds(schema: Schema, document: Tree, edit rulings: Rulings) -> Outc
   loop {
     outcome = mend(schema, document, Location([]), rulings)
     survey = survey_after(schema, document, outcome, rulings)
-    if course.saves_by_trial(edit rulings, course.blocked_strays(survey.moved)) { continue }
+    if course.saves_by_trial(edit rulings, course.blocked_strays(survey.followers)) { continue }
     if survey.is_settled() { return outcome }
 
     // So a schema without marks never takes a second round.
@@ -116,14 +116,14 @@ fn Course.stage_for(self, survey: Survey) -> Stage {
 fn Course.rule_out(edit self, edit rulings: Rulings, take survey: Survey) {
   @fix_those_without_ids(edit survey)
   stage = @stage_for(survey)
-  if @could_circle(survey) { rulings.moves.keep_only(survey.moved) }
+  if @could_circle(survey) { rulings.moves.keep_only(survey.followers) }
 
   var strays = take survey.strays
   strays.sort_by_int(stray => stray.sighting.order)
   for edit stray in strays {
     if stray.sighting.mobility is :movable {
-      stray.sighting.mobility = :moved(@stray_count)
-      @stray_count += 1
+      stray.sighting.mobility = :follower(@next_serial)
+      @next_serial += 1
     }
   }
 
@@ -131,9 +131,9 @@ fn Course.rule_out(edit self, edit rulings: Rulings, take survey: Survey) {
   @just_moved = if stage is :move { strays } else { [] }
   @had_repeats = not survey.repeats.is_empty()
 
-  // A moved reference keeps its first ruling, which names its original value.
+  // A follower keeps its first ruling, which names its original value.
   var faults = take survey.dangling
-  faults.retain(fault => fault.sighting.mobility is not :moved(_))
+  faults.retain(fault => fault.sighting.mobility is not :follower(_))
   if stage is :lose_repeats { faults.append(take survey.repeats) }
   faults.sort_by_int(fault => fault.sighting.order)
   rulings.tree.add(faults.map(fault => {
@@ -158,7 +158,7 @@ fn Course.fix_those_without_ids(edit self, edit survey: Survey) {
 fn Course.could_circle(self, survey: Survey) -> Bool {
   not @just_moved.is_empty()
     and @stage_for(survey) is :move
-    and survey.strays.any(stray => stray.sighting.mobility is :moved(_))
+    and survey.strays.any(stray => stray.sighting.mobility is :follower(_))
 }
 
 // One that can't take the first id is lost for good. So until its turn comes, a stray is moved to

@@ -74,7 +74,7 @@ pub BadSchema is Shown {
   }
 }
 
-// A kind of value that's judged as a whole, and has no parts to salvage.
+// A value that's judged as a whole, and has no parts to salvage.
 type Simple =
   | anything
   | bool
@@ -316,7 +316,7 @@ fn Rule.holds(self, value: Tree) -> Bool {
 }
 
 fn Simple.accepts(self, value: Tree) -> Bool {
-  claim result == is_of_kind(self, value)
+  claim result == fits_simple(self, value)
 
   match self {
     :anything => true

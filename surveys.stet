@@ -18,12 +18,15 @@ type Sighting {
   is_optional: Bool,
 }
 
-// Whether a mention may move to the first id, and whether it has dangled in an earlier round. If
-// so, its serial number tells it from the others, which costs less than comparing their paths.
-type Mobility = fixed | movable | moved(serial: Int)
+// A `movable` reference has asked to move, and becomes a `follower` once it has dangled. From then
+// on it follows the first id, though it may have to wait a few rounds for its first move.
+type Mobility = fixed | movable | follower(Serial)
 
-fn Sighting.serial(self) -> Int {
-  :moved(serial) = @mobility else panic("a stray is numbered before it's moved")
+// This tells one follower from the others, which costs less than comparing their paths.
+type Serial = distinct Int
+
+fn Sighting.serial(self) -> Serial {
+  :follower(serial) = @mobility else panic("a stray is numbered before it's moved")
   serial
 }
 
@@ -32,15 +35,15 @@ type Stray { sighting: Sighting, first: Id? }
 
 type Fault { sighting: Sighting, reason: Reason }
 
-// A sighting waits until the walk leaves its scope, or the document. `moved` has each reference
-// that dangled in an earlier round and is still there, in document order.
+// A sighting is `unmatched` until the walk leaves its scope, or the document. The followers are in
+// document order.
 type Survey {
   count: Size = 0,
-  waiting: List<Sighting> = [],
+  unmatched: List<Sighting> = [],
   dangling: List<Fault> = [],
   repeats: List<Fault> = [],
   strays: List<Stray> = [],
-  moved: List<Sighting> = [],
+  followers: List<Sighting> = [],
 }
 
 // Where a value was in the original document, and which places in it have been dropped or moved.
@@ -67,7 +70,7 @@ fn Origin.member(self, name: Str, part: Part) -> Origin {
 
 fn Origin.mobility(self, mark: Mark) -> Mobility {
   if not mark.may_move { return :fixed }
-  if @moves.own() is some(move) { :moved(move.serial) } else { :movable }
+  if @moves.own() is some(move) { :follower(move.serial) } else { :movable }
 }
 
 fn Origin.sighting(self, mark: Mark, take id: Id, target: Target, order: Size = 0) -> Sighting {
@@ -98,12 +101,12 @@ fn survey_of(
   moves: Moves = Moves {},
 ) -> Survey {
   claim result.is_clean() == is_well_linked(schema, document)
-  claim if moves.is_empty() { is_unmoved(result) }
+  claim if moves.is_empty() { has_no_followers(result) }
 
   var survey = Survey {}
   if not schema.has_marks { return survey }
   survey.visit(schema, document, origin_of_document(repairs, moves))
-  survey.match_up(replace(edit survey.waiting, []))
+  survey.match_up(replace(edit survey.unmatched, []))
   survey
 }
 
@@ -114,7 +117,7 @@ fn Survey.is_settled(self) -> Bool { @is_clean() and @strays.is_empty() }
 fn Survey.visit(edit self, schema: Schema, value: Tree, origin: Origin) {
   claim terminates
   claim findings(self) == joined(findings(old self), links_in(schema, value))
-  claim stays_unmoved(origin, old self, self)
+  claim adds_no_followers(origin, old self, self)
 
   if not schema.has_marks { return }
   match schema.shape {
@@ -132,26 +135,26 @@ fn Survey.visit(edit self, schema: Schema, value: Tree, origin: Origin) {
 
 fn Survey.visit_scope(edit self, schema: Schema, kind: Str, value: Tree, origin: Origin) {
   claim findings(self) == joined(findings(old self), in_scope(kind, links_in(schema, value)))
-  claim stays_unmoved(origin, old self, self)
+  claim adds_no_followers(origin, old self, self)
 
-  start = @waiting.size
+  start = @unmatched.size
   @visit(schema, value, origin)
-  inside = @waiting.split_off(start)
+  inside = @unmatched.split_off(start)
   proof filters_agree(inside, kind)
   @match_up(inside.filter(sighting => sighting.mention.label.kind == kind))
-  @waiting += inside.filter(sighting => sighting.mention.label.kind != kind)
+  @unmatched += inside.filter(sighting => sighting.mention.label.kind != kind)
 }
 
 fn Survey.visit_items(edit self, part: Part, items: [Tree], origin: Origin) {
   claim findings(self) == joined(findings(old self), item_links(part.schema, items, items.size))
-  claim stays_unmoved(origin, old self, self)
+  claim adds_no_followers(origin, old self, self)
 
   // Each item has moved up by the number that were dropped in front of it.
   dropped = origin.drops.noted_items()
   var shift: Size = 0
   for index, item in items {
     invariant findings(self) == joined(findings(old self), item_links(part.schema, items, index))
-    invariant stays_unmoved(origin, old self, self)
+    invariant adds_no_followers(origin, old self, self)
 
     while dropped.get(shift) == index + shift { shift += 1 }
     @visit(part.schema, item, origin.item(index + shift, part))
@@ -161,11 +164,11 @@ fn Survey.visit_items(edit self, part: Part, items: [Tree], origin: Origin) {
 fn Survey.visit_members(edit self, layout: Layout, members: json.Fields, origin: Origin) {
   claim findings(self)
     == joined(findings(old self), member_links(layout, members, members.names.size))
-  claim stays_unmoved(origin, old self, self)
+  claim adds_no_followers(origin, old self, self)
 
   for index, name in members.names {
     invariant findings(self) == joined(findings(old self), member_links(layout, members, index))
-    invariant stays_unmoved(origin, old self, self)
+    invariant adds_no_followers(origin, old self, self)
 
     part = layout.part_for(name)
     if not part.has_marks() { continue }
@@ -177,8 +180,8 @@ fn Survey.visit_members(edit self, layout: Layout, members: json.Fields, origin:
 
 fn Survey.note(edit self, mark: Mark, take id: Id, origin: Origin, target: Target) {
   sighting = origin.sighting(mark, id, target, @count)
-  if sighting.mobility is :moved(_) { @moved.push(sighting) }
-  @waiting.push(sighting)
+  if sighting.mobility is :follower(_) { @followers.push(sighting) }
+  @unmatched.push(sighting)
   @count += 1
 }
 
@@ -186,9 +189,9 @@ fn Survey.note(edit self, mark: Mark, take id: Id, origin: Origin, target: Targe
 fn Survey.match_up(edit self, sightings: [Sighting]) {
   spec mentions = mentions_of(sightings)
 
-  claim identical(@waiting, old @waiting)
+  claim identical(@unmatched, old @unmatched)
   claim @is_clean() == ((old self).is_clean() and are_matched(mentions))
-  claim if is_unmoved(old self) and has_none_moved(sightings) { is_unmoved(self) }
+  claim if has_no_followers(old self) and are_no_followers(sightings) { has_no_followers(self) }
 
   var first_ids = Map<Label, Location>()
   for _index, sighting in sightings {
@@ -219,13 +222,13 @@ fn Survey.match_up(edit self, sightings: [Sighting]) {
   @strays += strays_among(sightings, first_ids)
 }
 
-// A reference that has moved once follows the first id from then on, wherever that is.
+// A follower is a stray whenever it doesn't have the first id, even if it has another.
 fn strays_among(sightings: [Sighting], ids: Map<Label, Location>) -> List<Stray> {
   // Only one that may move and has dangled is a stray, and it's only given an id of its own kind.
   claim every stray in result {
     label = stray.sighting.mention.label
     sightings.has(stray.sighting)
-      and (stray.sighting.mobility is :moved(_)
+      and (stray.sighting.mobility is :follower(_)
         or stray.sighting.mobility is :movable and not ids.has(label))
       and stray.first == first_id_of(label.kind, sightings)
   }
@@ -238,7 +241,7 @@ fn strays_among(sightings: [Sighting], ids: Map<Label, Location>) -> List<Stray>
     is_stray = match sighting.mobility {
       :fixed => false
       :movable => not ids.has(label)
-      :moved(_) => first != label.id
+      :follower(_) => first != label.id
     }
 
     if is_stray { some(Stray { sighting, first }) } else { none }

@@ -4,9 +4,9 @@
 
 part of salvage
 
-// Returns the strays that were lost by moving while ids still repeated. `moved` is what's left.
-fn Course.blocked_strays(self, moved: [Sighting]) -> List<Stray> {
-  if @had_repeats { missing_from(moved, @just_moved) } else { [] }
+// Returns the strays that were lost by moving while ids still repeated. `followers` are those left.
+fn Course.blocked_strays(self, followers: [Sighting]) -> List<Stray> {
+  if @had_repeats { missing_from(followers, @just_moved) } else { [] }
 }
 
 fn missing_from(sightings: [Sighting], strays: [Stray]) -> List<Stray> {
@@ -22,7 +22,7 @@ fn Course.saves_by_trial(edit self, edit rulings: Rulings, take blocked: List<St
   while not blocked.is_empty() {
     var trial = Course { ..self, is_trial: true }, tried = copy rulings
     tried.moves.put(blocked.map(stray => (stray.sighting, some(stray.sighting.mention.label.id))))
-    failed = missing_from(trial.run_until_moved(edit tried).moved, blocked)
+    failed = missing_from(trial.run_until_moved(edit tried).followers, blocked)
     if failed.is_empty() {
       self = Course { ..trial, is_trial: false }
       rulings = tried

@@ -3,101 +3,101 @@
 
 part of salvage
 
-// A sighting in a numbered scope and seat. Ranks compare in document order.
-type Line { sighting: Sighting, scope: Int, seat: Int, rank: List<Size> }
+// A sighting as it's filed, with where it is in the outline that crowds.stet describes.
+type Filing { sighting: Sighting, scope: ScopeNumber, unit: UnitNumber, rank: Rank }
 
-// The lines that have one label in one scope. `references` are those that have never dangled.
-type Namesakes {
+// The filings that have one label in one scope. `references` are those that have never dangled.
+type LabelGroup {
   id_count: Int = 0,
-  ids: List<Frozen<Line>> = [],
-  references: List<Frozen<Line>> = [],
+  ids: List<Frozen<Filing>> = [],
+  references: List<Frozen<Filing>> = [],
 }
 
-// The lines that have one kind in one scope. A follower is `checked` while it's known to have the
+// The filings that have one kind in one scope. A follower is `checked` while it's known to have the
 // id `followed`.
-type Kin {
-  ids: Heap<Frozen<Line>> = Heap(),
+type KindGroup {
+  ids: Heap<Frozen<Filing>> = Heap(),
   followed: Id? = none,
-  checked: List<Frozen<Line>> = [],
-  unchecked: List<Frozen<Line>> = [],
+  checked: List<Frozen<Filing>> = [],
+  unchecked: List<Frozen<Filing>> = [],
 }
 
-// A line stays in its lists once its seat has been vacated, until it's next come across.
+// A filing stays in its lists once its unit has been removed, until it's next come across.
 type Ledger {
-  by_label: Map<(Int, Label), Namesakes> = Map(),
-  by_kind: Map<(Int, Text), Kin> = Map(),
-  vacated: Set<Int> = Set(),
+  by_label: Map<(ScopeNumber, Label), LabelGroup> = Map(),
+  by_kind: Map<(ScopeNumber, Text), KindGroup> = Map(),
+  removed: Set<UnitNumber> = Set(),
   repeat_count: Int = 0,
-  // The lines around which each sort of fault has yet to be looked for.
-  may_dangle: List<Frozen<Line>> = [],
-  may_strand: List<Frozen<Line>> = [],
-  may_stray: List<Frozen<Line>> = [],
-  may_repeat: List<Frozen<Line>> = [],
+  // The filings around which each sort of fault has yet to be looked for.
+  may_dangle: List<Frozen<Filing>> = [],
+  may_strand: List<Frozen<Filing>> = [],
+  may_stray: List<Frozen<Filing>> = [],
+  may_repeat: List<Frozen<Filing>> = [],
 }
 
-fn Line.label(self) -> (Int, Label) { (@scope, @sighting.mention.label) }
-fn Line.kind(self) -> (Int, Text) { (@scope, @sighting.mention.label.kind) }
-fn Line.is_id(self) -> Bool { @sighting.mention.role is :id }
-fn comes_first(a: Frozen<Line>, b: Frozen<Line>) -> Bool { a.rank < b.rank }
+fn Filing.label(self) -> (ScopeNumber, Label) { (@scope, @sighting.mention.label) }
+fn Filing.kind(self) -> (ScopeNumber, Text) { (@scope, @sighting.mention.label.kind) }
+fn Filing.is_id(self) -> Bool { @sighting.mention.role is :id }
+fn comes_first(a: Frozen<Filing>, b: Frozen<Filing>) -> Bool { a.rank < b.rank }
 
-fn Ledger.add(edit self, line: Frozen<Line>) {
-  if line.is_id() {
-    edit namesakes = @by_label.get_or_insert(line.label(), Namesakes {})
-    namesakes.ids.push(line)
-    namesakes.id_count += 1
-    if namesakes.id_count > 1 {
+fn Ledger.add(edit self, filing: Frozen<Filing>) {
+  if filing.is_id() {
+    edit group = @by_label.get_or_insert(filing.label(), LabelGroup {})
+    group.ids.push(filing)
+    group.id_count += 1
+    if group.id_count > 1 {
       @repeat_count += 1
-      @may_repeat.push(line)
+      @may_repeat.push(filing)
     }
 
-    @by_kind.get_or_insert(line.kind(), Kin {}).ids.push(line, comes_first)
-    @may_strand.push(line)
-  } else if line.sighting.mobility is :follower(_) {
-    @by_kind.get_or_insert(line.kind(), Kin {}).unchecked.push(line)
-    @may_strand.push(line)
+    @by_kind.get_or_insert(filing.kind(), KindGroup {}).ids.push(filing, comes_first)
+    @may_strand.push(filing)
+  } else if filing.sighting.mobility is :follower(_) {
+    @by_kind.get_or_insert(filing.kind(), KindGroup {}).unchecked.push(filing)
+    @may_strand.push(filing)
   } else {
-    @by_label.get_or_insert(line.label(), Namesakes {}).references.push(line)
-    @may_dangle.push(line)
+    @by_label.get_or_insert(filing.label(), LabelGroup {}).references.push(filing)
+    @may_dangle.push(filing)
   }
 }
 
-// Forgets a seat, given all its lines.
-fn Ledger.vacate(edit self, seat: Int, lines: [Frozen<Line>]) {
-  @vacated.add(seat)
-  for line in lines {
-    if not line.is_id() { continue }
-    edit namesakes = @by_label.get(line.label()) else panic("each id was added")
-    namesakes.id_count -= 1
-    if namesakes.id_count > 0 { @repeat_count -= 1 } else { @may_dangle.push(line) }
-    @may_strand.push(line)
+// Forgets a unit, given all its filings.
+fn Ledger.remove(edit self, unit: UnitNumber, filings: [Frozen<Filing>]) {
+  @removed.add(unit)
+  for filing in filings {
+    if not filing.is_id() { continue }
+    edit group = @by_label.get(filing.label()) else panic("each id was added")
+    group.id_count -= 1
+    if group.id_count > 0 { @repeat_count -= 1 } else { @may_dangle.push(filing) }
+    @may_strand.push(filing)
   }
 }
 
-// Returns the lines that the next round would rule out or move, in document order, as
-// `Course.stage_for` chooses them. They aren't found again, so their seats have to be vacated.
-fn Ledger.take_faults(edit self, is_trial: Bool) -> List<Frozen<Line>> {
-  var lines = @take_dangling()
-  if not lines.any(line => line.sighting.mobility is :fixed) {
-    lines += @take_stranded()
-    if lines.all(line => @first_id(line) is not none) {
+// Returns the filings that the next round would rule out or move, in document order, as
+// `Course.stage_for` chooses them. They aren't found again, so their units have to be removed.
+fn Ledger.take_faults(edit self, is_trial: Bool) -> List<Frozen<Filing>> {
+  var filings = @take_dangling()
+  if not filings.any(filing => filing.sighting.mobility is :fixed) {
+    filings += @take_stranded()
+    if filings.all(filing => @first_id(filing) is not none) {
       is_held_up = is_trial and @repeat_count > 0
-      if not is_held_up { lines += @take_strays() }
-      if lines.is_empty() or is_held_up { lines += @take_repeats() }
+      if not is_held_up { filings += @take_strays() }
+      if filings.is_empty() or is_held_up { filings += @take_repeats() }
     }
   }
 
-  lines.sort_with(comes_first)
-  lines
+  filings.sort_with(comes_first)
+  filings
 }
 
-// Describes the lines that `take_faults` returned, as a survey would.
-fn Ledger.survey(edit self, lines: [Frozen<Line>]) -> Survey {
+// Describes the filings that `take_faults` returned, as a survey would.
+fn Ledger.survey(edit self, filings: [Frozen<Filing>]) -> Survey {
   var survey = Survey {}
-  for order, line in lines {
-    sighting = Sighting { ..line.sighting, order }
+  for order, filing in filings {
+    sighting = Sighting { ..filing.sighting, order }
     Label { kind, id } = sighting.mention.label
-    if line.is_id() {
-      first = @by_label.get(line.label())?.ids.first() else panic("a repeat has a first id")
+    if filing.is_id() {
+      first = @by_label.get(filing.label())?.ids.first() else panic("a repeat has a first id")
       survey.repeats.push(Fault { sighting, reason: :repeated_id(kind, id, first.sighting.path) })
       continue
     }
@@ -107,73 +107,73 @@ fn Ledger.survey(edit self, lines: [Frozen<Line>]) -> Survey {
     }
 
     if sighting.mobility is not :fixed {
-      survey.strays.push(Stray { sighting, first: @first_id(line) })
+      survey.strays.push(Stray { sighting, first: @first_id(filing) })
     }
   }
 
   survey
 }
 
-fn Ledger.take_dangling(edit self) -> List<Frozen<Line>> {
-  var lines = List<Frozen<Line>>()
+fn Ledger.take_dangling(edit self) -> List<Frozen<Filing>> {
+  var filings = List<Frozen<Filing>>()
   for changed in replace(edit @may_dangle, []) {
-    edit namesakes = @by_label.get(changed.label()) else panic("each line was added")
-    if namesakes.id_count == 0 { lines += replace(edit namesakes.references, []) }
+    edit group = @by_label.get(changed.label()) else panic("each filing was added")
+    if group.id_count == 0 { filings += replace(edit group.references, []) }
   }
 
-  @still_seated(lines)
+  @still_there(filings)
 }
 
-fn Ledger.take_stranded(edit self) -> List<Frozen<Line>> {
-  var lines = List<Frozen<Line>>()
+fn Ledger.take_stranded(edit self) -> List<Frozen<Filing>> {
+  var filings = List<Frozen<Filing>>()
   for changed in replace(edit @may_strand, []) {
     first = @first_id(changed)
-    edit kin = @by_kind.get(changed.kind()) else panic("each line was added")
-    if kin.followed != first { kin.unchecked += replace(edit kin.checked, []) }
-    kin.followed = first
-    if first is none { lines += replace(edit kin.unchecked, []) }
-    if not kin.unchecked.is_empty() { @may_stray.push(changed) }
+    edit group = @by_kind.get(changed.kind()) else panic("each filing was added")
+    if group.followed != first { group.unchecked += replace(edit group.checked, []) }
+    group.followed = first
+    if first is none { filings += replace(edit group.unchecked, []) }
+    if not group.unchecked.is_empty() { @may_stray.push(changed) }
   }
 
-  @still_seated(lines)
+  @still_there(filings)
 }
 
-fn Ledger.take_strays(edit self) -> List<Frozen<Line>> {
-  var lines = List<Frozen<Line>>()
+fn Ledger.take_strays(edit self) -> List<Frozen<Filing>> {
+  var filings = List<Frozen<Filing>>()
   for changed in replace(edit @may_stray, []) {
-    edit kin = @by_kind.get(changed.kind()) else panic("each line was added")
-    for line in replace(edit kin.unchecked, []) {
-      if kin.followed == line.sighting.mention.label.id {
-        kin.checked.push(line)
+    edit group = @by_kind.get(changed.kind()) else panic("each filing was added")
+    for filing in replace(edit group.unchecked, []) {
+      if group.followed == filing.sighting.mention.label.id {
+        group.checked.push(filing)
       } else {
-        lines.push(line)
+        filings.push(filing)
       }
     }
   }
 
-  @still_seated(lines)
+  @still_there(filings)
 }
 
-fn Ledger.take_repeats(edit self) -> List<Frozen<Line>> {
-  var lines = List<Frozen<Line>>()
+fn Ledger.take_repeats(edit self) -> List<Frozen<Filing>> {
+  var filings = List<Frozen<Filing>>()
   for changed in replace(edit @may_repeat, []) {
-    edit namesakes = @by_label.get(changed.label()) else panic("each id was added")
-    namesakes.ids.retain(line => not @vacated.has(line.seat))
-    namesakes.ids.sort_with(comes_first)
-    if namesakes.ids.size > 1 { lines += namesakes.ids.split_off(1) }
+    edit group = @by_label.get(changed.label()) else panic("each id was added")
+    group.ids.retain(filing => not @removed.has(filing.unit))
+    group.ids.sort_with(comes_first)
+    if group.ids.size > 1 { filings += group.ids.split_off(1) }
   }
 
-  lines
+  filings
 }
 
-// Returns the first id of this line's kind and scope.
-fn Ledger.first_id(edit self, line: Line) -> Id? {
-  edit kin = try @by_kind.get(line.kind())
-  while kin.ids.peek() is some(first) and @vacated.has(first.seat) { kin.ids.pop(comes_first) }
-  kin.ids.peek()?.sighting.mention.label.id
+// Returns the first id of this filing's kind and scope.
+fn Ledger.first_id(edit self, filing: Filing) -> Id? {
+  edit group = try @by_kind.get(filing.kind())
+  while group.ids.peek() is some(first) and @removed.has(first.unit) { group.ids.pop(comes_first) }
+  group.ids.peek()?.sighting.mention.label.id
 }
 
-fn Ledger.still_seated(self, take lines: List<Frozen<Line>>) -> List<Frozen<Line>> {
-  lines.retain(line => not @vacated.has(line.seat))
-  lines
+fn Ledger.still_there(self, take filings: List<Frozen<Filing>>) -> List<Frozen<Filing>> {
+  filings.retain(filing => not @removed.has(filing.unit))
+  filings
 }

@@ -99,8 +99,10 @@ fn survey_after(schema: Schema, original: Tree, outcome: Outcome, rulings: Rulin
 
 // Rules out what a round's survey calls for, and perhaps what the next rounds' would too.
 fn Course.advance(edit self, edit rulings: Rulings, outcome: Outcome, take survey: Survey) {
-  if outcome is :repaired(left, repairs) and @notices_queue(repairs) and not @could_circle(survey) {
-    @rule_out_in_queues(edit rulings, left, repairs)
+  if outcome is :repaired(left, repairs)
+      and @notices_crowding(repairs)
+      and not @could_circle(survey) {
+    @rule_out_in_crowds(edit rulings, left, repairs)
   } else {
     @rule_out(edit rulings, survey)
   }

@@ -10,7 +10,7 @@ part marks
 part rounds
 part moves
 part trials
-part queues
+part crowds
 part ledgers
 part mending
 part surveys

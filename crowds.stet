@@ -1,0 +1,313 @@
+// A crowded list is a list or a map that's well over its maximum. Each entry that it loses lets
+// another in, which may be lost in turn, so it can take a round for each entry. While rounds only
+// change such entries, just those are mended again. An outline keeps track of them:
+//
+//   Outline
+//     Unit: the whole document
+//       Filing ...................... each id and reference that's directly inside the unit
+//       CrowdedList ................. each crowded list that's directly inside it
+//         Source .................... the list's original entries, including those with no room
+//         Unit ...................... each entry that has room, with filings and lists of its own
+//     Ledger ........................ the same filings, grouped so that their faults can be found
+
+part of salvage
+
+// Rules around a crowded list aren't checked between its rounds. So one that's no more than this
+// over its maximum, which can only add a few rounds, isn't treated as crowded.
+const max_excess_uncrowded = 8
+
+// These are given out as things are found, so a unit's number is lower than those inside it.
+type UnitNumber = distinct Int
+type ListNumber = distinct Int
+type ScopeNumber = distinct Int
+
+type Outline {
+  id_kinds: Set<Text>,
+  ledger: Ledger = Ledger {},
+  units: Map<UnitNumber, Unit> = Map(),
+  lists: Map<ListNumber, CrowdedList> = Map(),
+  last_number: Int = 0,
+  // The followers that have been filed since the last round.
+  followers: List<Sighting> = [],
+}
+
+// What's mended as one: an entry of a crowded list, or with no `position`, the whole document.
+type Unit {
+  position: Position?,
+  rank: Rank,
+  filings: List<Frozen<Filing>> = [],
+  lists: List<ListNumber> = [],
+}
+
+// An entry's list, and its index among that list's original entries.
+type Position { list: ListNumber, index: Size }
+
+// A crowded list inside the unit `owner`. `count` of its entries have room, and those from `next`
+// on are over the limit. `units` may still name some that have been removed.
+type CrowdedList {
+  source: Frozen<Source>,
+  owner: UnitNumber,
+  units: List<UnitNumber> = [],
+  count: Int = 0,
+  next: Size,
+}
+
+// All that's needed to mend one of a crowded list's entries by itself.
+type Source { layout: Layout, entries: Tree, path: Location, rank: Rank, scopes: Scopes }
+
+// The nearest scope of each kind that has one.
+type Scopes = Map<Text, ScopeNumber>
+
+// Ranks compare in document order. Each is that of the unit or list around it, and one more number.
+type Rank = List<Size>
+
+// Returns true if entries have been let in before, and again in this round, and more are waiting.
+fn Course.notices_crowding(edit self, repairs: [Repair]) -> Bool {
+  waiting = repairs.count(repair => repair.problem.reason is :over_limit(_))
+  has_changed = @waiting_counts.last() != waiting
+  if has_changed { @waiting_counts.push(waiting) }
+  has_changed and @waiting_counts.size > 2 and waiting > max_excess_uncrowded
+}
+
+// Does what `rule_out` would about this round's result, and goes on for as many rounds as it can
+// without mending the whole document.
+fn Course.rule_out_in_crowds(edit self, edit rulings: Rulings, left: Tree, repairs: [Repair]) {
+  var outline = Outline { id_kinds: id_kinds_in(@schema, @document) }
+  whole = outline.add_unit(none, [])
+  outline.visit(@schema, @document, left, origin_of_document(repairs, rulings.moves), whole, Map())
+  loop {
+    filings = outline.ledger.take_faults(@is_trial)
+    survey = outline.ledger.survey(filings)
+    if filings.is_empty() or @could_circle(survey) { return }
+    @rule_out(edit rulings, survey)
+    @had_repeats = outline.ledger.repeat_count > 0
+
+    outline.followers.clear()
+    for unit in filings.map(filing => filing.unit).sorted() {
+      if not outline.mend_again(unit, rulings) { return }
+    }
+
+    has_ended_trial = @is_trial and not @just_moved.is_empty()
+    if has_ended_trial or not @blocked_strays(outline.followers).is_empty() { return }
+  }
+}
+
+// Mends a unit again, unless it has been already, and fills any room that's left. Returns false
+// if it's the whole document that has to be mended.
+fn Outline.mend_again(edit self, unit: UnitNumber, rulings: Rulings) -> Bool {
+  var current = unit
+  while @units.get(current) is some(found) {
+    Position { list, index } = found.position else return false
+    @remove(current)
+    @list(list).count -= 1
+    @admit(list, index, rulings)
+    source = @list(list).source
+    while @list(list).count < source.layout.size.max
+        and @list(list).next < size_of(source.entries) {
+      @admit(list, @list(list).next, rulings)
+      @list(list).next += 1
+    }
+
+    // A list that's too short fails, and what that costs is decided further up.
+    if @list(list).count >= source.layout.size.min { break }
+    current = @list(list).owner
+  }
+
+  true
+}
+
+// Mends one of a list's original entries, and adds it unless it's dropped.
+fn Outline.admit(edit self, list: ListNumber, index: Size, rulings: Rulings) {
+  source = @list(list).source
+  (step, original) = entry_at(source.entries, index)
+  path = source.path.child(step)
+  own = rulings.at(path)
+  (left, repairs) = match take settle(source.layout.others, original, Location([]), own) {
+    :intact => (copy original, List<Repair>())
+    :changed(replacement, inner) => (replacement else return, inner)
+    :failed(_) => panic("only droppable entries can be over the limit")
+  }
+
+  origin = Origin { ..origin_of_document(repairs, own.moves), path, is_optional: true }
+  @add_entry(list, index, left, origin)
+}
+
+// allow(may-not-terminate): a crowded list inside this entry is at least one level down the schema.
+fn Outline.add_entry(edit self, list: ListNumber, index: Size, left: Tree, origin: Origin) {
+  source = @list(list).source
+  unit = @add_unit(Position { list, index }, source.rank + [index])
+  @list(list).units.push(unit)
+  @list(list).count += 1
+  (step, original) = entry_at(source.entries, index)
+  @visit_entry(source.layout.others, step, original, left, origin, unit, source.scopes)
+}
+
+// allow(may-not-terminate): each call is one crowded list deeper in the document.
+fn Outline.remove(edit self, unit: UnitNumber) {
+  found = @units.swap_remove(unit) else return
+  @ledger.remove(unit, found.filings)
+  for number in found.lists {
+    list = @lists.swap_remove(number) else panic("a list is in just one unit")
+    for inner in list.units { @remove(inner) }
+  }
+}
+
+// Adds the filings and crowded lists in `left`, which is what a round has made of `original`.
+// allow(deep-input): it goes no deeper than the schema does, however deep the document is.
+fn Outline.visit(
+  edit self,
+  schema: Schema,
+  original: Tree,
+  left: Tree,
+  origin: Origin,
+  unit: UnitNumber,
+  scopes: Scopes,
+) {
+  if not schema.has_marks { return }
+  match schema.shape {
+    :simple(_) | :forbidden => {}
+    :marked(_, mark) => if id_in(left) is some(id) {
+      @note(origin.sighting(mark, id, :value), unit, scopes)
+    }
+    :list(others, size) => {
+      layout = Layout { is_record: false, fields: [], others, size }
+      @visit_entries(layout, original, left, origin, unit, scopes)
+    }
+    :object(layout) => @visit_entries(layout, original, left, origin, unit, scopes)
+    :tagged(choice) => if choice.find_case(left) is some(index) {
+      @visit(choice.cases[index].schema, original, left, origin, unit, scopes)
+    }
+    :nullable(inner) | :checked(inner, _) => @visit(inner, original, left, origin, unit, scopes)
+    :scoped(inner, kind) => {
+      var nearest = copy scopes
+      nearest[kind] = ScopeNumber(@new_number())
+      @visit(inner, original, left, origin, unit, nearest)
+    }
+  }
+}
+
+fn Outline.visit_entries(
+  edit self,
+  layout: Layout,
+  original: Tree,
+  left: Tree,
+  origin: Origin,
+  unit: UnitNumber,
+  scopes: Scopes,
+) {
+  kept = kept_indexes(original, left, origin)
+  last = kept.last() else return
+  var list: ListNumber? = none
+  if size_of(original) - layout.size.max > max_excess_uncrowded {
+    next = if kept.size == layout.size.max { last + 1 } else { size_of(original) }
+    source = Source { layout, entries: original, path: origin.path, rank: @next_rank(unit), scopes }
+    number = ListNumber(@new_number())
+    @lists[number] = CrowdedList { source: Frozen.of(source), owner: unit, next }
+    @unit(unit).lists.push(number)
+    list = number
+  }
+
+  for position, index in kept {
+    (step, entry) = entry_at(original, index)
+    part: read Part = if step is :member(name) { layout.part_for(name) } else { layout.others }
+    inner = match step {
+      :item(_) => origin.item(index, part)
+      :member(name) => origin.member(name, part)
+    }
+
+    mended = entry_at(left, position).1
+    match list {
+      some(number) => @add_entry(number, index, mended, inner)
+      none => @visit_entry(part, step, entry, mended, inner, unit, scopes)
+    }
+  }
+}
+
+fn Outline.visit_entry(
+  edit self,
+  part: Part,
+  step: Step,
+  original: Tree,
+  left: Tree,
+  origin: Origin,
+  unit: UnitNumber,
+  scopes: Scopes,
+) {
+  if part.name_mark is some(mark) and step is :member(name) {
+    @note(origin.sighting(mark, :text(name), :name), unit, scopes)
+  }
+
+  @visit(part.schema, original, left, origin, unit, scopes)
+}
+
+fn Outline.note(edit self, take sighting: Sighting, unit: UnitNumber, scopes: Scopes) {
+  kind = sighting.mention.label.kind
+  if not @id_kinds.has(kind) { sighting.mobility = :fixed }
+  if sighting.mobility is :follower(_) { @followers.push(sighting) }
+
+  // The whole document is scope 0.
+  scope = scopes.get(kind) else ScopeNumber(0)
+  filing = Frozen.of(Filing { sighting, scope, unit, rank: @next_rank(unit) })
+  @ledger.add(filing)
+  @unit(unit).filings.push(filing)
+}
+
+fn Outline.add_unit(edit self, position: Position?, take rank: Rank) -> UnitNumber {
+  number = UnitNumber(@new_number())
+  @units[number] = Unit { position, rank }
+  number
+}
+
+fn Outline.next_rank(self, unit: UnitNumber) -> Rank {
+  found = @unit(unit)
+  found.rank + [found.filings.size + found.lists.size]
+}
+
+fn Outline.new_number(edit self) -> Int {
+  @last_number += 1
+  @last_number
+}
+
+fn Outline.unit(self, number: UnitNumber) -> edit Unit {
+  @units.get(number) else panic("nothing is added to a removed unit")
+}
+
+fn Outline.list(self, number: ListNumber) -> edit CrowdedList {
+  @lists.get(number) else panic("a list outlasts its units")
+}
+
+// Returns the original index of each of the entries that are left, apart from filled members. If
+// `left` is a fallback, they may match up wrongly, but it then has no ids or references to
+// misplace.
+fn kept_indexes(original: Tree, left: Tree, origin: Origin) -> List<Size> {
+  var kept = List<Size>()
+  for index in 0..size_of(original) {
+    is_kept = match (original, left) {
+      (:list(_), :list(items)) =>
+        kept.size < items.size and origin.drops.item(index).notes().is_empty()
+      (:object(before), :object(after)) => after.names.get(kept.size) == before.names.get(index)
+      else => false
+    }
+
+    if is_kept { kept.push(index) }
+  }
+
+  kept
+}
+
+fn size_of(collection: Tree) -> Size {
+  match collection {
+    :list(items) => items.size
+    :object(members) => members.names.size
+    else => 0
+  }
+}
+
+fn entry_at(collection: Tree, index: Size) -> (Step, read Tree) {
+  match collection {
+    :list(items) if index < items.size => (:item(index), items[index])
+    :object(members) if index < members.names.size =>
+      (:member(members.names[index]), members.values[index])
+    else => panic("an index is checked against its collection's size")
+  }
+}

@@ -22,7 +22,6 @@ type ListNumber = distinct Int
 type ScopeNumber = distinct Int
 
 type Outline {
-  id_kinds: Set<Text>,
   ledger: Ledger = Ledger {},
   units: Map<UnitNumber, Unit> = Map(),
   lists: Map<ListNumber, CrowdedList> = Map(),
@@ -69,25 +68,29 @@ fn Course.notices_crowding(edit self, repairs: [Repair]) -> Bool {
   has_changed and @waiting_counts.size > 2 and waiting > max_excess_uncrowded
 }
 
-// Does what `rule_out` would about this round's result, and goes on for as many rounds as it can
-// without mending the whole document.
-fn Course.rule_out_in_crowds(edit self, edit rulings: Rulings, left: Tree, repairs: [Repair]) {
-  var outline = Outline { id_kinds: id_kinds_in(@schema, @document) }
+// Carries out the plan for this round's result, and goes on for as many rounds as it can without
+// mending the whole document.
+fn Course.rule_out_in_crowds(
+  edit self,
+  edit rulings: Rulings,
+  order: Order,
+  left: Tree,
+  repairs: [Repair],
+) {
+  var outline = Outline {}
   whole = outline.add_unit(none, [])
   outline.visit(@schema, @document, left, origin_of_document(repairs, rulings.moves), whole, Map())
   loop {
-    filings = outline.ledger.take_faults(@is_trial)
-    survey = outline.ledger.survey(filings)
-    if filings.is_empty() or @could_circle(survey) { return }
-    @rule_out(edit rulings, survey)
-    @had_repeats = outline.ledger.repeat_count > 0
+    (plan, units) = outline.ledger.take_plan(order, edit @id_kinds) else return
+    if @could_circle(plan) { return }
+    @carry_out(edit rulings, plan)
 
     outline.followers.clear()
-    for unit in filings.map(filing => filing.unit).sorted() {
+    for unit in units {
       if not outline.mend_again(unit, rulings) { return }
     }
 
-    has_ended_trial = @is_trial and not @just_moved.is_empty()
+    has_ended_trial = order is :trial and not @just_moved.is_empty()
     if has_ended_trial or not @blocked_strays(outline.followers).is_empty() { return }
   }
 }
@@ -241,12 +244,10 @@ fn Outline.visit_entry(
 }
 
 fn Outline.note(edit self, take sighting: Sighting, unit: UnitNumber, scopes: Scopes) {
-  kind = sighting.mention.label.kind
-  if not @id_kinds.has(kind) { sighting.mobility = :fixed }
   if sighting.mobility is :follower(_) { @followers.push(sighting) }
 
   // The whole document is scope 0.
-  scope = scopes.get(kind) else ScopeNumber(0)
+  scope = scopes.get(sighting.mention.label.kind) else ScopeNumber(0)
   filing = Frozen.of(Filing { sighting, scope, unit, rank: @next_rank(unit) })
   @ledger.add(filing)
   @unit(unit).filings.push(filing)

@@ -73,45 +73,46 @@ fn Ledger.remove(edit self, unit: UnitNumber, filings: [Frozen<Filing>]) {
   }
 }
 
-// Returns the filings that the next round would rule out or move, in document order, as
-// `Course.stage_for` chooses them. They aren't found again, so their units have to be removed.
-fn Ledger.take_faults(edit self, is_trial: Bool) -> List<Frozen<Filing>> {
-  var filings = @take_dangling()
-  if not filings.any(filing => filing.sighting.mobility is :fixed) {
-    filings += @take_stranded()
-    if filings.all(filing => @first_id(filing) is not none) {
-      is_held_up = is_trial and @repeat_count > 0
-      if not is_held_up { filings += @take_strays() }
-      if filings.is_empty() or is_held_up { filings += @take_repeats() }
-    }
+type Finding { fault: Fault, filing: Frozen<Filing> }
+
+// Returns the next round's plan, if there's a fault, and the units that it changes, outer ones
+// first. Its faults aren't found again, so those units have to be removed.
+fn Ledger.take_plan(edit self, order: Order, edit id_kinds: IdKinds) -> (Plan, List<UnitNumber>)? {
+  (stage, found) =
+    try order.choose(next => @take_findings(next, edit id_kinds), finding => finding.fault.stage())
+
+  var findings = found, faults = List<Fault>(), units = List<UnitNumber>()
+  findings.sort_with((a, b) => comes_first(a.filing, b.filing))
+  for finding in take findings {
+    units.push(finding.filing.unit)
+    faults.push(take finding.fault)
   }
 
-  filings.sort_with(comes_first)
-  filings
+  units.sort()
+  (Plan { stage, faults, has_repeats: @repeat_count > 0 }, units)
 }
 
-// Describes the filings that `take_faults` returned, as a survey would.
-fn Ledger.survey(edit self, filings: [Frozen<Filing>]) -> Survey {
-  var survey = Survey {}
-  for order, filing in filings {
-    sighting = Sighting { ..filing.sighting, order }
-    Label { kind, id } = sighting.mention.label
-    if filing.is_id() {
-      first = @by_label.get(filing.label())?.ids.first() else panic("a repeat has a first id")
-      survey.repeats.push(Fault { sighting, reason: :repeated_id(kind, id, first.sighting.path) })
-      continue
-    }
-
-    if sighting.mobility is not :follower(_) {
-      survey.dangling.push(Fault { sighting, reason: :dangling_reference(kind, id) })
-    }
-
-    if sighting.mobility is not :fixed {
-      survey.strays.push(Stray { sighting, first: @first_id(filing) })
-    }
+fn Ledger.take_findings(edit self, stage: Stage, edit id_kinds: IdKinds) -> List<Finding> {
+  filings = match stage {
+    :lose_dangling => @take_dangling()
+    :lose_stranded => @take_stranded()
+    :move => @take_strays()
+    :lose_repeats => @take_repeats()
   }
 
-  survey
+  filings.map(filing => Finding { fault: @fault_at(filing, edit id_kinds), filing })
+}
+
+fn Ledger.fault_at(edit self, filing: Filing, edit id_kinds: IdKinds) -> Fault {
+  sighting = filing.sighting
+  if filing.is_id() {
+    first = @by_label.get(filing.label())?.ids.first() else panic("a repeat has a first id")
+    :repeat(Repeat { sighting, first: first.sighting.path })
+  } else if sighting.mobility is :fixed {
+    :dangling(sighting)
+  } else {
+    fault_of(Stray { sighting, first: @first_id(filing) }, edit id_kinds)
+  }
 }
 
 fn Ledger.take_dangling(edit self) -> List<Frozen<Filing>> {

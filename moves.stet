@@ -40,11 +40,18 @@ fn Moves.keep_only(edit self, followers: [Sighting]) {
   @put(followers.map(sighting => (sighting, some(sighting.mention.label.id))))
 }
 
-// Returns the kind of each id in a document, however damaged the rest of that is.
-fn id_kinds_in(schema: Schema, document: Tree) -> Set<Text> {
-  var kinds = Set<Text>()
-  add_id_kinds(edit kinds, schema, document)
-  kinds
+// The kinds that a document has ids of, however damaged the rest of it is. That takes a walk, so
+// they aren't `found` until they're needed.
+type IdKinds { schema: Schema, document: read Tree, found: Set<Text>? = none }
+
+fn IdKinds.has(edit self, kind: Str) -> Bool {
+  if @found is none {
+    var kinds = Set<Text>()
+    add_id_kinds(edit kinds, @schema, @document)
+    @found = kinds
+  }
+
+  @found is some(kinds) and kinds.has(kind)
 }
 
 // allow(deep-input): it goes no deeper than the schema does, however deep the document is.

@@ -46,22 +46,15 @@ fn Rulings.against(self, target: Target) -> Reason? {
   @tree.notes().first_where(ruling => ruling.target == target)?.reason
 }
 
-// What's done about a round's survey. Only the first of these that applies is, since losing a
-// reference can change which id is first, and may take away the ids that others repeat.
-type Stage = lose_fixed | lose_stranded | move | lose_repeats
-
 // What's carried from one round to the next, apart from the rulings.
 type Course {
   schema: Schema,
   document: read Tree,
-  // In a trial, repeats are lost before anything moves.
-  is_trial: Bool = false,
+  id_kinds: IdKinds,
   // The strays that the last round moved, and whether any id was a repeat when it did.
   just_moved: List<Stray> = [],
   had_repeats: Bool = false,
   next_serial: Serial = 0,
-  // The kinds that the original document has ids of, once that's been needed.
-  id_kinds: Set<Text>? = none,
   // How many entries have been over a limit, each time that it changed.
   waiting_counts: List<Size> = [],
 }
@@ -75,7 +68,7 @@ fn mend_in_rounds(schema: Schema, document: Tree, edit rulings: Rulings) -> Outc
     identical(rulings, old rulings)
   }
 
-  var course = Course { schema, document }
+  var course = Course { schema, document, id_kinds: IdKinds { schema, document } }
   loop {
     outcome = mend(schema, document, Location([]), rulings)
     survey = survey_after(schema, document, outcome, rulings)
@@ -84,7 +77,7 @@ fn mend_in_rounds(schema: Schema, document: Tree, edit rulings: Rulings) -> Outc
 
     // So a schema without marks never takes a second round.
     prove schema.has_marks
-    course.advance(edit rulings, outcome, survey)
+    course.advance(edit rulings, :usual, outcome, survey)
   }
 }
 
@@ -98,30 +91,34 @@ fn survey_after(schema: Schema, original: Tree, outcome: Outcome, rulings: Rulin
 }
 
 // Rules out what a round's survey calls for, and perhaps what the next rounds' would too.
-fn Course.advance(edit self, edit rulings: Rulings, outcome: Outcome, take survey: Survey) {
+fn Course.advance(
+  edit self,
+  edit rulings: Rulings,
+  order: Order,
+  outcome: Outcome,
+  take survey: Survey,
+) {
+  plan = survey.take_plan(order, edit @id_kinds)
   if outcome is :repaired(left, repairs)
       and @notices_crowding(repairs)
-      and not @could_circle(survey) {
-    @rule_out_in_crowds(edit rulings, left, repairs)
-  } else {
-    @rule_out(edit rulings, survey)
+      and not @could_circle(plan) {
+    @rule_out_in_crowds(edit rulings, order, left, repairs)
+    return
   }
+
+  if @could_circle(plan) { rulings.moves.keep_only(survey.followers) }
+  @carry_out(edit rulings, plan)
 }
 
-fn Course.stage_for(self, survey: Survey) -> Stage {
-  if survey.dangling.any(fault => fault.sighting.mobility is :fixed) { return :lose_fixed }
-  if survey.strays.any(stray => stray.first is none) { return :lose_stranded }
-  is_held_up = @is_trial and not survey.repeats.is_empty()
-  if survey.strays.is_empty() or is_held_up { :lose_repeats } else { :move }
-}
+fn Course.carry_out(edit self, edit rulings: Rulings, take plan: Plan) {
+  Plan { stage, faults, has_repeats } = take plan
+  rulings.tree.add(faults.filter_map(fault => fault.new_ruling()))
 
-fn Course.rule_out(edit self, edit rulings: Rulings, take survey: Survey) {
-  @fix_those_without_ids(edit survey)
-  stage = @stage_for(survey)
-  if @could_circle(survey) { rulings.moves.keep_only(survey.followers) }
+  var strays = List<Stray>()
+  for fault in take faults {
+    if take fault is :stray(stray) { strays.push(stray) }
+  }
 
-  var strays = take survey.strays
-  strays.sort_by_int(stray => stray.sighting.order)
   for edit stray in strays {
     if stray.sighting.mobility is :movable {
       stray.sighting.mobility = :follower(@next_serial)
@@ -131,41 +128,19 @@ fn Course.rule_out(edit self, edit rulings: Rulings, take survey: Survey) {
 
   rulings.moves.put(strays.map(stray => (stray.sighting, stray.destination(stage))))
   @just_moved = if stage is :move { strays } else { [] }
-  @had_repeats = not survey.repeats.is_empty()
-
-  // A follower keeps its first ruling, which names its original value.
-  var faults = take survey.dangling
-  faults.retain(fault => fault.sighting.mobility is not :follower(_))
-  if stage is :lose_repeats { faults.append(take survey.repeats) }
-  faults.sort_by_int(fault => fault.sighting.order)
-  rulings.tree.add(faults.map(fault => {
-    (fault.sighting.path, Ruling { target: fault.sighting.target, reason: fault.reason })
-  }))
-}
-
-// Waiting is no use to a reference if the document has no id of its kind at all, and it could keep
-// a good entry out meanwhile. So it's treated as if it hadn't asked to move.
-fn Course.fix_those_without_ids(edit self, edit survey: Survey) {
-  if survey.strays.all(stray => stray.first is not none) { return }
-  if @id_kinds is none { @id_kinds = id_kinds_in(@schema, @document) }
-  kinds = @id_kinds else panic("they've just been found")
-  survey.strays.retain(stray => kinds.has(stray.sighting.mention.label.kind))
-  for edit fault in survey.dangling {
-    if not kinds.has(fault.sighting.mention.label.kind) { fault.sighting.mobility = :fixed }
-  }
+  @had_repeats = has_repeats
 }
 
 // A move that breaks a rule can cost a reference, and so the first id. The others' next move could
 // mend the rule and bring that id back, without end, unless the references that are lost stay so.
-fn Course.could_circle(self, survey: Survey) -> Bool {
+fn Course.could_circle(self, plan: Plan) -> Bool {
   not @just_moved.is_empty()
-    and @stage_for(survey) is :move
-    and survey.strays.any(stray => stray.sighting.mobility is :follower(_))
+    and plan.stage is :move
+    and plan.faults.any(fault => fault.sighting().mobility is :follower(_))
 }
 
 // One that can't take the first id is lost for good. So until its turn comes, a stray is moved to
 // the value that it already has.
 fn Stray.destination(self, stage: Stage) -> Id? {
-  is_due = stage is :move or stage is :lose_stranded and @first is none
-  if is_due { @first } else { @sighting.mention.label.id }
+  if @stage() == stage { @first } else { @sighting.mention.label.id }
 }

@@ -8,6 +8,7 @@ must only panic explicitly
 part schemas
 part marks
 part rounds
+part plans
 part moves
 part trials
 part crowds

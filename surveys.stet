@@ -33,15 +33,16 @@ fn Sighting.serial(self) -> Serial {
 // A reference that has to move, and the first id of its kind and scope.
 type Stray { sighting: Sighting, first: Id? }
 
-type Fault { sighting: Sighting, reason: Reason }
+// An id that's the same as the one at `first`.
+type Repeat { sighting: Sighting, first: Location }
 
 // A sighting is `unmatched` until the walk leaves its scope, or the document. The followers are in
 // document order.
 type Survey {
   count: Size = 0,
   unmatched: List<Sighting> = [],
-  dangling: List<Fault> = [],
-  repeats: List<Fault> = [],
+  dangling: List<Sighting> = [],
+  repeats: List<Repeat> = [],
   strays: List<Stray> = [],
   followers: List<Sighting> = [],
 }
@@ -202,7 +203,7 @@ fn Survey.match_up(edit self, sightings: [Sighting]) {
     Mention { role, label } = sighting.mention
     if role is :reference { continue }
     if first_ids.get(label) is some(first) {
-      @repeats.push(Fault { sighting, reason: :repeated_id(label.kind, label.id, first) })
+      @repeats.push(Repeat { sighting, first })
     } else {
       first_ids[label] = sighting.path
     }
@@ -214,9 +215,7 @@ fn Survey.match_up(edit self, sightings: [Sighting]) {
         and every i in 0.._index { has_id(mentions, mentions[i].label) })
 
     Mention { role, label } = sighting.mention
-    if role is :reference and not first_ids.has(label) {
-      @dangling.push(Fault { sighting, reason: :dangling_reference(label.kind, label.id) })
-    }
+    if role is :reference and not first_ids.has(label) { @dangling.push(sighting) }
   }
 
   @strays += strays_among(sightings, first_ids)

@@ -20,11 +20,11 @@ fn Course.saves_by_trial(edit self, edit rulings: Rulings, take blocked: List<St
   claim if result { not (old blocked).is_empty() } else { identical(rulings, old rulings) }
 
   while not blocked.is_empty() {
-    var trial = Course { ..self, is_trial: true }, tried = copy rulings
+    var trial = copy self, tried = copy rulings
     tried.moves.put(blocked.map(stray => (stray.sighting, some(stray.sighting.mention.label.id))))
     failed = missing_from(trial.run_until_moved(edit tried).followers, blocked)
     if failed.is_empty() {
-      self = Course { ..trial, is_trial: false }
+      self = trial
       rulings = tried
       return true
     }
@@ -47,7 +47,7 @@ fn Course.run_until_moved(edit self, edit rulings: Rulings) -> Survey {
     outcome = mend(@schema, @document, Location([]), rulings)
     survey = survey_after(@schema, @document, outcome, rulings)
     if has_moved or survey.is_settled() { return survey }
-    @advance(edit rulings, outcome, survey)
+    @advance(edit rulings, :trial, outcome, survey)
     has_moved = not @just_moved.is_empty()
   }
 }

@@ -60,18 +60,33 @@ type Scopes = Map<Text, ScopeNumber>
 // Ranks compare in document order. Each is that of the unit or list around it, and one more number.
 type Rank = List<Size>
 
-// Returns true if entries have been let in before, and again in this round, and more are waiting.
-fn Course.notices_crowding(edit self, repairs: [Repair]) -> Bool {
-  waiting = repairs.count(repair => repair.problem.reason is :over_limit(_))
-  has_changed = @waiting_counts.last() != waiting
-  if has_changed { @waiting_counts.push(waiting) }
-  has_changed and @waiting_counts.size > 2 and waiting > max_excess_uncrowded
+// How many entries were over a limit in the last round that mended the whole document, how often
+// that number has changed, and whether it changed in that round.
+type Backlog { size: Size? = none, changes: Int = 0, has_just_changed: Bool = false }
+
+// An outline costs more than a round, and one change may only be one loss that let one entry in.
+// A second shows that the entries which are let in get lost too.
+const min_changes_for_outline = 2
+
+fn Backlog.record(edit self, repairs: [Repair]) {
+  size = repairs.count(repair => repair.problem.reason is :over_limit(_))
+  @has_just_changed = @size is some(last) and last != size
+  if @has_just_changed { @changes += 1 }
+  @size = size
 }
 
-// Carries out the plan for this round's result, and goes on for as many rounds as it can without
-// mending the whole document.
-fn Course.rule_out_in_crowds(
-  edit self,
+// Whether entries keep being let in, and enough are left to be worth an outline.
+fn Backlog.is_draining(self) -> Bool {
+  @has_just_changed
+    and @changes >= min_changes_for_outline
+    and @size is some(size)
+    and size > max_excess_uncrowded
+}
+
+// Carries out the plan for a round that made `left` of the document, and goes on for as many rounds
+// as it can without mending all of that again.
+fn take_crowded_rounds(
+  edit course: Course,
   edit rulings: Rulings,
   order: Order,
   left: Tree,
@@ -79,19 +94,21 @@ fn Course.rule_out_in_crowds(
 ) {
   var outline = Outline {}
   whole = outline.add_unit(none, [])
-  outline.visit(@schema, @document, left, origin_of_document(repairs, rulings.moves), whole, Map())
+  origin = origin_of_document(repairs, rulings.moves)
+  outline.visit(course.schema, course.document, left, origin, whole, Map())
   loop {
-    (plan, units) = outline.ledger.take_plan(order, edit @id_kinds) else return
-    if @could_circle(plan) { return }
-    @carry_out(edit rulings, plan)
+    (plan, units) = outline.ledger.take_plan(order, edit course.id_kinds) else return
+    if course.last_moves.could_circle(plan) { return }
+    course.carry_out(edit rulings, plan)
 
     outline.followers.clear()
     for unit in units {
       if not outline.mend_again(unit, rulings) { return }
     }
 
-    has_ended_trial = order is :trial and not @just_moved.is_empty()
-    if has_ended_trial or not @blocked_strays(outline.followers).is_empty() { return }
+    // It takes a round of the whole document to end a trial, or to begin one.
+    if order is :trial and not course.last_moves.is_empty() { return }
+    if not course.last_moves.blocked(outline.followers).is_empty() { return }
   }
 }
 

@@ -22,7 +22,27 @@ fn Moves.member(self, name: Str) -> Moves {
 // Returns the move of this value itself.
 fn Moves.own(self) -> read Move? { @essential.notes().first() else @optional.notes().first() }
 
-// Sends each of these references, which have to be in document order, to an id.
+// Moves the strays whose stage this is, and holds the rest. One that can't take the first id is
+// lost for good, so it mustn't be offered one before its turn.
+fn Moves.move_or_hold(edit self, strays: [Stray], stage: Stage) {
+  @put(strays.map(stray => {
+    if stray.stage() == stage { (stray.sighting, stray.first) } else { held(stray.sighting) }
+  }))
+}
+
+fn Moves.hold(edit self, followers: [Sighting]) { @put(followers.map(follower => held(follower))) }
+
+// Holds these followers, and leaves any other with nowhere to move to.
+fn Moves.keep_only(edit self, followers: [Sighting]) {
+  self = Moves {}
+  @hold(followers)
+}
+
+// A follower has been ruled out, so it only stays in the document while it has somewhere to move
+// to. To hold it as it is, it's moved to the value that it had when it was sighted.
+fn held(follower: Sighting) -> (Sighting, Id?) { (follower, follower.mention.label.id) }
+
+// Gives each of these followers, which have to be in document order, its destination.
 fn Moves.put(edit self, moves: [(Sighting, Id?)]) {
   var essential = List<(Location, Move)>(), optional = List<(Location, Move)>()
   for (sighting, id) in moves {
@@ -34,10 +54,41 @@ fn Moves.put(edit self, moves: [(Sighting, Id?)]) {
   @optional.put(optional)
 }
 
-// Leaves each reference that isn't among these with nowhere to move to.
-fn Moves.keep_only(edit self, followers: [Sighting]) {
-  self = Moves {}
-  @put(followers.map(sighting => (sighting, some(sighting.mention.label.id))))
+type Serials { next: Serial = 0 }
+
+// Gives a serial to each stray that's dangling for the first time.
+fn Serials.make_followers(edit self, edit strays: List<Stray>) {
+  for edit stray in strays {
+    if stray.sighting.mobility is :movable {
+      stray.sighting.mobility = :follower(@next)
+      @next += 1
+    }
+  }
+}
+
+// The strays that the last round moved, and whether any id was a repeat when it did.
+type LastMoves { strays: List<Stray> = [], had_repeats: Bool = false }
+
+fn LastMoves.is_empty(self) -> Bool { @strays.is_empty() }
+
+// Returns the strays that were lost by moving while ids still repeated, given the followers that
+// are left. A trial may save them.
+fn LastMoves.blocked(self, followers: [Sighting]) -> List<Stray> {
+  if @had_repeats { missing_from(followers, @strays) } else { [] }
+}
+
+// A move that breaks a rule can cost a reference, and so the first id. The others' next move could
+// mend the rule and bring that id back, without end, unless the references that are lost stay so.
+fn LastMoves.could_circle(self, next: Plan) -> Bool {
+  not @is_empty()
+    and next.stage is :move
+    and next.faults.any(fault => fault.sighting().mobility is :follower(_))
+}
+
+fn missing_from(sightings: [Sighting], strays: [Stray]) -> List<Stray> {
+  if strays.is_empty() { return [] }
+  serials = Set.of(sightings.map(sighting => sighting.serial()))
+  strays.filter(stray => not serials.has(stray.sighting.serial()))
 }
 
 // The kinds that a document has ids of, however damaged the rest of it is. That takes a walk, so

@@ -56,6 +56,15 @@ fn Fault.sighting(self) -> read Sighting {
   }
 }
 
+fn only_strays(take faults: List<Fault>) -> List<Stray> {
+  var strays = List<Stray>()
+  for fault in take faults {
+    if take fault is :stray(stray) { strays.push(stray) }
+  }
+
+  strays
+}
+
 // A follower keeps its first ruling, which names its original value.
 fn Fault.new_ruling(self) -> (Location, Ruling)? {
   sighting = @sighting()

@@ -51,12 +51,9 @@ type Course {
   schema: Schema,
   document: read Tree,
   id_kinds: IdKinds,
-  // The strays that the last round moved, and whether any id was a repeat when it did.
-  just_moved: List<Stray> = [],
-  had_repeats: Bool = false,
-  next_serial: Serial = 0,
-  // How many entries have been over a limit, each time that it changed.
-  waiting_counts: List<Size> = [],
+  serials: Serials = Serials {},
+  last_moves: LastMoves = LastMoves {},
+  backlog: Backlog = Backlog {},
 }
 
 // Each round starts again from the original, so that its repairs tell the whole story. Only so much
@@ -72,7 +69,8 @@ fn mend_in_rounds(schema: Schema, document: Tree, edit rulings: Rulings) -> Outc
   loop {
     outcome = mend(schema, document, Location([]), rulings)
     survey = survey_after(schema, document, outcome, rulings)
-    if course.saves_by_trial(edit rulings, course.blocked_strays(survey.followers)) { continue }
+    blocked = course.last_moves.blocked(survey.followers)
+    if save_by_trial(edit course, edit rulings, blocked) { continue }
     if survey.is_settled() { return outcome }
 
     // So a schema without marks never takes a second round.
@@ -90,7 +88,7 @@ fn survey_after(schema: Schema, original: Tree, outcome: Outcome, rulings: Rulin
   }
 }
 
-// Rules out what a round's survey calls for, and perhaps what the next rounds' would too.
+// Carries out the plan for a round's survey, and in a crowded list, perhaps the next rounds' too.
 fn Course.advance(
   edit self,
   edit rulings: Rulings,
@@ -99,48 +97,26 @@ fn Course.advance(
   take survey: Survey,
 ) {
   plan = survey.take_plan(order, edit @id_kinds)
-  if outcome is :repaired(left, repairs)
-      and @notices_crowding(repairs)
-      and not @could_circle(plan) {
-    @rule_out_in_crowds(edit rulings, order, left, repairs)
-    return
+  if outcome is :repaired(_, repairs) { @backlog.record(repairs) }
+  if @last_moves.could_circle(plan) {
+    rulings.moves.keep_only(survey.followers)
+    @carry_out(edit rulings, plan)
+  } else if outcome is :repaired(left, repairs) and @backlog.is_draining() {
+    take_crowded_rounds(edit self, edit rulings, order, left, repairs)
+  } else {
+    @carry_out(edit rulings, plan)
   }
-
-  if @could_circle(plan) { rulings.moves.keep_only(survey.followers) }
-  @carry_out(edit rulings, plan)
 }
 
 fn Course.carry_out(edit self, edit rulings: Rulings, take plan: Plan) {
   Plan { stage, faults, has_repeats } = take plan
   rulings.tree.add(faults.filter_map(fault => fault.new_ruling()))
-
-  var strays = List<Stray>()
-  for fault in take faults {
-    if take fault is :stray(stray) { strays.push(stray) }
+  var strays = only_strays(faults)
+  @serials.make_followers(edit strays)
+  rulings.moves.move_or_hold(strays, stage)
+  @last_moves = if stage is :move {
+    LastMoves { strays, had_repeats: has_repeats }
+  } else {
+    LastMoves {}
   }
-
-  for edit stray in strays {
-    if stray.sighting.mobility is :movable {
-      stray.sighting.mobility = :follower(@next_serial)
-      @next_serial += 1
-    }
-  }
-
-  rulings.moves.put(strays.map(stray => (stray.sighting, stray.destination(stage))))
-  @just_moved = if stage is :move { strays } else { [] }
-  @had_repeats = has_repeats
-}
-
-// A move that breaks a rule can cost a reference, and so the first id. The others' next move could
-// mend the rule and bring that id back, without end, unless the references that are lost stay so.
-fn Course.could_circle(self, plan: Plan) -> Bool {
-  not @just_moved.is_empty()
-    and plan.stage is :move
-    and plan.faults.any(fault => fault.sighting().mobility is :follower(_))
-}
-
-// One that can't take the first id is lost for good. So until its turn comes, a stray is moved to
-// the value that it already has.
-fn Stray.destination(self, stage: Stage) -> Id? {
-  if @stage() == stage { @first } else { @sighting.mention.label.id }
 }

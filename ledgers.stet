@@ -17,7 +17,9 @@ type LabelGroup {
 // id `followed`.
 type KindGroup {
   ids: Heap<Frozen<Filing>> = Heap(),
-  followed: Id? = none,
+  // The id that was last found to be first, which all its strays share.
+  first: Frozen<Id>? = none,
+  followed: Frozen<Id>? = none,
   checked: List<Frozen<Filing>> = [],
   unchecked: List<Frozen<Filing>> = [],
 }
@@ -144,7 +146,7 @@ fn Ledger.take_strays(edit self) -> List<Frozen<Filing>> {
   for changed in replace(edit @may_stray, []) {
     edit group = @by_kind.get(changed.kind()) else panic("each filing was added")
     for filing in replace(edit group.unchecked, []) {
-      if group.followed == filing.sighting.mention.label.id {
+      if is_same_id(group.followed, filing.sighting.mention.label.id) {
         group.checked.push(filing)
       } else {
         filings.push(filing)
@@ -168,10 +170,12 @@ fn Ledger.take_repeats(edit self) -> List<Frozen<Filing>> {
 }
 
 // Returns the first id of this filing's kind and scope.
-fn Ledger.first_id(edit self, filing: Filing) -> Id? {
+fn Ledger.first_id(edit self, filing: Filing) -> Frozen<Id>? {
   edit group = try @by_kind.get(filing.kind())
   while group.ids.peek() is some(first) and @removed.has(first.unit) { group.ids.pop(comes_first) }
-  group.ids.peek()?.sighting.mention.label.id
+  id = (try group.ids.peek()).sighting.mention.label.id
+  if not is_same_id(group.first, id) { group.first = Frozen.of(id) }
+  group.first
 }
 
 fn Ledger.still_there(self, take filings: List<Frozen<Filing>>) -> List<Frozen<Filing>> {

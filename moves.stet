@@ -3,7 +3,7 @@
 part of salvage
 
 // The value that a ruled-out reference is given instead. None means that there's no id to move to.
-type Move { serial: Serial, destination: Tree? }
+type Move { serial: Serial, destination: Frozen<Id>? }
 
 // The optional references' moves are kept apart, since a broken rule gives up on those first.
 type Moves { essential: PathTree<Move> = PathTree(), optional: PathTree<Move> = PathTree() }
@@ -40,14 +40,16 @@ fn Moves.keep_only(edit self, followers: [Sighting]) {
 
 // A follower has been ruled out, so it only stays in the document while it has somewhere to move
 // to. To hold it as it is, it's moved to the value that it had when it was sighted.
-fn held(follower: Sighting) -> (Sighting, Id?) { (follower, follower.mention.label.id) }
+fn held(follower: Sighting) -> (Sighting, Frozen<Id>?) {
+  (follower, Frozen.of(follower.mention.label.id))
+}
 
 // Gives each of these followers, which have to be in document order, its destination.
-fn Moves.put(edit self, moves: [(Sighting, Id?)]) {
+fn Moves.put(edit self, moves: [(Sighting, Frozen<Id>?)]) {
   var essential = List<(Location, Move)>(), optional = List<(Location, Move)>()
-  for (sighting, id) in moves {
+  for (sighting, destination) in moves {
     edit notes = if sighting.is_optional { optional } else { essential }
-    notes.push((sighting.path, Move { serial: sighting.serial(), destination: id.map(value_of) }))
+    notes.push((sighting.path, Move { serial: sighting.serial(), destination }))
   }
 
   @essential.put(essential)

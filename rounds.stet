@@ -38,7 +38,7 @@ fn Rulings.without_optional_moves(self) -> Rulings {
   Rulings { tree: @tree, moves: Moves { essential: @moves.essential } }
 }
 
-fn Rulings.destination(self) -> Tree? { (try @moves.own()).destination }
+fn Rulings.destination(self) -> Tree? { value_of((try (try @moves.own()).destination).value) }
 
 fn Rulings.against(self, target: Target) -> Reason? {
   claim (result is not none) == is_ruled_out(self, target)

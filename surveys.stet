@@ -30,8 +30,9 @@ fn Sighting.serial(self) -> Serial {
   serial
 }
 
-// A reference that has to move, and the first id of its kind and scope.
-type Stray { sighting: Sighting, first: Id? }
+// A reference that has to move, and the first id of its kind and scope. That's shared, since it may
+// be long, and any number of strays may be offered it.
+type Stray { sighting: Sighting, first: Frozen<Id>? }
 
 // An id that's the same as the one at `first`.
 type Repeat { sighting: Sighting, first: Location }
@@ -229,7 +230,7 @@ fn strays_among(sightings: [Sighting], ids: Map<Label, Location>) -> List<Stray>
     sightings.has(stray.sighting)
       and (stray.sighting.mobility is :follower(_)
         or stray.sighting.mobility is :movable and not ids.has(label))
-      and stray.first == first_id_of(label.kind, sightings)
+      and stray.first?.value == first_id_of(label.kind, sightings)
   }
 
   if sightings.all(sighting => sighting.mobility is :fixed) { return [] }
@@ -240,26 +241,30 @@ fn strays_among(sightings: [Sighting], ids: Map<Label, Location>) -> List<Stray>
     is_stray = match sighting.mobility {
       :fixed => false
       :movable => not ids.has(label)
-      :follower(_) => first != label.id
+      :follower(_) => not is_same_id(first, label.id)
     }
 
     if is_stray { some(Stray { sighting, first }) } else { none }
   })
 }
 
-fn first_of_each_kind(sightings: [Sighting]) -> Map<Text, Id> {
-  claim every kind: Text { result.get(kind) == first_id_of(kind, sightings) }
+fn first_of_each_kind(sightings: [Sighting]) -> Map<Text, Frozen<Id>> {
+  claim every kind: Text { result.get(kind)?.value == first_id_of(kind, sightings) }
 
-  var firsts = Map<Text, Id>()
+  var firsts = Map<Text, Frozen<Id>>()
   for _index, sighting in sightings {
-    invariant every kind: Text { firsts.get(kind) == first_id_of(kind, sightings[.._index]) }
+    invariant every kind: Text {
+      firsts.get(kind)?.value == first_id_of(kind, sightings[.._index])
+    }
 
     Mention { role, label } = sighting.mention
-    if role is :id and not firsts.has(label.kind) { firsts[label.kind] = label.id }
+    if role is :id and not firsts.has(label.kind) { firsts[label.kind] = Frozen.of(label.id) }
   }
 
   firsts
 }
+
+fn is_same_id(first: Frozen<Id>?, id: Id) -> Bool { first is some(shared) and shared.value == id }
 
 fn value_of(id: Id) -> Tree {
   match id {

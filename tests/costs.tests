@@ -104,6 +104,20 @@ test "a long name isn't read for each moved reference below it" {
   expect_cheap(schema, source)
 }
 
+test "a long first id isn't copied for each reference that can't take it" {
+  short = text(max: 64).as_reference("font").or_first_id()
+  schema = record([
+    ("fonts", map(int().essential()).names_as_ids("font").essential()),
+    // With a maximum of 2,000, the list is crowded.
+    ("uses", list(short.or_drop(), max: each(10_000, 2_000)).essential()),
+  ])
+
+  fonts = `{"fonts":{"` + "f".repeat(100_000) + `":1},`
+
+  // Each reference still reads the id to judge its length, so it's the memory that's kept small.
+  expect_cheap(schema, fonts + `"uses":["q"` + `,"q"`.repeat(9_999) + "]}", cpu: 30s)
+}
+
 // Returns an entry's schema, and 4,000 entries of which nearly all are lost once they have room.
 fn each_doomed_entry() -> (Schema, List<Text>) {
   id = text().as_id("tab")

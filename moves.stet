@@ -56,14 +56,14 @@ fn Moves.put(edit self, moves: [(Sighting, Frozen<Id>?)]) {
   @optional.put(optional)
 }
 
-type Serials { next: Serial = 0 }
+type Serials { count: Int = 0 }
 
 // Gives a serial to each stray that's dangling for the first time.
 fn Serials.make_followers(edit self, edit strays: List<Stray>) {
   for edit stray in strays {
     if stray.sighting.mobility is :movable {
-      stray.sighting.mobility = :follower(@next)
-      @next += 1
+      stray.sighting.mobility = :follower(Serial(@count))
+      @count += 1
     }
   }
 }

@@ -52,7 +52,7 @@ type CrowdedList {
 }
 
 // All that's needed to mend one of a crowded list's entries by itself.
-type Source { layout: Layout, entries: Tree, path: Location, rank: Rank, scopes: Scopes }
+type Source { part: Part, size: Limits, entries: Tree, path: Location, rank: Rank, scopes: Scopes }
 
 // The nearest scope of each kind that has one.
 type Scopes = Map<Text, ScopeNumber>
@@ -122,14 +122,13 @@ fn Outline.mend_again(edit self, unit: UnitNumber, rulings: Rulings) -> Bool {
     @list(list).count -= 1
     @admit(list, index, rulings)
     source = @list(list).source
-    while @list(list).count < source.layout.size.max
-        and @list(list).next < size_of(source.entries) {
+    while @list(list).count < source.size.max and @list(list).next < size_of(source.entries) {
       @admit(list, @list(list).next, rulings)
       @list(list).next += 1
     }
 
     // A list that's too short fails, and what that costs is decided further up.
-    if @list(list).count >= source.layout.size.min { break }
+    if @list(list).count >= source.size.min { break }
     current = @list(list).owner
   }
 
@@ -142,7 +141,7 @@ fn Outline.admit(edit self, list: ListNumber, index: Size, rulings: Rulings) {
   (step, original) = entry_at(source.entries, index)
   path = source.path.child(step)
   own = rulings.at(path)
-  (left, repairs) = match take settle(source.layout.others, original, Location([]), own) {
+  (left, repairs) = match take settle(source.part, original, Location([]), own) {
     :intact => (copy original, List<Repair>())
     :changed(replacement, inner) => (replacement else return, inner)
     :failed(_) => panic("only droppable entries can be over the limit")
@@ -159,7 +158,7 @@ fn Outline.add_entry(edit self, list: ListNumber, index: Size, left: Tree, origi
   @list(list).units.push(unit)
   @list(list).count += 1
   (step, original) = entry_at(source.entries, index)
-  @visit_entry(source.layout.others, step, original, left, origin, unit, source.scopes)
+  @visit_entry(source.part, step, original, left, origin, unit, source.scopes)
 }
 
 // allow(may-not-terminate): each call is one crowded list deeper in the document.
@@ -183,22 +182,21 @@ fn Outline.visit(
   unit: UnitNumber,
   scopes: Scopes,
 ) {
-  if not schema.has_marks { return }
-  match schema.shape {
-    :simple(_) | :forbidden => {}
-    :marked(_, mark) => if id_in(left) is some(id) {
+  match site_at(schema, left) {
+    :nothing => {}
+    :mark(_, mark) => if id_in(left) is some(id) {
       @note(origin.sighting(mark, id, :value), unit, scopes)
     }
-    :list(others, size) => {
-      layout = Layout { is_record: false, fields: [], others, size }
-      @visit_entries(layout, original, left, origin, unit, scopes)
+    :items(part, size, items) => {
+      kept = kept_items(part, original, items, origin)
+      @visit_entries(kept, size, original, origin, unit, scopes)
     }
-    :object(layout) => @visit_entries(layout, original, left, origin, unit, scopes)
-    :tagged(choice) => if choice.find_case(left) is some(index) {
-      @visit(choice.cases[index].schema, original, left, origin, unit, scopes)
+    :members(layout, members) => {
+      kept = kept_members(layout, original, members)
+      @visit_entries(kept, layout.size, original, origin, unit, scopes)
     }
-    :nullable(inner) | :checked(inner, _) => @visit(inner, original, left, origin, unit, scopes)
-    :scoped(inner, kind) => {
+    :wrapper(inner) => @visit(inner, original, left, origin, unit, scopes)
+    :scope(inner, kind) => {
       var nearest = copy scopes
       nearest[kind] = ScopeNumber(@new_number())
       @visit(inner, original, left, origin, unit, nearest)
@@ -206,39 +204,36 @@ fn Outline.visit(
   }
 }
 
+// Visits what's kept of a list or an object. If that's crowded, each entry is a unit of its own.
 fn Outline.visit_entries(
   edit self,
-  layout: Layout,
+  kept: [Kept],
+  size: Limits,
   original: Tree,
-  left: Tree,
   origin: Origin,
   unit: UnitNumber,
   scopes: Scopes,
 ) {
-  kept = kept_indexes(original, left, origin)
   last = kept.last() else return
-  var list: ListNumber? = none
-  if size_of(original) - layout.size.max > max_excess_uncrowded {
-    next = if kept.size == layout.size.max { last + 1 } else { size_of(original) }
-    source = Source { layout, entries: original, path: origin.path, rank: @next_rank(unit), scopes }
-    number = ListNumber(@new_number())
-    @lists[number] = CrowdedList { source: Frozen.of(source), owner: unit, next }
-    @unit(unit).lists.push(number)
-    list = number
+  var crowded: ListNumber? = none
+  if size_of(original) - size.max > max_excess_uncrowded {
+    // A record has no maximum, so all these entries have the same part.
+    rank = @next_rank(unit)
+    source = Source { part: last.part, size, entries: original, path: origin.path, rank, scopes }
+    next = if kept.size == size.max { last.index + 1 } else { size_of(original) }
+    crowded = @add_list(CrowdedList { source: Frozen.of(source), owner: unit, next })
   }
 
-  for position, index in kept {
+  for Kept { index, part, left } in kept {
     (step, entry) = entry_at(original, index)
-    part: read Part = if step is :member(name) { layout.part_for(name) } else { layout.others }
     inner = match step {
       :item(_) => origin.item(index, part)
       :member(name) => origin.member(name, part)
     }
 
-    mended = entry_at(left, position).1
-    match list {
-      some(number) => @add_entry(number, index, mended, inner)
-      none => @visit_entry(part, step, entry, mended, inner, unit, scopes)
+    match crowded {
+      some(list) => @add_entry(list, index, left, inner)
+      none => @visit_entry(part, step, entry, left, inner, unit, scopes)
     }
   }
 }
@@ -276,6 +271,13 @@ fn Outline.add_unit(edit self, position: Position?, take rank: Rank) -> UnitNumb
   number
 }
 
+fn Outline.add_list(edit self, take list: CrowdedList) -> ListNumber {
+  number = ListNumber(@new_number())
+  @unit(list.owner).lists.push(number)
+  @lists[number] = list
+  number
+}
+
 fn Outline.next_rank(self, unit: UnitNumber) -> Rank {
   found = @unit(unit)
   found.rank + [found.filings.size + found.lists.size]
@@ -294,20 +296,31 @@ fn Outline.list(self, number: ListNumber) -> edit CrowdedList {
   @lists.get(number) else panic("a list outlasts its units")
 }
 
-// Returns the original index of each of the entries that are left, apart from filled members. If
-// `left` is a fallback, they may match up wrongly, but it then has no ids or references to
-// misplace.
-fn kept_indexes(original: Tree, left: Tree, origin: Origin) -> List<Size> {
-  var kept = List<Size>()
-  for index in 0..size_of(original) {
-    is_kept = match (original, left) {
-      (:list(_), :list(items)) =>
-        kept.size < items.size and origin.drops.item(index).notes().is_empty()
-      (:object(before), :object(after)) => after.names.get(kept.size) == before.names.get(index)
-      else => false
-    }
+type Index = Size where it < Size.max_items()
 
-    if is_kept { kept.push(index) }
+// What a round has left of an entry, and that entry's original index. Inside a fallback, entries
+// may be left out or match up wrongly, but it has no ids or references to misplace.
+type Kept { index: Index, part: read Part, left: read Tree }
+
+fn kept_items(part: Part, original: Tree, items: [Tree], origin: Origin) -> List<Kept> {
+  :list(before) = original else return []
+  var kept = List<Kept>(), indexes = origin.item_indexes()
+  for position, left in items {
+    index = indexes.original(position)
+    if index < before.size { kept.push(Kept { index, part, left }) }
+  }
+
+  kept
+}
+
+// Members keep their names and their order. Filled ones come last, and are left out.
+fn kept_members(layout: Layout, original: Tree, members: json.Fields) -> List<Kept> {
+  :object(before) = original else return []
+  var kept = List<Kept>()
+  for index, name in before.names {
+    if members.names.get(kept.size) == name {
+      kept.push(Kept { index, part: layout.part_for(name), left: members.values[kept.size] })
+    }
   }
 
   kept

@@ -269,6 +269,18 @@ spec fn has_name(kept: [(Str, Tree)], name: Str) -> Bool {
   any entry in kept { entry.0 == name }
 }
 
+// How many schemas a walk passes through before it looks inside a value.
+spec fn wrapper_count(schema: Schema, value: Tree) -> Int {
+  claim result >= 0
+
+  match schema.shape {
+    :tagged(choice) if choice.find_case(value) is some(index) =>
+      1 + wrapper_count(choice.cases[index].schema, value)
+    :nullable(inner) | :checked(inner, _) | :scoped(inner, _) => 1 + wrapper_count(inner, value)
+    else => 0
+  }
+}
+
 // What a survey has found so far.
 spec fn findings(survey: Survey) -> Links {
   Links { unscoped: mentions_of(survey.unmatched), are_scopes_matched: survey.is_clean() }

@@ -92,43 +92,3 @@ fn missing_from(sightings: [Sighting], strays: [Stray]) -> List<Stray> {
   serials = Set.of(sightings.map(sighting => sighting.serial()))
   strays.filter(stray => not serials.has(stray.sighting.serial()))
 }
-
-// The kinds that a document has ids of, however damaged the rest of it is. That takes a walk, so
-// they aren't `found` until they're needed.
-type IdKinds { schema: Schema, document: read Tree, found: Set<Text>? = none }
-
-fn IdKinds.has(edit self, kind: Str) -> Bool {
-  if @found is none {
-    var kinds = Set<Text>()
-    add_id_kinds(edit kinds, @schema, @document)
-    @found = kinds
-  }
-
-  @found is some(kinds) and kinds.has(kind)
-}
-
-// allow(deep-input): it goes no deeper than the schema does, however deep the document is.
-fn add_id_kinds(edit kinds: Set<Text>, schema: Schema, value: Tree) {
-  claim terminates
-
-  if not schema.has_marks { return }
-  match schema.shape {
-    :simple(_) | :forbidden => {}
-    :marked(simple, mark) => if mark.role is :id and simple.accepts(value) { kinds.add(mark.kind) }
-    :list(part, _) => if value is :list(items) {
-      for item in items { add_id_kinds(edit kinds, part.schema, item) }
-    }
-    :object(layout) => if value is :object(members) {
-      for index, name in members.names {
-        part = layout.part_for(name)
-        if part.name_mark is some(mark) and mark.role is :id { kinds.add(mark.kind) }
-        add_id_kinds(edit kinds, part.schema, members.values[index])
-      }
-    }
-    :tagged(choice) => if choice.find_case(value) is some(index) {
-      add_id_kinds(edit kinds, choice.cases[index].schema, value)
-    }
-    :nullable(inner) | :checked(inner, _) | :scoped(inner, _) =>
-      add_id_kinds(edit kinds, inner, value)
-  }
-}

@@ -14,6 +14,7 @@ part trials
 part crowds
 part ledgers
 part mending
+part walks
 part surveys
 part promises
 part links

@@ -48,54 +48,6 @@ type Survey {
   followers: List<Sighting> = [],
 }
 
-// Where a value was in the original document, and which places in it have been dropped or moved.
-type Origin { path: Location, drops: PathTree<Dropped>, moves: Moves, is_optional: Bool }
-type Dropped {}
-
-fn Origin.item(self, index: Size, part: Part) -> Origin {
-  Origin {
-    path: @path.child(:item(index)),
-    drops: @drops.item(index),
-    moves: @moves.item(index),
-    is_optional: part.is_optional(),
-  }
-}
-
-fn Origin.member(self, name: Str, part: Part) -> Origin {
-  Origin {
-    path: @path.child(:member(name)),
-    drops: @drops.member(name),
-    moves: @moves.member(name),
-    is_optional: part.is_optional(),
-  }
-}
-
-fn Origin.mobility(self, mark: Mark) -> Mobility {
-  if not mark.may_move { return :fixed }
-  if @moves.own() is some(move) { :follower(move.serial) } else { :movable }
-}
-
-fn Origin.sighting(self, mark: Mark, take id: Id, target: Target, order: Size = 0) -> Sighting {
-  mention = Mention { role: mark.role, label: Label { kind: mark.kind, id } }
-  Sighting {
-    mention,
-    path: @path,
-    target,
-    order,
-    mobility: @mobility(mark),
-    is_optional: @is_optional,
-  }
-}
-
-fn origin_of_document(repairs: [Repair], moves: Moves) -> Origin {
-  var drops = PathTree<Dropped>()
-  drops.add(repairs.filter_map(repair => {
-    if repair.is_drop() { some((repair.path, Dropped {})) } else { none }
-  }))
-
-  Origin { path: Location([]), drops, moves, is_optional: false }
-}
-
 fn survey_of(
   schema: Schema,
   document: Tree,
@@ -118,24 +70,22 @@ fn Survey.is_settled(self) -> Bool { @is_clean() and @strays.is_empty() }
 // allow(deep-input): it goes no deeper than the schema does, however deep the document is.
 fn Survey.visit(edit self, schema: Schema, value: Tree, origin: Origin) {
   claim terminates
+  decreases (value.weight(), 2 * wrapper_count(schema, value))
   claim findings(self) == joined(findings(old self), links_in(schema, value))
   claim adds_no_followers(origin, old self, self)
 
-  if not schema.has_marks { return }
-  match schema.shape {
-    :simple(_) | :forbidden => {}
-    :marked(_, mark) => if id_in(value) is some(id) { @note(mark, id, origin, :value) }
-    :list(item, _) => if value is :list(items) { @visit_items(item, items, origin) }
-    :object(layout) => if value is :object(members) { @visit_members(layout, members, origin) }
-    :tagged(choice) => if choice.find_case(value) is some(index) {
-      @visit(choice.cases[index].schema, value, origin)
-    }
-    :nullable(inner) | :checked(inner, _) => @visit(inner, value, origin)
-    :scoped(inner, kind) => @visit_scope(inner, kind, value, origin)
+  match site_at(schema, value) {
+    :nothing => {}
+    :mark(_, mark) => if id_in(value) is some(id) { @note(mark, id, origin, :value) }
+    :items(part, _, items) => @visit_items(part, items, origin)
+    :members(layout, members) => @visit_members(layout, members, origin)
+    :wrapper(inner) => @visit(inner, value, origin)
+    :scope(inner, kind) => @visit_scope(inner, kind, value, origin)
   }
 }
 
 fn Survey.visit_scope(edit self, schema: Schema, kind: Str, value: Tree, origin: Origin) {
+  decreases (value.weight(), 2 * wrapper_count(schema, value) + 1)
   claim findings(self) == joined(findings(old self), in_scope(kind, links_in(schema, value)))
   claim adds_no_followers(origin, old self, self)
 
@@ -148,22 +98,21 @@ fn Survey.visit_scope(edit self, schema: Schema, kind: Str, value: Tree, origin:
 }
 
 fn Survey.visit_items(edit self, part: Part, items: [Tree], origin: Origin) {
+  decreases (1 + items.sum(item => item.weight()), 0)
   claim findings(self) == joined(findings(old self), item_links(part.schema, items, items.size))
   claim adds_no_followers(origin, old self, self)
 
-  // Each item has moved up by the number that were dropped in front of it.
-  dropped = origin.drops.noted_items()
-  var shift: Size = 0
+  var indexes = origin.item_indexes()
   for index, item in items {
     invariant findings(self) == joined(findings(old self), item_links(part.schema, items, index))
     invariant adds_no_followers(origin, old self, self)
 
-    while dropped.get(shift) == index + shift { shift += 1 }
-    @visit(part.schema, item, origin.item(index + shift, part))
+    @visit(part.schema, item, origin.item(indexes.original(index), part))
   }
 }
 
 fn Survey.visit_members(edit self, layout: Layout, members: json.Fields, origin: Origin) {
+  decreases (1 + members.values.sum(member => member.weight()), 0)
   claim findings(self)
     == joined(findings(old self), member_links(layout, members, members.names.size))
   claim adds_no_followers(origin, old self, self)

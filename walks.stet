@@ -19,7 +19,7 @@ type Site =
   | wrapper(read Schema)
   | scope(read Schema, kind: Str)
 
-// This is inline so that the prover can see that each walk goes down the schema, and so ends.
+// Each walk matches on the result at once, so inlining saves building it.
 inline fn site_at(schema: Schema, value: Tree) -> Site {
   if not schema.has_marks { return :nothing }
   match schema.shape {

@@ -1,10 +1,26 @@
 # salvage
 
-Keeps the usable parts of an invalid JSON document. Your schema says which parts are essential,
-which have fallbacks and which can be dropped. Each failure rises to the nearest place that can take
-it, and you get back a valid document and the pieces that were taken out, or a refusal.
+This Stet package keeps the usable parts of an invalid JSON document, so that one bad entry doesn't
+cost someone their whole saved file. Your schema says which parts are essential, which have
+fallbacks and which can be dropped. Each failure rises to the nearest place that can take it, and
+you get back a valid document and the pieces that were taken out, or a refusal.
 
-Add it to a program with `stet add PATH_TO_THIS_FOLDER you/salvage`.
+It's proved that whatever you get back satisfies your schema, that a valid document comes back
+untouched, and that every piece that's taken out is handed back with its original path. Which ids
+and references are lost or moved is only tested, and so is each explanation.
+[What's proved](#whats-proved) has the details.
+
+## Getting started
+
+In an empty folder, create a program and add this package to it. Replace `PATH_TO_SALVAGE` with the
+path of the folder that this README is in.
+
+```sh
+stet new . tool empty
+stet add PATH_TO_SALVAGE you/salvage
+```
+
+Replace the contents of src/main.stet with this:
 
 ```stet
 import json
@@ -28,6 +44,9 @@ fn main() {
   }
 }
 ```
+
+Then run `stet run`, which prints this:
+
 ```text
 {"theme":"dark","tabs":[{"file":"notes.md","line":1}]}
 dropped /tabs/0, because /tabs/0/file must be a string with a length of at least 1
@@ -37,7 +56,24 @@ reset /tabs/1/line, because it must be an integer of at least 1
 ```
 
 Keep the discarded pieces, or the old file, before you save over it. To go on with your own type,
-call `salvaged.document.root().decode<Workspace>()`. demo/main.stet is a longer example.
+call `salvaged.document.root().decode<Workspace>()`. demo/main.stet is a longer example, which you
+can run in this package's folder with `stet run demo/main.stet`.
+
+## Results
+
+`schema.salvage(tree)` returns `Salvaged { document, repairs }`. If a failure has nothing around it
+that can be dropped or defaulted, the call fails with `Refusal { problem }`. `schema.accepts(tree)`
+only says whether a document is valid. Repairs, problems and refusals all print as sentences.
+
+- A `Repair` has a `path`, a `change` (`:dropped(piece)`, `:replaced(piece)` or `:filled`) and the
+  `problem` behind it. A piece is the whole original value, even if repairs were tried inside it.
+- A `Problem` has a `path`, a `reason` and `causes`. If a list or a map is too short, those are the
+  problems of the entries that were dropped from it, in document order, and there may be none. A
+  broken rule can't say which repair broke it, so it has the problems of all the repairs inside its
+  value, with the drops first. A message names the first cause, which for a rule is only the
+  likeliest.
+- A path is a `Location` in the *original* document. It has `steps()` and `find_in(document)`, and
+  prints as a JSON Pointer. `Location(steps)` makes one to compare with.
 
 ## Schemas
 
@@ -80,11 +116,13 @@ Each item or member is a *part*: a schema, and what to do when it isn't met.
 - **A mistake in a schema shows as it's built.** An invalid fallback, a repeated name or a tagged
   case that isn't a record fails with `BadSchema`. A `min` above its `max`, or no choices, panics.
 - **Parsing is up to you,** and what goes wrong there isn't contained or reported. Raise `max_depth`
-  as the example does, or one entry that's over 100 levels deep fails the whole file. So does broken
-  syntax, or a repeated name. `allow_duplicates` accepts that name, but silently keeps only its last
-  value. Half a surrogate pair is read as U+FFFD, which `json.has_lone_surrogate` warns you of.
+  as the example does, or one entry that's over 100 levels deep fails the whole file.
+  [Limits](#limits) has more on parsing.
 
 ## Ids and references
+
+If some parts of a document name others, mark them, and what you get back has no repeated id and no
+reference to something that isn't there.
 
 ```stet
 tab = record([
@@ -107,29 +145,16 @@ window = record([
 A document is only valid if no id repeats and every reference has its id, within their kind and
 scope. Several places may use one kind, and `"1"` doesn't match `1`. A reference may point forward,
 to its own entry, or in a circle. Marking anything else, marking twice, or a fallback that holds an
-id or a reference fails with `BadSchema`.
+id or a reference, even in a scope of its own, fails with `BadSchema`.
 
 A repeated id or a dangling reference fails where it stands, like any invalid value. A member with
 such a name is dropped if it may be. Otherwise its map fails, since a fallback wouldn't change the
-name. The answer is found in rounds, so losses spread, and sizes and your rules are checked again:
+name. Losing an id can cost the references to it, so losses spread, and sizes and your rules are
+then checked again.
 
-1. Salvage the original document, treating whatever has been ruled out as invalid. At first nothing
-   has. A refusal is final.
-2. In what's left, rule out every reference that has no id there. Only if there's none, rule out
-   every id that repeats an earlier one, in document order.
-3. If that ruled out anything, go back to 1. Otherwise this round is the answer.
-
-That has three limits:
-
-- **What's ruled out stays so,** even if a later round removes the earlier id, or makes room for the
-  missing one.
-- **Your rules may be given values whose ids and references aren't settled yet.** So a rule can't
-  assume that an id is unique, or that a reference leads anywhere.
-- **A rule around a crowded list or map isn't checked in every round.** One is crowded if it has
-  more than eight entries over its `max`. Each that's lost lets another in, and those rounds rule
-  out the same things in the same order, but only mend the entries that change. So a rule on the
-  list, or further out, may be broken for a while unnoticed, and only stops a move once those rounds
-  are over. It's always checked on what you get back.
+The problem's reason is `:dangling_reference(kind, id)` or `:repeated_id(kind, id, first)`, at the
+path of the marked value or member. `id` is `:text(string)` or `:int(n)`, and `first` is the path of
+the first id that it repeats.
 
 ### Moving a lost reference
 
@@ -147,75 +172,128 @@ reference that's null, missing or invalid in another way doesn't move, and a doc
 dangling reference still isn't valid. Asking this of anything but a string or integer reference
 fails with `BadSchema`.
 
-A reference that can't move is ruled out as usual, and its part decides. That happens if:
+If there's no id of its kind and scope, the reference fails as usual, and its part decides what
+becomes of it. The same happens if the first id isn't valid for it, by its type, its limits or its
+rules, since no later id is tried, or if the move would [break a rule](#moves-that-break-a-rule)
+around it.
 
-- **There's no id** of its kind and scope.
-- **The first id isn't valid for it,** by its type, its limits or its rules. No later id is tried.
-- **A rule on a value around it would be broken.** A rule can't say which move broke it. So first
-  the moving references inside that value whose own part is droppable or has a fallback are ruled
-  out, the others move, and the rule is checked again. Only if that fails too does nothing inside
-  move. The limit is that each group goes together: one bad move costs all the droppable ones, and
-  one bad move by an essential reference stops them all.
+Only ask for a move where any id will do. A move can make a tab its own parent, and it can fill a
+list of references with copies of the first id, which would be unsafe in a list of tabs to close.
 
-In the rounds, such a reference keeps its value until no other sort of reference dangles. Then those
-with no id are ruled out, then the rest move, and only then are repeats ruled out. If that changes
-which id is first, they follow it. The first limit above applies here too: a reference that dangled
-moves even if its own id turns up later, and one that had no id to take stays ruled out.
+## The order of losses
+
+You only need this section if you have ids and references, and it matters which of several entries
+is the one that's lost.
+
+### Rounds
+
+The answer is found in rounds:
+
+1. Salvage the original document, treating whatever has been ruled out as invalid. At first nothing
+   has. A refusal is final.
+2. In what's left, rule out every reference that has no id there. Only if there's none, rule out
+   every id that repeats an earlier one, in document order.
+3. If that ruled out anything, go back to 1. Otherwise this round is the answer.
+
+A dangling reference that asked to move keeps its value until no other sort of reference dangles.
+Then those with no id are ruled out, then the rest move, and only then are repeats ruled out. If
+that changes which id is first, they follow it.
+
+If the document has no id of a kind at all, asking for moves to that kind makes no difference, and
+those references don't wait. An id in another scope or in a damaged entry is still an id here.
+
+### Moves that break a rule
+
+A rule can't say which move broke it. So first the moving references inside its value whose own part
+is droppable or has a fallback are ruled out, the others move, and the rule is checked again. Only
+if that fails too does nothing inside move. Each group goes together: one bad move costs all the
+droppable ones, and one bad move by an essential reference stops them all.
+
+### Trials
 
 A first id that a reference can't take may itself be about to go, for a repeat. So if references are
 lost by moving while ids still repeat, there's a trial, in which they wait until the repeats and all
 that follows are gone, and then move. If that saves them all, it stands. If not, it's forgotten, so
 a window that can't be saved costs no other window its tabs. Then the ones that failed on the same
-id as before are given up, or else all that failed, and the rest get another trial. The limit is
-that those are given up together, even if losing one would have saved another.
+id as before are given up, or else all that failed, and the rest get another trial. Those are given
+up together, even if losing one would have saved another.
 
-If the document has no id of a kind at all, asking for moves to that kind makes no difference, and
-those references don't wait. An id in another scope or in a damaged entry is still an id here.
+### Crowded lists
 
-## Results
+A list or a map is crowded if it has more than eight entries over its `max`. Each entry that's lost
+lets another in. Once that keeps happening, the rounds rule out the same things in the same order,
+but only mend the entries that change. So a rule on the list, or further out, isn't checked in every
+round. It may be broken for a while unnoticed, and only stops a move once those rounds are over.
+It's always checked on what you get back.
 
-`schema.salvage(tree)` returns `Salvaged { document, repairs }`, or fails with `Refusal { problem
-}`. `schema.accepts(tree)` only says whether a document is valid.
+## Limits
 
-- A `Repair` has a `path`, a `change` (`:dropped(piece)`, `:replaced(piece)` or `:filled`) and the
-  `problem` behind it. A piece is the whole original value, even if repairs were tried inside it.
-- A `Problem` has a `path`, a `reason` and `causes`. If a list or a map is too short, those are the
-  problems of the entries that were dropped from it, in document order, and there may be none. A
-  broken rule can't say which repair broke it, so it has the problems of all the repairs inside its
-  value, with the drops first. A message names the first cause, which for a rule is only the
-  likeliest.
-- The reasons `:dangling_reference(kind, id)` and `:repeated_id(kind, id, first)` are at the path of
-  the marked value or member. `id` is `:text(string)` or `:int(n)`, and `first` is the path of the
-  first id that it repeats.
-- A path is a `Location` in the *original* document. It has `steps()` and `find_in(document)`, and
-  prints as a JSON Pointer. `Location(steps)` makes one to compare with.
+These follow from the order above:
 
-A list of 500,000 small records takes about 80 ms if it's valid, and about 350 ms if every one is
-dropped. Paths share their steps, so long names and deep nesting don't multiply the memory. At
-worst, the time grows with the document's size times its depth, since a piece is copied at each
-level that drops it. A failure that breaks a `min` at every level takes 30 ms for 1,000 levels, and
-3 s for 10,000.
+- **What's ruled out stays so,** even if a later round removes the earlier id, or makes room for the
+  missing one. So a repeat can lose its only good copy, if the entry that it repeats is dropped too.
+  A reference that had no id to move to stays lost, even if one gets room later.
+- **A reference that dangled moves even if its own id turns up later.** If that id is then the
+  first, the reference is reported as reset, though its value is the same.
+- **A `max` can cost the references to what's over it.** Their problem says that the id wasn't
+  there, and doesn't mention the limit.
+- **Your rules may be given values whose ids and references aren't settled yet.** So a rule can't
+  assume that an id is unique, or that a reference leads anywhere. A rule that counts a repeat can
+  get the document refused, though dropping the repeat would have met it.
+- **A refusal under a broken rule may name a reference that could have moved,** and not the damage
+  that broke the rule.
 
-With marks, each round costs about that again: at worst, size times depth times the logarithm of the
-size. 200,000 tabs take about 1.2 s if losses spread three steps, and 0.5 s if they all have the
-same id. **The worst case is a round for each id or reference,** so the time can grow with the
-square of the size. A chain of tabs, each lost with the one before, takes 0.6 s for 1,000, and about
-two minutes for 10,000. Each round covers the whole document, so a short chain in a large one is
-slow too.
+These apply to any schema:
 
-A `max` adds little, since a crowded list's rounds don't cover the whole document. With room for 10,
-200,000 tabs with the same id, or 200,000 stale references, take one to two seconds.
+- **Messages print member names raw,** even newlines and escape codes. Escape a message before you
+  put it in a log or on a terminal, if you don't trust the file.
+- **`int()` is signed and has 64 bits.** A larger number, such as an unsigned 64-bit id, is invalid,
+  and its message only says that it must be an integer.
+- **Broken syntax or a repeated name fails the whole file** as it's parsed. `allow_duplicates`
+  accepts that name, but silently keeps only its last value. Half a surrogate pair is read as
+  U+FFFD, which `json.has_lone_surrogate` warns you of.
+- **The example's `max_depth` is too high for JavaScript or Wasm.** There, an entry that's 9,990
+  levels deep panics as it's parsed, before `salvage` is called. One of 3,000 levels can be parsed.
 
-Moving a reference in each of 200,000 tabs takes about 0.9 s. A value that breaks its rule, with a
-reference inside that was to move, is mended twice, which at worst multiplies a round's time by the
-depth again. With a rule broken at every level, that's 2 ms for 40 levels, and 18 s for 1,000. If it
-has both essential and other references that move, it's mended three times, which at worst
-multiplies the time by the depth once more.
+## Costs
 
-A trial takes its rounds again, so 200,000 moves that fail take about three times as long if an id
-also repeats. In a crowded list, each round in which that happens needs a trial of the whole
-document, so the time can grow with the square of the size. 2,000 tabs with the same id and room for
-10, each with a `parent` that can't move, take 2 s.
+At worst, the time grows with the document's size times its depth, since a piece is copied at each
+level that drops it. With marks, each round costs about that again, times the logarithm of the size.
+Documents like these are quick:
+
+| Document | Time |
+|-|-|
+| A valid list of 500,000 small records | 80 ms |
+| That list, if every record is dropped | 350 ms |
+| 200,000 tabs with the same id | 0.5 s |
+| 200,000 tabs, each with a reference that moves | 0.9 s |
+| 200,000 tabs whose losses spread three steps | 1.2 s |
+| 200,000 tabs with the same id, or stale references, with room for 10 | 1 to 2 s |
+
+Some are much slower:
+
+- **The worst case is a round for each id or reference,** so the time can grow with the square of
+  the size. A chain of tabs, each lost with the one before, takes 0.6 s for 1,000, and about two
+  minutes for 10,000. Each round covers the whole document, so a chain of 300 in a list of 200,000
+  takes about half a minute.
+- **A rule that a tab isn't its own parent can take a round for each tab,** if `parent` is essential
+  and moves. Each tab in turn has the first id, and is lost. 2,000 take several seconds.
+- **A trial takes its rounds again,** so 200,000 moves that fail take about three times as long if
+  an id also repeats. In a crowded list, each round in which that happens needs a trial of the whole
+  document, so the time can grow with the square of the size. 2,000 tabs with the same id and room
+  for 10, each with a `parent` that can't move, take 2 s.
+- **Failures at every level are slow in a very deep document.** One that breaks a `min` at every
+  level takes 30 ms for 1,000 levels, and 3 s for 10,000.
+- **A value that breaks its rule is mended twice** if a reference inside was to move, which at worst
+  multiplies a round's time by the depth again. With a rule broken at every level, that's 2 ms for
+  40 levels, and 18 s for 1,000. If it has both essential and other references that move, it's
+  mended three times, which at worst multiplies the time by the depth once more.
+
+Paths share their steps, so long names and deep nesting don't multiply the memory. Nor does a long
+first id, if the references can't take it. But each one that does take it gets its own copy, even if
+a rule further out then stops the move. So 10,000 references that move to an id of 100,000
+characters make a result of 1 GB, and need about 3 GB on the way. A `max` on their `text` prevents
+that.
 
 ## What's proved
 
@@ -293,6 +371,10 @@ the examples in tests/, that's what covers:
 - the wording of messages, and how a path prints.
 
 tests/costs.tests limits the memory and the length of a message, for each kind of damage under long
-names and deep nesting, and the time for each way of losing entries from a crowded list.
-test/large.stet runs documents of 500,000 entries and of 10,000 levels, 200,000 tabs with ids,
-references, moves, trials and a `max`, and a chain of 1,000.
+names and deep nesting. It also limits the memory for a long first id that references can't take,
+and the time for each way of losing entries from a crowded list. test/large.stet runs documents of
+500,000 entries and of 10,000 levels, 200,000 tabs with ids, references, moves, trials and a `max`,
+and a chain of 1,000.
+
+To check all this, run `stet prove --thorough` and then `stet test --thorough --scripts` in this
+package's folder.

@@ -17,8 +17,8 @@ None.
    kind and scope in the document that I get back.
 
 ## Other rules
-- A value is never converted or clamped. `"1"` isn't an integer, null isn't "absent", and `number`
-  compares the nearest F64, so a number too large for one is invalid.
+- A value is never converted or clamped. `"1"` and `1.0` aren't integers, null isn't "absent", and
+  `number` compares the nearest F64, so a number too large for one is invalid.
 - The top of a document is always essential. A caller that has a default for it catches the refusal.
 - A damaged or unknown tag fails its whole record. No case is guessed.
 - A refusal or a repair names one problem: the first that couldn't be contained further down. A tag
